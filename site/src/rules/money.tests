@@ -1,0 +1,36 @@
+expect dollars(-1250) == "−$1,250"
+expect [signed(1250), signed(0), signed(-3)] == ["+$1,250", "$0", "−$3"]
+expect rate(984_207) == "$9,842.07"
+expect [percent(60), percent(-500), percent(1205), percent(0)] == ["+0.6%", "−5%", "+12.05%", "0%"]
+
+test "a short amount is rounded to what fits" {
+  expect [999, 1000, -12_449, 99_950, 842_499, 999_500, 1_235_000].map(short)
+    == ["999", "1k", "−12.4k", "100k", "842k", "1m", "1.24m"]
+}
+
+test "dollars are read as people write them" {
+  for text in ["1250000", " $1,250,000 ", "1250K", "1.25m", "+1.25 m", "1,250,000.00"] {
+    expect read_dollars(text) == 1_250_000
+  }
+
+  expect read_dollars("-$15k") == -15_000
+  expect read_dollars("1.2b") == 1_200_000_000
+}
+
+test "what isn't plainly whole dollars is refused" {
+  for text in ["", "m", "-k", "ten", "1,5", "1,25m", "1.500", "9.99", "1.2345k", "1.2.3m", ".-5k"] {
+    expect read_dollars(text) is none
+  }
+
+  expect read_dollars("99999999999999999999") is none
+}
+
+test "a percentage has up to two decimals" {
+  expect ["1.5", "-0.25%", ".5", "12"].map(text => read_percent(text)) == [150, -25, 50, 1200]
+  expect ["0.125", "1,5", "%", "."].all(text => read_percent(text) is none)
+}
+
+test "what's written reads back" (amount: i32) {
+  expect read_dollars(signed(amount)) == Int(amount)
+  expect read_percent(percent(amount)) == Int(amount)
+}

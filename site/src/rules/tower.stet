@@ -1,0 +1,73 @@
+// The tower's apartments. Only the functions here can change one, and none of them can change the
+// price of one that's sold.
+import ./apartment { Apartment, Features, Status }
+
+pub const max_apartments = 1000
+
+pub type Tower { pub readonly apartments: List<Apartment> }
+  where 1 <= apartments.size <= max_apartments
+  // They're in order, so no two have the same number.
+  claim every i in 1..@apartments.size { @apartments[i - 1].number() < @apartments[i].number() }
+
+pub type Unbuildable = empty | too_many | repeated(number: Int)
+
+pub fn Tower.new(take apartments: List<Apartment>) -> Tower {
+  claim if succeeds { is_permutation(result.apartments, old apartments) }
+
+  if apartments.is_empty() { fail Unbuildable.empty }
+  if apartments.size > max_apartments { fail Unbuildable.too_many }
+  apartments.sort_by(it => it.number())
+  for i in 1..apartments.size {
+    number = apartments[i].number()
+    if apartments[i - 1].number() >= number { fail Unbuildable.repeated(number) }
+  }
+
+  Tower { apartments }
+}
+
+pub fn Tower.position_of(self, number: Int) -> Size? {
+  @apartments.find_where(it => it.number() == number)
+}
+
+// Fixes a price, frees it or records a sale. It returns false if the apartment is already sold.
+pub fn Tower.set_status(edit self, at: Size, status: Status) -> Bool {
+  require at < @apartments.size
+  claim result == (old @apartments[at].status is not :sold(_))
+  claim if result {
+    @apartments[at] == Apartment { ..old @apartments[at], status }
+  }
+
+  claim if not result { identical(self, old self) }
+  claim @differs_only_at(old self, at)
+
+  if @apartments[at].status is :sold(_) { return false }
+  @apartments[at].status = status
+  true
+}
+
+// The only way to free a price that's sold.
+pub fn Tower.cancel_sale(edit self, at: Size) {
+  require at < @apartments.size
+  claim if old @apartments[at].status is :sold(_) {
+    @apartments[at] == Apartment { ..old @apartments[at], status: :open }
+  } else {
+    identical(self, old self)
+  }
+
+  claim @differs_only_at(old self, at)
+
+  if @apartments[at].status is :sold(_) { @apartments[at].status = :open }
+}
+
+pub fn Tower.set_features(edit self, at: Size, features: Features) {
+  require at < @apartments.size
+  claim @apartments[at] == Apartment { ..old @apartments[at], features }
+  claim @differs_only_at(old self, at)
+
+  @apartments[at].features = features
+}
+
+spec fn Tower.differs_only_at(self, before: Tower, at: Size) -> Bool {
+  @apartments.size == before.apartments.size
+    and every i in 0..@apartments.size { i == at or @apartments[i] == before.apartments[i] }
+}
