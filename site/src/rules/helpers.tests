@@ -2,6 +2,8 @@
 import ./apartment {
   Apartment, Area, Balcony, Door, Features, Floor, Layout, Noise, Outlook, Status,
 }
+import ./clause { Clause, Effect, Scope }
+import ./pricing { Rules, Step, Target }
 
 pub fn flat(
   floor: Floor,
@@ -14,4 +16,14 @@ pub fn flat(
   status: Status = :open,
 ) -> Apartment {
   Apartment { floor, door, features: Features { layout, area, outlook, balcony, noise }, status }
+}
+
+// Each clause is named for its place in the list, as in "Clause 1".
+pub fn rules_of(take clauses: List<Clause>, target: Target = 1_000_000, step: Step = 1) -> Rules {
+  for at, edit clause in clauses { (clause.id, clause.name) = (at + 1, "Clause {at + 1}") }
+  Rules { clauses, target, step }
+}
+
+pub fn clause_of(effect: Effect, scope: Scope = Scope {}, is_per_floor: Bool = false) -> Clause {
+  Clause { id: 0, name: "", effect, scope, is_per_floor }
 }

@@ -1,0 +1,84 @@
+// A clause of the price rules: which apartments it covers, and what it does to their prices.
+import ./apartment { Apartment, Balcony, Floor, Layout, Noise, Outlook, max_floor }
+import ./money { max_price }
+
+// 100%, in the hundredths of a percent that clauses count in.
+pub const whole = 10_000
+
+pub const max_sum = 100_000_000
+pub const max_sum_per_m2 = 100_000
+pub const least_percent = -9900
+pub const most_percent = 50_000
+
+pub type Sum = Int where -max_sum <= it <= max_sum
+pub type SumPerM2 = Int where -max_sum_per_m2 <= it <= max_sum_per_m2
+pub type Percent = Int where least_percent <= it <= most_percent
+
+// A negative amount is a discount. A percentage is of the price so far, so the order of the clauses
+// matters.
+pub type Effect = add(Sum) | add_per_m2(SumPerM2) | multiply(Percent)
+
+// An empty list lets any apartment through.
+pub data Scope {
+  lowest: Floor = 1,
+  highest: Floor = max_floor,
+  outlooks: List<Outlook> = [],
+  balconies: List<Balcony> = [],
+  noises: List<Noise> = [],
+  layouts: List<Layout> = [],
+} where lowest <= highest
+
+// A clause that's `per_floor` counts once on its lowest floor, twice on the next, and so on.
+pub data Clause {
+  key id: Int,
+  name: Text,
+  effect: Effect,
+  is_per_floor: Bool = false,
+  scope: Scope = Scope {},
+  is_on: Bool = true,
+}
+
+pub fn Scope.covers(self, apartment: Apartment) -> Bool {
+  features = apartment.features
+  @lowest <= apartment.floor <= @highest
+    and (@outlooks.is_empty() or @outlooks.has(features.outlook))
+    and (@balconies.is_empty() or @balconies.has(features.balcony))
+    and (@noises.is_empty() or @noises.has(features.noise))
+    and (@layouts.is_empty() or @layouts.has(features.layout))
+}
+
+pub type Times = Int where 0 <= it <= max_floor
+
+// How many times the clause counts for this apartment.
+pub fn Clause.times(self, apartment: Apartment) -> Times {
+  if not @is_on or not @scope.covers(apartment) { return 0 }
+  if @is_per_floor { apartment.floor - @scope.lowest + 1 } else { 1 }
+}
+
+// A price that's partway through the clauses.
+pub type Subtotal = Int where 0 <= it <= max_price
+
+// What a clause does to one apartment's price: multiply it by `factor / whole`, and add `dollars`.
+pub data Adjustment { factor: Factor = whole, dollars: Dollars = 0 }
+
+type Factor = Int where 0 <= it <= whole + most_percent * max_floor
+type Dollars = Int where -100 * max_price <= it <= 100 * max_price
+
+pub fn Clause.adjustment(self, apartment: Apartment) -> Adjustment {
+  claim if not @is_on or not @scope.covers(apartment) { result == Adjustment {} }
+
+  times = @times(apartment)
+  match @effect {
+    :add(sum) => Adjustment { dollars: sum * times }
+    :add_per_m2(sum) => Adjustment { dollars: sum * apartment.features.area * times }
+    :multiply(percent) => Adjustment { factor: max(0, whole + percent * times) }
+  }
+}
+
+// The result is rounded to the nearest dollar. A discount can't take off more than there is, and a
+// premium stops at `max_price`.
+pub fn Adjustment.apply(self, subtotal: Subtotal) -> Subtotal {
+  claim if self == Adjustment {} { result == subtotal }
+
+  ((subtotal * @factor + whole / 2) / whole + @dollars).clamp(0, max_price)
+}

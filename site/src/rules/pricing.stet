@@ -1,0 +1,61 @@
+// How one apartment is priced: a base for its area, then each clause in turn, then rounding.
+import ./apartment { Apartment }
+import ./clause { Clause, Subtotal }
+import ./money { Price, Rate, max_price }
+
+// Open prices are rounded to a multiple of this.
+pub type Step = Int where it is 1 | 100 | 500 | 1000 | 5000
+
+pub const steps: List<Step> = [1, 100, 500, 1000, 5000]
+
+pub const max_target = 1000 * max_price
+
+pub type Target = Int where 1 <= it <= max_target
+
+// `target` is what all the apartments together should bring in, including those that are sold.
+pub data Rules { clauses: List<Clause>, target: Target, step: Step }
+
+pub fn base_price(apartment: Apartment, rate: Rate) -> Subtotal {
+  min((apartment.features.area * rate + 50) / 100, max_price)
+}
+
+// The price after the first `count` clauses.
+pub spec fn subtotal_after(
+  clauses: [Clause],
+  count: Int,
+  apartment: Apartment,
+  rate: Rate,
+) -> Subtotal {
+  require 0 <= count <= clauses.size
+  decreases count
+
+  if count == 0 { return base_price(apartment, rate) }
+  clauses[count - 1].adjustment(apartment)
+    .apply(subtotal_after(clauses, count - 1, apartment, rate))
+}
+
+// To the nearest step, though never to nothing.
+pub fn rounded(subtotal: Subtotal, step: Step) -> Price {
+  claim result % step == 0
+  claim if subtotal >= step { 2 * (result - subtotal).abs() <= step } else { result == step }
+
+  max((subtotal + step / 2) / step * step, step)
+}
+
+// What the rules would ask for an apartment, whether or not it's open.
+pub fn Rules.asking_price(self, apartment: Apartment, rate: Rate) -> Price {
+  claim result == rounded(subtotal_after(@clauses, @clauses.size, apartment, rate), @step)
+
+  var subtotal = base_price(apartment, rate)
+  for at, clause in @clauses {
+    invariant subtotal == subtotal_after(@clauses, at, apartment, rate)
+
+    subtotal = clause.adjustment(apartment).apply(subtotal)
+  }
+
+  rounded(subtotal, @step)
+}
+
+pub fn Rules.price(self, apartment: Apartment, rate: Rate) -> Price {
+  apartment.status.held_price() else @asking_price(apartment, rate)
+}

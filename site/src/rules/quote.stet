@@ -1,0 +1,95 @@
+// An apartment's price, with the parts that it's made of.
+import ./apartment { Apartment }
+import ./clause { Subtotal }
+import ./money { Price, Rate, max_price }
+import ./pricing { Rules, base_price, rounded, subtotal_after }
+
+// A clause is known here by its position in the rules. `hold` is how far a sold or fixed price is
+// from what the rules would ask.
+pub type Source = base | clause(Size) | rounding | hold
+
+pub type Amount = Int where -max_price <= it <= max_price
+
+pub data Part { source: Source, amount: Amount }
+
+pub type Quote {
+  pub readonly apartment: Apartment,
+  pub readonly parts: List<Part>,
+  pub readonly asking_price: Price,
+  pub readonly price: Price,
+}
+  // Each price equals its listed parts exactly.
+  claim @price == @parts.sum(part => part.amount)
+  // A sold or fixed price never moves, whatever the rules are.
+  claim if @apartment.status is :sold(held) { @price == held }
+  claim if @apartment.status is :fixed(held) { @price == held }
+  claim if @apartment.status is :open { @price == @asking_price }
+
+pub fn Quote.new(rules: Rules, apartment: Apartment, rate: Rate) -> Quote {
+  claim result.apartment == apartment
+  claim result.asking_price == rules.asking_price(apartment, rate)
+  claim result.price == rules.price(apartment, rate)
+
+  // No part hides a difference that belongs to another.
+  claim every part in result.parts { is_true_part(part, rules, apartment, rate) }
+
+  var subtotal = base_price(apartment, rate)
+  var parts: List<Part> = [Part { source: :base, amount: subtotal }]
+  for at, clause in rules.clauses {
+    invariant subtotal == subtotal_after(rules.clauses, at, apartment, rate)
+    invariant subtotal == parts.sum(part => part.amount)
+    invariant every part in parts { is_true_part(part, rules, apartment, rate) }
+
+    if clause.times(apartment) == 0 { continue }
+    next = clause.adjustment(apartment).apply(subtotal)
+    parts.push(Part { source: :clause(at), amount: next - subtotal })
+    subtotal = next
+  }
+
+  asking_price = rounded(subtotal, rules.step)
+  if asking_price != subtotal {
+    parts.push(Part { source: :rounding, amount: asking_price - subtotal })
+  }
+
+  held = apartment.status.held_price()
+  if held is some(price) {
+    parts.push(Part { source: :hold, amount: price - asking_price })
+  }
+
+  Quote { apartment, parts, asking_price, price: held else asking_price }
+}
+
+spec fn is_true_part(part: Part, rules: Rules, apartment: Apartment, rate: Rate) -> Bool {
+  clauses = rules.clauses
+  unrounded = subtotal_after(clauses, clauses.size, apartment, rate)
+  match part.source {
+    :base => part.amount == base_price(apartment, rate)
+    :clause(at) => at < clauses.size
+      and clauses[at].is_on
+      and clauses[at].scope.covers(apartment)
+      and part.amount
+        == subtotal_after(clauses, at + 1, apartment, rate)
+          - subtotal_after(clauses, at, apartment, rate)
+    :rounding => part.amount == rounded(unrounded, rules.step) - unrounded
+    :hold => apartment.status.held_price() is some(held)
+      and part.amount == held - rounded(unrounded, rules.step)
+  }
+}
+
+// Returns none if the price has no such part.
+pub fn Quote.amount_from(self, source: Source) -> Amount? {
+  @parts.first_where(part => part.source == source)?.amount
+}
+
+// Whether the price ran into zero or `max_price` on the way, so that some clause may not have had
+// its full effect.
+pub fn Quote.has_hit_a_limit(self) -> Bool {
+  var subtotal = 0
+  for part in @parts {
+    if part.source is :rounding | :hold { break }
+    subtotal += part.amount
+    if subtotal is 0 | money.max_price { return true }
+  }
+
+  false
+}
