@@ -1,0 +1,31 @@
+part of solver
+
+proof fn subtotal_never_falls(
+  clauses: [Clause],
+  count: Int,
+  apartment: Apartment,
+  low: Rate,
+  high: Rate,
+) {
+  require 0 <= count <= clauses.size and low <= high
+  decreases count
+  claim subtotal_after(clauses, count, apartment, low)
+    <= subtotal_after(clauses, count, apartment, high)
+
+  if count > 0 {
+    subtotal_never_falls(clauses, count - 1, apartment, low, high)
+  }
+}
+
+proof fn revenue_never_falls(rules: Rules, tower: Tower, low: Rate, high: Rate) {
+  require low <= high
+  claim revenue(rules, tower, low) <= revenue(rules, tower, high)
+
+  prove every apartment in tower.apartments {
+    rules.price(apartment, low) <= rules.price(apartment, high)
+  } by {
+    subtotal_never_falls(rules.clauses, rules.clauses.size, apartment, low, high)
+  }
+
+  sum_le(tower.apartments, it => Int(rules.price(it, low)), it => Int(rules.price(it, high)))
+}
