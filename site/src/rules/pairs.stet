@@ -1,0 +1,61 @@
+// Finds the apartments that cost less than a plainly worse neighbor.
+import ./money { Price }
+import ./quote { Quote }
+import ./ranking { Ranking }
+
+// Two positions in the price list. `better` is at least as good as `worse`, and is cheaper.
+pub data Pair { better: Size, worse: Size }
+
+pub fn is_out_of_order(ranking: Ranking, better: Quote, worse: Quote) -> Bool {
+  better.price < worse.price and ranking.is_at_least_as_good(better.apartment, worse.apartment)
+}
+
+pub fn find(ranking: Ranking, quotes: [Quote]) -> List<Pair> {
+  // Every pair that's listed is out of order.
+  claim every pair in result { is_listable(ranking, quotes, pair) }
+
+  // Every pair that's out of order is listed.
+  claim every better in 0..quotes.size {
+    every worse in 0..quotes.size {
+      if is_out_of_order(ranking, quotes[better], quotes[worse]) {
+        result.has(Pair { better, worse })
+      }
+    }
+  }
+
+  // None is listed twice.
+  claim every i in 1..result.size { comes_before(result[i - 1], result[i]) }
+
+  var pairs = List<Pair>()
+  for better in 0..quotes.size {
+    for worse in 0..quotes.size {
+      if is_out_of_order(ranking, quotes[better], quotes[worse]) {
+        pairs.push(Pair { better, worse })
+      }
+    }
+  }
+
+  pairs
+}
+
+pub spec fn is_listable(ranking: Ranking, quotes: [Quote], pair: Pair) -> Bool {
+  pair.better < quotes.size
+    and pair.worse < quotes.size
+    and is_out_of_order(ranking, quotes[pair.better], quotes[pair.worse])
+}
+
+spec fn comes_before(first: Pair, second: Pair) -> Bool {
+  first.better < second.better or (first.better == second.better and first.worse < second.worse)
+}
+
+// The prices that would keep an apartment out of every pair, if no other price moved. A bound is
+// none if no neighbor sets one.
+pub data Bounds { least: Price?, most: Price? }
+
+pub fn bounds(ranking: Ranking, quotes: [Quote], at: Size) -> Bounds {
+  apartment = quotes[at].apartment
+  others = quotes.filter(quote => quote.apartment.number() != apartment.number())
+  worse = others.filter(other => ranking.is_at_least_as_good(apartment, other.apartment))
+  better = others.filter(other => ranking.is_at_least_as_good(other.apartment, apartment))
+  Bounds { least: worse.map(it => it.price).max(), most: better.map(it => it.price).min() }
+}
