@@ -1,0 +1,31 @@
+// The pairs that are out of order, each with its causes, as the page lists them.
+import ./blame { Cause }
+import ./pairs { Pair }
+import ./price_list { PriceList }
+import ./pricing { Rules }
+import ./ranking { Ranking }
+
+// `shortfall` is how much less the better apartment costs.
+pub data Flag { key pair: Pair, shortfall: Int, causes: List<Cause> }
+
+// Returns a flag for each pair, with the largest shortfall first.
+pub fn flags(rules: Rules, ranking: Ranking, list: PriceList) -> List<Flag> {
+  found = pairs.find(ranking, list.quotes).map(pair => flag_for(rules, list, pair))
+  found.sorted_by(flag => -flag.shortfall)
+}
+
+fn flag_for(rules: Rules, list: PriceList, pair: Pair) -> Flag {
+  (better, worse) = (list.quotes[pair.better], list.quotes[pair.worse])
+  causes = blame.causes(rules, list.rate, better.apartment, worse.apartment)
+  Flag { pair, shortfall: worse.price - better.price, causes }
+}
+
+// How many pairs each cause has a part in, with the most first.
+pub fn tally(flags: [Flag]) -> Map<Cause, Int> {
+  var counts = Map<Cause, Int>()
+  for flag in flags {
+    for cause in flag.causes { counts.get_or_insert(cause, 0) += 1 }
+  }
+
+  Map.of(counts.keys().sorted_by(cause => -counts[cause]), cause => (cause, counts[cause]))
+}

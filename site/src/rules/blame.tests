@@ -1,0 +1,60 @@
+import ./clause { Scope }
+import ./helpers { clause_of, flat, rules_of }
+
+// At $10,000 a square meter, the 50 of `flat` cost $500,000.
+const rate = 1_000_000
+
+const height = clause_of(:multiply(50), is_per_floor: true)
+const lucky_eight = clause_of(:add(30_000), scope: Scope { lowest: 8, highest: 8 })
+
+fn blamed(clauses: List<Clause>, better: Apartment, worse: Apartment) -> List<Cause> {
+  rules = rules_of(clauses)
+  expect rules.price(better, rate) < rules.price(worse, rate)
+  causes(rules, rate, better, worse)
+}
+
+test "a premium that only the worse apartment gets is named" {
+  expect blamed([height, lucky_eight], flat(9), flat(8)) == [:clause(2)]
+}
+
+test "a discount that only the better apartment gets is named, along with such a premium" {
+  offer = clause_of(:multiply(-300), scope: Scope { lowest: 9 })
+  expect blamed([height, offer], flat(9), flat(8)) == [:clause(2)]
+  expect blamed([lucky_eight, height, offer], flat(9), flat(8)) == [:clause(1), :clause(3)]
+}
+
+test "a percentage that both get isn't named, though it adds more to the dearer one" {
+  expect blamed([lucky_eight, clause_of(:multiply(1000))], flat(9), flat(8)) == [:clause(1)]
+}
+
+test "a balcony's premium is only named if a terrace gets less" {
+  balcony = clause_of(:add(10_000), scope: Scope { balconies: [:balcony] })
+  terrace = clause_of(:add(15_000), scope: Scope { balconies: [:terrace] })
+  (better, worse) = (flat(9, balcony: :terrace), flat(8, balcony: :balcony))
+  expect blamed([balcony, terrace, lucky_eight], better, worse) == [:clause(3)]
+  expect blamed([balcony, lucky_eight], better, worse) == [:clause(1), :clause(2)]
+}
+
+test "a discount that takes two features together is named" {
+  offer = clause_of(:add(-9000), scope: Scope { lowest: 9, outlooks: [:park] })
+  expect blamed([height, offer], flat(9, outlook: :park), flat(8)) == [:clause(2)]
+}
+
+test "a held price is named if it strays toward the fault" {
+  expect blamed([height], flat(9, status: :sold(400_000)), flat(8)) == [:sold_price]
+  expect blamed([height], flat(9), flat(8, status: :fixed(600_000))) == [:fixed_price]
+  expect blamed([lucky_eight], flat(9, status: :sold(510_000)), flat(8)) == [:clause(1)]
+  expect blamed([lucky_eight], flat(9), flat(8, status: :sold(510_000))) == [:clause(1)]
+  expect blamed([lucky_eight], flat(9, status: :sold(490_000)), flat(8))
+    == [:clause(1), :sold_price]
+}
+
+test "no clause is named when both prices are held" {
+  (better, worse) = (flat(9, status: :sold(500_000)), flat(8, status: :fixed(530_000)))
+  expect blamed([lucky_eight], better, worse) == [:sold_price, :fixed_price]
+  expect blamed([lucky_eight], better, flat(8, status: :sold(530_000))) == [:sold_price]
+}
+
+test "a larger area is named when it isn't ranked" {
+  expect blamed([height], flat(9), flat(8, area: 60)) == [:area]
+}
