@@ -1,5 +1,6 @@
 // The tower's apartments. Only the functions here can change one, and none of them can change the
 // price of one that's sold.
+import json { Json }
 import ./apartment { Apartment, Features, Status }
 
 pub const max_apartments = 1000
@@ -8,6 +9,8 @@ pub type Tower { pub readonly apartments: List<Apartment> }
   where 1 <= apartments.size <= max_apartments
   // They're in order, so no two have the same number.
   claim every i in 1..@apartments.size { @apartments[i - 1].number() < @apartments[i].number() }
+
+pub Tower is Json
 
 pub type Unbuildable = empty | too_many | repeated(number: Int)
 

@@ -1,0 +1,42 @@
+import ./helpers { clause_of, flat, rules_of }
+import ./sample
+
+test "a project reads back as it was saved" {
+  expect json.try_decode<Project>(json.encode(sample.project())) == sample.project()
+}
+
+test "a saved project that breaks a rule isn't read" {
+  rules = rules_of([clause_of(:add(5)), clause_of(:add(6))])
+  saved = json.encode(Project { name: "", tower: Tower([flat(1), flat(2)]), rules })
+  expect json.try_decode<Project>(saved) is not none
+  for (good, bad) in [
+    (`"id":2`, `"id":1`),
+    (`"floor":2`, `"floor":1`),
+    (`"step":1`, `"step":0`),
+    (`"park"`, `"wall"`),
+  ] {
+    expect json.try_decode<Project>(saved.replace(good, bad)) is none
+  }
+}
+
+test "a new clause gets an id that no other has" {
+  var rules = rules_of([clause_of(:add(5)), clause_of(:add(6))])
+  remove_clause(edit rules, 1)
+  expect add_clause(edit rules, rules.clauses[0]) == 1
+  expect add_clause(edit rules, rules.clauses[0]) == 3
+  expect rules.clauses.map(it => it.id) == [2, 1, 3]
+}
+
+test "there's a limit to the clauses" {
+  var rules = rules_of(List.filled(max_clauses - 1, clause_of(:add(5))))
+  expect add_clause(edit rules, clause_of(:add(6))) is not none
+  expect add_clause(edit rules, clause_of(:add(6))) is none
+}
+
+test "a change to a clause that has gone is dropped" {
+  var rules = rules_of([clause_of(:add(5))])
+  replace_clause(edit rules, Clause { ..clause_of(:add(6)), id: 7 })
+  expect rules == rules_of([clause_of(:add(5))])
+}
+
+expect sample.project().tower.apartments.size == 300
