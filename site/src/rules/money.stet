@@ -23,7 +23,7 @@ pub fn percent(hundredths: Int) -> Text {
   "{plus(hundredths)}{minus(hundredths)}{from_hundredths(hundredths.abs())}%"
 }
 
-// As in "842k" or "1.24m", for where there's little room.
+// As in "842k" or "12.4m", for where there's little room.
 pub fn short(amount: Int) -> Text {
   size = amount.abs()
   if size < 1000 { return "{minus(amount)}{size}" }
@@ -31,7 +31,10 @@ pub fn short(amount: Int) -> Text {
     return "{minus(amount)}{from_hundredths((size + 50) / 100 * 10)}k"
   }
 
-  if size < 999_500 { return "{minus(amount)}{(size + 500) / 1000}k" }
+  if size < 9_999_500 {
+    return "{minus(amount)}{((size + 500) / 1000).with_commas()}k"
+  }
+
   "{minus(amount)}{from_hundredths((size + 5000) / 10_000)}m"
 }
 

@@ -4,8 +4,8 @@ expect rate(984_207) == "$9,842.07"
 expect [percent(60), percent(-500), percent(1205), percent(0)] == ["+0.6%", "−5%", "+12.05%", "0%"]
 
 test "a short amount is rounded to what fits" {
-  expect [999, 1000, -12_449, 99_950, 842_499, 999_500, 1_235_000].map(short)
-    == ["999", "1k", "−12.4k", "100k", "842k", "1m", "1.24m"]
+  expect [999, 1000, -12_449, 99_950, 842_499, 999_500, 12_345_000].map(short)
+    == ["999", "1k", "−12.4k", "100k", "842k", "1,000k", "12.35m"]
 }
 
 test "dollars are read as people write them" {

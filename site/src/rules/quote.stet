@@ -93,3 +93,9 @@ pub fn Quote.has_hit_a_limit(self) -> Bool {
 
   false
 }
+
+// To the nearest dollar.
+pub fn Quote.per_m2(self) -> Int {
+  area = @apartment.features.area
+  (@price + area / 2) / area
+}

@@ -12,7 +12,7 @@ pub fn project() -> Project {
   Project {
     name: "Meridian Quay",
     tower: tower(),
-    rules: Rules { clauses, target: 265_000_000, step: 500 },
+    rules: Rules { clauses, target: 268_000_000, step: 500 },
   }
 }
 
@@ -101,7 +101,7 @@ fn features(floor: Floor, door: Door) -> Features {
 }
 
 table plan(floor: Floor, door: Door) -> (Layout, Area) {
-  30..=31 | _       => (:penthouse, 140)
+  30..=31 | _       => (:penthouse, 169)
   _       | 1 or 12 => (:studio, 38)
   _       | 2 or 11 => (:one_bed, 52)
   _       | 3 or 10 => (:two_bed, 78)
@@ -155,7 +155,7 @@ table status(number: Int) -> Status {
   2603 => :fixed(929_000)
   2707 => :sold(1_081_000)
   2909 => :sold(678_000)
-  3105 => :sold(1_900_000)
-  3108 => :fixed(1_900_000)
+  3105 => :sold(2_275_000)
+  3108 => :fixed(2_275_000)
   else => :open
 }

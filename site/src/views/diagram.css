@@ -1,0 +1,129 @@
+.diagram {
+  display: flex;
+  flex-direction: column;
+  height: 100%;
+}
+
+.diagram-bar,
+.marks {
+  display: flex;
+  flex-wrap: wrap;
+  align-items: center;
+  gap: 0.4rem 1.1rem;
+  margin: 0;
+  padding: 0.5rem 1rem;
+  font-size: 0.8125rem;
+  color: var(--muted-foreground);
+  list-style: none;
+}
+
+.diagram-bar {
+  justify-content: space-between;
+  min-height: 3rem;
+}
+
+.marks { justify-content: center; }
+
+.marks li,
+.legend,
+.legend li {
+  display: flex;
+  align-items: center;
+  gap: 0.35rem;
+  margin: 0;
+  padding: 0;
+}
+
+.legend { flex-wrap: wrap; gap: 0.2rem 0.8rem; }
+.legend i, .mark { position: relative; width: 1rem; height: 0.8rem; background-color: var(--tone); }
+.legend.ramp { gap: 0; }
+.legend.ramp li:first-child { flex-direction: row-reverse; }
+.mark { --tone: #a9d2bd; --tone-ink: #14302f; }
+
+/* The tones run from sand to deep water, and are the same in dark mode. */
+.tone-0 { --tone: #f7efd2; }
+.tone-1 { --tone: #e5e9c4; }
+.tone-2 { --tone: #c9dfbd; }
+.tone-3 { --tone: #a6d2ba; }
+.tone-4 { --tone: #80c1b8; }
+.tone-5 { --tone: #5cacb5; }
+.tone-6 { --tone: #2b7c9b; --tone-ink: white; }
+.tone-7 { --tone: #28658f; --tone-ink: white; }
+.tone-8 { --tone: #274d7d; --tone-ink: white; }
+.tone-9 { --tone: #223463; --tone-ink: white; }
+
+.sky {
+  display: grid;
+  flex: 1 0 auto;
+  padding: 1.75rem 1.25rem 0 0.25rem;
+  border-bottom: 5px solid var(--concrete);
+  background: linear-gradient(light-dark(#d9e9f4, #0f1a2b), light-dark(#fbf3e4, #2a2b36));
+}
+
+.building {
+  display: grid;
+  grid-template-columns: 1.9rem 1fr;
+  align-self: end;
+  justify-self: center;
+  width: min(100%, 54rem);
+  height: 100%;
+  min-height: calc(var(--floors) * 1.1rem);
+  max-height: calc(var(--floors) * 3rem);
+}
+
+.floor-numbers {
+  display: grid;
+  grid-auto-rows: 1fr;
+  align-items: center;
+  margin: 0;
+  padding: 0 0.5rem 0 0;
+  font-size: 0.625rem;
+  line-height: 1;
+  text-align: end;
+  color: var(--muted-foreground);
+  list-style: none;
+}
+
+.floor-numbers li { margin: 0; }
+.facade { position: relative; --tone-ink: #14302f; }
+
+.cell {
+  position: absolute;
+  display: grid;
+  place-items: center;
+  min-width: 0;
+  min-height: 0;
+  padding: 0;
+  border: 0;
+  border-radius: 0;
+  box-shadow: 0 0 0 0.5px var(--concrete), inset 0 0 0 0.5px var(--concrete);
+  background-color: var(--tone);
+  color: var(--tone-ink);
+  font-size: 0.6875rem;
+  font-variant-numeric: tabular-nums;
+  line-height: 1;
+  container-type: inline-size;
+  transition: background-color 250ms;
+}
+
+@container (width < 2.1rem) {
+  .cell span { display: none; }
+}
+
+.sold {
+  --stripe: color-mix(in srgb, var(--tone-ink) 28%, transparent);
+  background-image: repeating-linear-gradient(135deg, var(--stripe) 0 1.5px, transparent 1.5px 5px);
+}
+
+.fixed::before {
+  content: "";
+  position: absolute;
+  inset: 0 auto auto 0;
+  border: 0.3rem solid transparent;
+  border-top-color: var(--tone-ink);
+  border-left-color: var(--tone-ink);
+}
+
+@media (width < 72rem) {
+  .building { min-height: calc(var(--floors) * 1.5rem); }
+}

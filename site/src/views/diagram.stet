@@ -1,0 +1,65 @@
+// The tower, with each apartment colored and priced.
+import ../rules/elevation { Elevation, Frame }
+import ../rules/money
+import ../rules/quote { Quote }
+import ../rules/shading { Shading, Swatch }
+import ../work
+
+var coloring = Shading.per_m2
+
+live elevation = Elevation(work.tower)
+live shades = @coloring.shade(work.ranking, work.prices.quotes)
+
+pub view Diagram() {
+  <div class="diagram">
+    <div class="diagram-bar">
+      <label class="inline">
+        "Color by"
+        <select value={edit @coloring}>
+          for choice in Shading.all { <option value={choice.name}>{choice.label}</option> }
+        </select>
+      </label>
+      <Legend swatches={@shades.legend}/>
+    </div>
+    <div class="sky">
+      <div class="building" style.--floors="{@elevation.floors.size}">
+        <ol class="floor-numbers" aria-hidden="true">
+          for floor in @elevation.floors { <li>"{floor}"</li> }
+        </ol>
+        <div class="facade" role="group" aria-label="Apartments">
+          for at, quote in work.prices.quotes key quote.apartment.number() {
+            <Cell quote={quote} frame={@elevation.frames[at]} tone={@shades.tones[at]}/>
+          }
+        </div>
+      </div>
+    </div>
+    <ul class="marks">
+      <li><i class="mark sold"></i>"Sold"</li>
+      <li><i class="mark fixed"></i>"Fixed by hand"</li>
+    </ul>
+  </div>
+}
+
+view Cell(quote: Quote, frame: Frame, tone: Int) {
+  live number = quote.apartment.number()
+
+  <button
+    id="apartment-{@number}"
+    class="plain cell tone-{tone}"
+    class.sold={quote.apartment.status is :sold(_)}
+    class.fixed={quote.apartment.status is :fixed(_)}
+    aria-label="{@number}, {money.dollars(quote.price)}, {quote.apartment.status.label()}"
+    style.left="{frame.left}%"
+    style.top="{frame.top}%"
+    style.width="{frame.width}%"
+    style.height="{frame.height}%"
+  >
+    <span>{money.short(quote.price)}</span>
+  </button>
+}
+
+view Legend(swatches: [Swatch]) {
+  <ul class="legend" class.ramp={swatches.size == shading.tone_count} aria-label="Colors">
+    for swatch in swatches { <li><i class="tone-{swatch.tone}"></i>{swatch.label}</li> }
+  </ul>
+}

@@ -1,0 +1,49 @@
+// A tower that's small enough to price by hand, for the page tests.
+import json
+import test_tabs { BrowserTab, css, open_tab }
+import ../rules/clause { Clause, Scope }
+import ../rules/helpers { flat }
+import ../rules/pricing { Rules }
+import ../rules/project { Project }
+import ../rules/tower { Tower }
+
+// At $10,000 a square meter, the prices are these.
+//
+//     301  $500,000                     302  $800,000 + 10% = $880,000
+//     201  $500,000 + $20,000           202  $800,000 + 10% + $20,000 = $900,000
+//     101  sold for $450,000            102  $800,000 + 10% = $880,000
+pub fn small_project() -> Project {
+  var apartments = [flat(1, noise: :loud, status: :sold(450_000)), flat(2), flat(3)].list()
+  for floor in 1..=3 {
+    apartments.push(
+      flat(floor, door: 2, area: 80, layout: :two_bed, outlook: :park, balcony: :balcony)
+    )
+  }
+
+  clauses: List<Clause> = [
+    Clause { id: 1, name: "Park", effect: :multiply(1000), scope: Scope { outlooks: [:park] } },
+    Clause {
+      id: 2,
+      name: "Lucky two",
+      effect: :add(20_000),
+      scope: Scope { lowest: 2, highest: 2 },
+    },
+  ]
+  Project {
+    name: "Small",
+    tower: Tower(apartments),
+    rules: Rules { clauses, target: 4_130_000, step: 1000 },
+  }
+}
+
+pub fn open_project(project: Project) -> BrowserTab {
+  tab = open_tab("/")
+  tab.store(:local, "project", json.encode(project))
+  tab.reload()
+  tab
+}
+
+pub fn open_small() -> BrowserTab { open_project(small_project()) }
+
+// What the diagram's cells say, in order of their numbers.
+pub fn cells(tab: BrowserTab) -> Text { tab.texts(css(".cell")).join(" ") }
