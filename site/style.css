@@ -5,8 +5,8 @@
 :root {
   --font-size: 14px;
   --font-heading: "Iowan Old Style", "Palatino Linotype", Palatino, Georgia, "Liberation Serif", serif;
-  --concrete: light-dark(#39464f, #0b0f14);
-  --flag: light-dark(#d5341b, #ff6b4d);
+  --concrete: #33404a;
+  --flag: #e0371d;
 }
 
 .app {
@@ -24,11 +24,16 @@
 }
 
 .top > svg { width: 1.35rem; height: 1.35rem; color: var(--primary-text); }
+.top .row { --gap: 0.25rem; flex-wrap: nowrap; margin-inline-start: auto; }
 .top h1 { margin: 0; font-size: 1.2rem; white-space: nowrap; }
 
+main { display: flex; flex: 1; flex-direction: column; min-height: 0; }
+.banner { margin: 0; border-radius: 0; }
 .desk { display: grid; flex: 1; min-height: 0; }
 .pane { min-width: 0; }
 
+.number-field { display: grid; align-content: start; gap: 0.25rem; }
+.number-field input { width: 100%; min-width: 0; }
 label.inline { display: flex; align-items: center; gap: 0.5rem; white-space: nowrap; }
 
 @media screen and (width >= 72rem) {

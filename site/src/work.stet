@@ -1,14 +1,46 @@
 // The project that's open, and all that follows from it. It's saved in the browser at each change.
 import storage
+import extra/undo
 import ./rules/audit
 import ./rules/price_list { PriceList }
+import ./rules/pricing { Rules }
+import ./rules/project { Project }
 import ./rules/sample
 
-live store = storage.slot("project", sample.project())
+var history = undo.History<Project>.new(max_steps: 200)
 
-pub live project = @store.value
-pub live tower = @project.tower
-pub live rules = @project.rules
-pub live ranking = @project.ranking
+// Undo mustn't take back what another tab has done, which may be a sale.
+live store = storage.slot("project", sample.project(), on.outside_change: @history.clear())
+
+pub live current = @store.value
+pub live tower = @current.tower
+pub live rules = @current.rules
+pub live ranking = @current.ranking
 pub live prices = PriceList(@rules, @tower)
 pub live flags = audit.flags(@rules, @ranking, @prices)
+
+pub live can_undo = @history.can_undo()
+pub live can_redo = @history.can_redo()
+
+// Makes a change to the newest saved project, as one step for Undo.
+fn change(make_change: pure fn(edit Project)) {
+  @store.read_again()
+  before = copy @current
+  @store.change(make_change)
+  if @current != before { @history.record(before) }
+}
+
+// This can't reach the tower, which is where sold and fixed prices are kept.
+pub fn change_rules(make_change: pure fn(edit Rules)) { change(it => make_change(edit it.rules)) }
+
+pub fn undo_change() {
+  @store.read_again()
+  var restored = copy @current
+  if @history.undo(edit restored) { @store.set(restored) }
+}
+
+pub fn redo_change() {
+  @store.read_again()
+  var restored = copy @current
+  if @history.redo(edit restored) { @store.set(restored) }
+}

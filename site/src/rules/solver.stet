@@ -38,7 +38,9 @@ pub fn solve(rules: Rules, tower: Tower) -> Rate {
     revenue_never_falls(rules, tower, high, other)
   }
 
-  if miss(rules, tower, low) < miss(rules, tower, high) { low } else { high }
+  // In a tie, the lowest rate that meets the target wins.
+  is_low_enough = revenue(rules, tower, low) >= rules.target
+  if is_low_enough or miss(rules, tower, low) < miss(rules, tower, high) { low } else { high }
 }
 
 // How far the revenue is from the target, either way.

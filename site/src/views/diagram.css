@@ -57,7 +57,7 @@
   flex: 1 0 auto;
   padding: 1.75rem 1.25rem 0 0.25rem;
   border-bottom: 5px solid var(--concrete);
-  background: linear-gradient(light-dark(#d9e9f4, #0f1a2b), light-dark(#fbf3e4, #2a2b36));
+  background: linear-gradient(#4d9bd633, #f0b45a22);
 }
 
 .building {
@@ -99,16 +99,13 @@
   box-shadow: 0 0 0 0.5px var(--concrete), inset 0 0 0 0.5px var(--concrete);
   background-color: var(--tone);
   color: var(--tone-ink);
-  font-size: 0.6875rem;
   font-variant-numeric: tabular-nums;
   line-height: 1;
   container-type: inline-size;
   transition: background-color 250ms;
 }
 
-@container (width < 2.1rem) {
-  .cell span { display: none; }
-}
+.cell span { font-size: min(0.6875rem, 28cqw); white-space: nowrap; }
 
 .sold {
   --stripe: color-mix(in srgb, var(--tone-ink) 28%, transparent);

@@ -47,3 +47,8 @@ pub fn open_small() -> BrowserTab { open_project(small_project()) }
 
 // What the diagram's cells say, in order of their numbers.
 pub fn cells(tab: BrowserTab) -> Text { tab.texts(css(".cell")).join(" ") }
+
+pub fn enter(tab: BrowserTab, field: Str, text: Str) {
+  tab.type(field, text)
+  tab.press("enter")
+}

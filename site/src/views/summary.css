@@ -1,0 +1,40 @@
+.summary {
+  display: flex;
+  flex-wrap: wrap;
+  align-items: start;
+  gap: 0.75rem 2.5rem;
+  padding: 0.65rem 1rem 0.75rem;
+  border-bottom: 1px solid var(--border);
+  background: var(--card);
+}
+
+.inputs {
+  display: grid;
+  grid-template-columns: minmax(0, 1fr) 7.5rem;
+  align-items: start;
+  gap: 0.75rem;
+  width: min(100%, 21rem);
+}
+
+.inputs :global(input) { font-weight: 600; }
+
+dl {
+  display: flex;
+  flex: 1 1 36rem;
+  flex-wrap: wrap;
+  gap: 0.6rem 1.5rem;
+  margin: 0;
+}
+
+dl > div { flex: 1 1 9rem; }
+dt, dd { margin: 0; font-size: 0.8125rem; font-weight: 400; color: var(--muted-foreground); }
+
+dt + dd {
+  font-size: 1.55rem;
+  font-weight: 600;
+  font-variant-numeric: tabular-nums;
+  line-height: 1.2;
+  color: var(--foreground);
+}
+
+.out-of-reach dd { color: var(--destructive); }

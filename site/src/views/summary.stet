@@ -1,0 +1,75 @@
+// The revenue target, the base rate that meets it, and the gap that's left.
+import ../rules/money
+import ../rules/price_list { Fit }
+import ../rules/pricing { Step, max_target }
+import ../rules/quote { Quote }
+import ../work
+import ./number_field { NumberField }
+
+table explanation(fit: Fit) -> Str {
+  :exact           => "The prices add up to the target exactly"
+  :rounding        => "Left by rounding. No base rate comes closer"
+  :target_too_low  => "Held prices and premiums alone pass the target"
+  :target_too_high => "No base rate reaches the target"
+  :nothing_open    => "Every price is sold or fixed"
+}
+
+fn count_statuses(quotes: [Quote]) -> Text {
+  sold = quotes.count(it => it.apartment.status is :sold(_))
+  fixed = quotes.count(it => it.apartment.status is :fixed(_))
+  "{quotes.size - sold - fixed} open, {sold} sold, {fixed} fixed"
+}
+
+fn describe_gap(gap: Int) -> Text {
+  if gap == 0 { return "None" }
+  "{money.dollars(gap.abs())} {if gap > 0 { "over" } else { "short" }}"
+}
+
+pub view Summary() {
+  live prices = work.prices
+  live at_a_limit =
+    @prices.quotes.count(it => it.apartment.status is :open and it.has_hit_a_limit())
+
+  <section class="summary" aria-label="Revenue">
+    <div class="inputs">
+      <NumberField
+        label="Revenue target"
+        number={work.rules.target}
+        unit={:dollars}
+        least={1}
+        most={max_target}
+        on.set={work.change_rules(it => it.target = value)}
+      />
+      <label>
+        "Round prices to"
+        <select value={work.rules.step} on.change={work.change_rules(it => it.step = value)}>
+          for step in pricing.steps { <option value="{step}">{money.dollars(step)}</option> }
+        </select>
+      </label>
+    </div>
+    <dl>
+      <div id="rate">
+        <dt>"Base rate"</dt>
+        <dd>
+          if @prices.fit is :nothing_open { "None" } else { {money.rate(@prices.rate)} }
+        </dd>
+        <dd>"for each m², before premiums"</dd>
+      </div>
+      <div id="total">
+        <dt>"Price list total"</dt>
+        <dd>{money.dollars(@prices.total)}</dd>
+        <dd>{count_statuses(@prices.quotes)}</dd>
+      </div>
+      <div id="gap" class.out-of-reach={@prices.fit is not :exact | :rounding}>
+        <dt>"Gap from target"</dt>
+        <dd>{describe_gap(@prices.gap)}</dd>
+        <dd>{explanation(@prices.fit)}</dd>
+      </div>
+    </dl>
+  </section>
+  if @at_a_limit > 0 {
+    <p class="alert warning banner" role="alert">
+      "{@at_a_limit.with_noun("open price")} ran into $0 or {money.dollars(money.max_price)} and stopped there. Check the target and the clauses."
+    </p>
+  }
+}

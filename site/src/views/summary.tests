@@ -1,0 +1,76 @@
+import test_tabs { BrowserTab, css, open_tab, role }
+import ./helpers { cells, enter, open_small }
+
+with test_tabs
+
+fn figure(tab: BrowserTab, id: Str) -> List<Text> { tab.texts(css("#{id} dd")) }
+
+test "a new target moves the base rate and the open prices, but not the sold one" {
+  tab = open_small()
+  expect figure(tab, "total") == ["$4,130,000", "5 open, 1 sold, 0 fixed"]
+  tab.type("Round prices to", "$1")
+  expect figure(tab, "rate")[0] == "$10,000.00"
+
+  // With the park's premium, the open apartments count as 364 m².
+  enter(tab, "Revenue target", "4.494m")
+  expect tab.value("Revenue target") == "$4,494,000"
+  expect figure(tab, "rate")[0] == "$11,000.00"
+  expect cells(tab) == "450k 968k 570k 988k 550k 968k"
+  expect figure(tab, "gap") == ["None", "The prices add up to the target exactly"]
+}
+
+test "the gap that rounding leaves is shown, with its direction" {
+  tab = open_small()
+  enter(tab, "Revenue target", "4,130,300")
+  expect figure(tab, "total")[0] == "$4,130,000"
+  expect figure(tab, "gap") == ["$300 short", "Left by rounding. No base rate comes closer"]
+  enter(tab, "Revenue target", "4,129,600")
+  expect figure(tab, "gap")[0] == "$400 over"
+}
+
+test "a target that's out of reach says so" {
+  tab = open_small()
+  expect tab.count(role(:alert)) == 0
+
+  // The sale, the two $20,000 premiums and three prices of one step come to $493,000.
+  enter(tab, "Revenue target", "400k")
+  expect figure(tab, "gap") == ["$93,000 over", "Held prices and premiums alone pass the target"]
+  expect tab.has_text(role(:alert), "5 open prices ran into $0")
+  enter(tab, "Revenue target", "400m")
+  expect figure(tab, "gap") == ["$35,510,000 short", "No base rate reaches the target"]
+}
+
+test "a target that can't be read is refused, with the reason" {
+  tab = open_small()
+  for text in ["lots", "0", "-4m", "4,5m", "1001b"] {
+    enter(tab, "Revenue target", text)
+    expect tab.texts(role(:alert))
+      == ["“{text}” wasn't used. Enter whole dollars from $1 to $1,000,000,000,000."]
+    expect tab.value("Revenue target") == "$4,130,000" and tab.is_disabled("Undo")
+  }
+
+  enter(tab, "Revenue target", "5m")
+  expect tab.count(role(:alert)) == 0
+}
+
+test "changes can be undone and redone, and outlast a reload" {
+  tab = open_small()
+  enter(tab, "Revenue target", "5m")
+  enter(tab, "Revenue target", "6m")
+  enter(tab, "Revenue target", "6,000,000")
+  tab.click("Undo")
+  expect tab.value("Revenue target") == "$5,000,000"
+  tab.press("control+z")
+  expect tab.value("Revenue target") == "$4,130,000" and tab.is_disabled("Undo")
+  tab.click("Redo")
+  tab.reload()
+  expect tab.value("Revenue target") == "$5,000,000"
+}
+
+test "Undo can't take back what another tab did" {
+  tab = open_small()
+  other = open_tab("/")
+  enter(tab, "Revenue target", "5m")
+  enter(other, "Revenue target", "6m")
+  expect tab.value("Revenue target") == "$6,000,000" and tab.is_disabled("Undo")
+}
