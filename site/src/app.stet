@@ -1,6 +1,10 @@
 // Prices a tower's apartments by rules, and finds those that cost less than a worse neighbor.
 import widgets/shortcuts { Command }
+import widgets/toasts { ToastList }
 import widgets/tooltips { Tooltips }
+import ./focus
+import ./views/clause_editor { ClauseEditor }
+import ./views/clause_list { ClauseList }
 import ./views/diagram { Diagram }
 import ./views/summary { Summary }
 import ./views/top_bar { TopBar }
@@ -28,9 +32,20 @@ view Page() {
     <main>
       <Summary/>
       <div class="desk">
+        <section class="pane left" aria-label="Rules"><RulesPane/></section>
         <section class="pane middle" aria-label="Tower"><Diagram/></section>
       </div>
     </main>
+    <ToastList/>
     <Tooltips/>
   </div>
+}
+
+view RulesPane() {
+  if focus.clause_at is some(at) {
+    edited = work.rules.clauses[at]
+    <ClauseEditor key={edited.id} edited={edited} at={at}/>
+  } else {
+    <ClauseList/>
+  }
 }

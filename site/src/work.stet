@@ -2,6 +2,7 @@
 import storage
 import extra/undo
 import ./rules/audit
+import ./rules/clause { Clause }
 import ./rules/price_list { PriceList }
 import ./rules/pricing { Rules }
 import ./rules/project { Project }
@@ -23,15 +24,26 @@ pub live can_undo = @history.can_undo()
 pub live can_redo = @history.can_redo()
 
 // Makes a change to the newest saved project, as one step for Undo.
-fn change(make_change: pure fn(edit Project)) {
+fn change<R: Owned>(make_change: pure fn(edit Project) -> R) -> R {
   @store.read_again()
   before = copy @current
-  @store.change(make_change)
+  outcome = @store.change(make_change)
   if @current != before { @history.record(before) }
+  outcome
 }
 
 // This can't reach the tower, which is where sold and fixed prices are kept.
 pub fn change_rules(make_change: pure fn(edit Rules)) { change(it => make_change(edit it.rules)) }
+
+pub fn add_clause(clause: Clause) -> Int? {
+  change(it => project.add_clause(edit it.rules, clause))
+}
+
+pub fn change_clause(id: Int, make_change: pure fn(edit Clause)) {
+  change_rules(it => project.change_clause(edit it, id, make_change))
+}
+
+pub fn remove_clause(id: Int) { change_rules(it => project.remove_clause(edit it, id)) }
 
 pub fn undo_change() {
   @store.read_again()

@@ -26,8 +26,8 @@ pub fn add_clause(edit rules: Rules, clause: Clause) -> Int? {
 }
 
 // Does nothing if the clause has gone.
-pub fn replace_clause(edit rules: Rules, clause: Clause) {
-  if rules.clauses.find_where(it => it.id == clause.id) is some(at) { rules.clauses[at] = clause }
+pub fn change_clause(edit rules: Rules, id: Int, make_change: pure fn(edit Clause)) {
+  if edit rules.clauses.first_where(it => it.id == id) is some(found) { make_change(edit found) }
 }
 
 pub fn remove_clause(edit rules: Rules, id: Int) { rules.clauses.retain(it => it.id != id) }

@@ -35,7 +35,7 @@ test "there's a limit to the clauses" {
 
 test "a change to a clause that has gone is dropped" {
   var rules = rules_of([clause_of(:add(5))])
-  replace_clause(edit rules, Clause { ..clause_of(:add(6)), id: 7 })
+  change_clause(edit rules, 7, it => it.is_on = false)
   expect rules == rules_of([clause_of(:add(5))])
 }
 

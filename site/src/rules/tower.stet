@@ -1,7 +1,7 @@
 // The tower's apartments. Only the functions here can change one, and none of them can change the
 // price of one that's sold.
 import json { Json }
-import ./apartment { Apartment, Features, Status }
+import ./apartment { Apartment, Features, Floor, Status }
 
 pub const max_apartments = 1000
 
@@ -27,6 +27,8 @@ pub fn Tower.new(take apartments: List<Apartment>) -> Tower {
 
   Tower { apartments }
 }
+
+pub fn Tower.top_floor(self) -> Floor { @apartments[@apartments.size - 1].floor }
 
 pub fn Tower.position_of(self, number: Int) -> Size? {
   @apartments.find_where(it => it.number() == number)

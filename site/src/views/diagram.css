@@ -53,11 +53,24 @@
 .tone-9 { --tone: #223463; --tone-ink: white; }
 
 .sky {
+  position: relative;
   display: grid;
   flex: 1 0 auto;
   padding: 1.75rem 1.25rem 0 0.25rem;
   border-bottom: 5px solid var(--concrete);
   background: linear-gradient(#4d9bd633, #f0b45a22);
+}
+
+.caption {
+  position: absolute;
+  inset: 0.3rem 1rem auto;
+  margin: 0;
+  overflow: hidden;
+  font-size: 0.8125rem;
+  font-weight: 600;
+  text-align: center;
+  text-overflow: ellipsis;
+  white-space: nowrap;
 }
 
 .building {
@@ -102,10 +115,12 @@
   font-variant-numeric: tabular-nums;
   line-height: 1;
   container-type: inline-size;
-  transition: background-color 250ms;
+  transition: background-color 250ms, opacity 150ms;
 }
 
 .cell span { font-size: min(0.6875rem, 28cqw); white-space: nowrap; }
+
+.cell.dim { opacity: 0.25; }
 
 .sold {
   --stripe: color-mix(in srgb, var(--tone-ink) 28%, transparent);

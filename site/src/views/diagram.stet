@@ -1,4 +1,5 @@
 // The tower, with each apartment colored and priced.
+import ../focus
 import ../rules/elevation { Elevation, Frame }
 import ../rules/money
 import ../rules/quote { Quote }
@@ -22,6 +23,9 @@ pub view Diagram() {
       <Legend swatches={@shades.legend}/>
     </div>
     <div class="sky">
+      if focus.clause_at is some(at) {
+        <p class="caption">"What “{work.rules.clauses[at].name}” does to each price"</p>
+      }
       <div class="building" style.--floors="{@elevation.floors.size}">
         <ol class="floor-numbers" aria-hidden="true">
           for floor in @elevation.floors { <li>"{floor}"</li> }
@@ -40,12 +44,22 @@ pub view Diagram() {
   </div>
 }
 
+// While a clause is open, a cell shows what that adds, and is blank if it isn't covered.
+fn label_for(quote: Quote, clause_at: Size?) -> Text {
+  at = clause_at else return money.short(quote.price)
+  amount = quote.amount_from(:clause(at)) else return ""
+  if quote.apartment.status is not :open { return quote.apartment.status.label() }
+  if amount > 0 { "+{money.short(amount)}" } else { money.short(amount) }
+}
+
 view Cell(quote: Quote, frame: Frame, tone: Int) {
   live number = quote.apartment.number()
+  live label = label_for(quote, focus.clause_at)
 
   <button
     id="apartment-{@number}"
     class="plain cell tone-{tone}"
+    class.dim={@label == ""}
     class.sold={quote.apartment.status is :sold(_)}
     class.fixed={quote.apartment.status is :fixed(_)}
     aria-label="{@number}, {money.dollars(quote.price)}, {quote.apartment.status.label()}"
@@ -54,7 +68,7 @@ view Cell(quote: Quote, frame: Frame, tone: Int) {
     style.width="{frame.width}%"
     style.height="{frame.height}%"
   >
-    <span>{money.short(quote.price)}</span>
+    <span>{@label}</span>
   </button>
 }
 

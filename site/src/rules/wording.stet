@@ -1,0 +1,41 @@
+// Clauses, put into words.
+import ./apartment { max_floor }
+import ./clause { Clause, Effect, Scope }
+import ./money
+
+// As in "+0.6%" or "+$30/m²".
+pub fn effect(effect: Effect) -> Text {
+  match effect {
+    :add(sum) => money.signed(sum)
+    :add_per_m2(sum) => "{money.signed(sum)}/m²"
+    :multiply(percent) => money.percent(percent)
+  }
+}
+
+pub fn floors(scope: Scope) -> Text {
+  if scope.lowest == scope.highest { return "Floor {scope.lowest}" }
+  if scope.highest < max_floor { return "Floors {scope.lowest}–{scope.highest}" }
+  if scope.lowest > 1 { "Floor {scope.lowest} and up" } else { "Every floor" }
+}
+
+// As in "Floors 20–22 · Park or Harbor · 2 bed".
+pub fn scope(scope: Scope) -> Text {
+  conditions = [
+    if scope.lowest == 1 and scope.highest == max_floor { Text() } else { floors(scope) },
+    scope.outlooks.map(it => it.label).join(" or "),
+    scope.balconies.map(it => it.label).join(" or "),
+    scope.noises.map(it => it.label).join(" or "),
+    scope.layouts.map(it => it.label).join(" or "),
+  ].filter(it => it != "")
+  if conditions.is_empty() { "Every apartment" } else { conditions.join(" · ") }
+}
+
+expect [Effect.add(-500), :add_per_m2(30), :multiply(60)].map(it => effect(it))
+  == ["−$500", "+$30/m²", "+0.6%"]
+
+expect scope(Scope {}) == "Every apartment"
+expect scope(Scope { lowest: 8, highest: 8, noises: [:loud] }) == "Floor 8 · Loud"
+expect scope(Scope { lowest: 2, balconies: [:terrace] }) == "Floor 2 and up · Terrace"
+
+expect scope(Scope { highest: 4, outlooks: [:park, :harbor], layouts: [:two_bed] })
+  == "Floors 1–4 · Park or Harbor · 2 bed"

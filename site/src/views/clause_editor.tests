@@ -1,0 +1,101 @@
+import test_tabs { BrowserTab, css, role }
+import ./helpers { cells, enter, open_small }
+
+with test_tabs
+
+fn editing(name: Str) -> BrowserTab {
+  tab = open_small()
+  tab.type("Round prices to", "$1")
+  tab.click("Edit {name}")
+  tab
+}
+
+fn reach(tab: BrowserTab) -> Text { tab.texts(css(".reach"))[0] }
+
+test "the diagram shows what the open clause adds to each apartment" {
+  tab = editing("Park")
+  expect cells(tab) == " +80k  +80k  +80k"
+  expect reach(tab) == "Covers 3 apartments, and is worth +$240,000 across 3 open prices."
+  tab.click("All clauses")
+  expect cells(tab) == "450k 880k 520k 900k 500k 880k"
+  expect tab.is_focused("Edit Park")
+}
+
+test "an amount can be changed, made a discount, and repeated for each floor" {
+  tab = editing("Lucky two")
+  enter(tab, "Amount", "-5k")
+  expect cells(tab) == "  −5k −5k  "
+  tab.type("Highest floor", "4")
+  tab.click("Repeat for each floor up")
+  expect cells(tab) == "  −5k −5k −10k −10k"
+  tab.click("Add per m²")
+  enter(tab, "Amount for each m²", "30")
+  expect cells(tab) == "  +1.5k +2.4k +3k +4.8k"
+  tab.click("Add per m²")
+  expect tab.value("Amount for each m²") == "$30"
+  tab.click("All clauses")
+  expect tab.texts(css(".clause .scope"))[1] == "Floor 2 and up"
+}
+
+test "a percentage is refused if it would take a whole price away" {
+  tab = editing("Park")
+  enter(tab, "Percent of the price so far", "-100")
+  expect tab.texts(role(:alert))
+    == ["“-100” wasn't used. Enter a percentage, to two decimals, from −99% to 500%."]
+  enter(tab, "Percent of the price so far", "2.5")
+  tab.click("All clauses")
+  expect tab.texts(css(".clause .effect"))[0] == "+2.5%"
+}
+
+test "the toggles choose which apartments are covered, and a sold one gets nothing" {
+  tab = editing("Lucky two")
+  tab.type("Lowest floor", "1")
+  expect cells(tab) == "Sold +20k +20k +20k  "
+  expect reach(tab) == "Covers 4 apartments, and is worth +$60,000 across 3 open prices."
+  tab.click("Quiet")
+  tab.click("Street")
+  expect cells(tab) == "  +20k   "
+  tab.click("2 bed")
+  expect reach(tab) == "No apartment matches all of that."
+  tab.click("Any outlook")
+  expect cells(tab) == " +20k  +20k  "
+  tab.click("2 bed")
+  tab.click("No balcony")
+  expect cells(tab) == "  +20k   "
+  tab.click("Applied")
+  expect reach(tab) == "Switched off. It would cover 1 apartment."
+}
+
+test "the slider follows Undo" {
+  tab = editing("Lucky two")
+  tab.type("Highest floor", "3")
+  expect tab.texts(css("output")) == ["Floors 2–3"]
+  tab.click("Undo")
+  expect tab.texts(css("output")) == ["Floor 2"] and tab.value("Highest floor") == "2"
+}
+
+test "a name that's typed is kept on leaving, unless it's blank" {
+  tab = editing("Park")
+  enter(tab, "Name", "  ")
+  expect tab.value("Name") == "Park"
+  tab.type("Name", " Green view ")
+  tab.click("All clauses")
+  expect tab.texts(css(".clause strong")) == ["Green view", "Lucky two"]
+}
+
+test "a deleted clause comes back with Undo" {
+  tab = editing("Park")
+  tab.click("Delete clause")
+  expect tab.texts(css(".clause strong")) == ["Lucky two"]
+  tab.click("Undo")
+  expect tab.texts(css(".clause strong")) == ["Park", "Lucky two"]
+}
+
+test "undoing a new clause closes its editor" {
+  tab = open_small()
+  tab.click("Add clause")
+  tab.click("Noise discount")
+  expect tab.value("Name") == "Noise discount"
+  tab.click("Undo")
+  expect tab.count(css(".clause")) == 2
+}
