@@ -34,7 +34,7 @@ main { display: flex; flex: 1; flex-direction: column; min-height: 0; }
 .pane { min-width: 0; }
 
 .detail { display: grid; grid-template-columns: minmax(0, 1fr); gap: 0.65rem; padding: 0.6rem 1rem 1.25rem; }
-.detail :is(h2, h3, p, ul, dl) { margin: 0; }
+:where(.detail) :is(h2, h3, p, ul, dl) { margin: 0; }
 .detail h2 { font-size: 1.35rem; }
 .detail h3 { margin-top: 0.4rem; font: 600 0.75rem var(--font-sans); letter-spacing: 0.05em; text-transform: uppercase; color: var(--muted-foreground); }
 .detail-bar { display: flex; align-items: center; justify-content: space-between; }

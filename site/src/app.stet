@@ -6,6 +6,7 @@ import ./focus
 import ./views/clause_editor { ClauseEditor }
 import ./views/clause_list { ClauseList }
 import ./views/diagram { Diagram }
+import ./views/flag_list { FlagOverview }
 import ./views/summary { Summary }
 import ./views/top_bar { TopBar }
 import ./work
@@ -34,6 +35,7 @@ view Page() {
       <div class="desk">
         <section class="pane left" aria-label="Rules"><RulesPane/></section>
         <section class="pane middle" aria-label="Tower"><Diagram/></section>
+        <section class="pane right" aria-label="Checks"><FlagOverview/></section>
       </div>
     </main>
     <ToastList/>

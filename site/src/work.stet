@@ -19,6 +19,7 @@ pub live rules = @current.rules
 pub live ranking = @current.ranking
 pub live prices = PriceList(@rules, @tower)
 pub live flags = audit.flags(@rules, @ranking, @prices)
+pub live tally = audit.tally(@flags)
 
 pub live can_undo = @history.can_undo()
 pub live can_redo = @history.can_redo()

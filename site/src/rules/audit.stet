@@ -3,6 +3,7 @@ import ./blame { Cause }
 import ./pairs { Pair }
 import ./price_list { PriceList }
 import ./pricing { Rules }
+import ./project { Project }
 import ./ranking { Ranking }
 
 // `shortfall` is how much less the better apartment costs.
@@ -28,4 +29,11 @@ pub fn tally(flags: [Flag]) -> Map<Cause, Int> {
   }
 
   Map.of(counts.keys().sorted_by(cause => -counts[cause]), cause => (cause, counts[cause]))
+}
+
+// How many pairs there would be with one clause switched off, and the base rate solved again.
+pub fn count_without(current: Project, clause_id: Int) -> Size {
+  var rules = copy current.rules
+  project.change_clause(edit rules, clause_id, it => it.is_on = false)
+  pairs.find(current.ranking, PriceList(rules, current.tower).quotes).size
 }

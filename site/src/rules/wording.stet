@@ -1,7 +1,9 @@
-// Clauses, put into words.
+// Clauses and causes, put into words.
 import ./apartment { max_floor }
+import ./blame { Cause }
 import ./clause { Clause, Effect, Scope }
 import ./money
+import ./pricing { Rules }
 
 // As in "+0.6%" or "+$30/m²".
 pub fn effect(effect: Effect) -> Text {
@@ -28,6 +30,15 @@ pub fn scope(scope: Scope) -> Text {
     scope.layouts.map(it => it.label).join(" or "),
   ].filter(it => it != "")
   if conditions.is_empty() { "Every apartment" } else { conditions.join(" · ") }
+}
+
+pub fn cause(cause: Cause, rules: Rules) -> Text {
+  match cause {
+    :clause(id) => "“{rules.clauses.first_where(it => it.id == id)?.name else "A deleted clause"}”"
+    :sold_price => "Sold prices"
+    :fixed_price => "Fixed prices"
+    :area => "Unranked area"
+  }
 }
 
 expect [Effect.add(-500), :add_per_m2(30), :multiply(60)].map(it => effect(it))

@@ -34,3 +34,4 @@
 .heading small { color: var(--muted-foreground); font-weight: 400; }
 .effect { font-weight: 600; font-variant-numeric: tabular-nums; text-align: end; }
 .off :is(strong, .effect) { color: var(--muted-foreground); text-decoration: line-through; }
+.badge { justify-self: end; }

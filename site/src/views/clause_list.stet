@@ -94,6 +94,9 @@ view ClauseRow(clause: Clause) {
         {wording.effect(clause.effect)} if clause.is_per_floor { <small>" a floor"</small> }
       </span>
       <small class="scope">{wording.scope(clause.scope)}</small>
+      if work.tally.get(:clause(clause.id)) is some(count) {
+        <span class="badge danger">{count.with_noun("pair")}</span>
+      }
     </button>
     <input
       type="checkbox"

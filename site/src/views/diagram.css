@@ -122,6 +122,19 @@
 
 .cell.dim { opacity: 0.25; }
 
+.too-cheap { z-index: 1; box-shadow: inset 0 0 0 2px var(--flag), inset 0 0 0 3px #fff9; }
+
+.too-dear::after {
+  content: "";
+  position: absolute;
+  inset: 2px 2px auto auto;
+  width: 6px;
+  height: 6px;
+  border-radius: 50%;
+  background: var(--flag);
+  box-shadow: 0 0 0 1px white;
+}
+
 .sold {
   --stripe: color-mix(in srgb, var(--tone-ink) 28%, transparent);
   background-image: repeating-linear-gradient(135deg, var(--stripe) 0 1.5px, transparent 1.5px 5px);

@@ -11,6 +11,9 @@ var coloring = Shading.per_m2
 live elevation = Elevation(work.tower)
 live shades = @coloring.shade(work.ranking, work.prices.quotes)
 
+live too_cheap = Set.of(focus.flags.map(it => it.pair.better))
+live too_dear = Set.of(focus.flags.map(it => it.pair.worse))
+
 pub view Diagram() {
   <div class="diagram">
     <div class="diagram-bar">
@@ -32,12 +35,14 @@ pub view Diagram() {
         </ol>
         <div class="facade" role="group" aria-label="Apartments">
           for at, quote in work.prices.quotes key quote.apartment.number() {
-            <Cell quote={quote} frame={@elevation.frames[at]} tone={@shades.tones[at]}/>
+            <Cell at={at} quote={quote} frame={@elevation.frames[at]} tone={@shades.tones[at]}/>
           }
         </div>
       </div>
     </div>
     <ul class="marks">
+      <li><i class="mark too-cheap"></i>"Cheaper than a worse one"</li>
+      <li><i class="mark too-dear"></i>"Dearer than a better one"</li>
       <li><i class="mark sold"></i>"Sold"</li>
       <li><i class="mark fixed"></i>"Fixed by hand"</li>
     </ul>
@@ -52,14 +57,17 @@ fn label_for(quote: Quote, clause_at: Size?) -> Text {
   if amount > 0 { "+{money.short(amount)}" } else { money.short(amount) }
 }
 
-view Cell(quote: Quote, frame: Frame, tone: Int) {
+view Cell(at: Size, quote: Quote, frame: Frame, tone: Int) {
   live number = quote.apartment.number()
   live label = label_for(quote, focus.clause_at)
+  live is_bystander = focus.cause is not none and not @too_cheap.has(at) and not @too_dear.has(at)
 
   <button
     id="apartment-{@number}"
     class="plain cell tone-{tone}"
-    class.dim={@label == ""}
+    class.dim={if focus.clause_at is none { @is_bystander } else { @label == "" }}
+    class.too-cheap={@too_cheap.has(at)}
+    class.too-dear={@too_dear.has(at)}
     class.sold={quote.apartment.status is :sold(_)}
     class.fixed={quote.apartment.status is :fixed(_)}
     aria-label="{@number}, {money.dollars(quote.price)}, {quote.apartment.status.label()}"

@@ -52,3 +52,5 @@ pub fn enter(tab: BrowserTab, field: Str, text: Str) {
   tab.type(field, text)
   tab.press("enter")
 }
+
+pub fn flagged(tab: BrowserTab) -> List<Text> { tab.texts(css(".flag > :first-child")) }

@@ -1,0 +1,56 @@
+import test_tabs { BrowserTab, css, open_tab }
+import ./helpers { enter, flagged, open_small }
+
+with test_tabs
+
+fn causes(tab: BrowserTab) -> List<Text> { tab.texts(css(".cause span, .cause b")) }
+
+test "each pair is listed with its shortfall and its cause, and is marked on the tower" {
+  tab = open_small()
+  expect tab.is_visible("2 pairs out of order")
+  expect flagged(tab) == ["301 is cheaper than 201", "302 is cheaper than 202"]
+  expect tab.texts(css(".shortfall")) == ["by $20,000", "by $20,000"]
+  expect tab.texts(css(".flag small")) == ["“Lucky two”", "“Lucky two”"]
+  expect causes(tab) == ["“Lucky two”", "2"]
+  expect tab.texts(css(".cell.too-cheap")) == ["500k", "880k"]
+  expect tab.texts(css(".cell.too-dear")) == ["520k", "900k"]
+  expect tab.texts(css(".clause .badge")) == ["2 pairs"]
+}
+
+test "choosing a cause shows only its pairs" {
+  tab = open_small()
+
+  // At $8,000 a square meter, 201 and 301 fall below the $450,000 that 101 sold for.
+  enter(tab, "Revenue target", "3,402,000")
+  expect causes(tab) == ["Sold prices", "2", "“Lucky two”", "2"]
+  expect tab.texts(css(".shortfall")) == ["by $50,000", "by $30,000", "by $20,000", "by $20,000"]
+  tab.click(css(".cause", showing: "Sold prices"))
+  expect flagged(tab) == ["301 is cheaper than 101", "201 is cheaper than 101"]
+  expect tab.texts(css(".cell:not(.dim)")) == ["450k", "420k", "400k"]
+  tab.click(css(".cause", showing: "Sold prices"))
+  expect flagged(tab).size == 4
+}
+
+test "switching off the clause that's named puts the prices in order" {
+  tab = open_small()
+  tab.click(css(".cause"))
+  tab.click("Switch it off")
+  expect tab.is_visible("Every price is in order")
+  expect tab.count(css(".cell.too-cheap, .cell.too-dear, .dim")) == 0
+}
+
+test "what's promised for switching off a clause is what happens" {
+  tab = open_tab("/")
+  tab.click(css(".cause", showing: "Launch offer"))
+  promise = tab.texts(css(".remedy p"))[0]
+  tab.click("Switch it off")
+  expect promise
+    == "With it switched off, the tower would have {tab.texts(css(".count"))[0]} pairs out of order."
+}
+
+test "a long list of pairs is shown a part at a time" {
+  tab = open_tab("/")
+  expect tab.is_visible("46 pairs out of order") and flagged(tab).size == 40
+  tab.click("Show 6 more")
+  expect flagged(tab).size == 46 and not tab.is_visible("Show 6 more")
+}
