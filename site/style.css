@@ -31,7 +31,7 @@ main { display: flex; flex: 1; flex-direction: column; min-height: 0; }
 .banner { margin: 0; border-radius: 0; }
 .project-name { margin: 0; color: var(--muted-foreground); }
 .desk { display: grid; flex: 1; min-height: 0; }
-.pane { min-width: 0; }
+.pane { min-width: 0; outline: none; }
 
 .detail { display: grid; grid-template-columns: minmax(0, 1fr); gap: 0.65rem; padding: 0.6rem 1rem 1.25rem; }
 :where(.detail) :is(h2, h3, p, ul, dl) { margin: 0; }

@@ -1,8 +1,10 @@
 // Prices a tower's apartments by rules, and finds those that cost less than a worse neighbor.
+import widgets/dialog { ConfirmDialog }
 import widgets/shortcuts { Command }
 import widgets/toasts { ToastList }
 import widgets/tooltips { Tooltips }
 import ./focus
+import ./views/apartment_pane { ApartmentPane }
 import ./views/clause_editor { ClauseEditor }
 import ./views/clause_list { ClauseList }
 import ./views/diagram { Diagram }
@@ -11,17 +13,19 @@ import ./views/summary { Summary }
 import ./views/top_bar { TopBar }
 import ./work
 
-type Shortcut = undo | redo
+type Shortcut = undo | redo | back
 
 const commands: List<Command<Shortcut>> = [
   Command { id: :undo, label: "Undo", keys: "mod+z" },
   Command { id: :redo, label: "Redo", keys: "mod+shift+z" },
+  Command { id: :back, label: "Go back", keys: "escape" },
 ]
 
 fn run(shortcut: Shortcut) {
   match shortcut {
     :undo => work.undo_change()
     :redo => work.redo_change()
+    :back => focus.step_back()
   }
 }
 
@@ -33,11 +37,16 @@ view Page() {
     <main>
       <Summary/>
       <div class="desk">
-        <section class="pane left" aria-label="Rules"><RulesPane/></section>
+        <section id="rules" tabindex="-1" class="pane left" aria-label="Rules">
+          <RulesPane/>
+        </section>
         <section class="pane middle" aria-label="Tower"><Diagram/></section>
-        <section class="pane right" aria-label="Checks"><FlagOverview/></section>
+        <section id="checks" tabindex="-1" class="pane right" aria-label="Checks">
+          <ChecksPane/>
+        </section>
       </div>
     </main>
+    <ConfirmDialog/>
     <ToastList/>
     <Tooltips/>
   </div>
@@ -49,5 +58,14 @@ view RulesPane() {
     <ClauseEditor key={edited.id} edited={edited} at={at}/>
   } else {
     <ClauseList/>
+  }
+}
+
+view ChecksPane() {
+  if focus.apartment_at is some(at) {
+    quote = work.prices.quotes[at]
+    <ApartmentPane key={quote.apartment.number()} quote={quote} at={at}/>
+  } else {
+    <FlagOverview/>
   }
 }

@@ -1,23 +1,68 @@
 // What the person is looking at. None of it is saved. Things are known here by their ids and
 // numbers, so whatever has gone from the project is simply not found.
+import ./rules/audit { Flag }
 import ./rules/blame { Cause }
 import ./work
 
+type Subject = overview | apartment(number: Int)
+
 var clause_id: Int? = none
 var chosen_cause: Cause? = none
+var subject = Subject.overview
 
 // The position of the clause whose editor is open.
 pub live clause_at = work.rules.clauses.find_where(it => it.id == @clause_id)
 
-// The cause that the list of pairs is narrowed to, for as long as it has any.
-pub live cause: Cause? = if @chosen_cause is some(it) and work.tally.has(it) { it } else { none }
+pub live apartment_at: Size? = match @subject {
+  :apartment(number) => work.tower.position_of(number)
+  else => none
+}
 
-pub live flags =
-  work.flags.filter(flag => if @cause is some(it) { flag.causes.has(it) } else { true })
+// The cause that the list of pairs is narrowed to, for as long as it has any.
+pub live cause: Cause? = match (@subject, @chosen_cause) {
+  (:overview, some(it)) if work.tally.has(it) => it
+  else => none
+}
+
+// The pairs that are listed, and marked on the tower.
+pub live flags = work.flags.filter(flag => is_in_view(flag))
+
+fn is_in_view(flag: Flag) -> Bool {
+  if @apartment_at is some(at) { return flag.pair.better == at or flag.pair.worse == at }
+  if @cause is some(it) { flag.causes.has(it) } else { true }
+}
 
 pub fn toggle_cause(cause: Cause) {
   @chosen_cause = if @cause == cause { none } else { cause }
 }
 
-pub fn open_clause(id: Int) { @clause_id = id }
+pub fn open_clause(id: Int) {
+  @clause_id = id
+  bring_into_view("rules")
+}
+
 pub fn close_clause() { @clause_id = none }
+
+pub fn show_overview() { @subject = :overview }
+
+pub fn show_apartment(number: Int) {
+  @subject = :apartment(number)
+  bring_into_view("checks")
+}
+
+// Goes back by one level.
+pub fn step_back() {
+  if @subject is not :overview {
+    show_overview()
+  } else if @clause_at is not none {
+    close_clause()
+  } else {
+    @chosen_cause = none
+  }
+}
+
+// A pane scrolls by itself on a wide screen, and with the page on a narrow one.
+fn bring_into_view(pane: Str) {
+  Window.scroll(pane, 0, 0)
+  Window.scroll_into_view(pane)
+}

@@ -1,6 +1,7 @@
 // The project that's open, and all that follows from it. It's saved in the browser at each change.
 import storage
 import extra/undo
+import ./rules/apartment { Features, Status }
 import ./rules/audit
 import ./rules/clause { Clause }
 import ./rules/price_list { PriceList }
@@ -45,6 +46,19 @@ pub fn change_clause(id: Int, make_change: pure fn(edit Clause)) {
 }
 
 pub fn remove_clause(id: Int) { change_rules(it => project.remove_clause(edit it, id)) }
+
+// Returns false if the apartment is sold, or has gone.
+pub fn set_status(number: Int, status: Status) -> Bool {
+  change(it => it.tower.position_of(number) is some(at) and it.tower.set_status(at, status))
+}
+
+pub fn cancel_sale(number: Int) {
+  change(it => if it.tower.position_of(number) is some(at) { it.tower.cancel_sale(at) })
+}
+
+pub fn set_features(number: Int, features: Features) {
+  change(it => if it.tower.position_of(number) is some(at) { it.tower.set_features(at, features) })
+}
 
 pub fn undo_change() {
   @store.read_again()

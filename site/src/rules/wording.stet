@@ -1,9 +1,11 @@
-// Clauses and causes, put into words.
-import ./apartment { max_floor }
+// Clauses, causes and the parts of a price, put into words.
+import ./apartment { Apartment, max_floor }
 import ./blame { Cause }
 import ./clause { Clause, Effect, Scope }
-import ./money
+import ./money { Rate }
 import ./pricing { Rules }
+import ./quote { Quote, Source }
+import ./ranking { Feature }
 
 // As in "+0.6%" or "+$30/m²".
 pub fn effect(effect: Effect) -> Text {
@@ -39,6 +41,37 @@ pub fn cause(cause: Cause, rules: Rules) -> Text {
     :fixed_price => "Fixed prices"
     :area => "Unranked area"
   }
+}
+
+pub fn features(apartment: Apartment) -> Text {
+  Feature.all.map(it => it.describe(apartment)).join(" · ")
+}
+
+pub fn source(source: Source, rules: Rules) -> Text {
+  match source {
+    :base => "Base"
+    :clause(at) => rules.clauses[at].name
+    :rounding => "Rounding"
+    :hold => "Held price"
+  }
+}
+
+// How a part of a price comes about, as in "78 m² × $9,774.39" or "+0.6% × 11 floors".
+pub fn working(source: Source, quote: Quote, rules: Rules, rate: Rate) -> Text {
+  match source {
+    :base => "{quote.apartment.features.area} m² × {money.rate(rate)}"
+    :clause(at) => {
+      applied = rules.clauses[at]
+      if not applied.is_per_floor { return effect(applied.effect) }
+      "{effect(applied.effect)} × {applied.times(quote.apartment).with_noun("floor")}"
+    }
+    :rounding => "to {money.dollars(rules.step)}"
+    :hold => "the rules ask {money.dollars(quote.asking_price)}"
+  }
+}
+
+pub fn amount(source: Source, amount: Int) -> Text {
+  if source is :base { money.dollars(amount) } else { money.signed(amount) }
 }
 
 expect [Effect.add(-500), :add_per_m2(30), :multiply(60)].map(it => effect(it))

@@ -124,6 +124,15 @@
 
 .too-cheap { z-index: 1; box-shadow: inset 0 0 0 2px var(--flag), inset 0 0 0 3px #fff9; }
 
+.cell:is(:hover, :focus-visible, [aria-current="true"]) {
+  z-index: 2;
+  outline: 2px solid var(--foreground);
+  outline-offset: 1px;
+  opacity: 1;
+}
+
+.cell[aria-current="true"] { outline-width: 3px; font-weight: 700; }
+
 .too-dear::after {
   content: "";
   position: absolute;

@@ -1,18 +1,38 @@
 // The tower, with each apartment colored and priced.
 import ../focus
-import ../rules/elevation { Elevation, Frame }
+import ../rules/elevation { Direction, Elevation, Frame }
 import ../rules/money
 import ../rules/quote { Quote }
 import ../rules/shading { Shading, Swatch }
+import ../rules/wording
 import ../work
 
 var coloring = Shading.per_m2
+
+// The position of the one cell that Tab stops at. The arrow keys reach the rest.
+var cursor: Size = 0
+live tab_stop = min(@cursor, work.tower.apartments.size - 1)
 
 live elevation = Elevation(work.tower)
 live shades = @coloring.shade(work.ranking, work.prices.quotes)
 
 live too_cheap = Set.of(focus.flags.map(it => it.pair.better))
 live too_dear = Set.of(focus.flags.map(it => it.pair.worse))
+
+table direction_of(key: Str) -> Direction? {
+  "ArrowUp"    => :up
+  "ArrowDown"  => :down
+  "ArrowLeft"  => :left
+  "ArrowRight" => :right
+  else         => none
+}
+
+fn move_cursor(event: KeyEvent) {
+  direction = direction_of(event.key) else return
+  event.prevent_default()
+  @cursor = @elevation.step(@tab_stop, direction)
+  Window.focus("apartment-{work.tower.apartments[@cursor].number()}")
+}
 
 pub view Diagram() {
   <div class="diagram">
@@ -33,7 +53,7 @@ pub view Diagram() {
         <ol class="floor-numbers" aria-hidden="true">
           for floor in @elevation.floors { <li>"{floor}"</li> }
         </ol>
-        <div class="facade" role="group" aria-label="Apartments">
+        <div class="facade" role="group" aria-label="Apartments" on.keydown={move_cursor(event)}>
           for at, quote in work.prices.quotes key quote.apartment.number() {
             <Cell at={at} quote={quote} frame={@elevation.frames[at]} tone={@shades.tones[at]}/>
           }
@@ -71,6 +91,11 @@ view Cell(at: Size, quote: Quote, frame: Frame, tone: Int) {
     class.sold={quote.apartment.status is :sold(_)}
     class.fixed={quote.apartment.status is :fixed(_)}
     aria-label="{@number}, {money.dollars(quote.price)}, {quote.apartment.status.label()}"
+    aria-current={focus.apartment_at == at}
+    data-tip="{@number} · {wording.features(quote.apartment)}"
+    tabindex={if at == @tab_stop { 0 } else { -1 }}
+    on.focus={@cursor = at}
+    on.click={focus.show_apartment(@number)}
     style.left="{frame.left}%"
     style.top="{frame.top}%"
     style.width="{frame.width}%"

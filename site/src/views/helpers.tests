@@ -54,3 +54,5 @@ pub fn enter(tab: BrowserTab, field: Str, text: Str) {
 }
 
 pub fn flagged(tab: BrowserTab) -> List<Text> { tab.texts(css(".flag > :first-child")) }
+
+pub fn cell(number: Int) -> Text { css("#apartment-{number}") }

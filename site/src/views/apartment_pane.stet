@@ -1,0 +1,187 @@
+// One apartment: the parts of its price, and the ways to fix it or sell it.
+import icons { Icon }
+import widgets/dialog
+import widgets/toasts
+import ../focus
+import ../rules/apartment { Area, Balcony, Features, Layout, Noise, Status, max_area }
+import ../rules/money { Price, max_price }
+import ../rules/pairs { Bounds }
+import ../rules/quote { Quote }
+import ../rules/wording
+import ../work
+import ./flag_list { FlagList }
+import ./number_field { NumberField, Unit }
+
+// `at` is the apartment's position in the price list.
+pub view ApartmentPane(quote: Quote, at: Size) {
+  live number = quote.apartment.number()
+  live status = quote.apartment.status
+
+  <div class="detail">
+    <div class="detail-bar">
+      <button class="ghost small" on.click={focus.show_overview()}>
+        <Icon name={icons.arrow_left}/>"All pairs"
+      </button>
+      <span id="status" class="badge" class.primary={@status is not :open}>{@status.label()}</span>
+    </div>
+    <h2>"Apartment {@number}"</h2>
+    <p id="features" class="muted">{wording.features(quote.apartment)}</p>
+    <Receipt quote={quote}/>
+    if @status is :sold(price) {
+      <Sale number={@number} price={price}/>
+    } else {
+      <HoldForm quote={quote} bounds={pairs.bounds(work.ranking, work.prices.quotes, at)}/>
+    }
+    <FeatureFields features={quote.apartment.features} on.set={work.set_features(@number, value)}/>
+    if not focus.flags.is_empty() {
+      <h3>"In {focus.flags.size.with_noun("pair")} out of order"</h3>
+      <FlagList flags={focus.flags}/>
+    }
+  </div>
+}
+
+view Receipt(quote: Quote) {
+  <dl class="receipt">
+    for part in quote.parts key part.source {
+      <div>
+        <dt>
+          {wording.source(part.source, work.rules)}
+          " "
+          <small>{wording.working(part.source, quote, work.rules, work.prices.rate)}</small>
+        </dt>
+        <dd>{wording.amount(part.source, part.amount)}</dd>
+      </div>
+    }
+    <div class="sum">
+      <dt>"Price " <small>"{money.dollars(quote.per_m2())}/m²"</small></dt>
+      <dd>{money.dollars(quote.price)}</dd>
+    </div>
+  </dl>
+}
+
+// A blank field stands for the price as it is, and the buttons say which price they'll use.
+view HoldForm(quote: Quote, bounds: Bounds) {
+  var typed = ""
+  live price: Price? = if @typed.is_blank() { quote.price } else { read_price(@typed) }
+  live at_price = if @price is some(price) { " at {money.dollars(price)}" } else { Text() }
+
+  fn hold(status: Status) {
+    if not work.set_status(quote.apartment.number(), status) {
+      toasts.show("That apartment has just been sold or removed in another tab.", kind: :warning)
+    }
+
+    @typed = ""
+  }
+
+  <form class="hold" on.submit={if @price is some(price) { hold(:fixed(price)) }}>
+    <label>
+      "Your own price"
+      <input value={edit @typed} placeholder={money.dollars(quote.price)} autocomplete="off"/>
+    </label>
+    if @price is none {
+      <small class="danger" role="alert">{Unit.dollars.refusal("", 1, max_price)}</small>
+    } else {
+      <small id="bounds" class="muted">{describe_bounds(bounds)}</small>
+    }
+    <div class="buttons">
+      <button class="small" disabled={@price is none}>
+        <Icon name={icons.pin}/>"Fix{@at_price}"
+      </button>
+      <button
+        type="button"
+        class="small"
+        disabled={@price is none}
+        on.click={if @price is some(price) { hold(:sold(price)) }}
+      >
+        <Icon name={icons.handshake}/>"Sell{@at_price}"
+      </button>
+    </div>
+    if quote.apartment.status is :fixed(_) {
+      <button type="button" class="small ghost" on.click={hold(:open)}>
+        <Icon name={icons.pin_off}/>"Let the rules price it"
+      </button>
+    }
+  </form>
+}
+
+fn read_price(text: Str) -> Price? { Price.of(try money.read_dollars(text)) }
+
+fn describe_bounds(bounds: Bounds) -> Text {
+  range: Text = match (bounds.least, bounds.most) {
+    (some(least), some(most)) if least > most =>
+      return "Its neighbors are out of order, so no price would suit them all."
+    (some(least), some(most)) if least == most => "only at {money.dollars(least)}"
+    (some(least), some(most)) => "from {money.dollars(least)} to {money.dollars(most)}"
+    (some(least), none) => "at {money.dollars(least)} or more"
+    (none, some(most)) => "at {money.dollars(most)} or less"
+    (none, none) => "at any price"
+  }
+
+  "As its neighbors are priced now, it's in order {range}."
+}
+
+view Sale(number: Int, price: Price) {
+  action cancel() {
+    skip if running
+
+    is_sure = await dialog.confirm(
+      "Cancel the sale of {number}?",
+      detail: "It sold for {money.dollars(price)}. The rules will price it again.",
+      accept: "Cancel the sale",
+      decline: "Keep it",
+      is_destructive: true,
+    )
+    if is_sure { work.cancel_sale(number) }
+  }
+
+  <div class="hold">
+    <p>"It's sold, so no change to the rules can move its price."</p>
+    <button class="small" on.click={cancel()}>"Cancel sale…"</button>
+  </div>
+}
+
+view FeatureFields(features: Features, on.set: Features) {
+  <details>
+    <summary>"Correct its features"</summary>
+    <div class="feature-fields">
+      <label>
+        "Its layout"
+        <select value={features.layout} on.change={on.set(Features { ..features, layout: value })}>
+          for it in Layout.all { <option value={it.name}>{it.label}</option> }
+        </select>
+      </label>
+      <NumberField
+        label="Its area in m²"
+        number={features.area}
+        unit={:plain}
+        least={1}
+        most={max_area}
+        on.set={on.set(Features { ..features, area: Area(value) })}
+      />
+      <label>
+        "Its outlook"
+        <select
+          value={features.outlook}
+          on.change={on.set(Features { ..features, outlook: value })}
+        >
+          for it in work.ranking.outlooks { <option value={it.name}>{it.label}</option> }
+        </select>
+      </label>
+      <label>
+        "Its balcony"
+        <select
+          value={features.balcony}
+          on.change={on.set(Features { ..features, balcony: value })}
+        >
+          for it in Balcony.all { <option value={it.name}>{it.label}</option> }
+        </select>
+      </label>
+      <label>
+        "Its noise"
+        <select value={features.noise} on.change={on.set(Features { ..features, noise: value })}>
+          for it in Noise.all { <option value={it.name}>{it.label}</option> }
+        </select>
+      </label>
+    </div>
+  </details>
+}
