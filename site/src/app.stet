@@ -9,6 +9,7 @@ import ./views/clause_editor { ClauseEditor }
 import ./views/clause_list { ClauseList }
 import ./views/diagram { Diagram }
 import ./views/flag_list { FlagOverview }
+import ./views/pair_pane { PairPane }
 import ./views/summary { Summary }
 import ./views/top_bar { TopBar }
 import ./work
@@ -65,6 +66,8 @@ view ChecksPane() {
   if focus.apartment_at is some(at) {
     quote = work.prices.quotes[at]
     <ApartmentPane key={quote.apartment.number()} quote={quote} at={at}/>
+  } else if focus.pair is some(pair) {
+    <PairPane pair={pair}/>
   } else {
     <FlagOverview/>
   }

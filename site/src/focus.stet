@@ -2,13 +2,15 @@
 // numbers, so whatever has gone from the project is simply not found.
 import ./rules/audit { Flag }
 import ./rules/blame { Cause }
+import ./rules/pairs { Pair }
 import ./work
 
-type Subject = overview | apartment(number: Int)
+type Subject = overview | apartment(number: Int) | pair(better: Int, worse: Int)
 
 var clause_id: Int? = none
 var chosen_cause: Cause? = none
 var subject = Subject.overview
+var pointed_at: Pair? = none
 
 // The position of the clause whose editor is open.
 pub live clause_at = work.rules.clauses.find_where(it => it.id == @clause_id)
@@ -16,6 +18,22 @@ pub live clause_at = work.rules.clauses.find_where(it => it.id == @clause_id)
 pub live apartment_at: Size? = match @subject {
   :apartment(number) => work.tower.position_of(number)
   else => none
+}
+
+pub live pair: Pair? = match @subject {
+  :pair(better, worse) => pair_of(better, worse)
+  else => none
+}
+
+// A change can leave two equal apartments out of order the other way round.
+fn pair_of(better: Int, worse: Int) -> Pair? {
+  (first, second) = (try work.tower.position_of(better), try work.tower.position_of(worse))
+  flipped = Pair { better: second, worse: first }
+  if work.flags.any(it => it.pair == flipped) {
+    flipped
+  } else {
+    Pair { better: first, worse: second }
+  }
 }
 
 // The cause that the list of pairs is narrowed to, for as long as it has any.
@@ -27,7 +45,11 @@ pub live cause: Cause? = match (@subject, @chosen_cause) {
 // The pairs that are listed, and marked on the tower.
 pub live flags = work.flags.filter(flag => is_in_view(flag))
 
+// The pair that the tower joins with an arc.
+pub live joined = @flags.first_where(it => it.pair == @pair or it.pair == @pointed_at)?.pair
+
 fn is_in_view(flag: Flag) -> Bool {
+  if @pair is some(it) { return flag.pair == it }
   if @apartment_at is some(at) { return flag.pair.better == at or flag.pair.worse == at }
   if @cause is some(it) { flag.causes.has(it) } else { true }
 }
@@ -49,6 +71,14 @@ pub fn show_apartment(number: Int) {
   @subject = :apartment(number)
   bring_into_view("checks")
 }
+
+pub fn show_pair(better: Int, worse: Int) {
+  @subject = :pair(better, worse)
+  @pointed_at = none
+  bring_into_view("checks")
+}
+
+pub fn point_at(pair: Pair?) { @pointed_at = pair }
 
 // Goes back by one level.
 pub fn step_back() {

@@ -1,5 +1,5 @@
 import ./clause { Scope }
-import ./helpers { clause_of, flat, rules_of }
+import ./fixtures { clause_of, flat, rules_of }
 import ./tower { Tower }
 
 test "the widest pair comes first, and each cause is counted once for a pair" {

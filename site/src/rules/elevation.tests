@@ -1,4 +1,4 @@
-import ./helpers { flat }
+import ./fixtures { flat }
 
 // The ground floor has widths of 100, 200 and 100. There's no floor 2.
 fn stepped() -> Elevation {

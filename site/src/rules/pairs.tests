@@ -1,5 +1,5 @@
 import ./apartment { Apartment }
-import ./helpers { flat, rules_of }
+import ./fixtures { flat, rules_of }
 
 // Gives each apartment its price, in order.
 fn priced(apartments: List<Apartment>, prices: List<Price>) -> List<Quote> {

@@ -1,4 +1,4 @@
-import ./helpers { clause_of, flat, rules_of }
+import ./fixtures { clause_of, flat, rules_of }
 
 fn prices(list: PriceList) -> List<Int> { list.quotes.map(quote => Int(quote.price)) }
 

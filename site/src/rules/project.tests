@@ -1,4 +1,4 @@
-import ./helpers { clause_of, flat, rules_of }
+import ./fixtures { clause_of, flat, rules_of }
 import ./sample
 
 test "a project reads back as it was saved" {

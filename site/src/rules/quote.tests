@@ -1,5 +1,5 @@
 import ./clause { Clause, Scope }
-import ./helpers { clause_of, flat, rules_of }
+import ./fixtures { clause_of, flat, rules_of }
 
 // At $10,000 a square meter, the 50 of `flat` cost $500,000.
 const rate = 1_000_000

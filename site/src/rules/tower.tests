@@ -1,4 +1,4 @@
-import ./helpers { flat }
+import ./fixtures { flat }
 
 test "apartments are put in order of their numbers" {
   tower = Tower([flat(12, door: 4), flat(2, door: 11), flat(12)])

@@ -43,6 +43,10 @@ pub fn cause(cause: Cause, rules: Rules) -> Text {
   }
 }
 
+pub fn causes(causes: [Cause], rules: Rules) -> Text {
+  causes.map(it => cause(it, rules)).join(", ")
+}
+
 pub fn features(apartment: Apartment) -> Text {
   Feature.all.map(it => it.describe(apartment)).join(" · ")
 }

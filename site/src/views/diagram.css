@@ -144,6 +144,25 @@
   box-shadow: 0 0 0 1px white;
 }
 
+.overlay {
+  position: absolute;
+  inset: 0;
+  z-index: 3;
+  width: 100%;
+  height: 100%;
+  overflow: visible;
+  filter: drop-shadow(0 0 1px white);
+  pointer-events: none;
+}
+
+.arc {
+  fill: none;
+  stroke: var(--flag);
+  stroke-width: 3px;
+  stroke-linecap: round;
+  vector-effect: non-scaling-stroke;
+}
+
 .sold {
   --stripe: color-mix(in srgb, var(--tone-ink) 28%, transparent);
   background-image: repeating-linear-gradient(135deg, var(--stripe) 0 1.5px, transparent 1.5px 5px);

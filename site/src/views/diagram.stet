@@ -57,6 +57,9 @@ pub view Diagram() {
           for at, quote in work.prices.quotes key quote.apartment.number() {
             <Cell at={at} quote={quote} frame={@elevation.frames[at]} tone={@shades.tones[at]}/>
           }
+          if focus.joined is some(pair) {
+            <Arc from={@elevation.frames[pair.better]} to={@elevation.frames[pair.worse]}/>
+          }
         </div>
       </div>
     </div>
@@ -77,10 +80,16 @@ fn label_for(quote: Quote, clause_at: Size?) -> Text {
   if amount > 0 { "+{money.short(amount)}" } else { money.short(amount) }
 }
 
+// Whether an apartment has no part in the pair or the cause that's being looked at.
+fn is_left_out(at: Size) -> Bool {
+  if focus.pair is some(pair) { return at != pair.better and at != pair.worse }
+  focus.cause is not none and not @too_cheap.has(at) and not @too_dear.has(at)
+}
+
 view Cell(at: Size, quote: Quote, frame: Frame, tone: Int) {
   live number = quote.apartment.number()
   live label = label_for(quote, focus.clause_at)
-  live is_bystander = focus.cause is not none and not @too_cheap.has(at) and not @too_dear.has(at)
+  live is_bystander = is_left_out(at)
 
   <button
     id="apartment-{@number}"
@@ -104,6 +113,20 @@ view Cell(at: Size, quote: Quote, frame: Frame, tone: Int) {
     <span>{@label}</span>
   </button>
 }
+
+// It joins the cells' right edges, so that it doesn't hide their prices.
+view Arc(from: Frame, to: Frame) {
+  (x1, y1) = (from.left + from.width - 1.0, from.center().1)
+  (x2, y2) = (to.left + to.width - 1.0, to.center().1)
+  bend_x = (x1 + x2) / 2.0 + min((y2 - y1).abs() * 1.5, 5.0)
+  bend_y = (y1 + y2) / 2.0 - min((x2 - x1).abs() * 0.5, 6.0)
+
+  <svg class="overlay" viewBox="0 0 100 100" preserveAspectRatio="none" aria-hidden="true">
+    <path class="arc" d="M {point(x1, y1)} Q {point(bend_x, bend_y)} {point(x2, y2)}"/>
+  </svg>
+}
+
+fn point(x: F64, y: F64) -> Text { "{x.to_fixed(1)} {y.to_fixed(1)}" }
 
 view Legend(swatches: [Swatch]) {
   <ul class="legend" class.ramp={swatches.size == shading.tone_count} aria-label="Colors">

@@ -91,11 +91,16 @@ pub view FlagList(flags: [Flag]) {
       better = work.prices.quotes[flag.pair.better].apartment.number()
       worse = work.prices.quotes[flag.pair.worse].apartment.number()
       <li>
-        <div class="flag">
+        <button
+          class="plain flag"
+          on.click={focus.show_pair(better, worse)}
+          on.pointerenter={focus.point_at(flag.pair)}
+          on.pointerleave={focus.point_at(none)}
+        >
           <span><b>"{better}"</b>" is cheaper than "<b>"{worse}"</b></span>
           <span class="shortfall">"by {money.dollars(flag.shortfall)}"</span>
-          <small>{flag.causes.map(it => wording.cause(it, work.rules)).join(", ")}</small>
-        </div>
+          <small>{wording.causes(flag.causes, work.rules)}</small>
+        </button>
       </li>
     }
   </ul>

@@ -2,7 +2,7 @@
 import json
 import test_tabs { BrowserTab, css, open_tab }
 import ../rules/clause { Clause, Scope }
-import ../rules/helpers { flat }
+import ../rules/fixtures { flat }
 import ../rules/pricing { Rules }
 import ../rules/project { Project }
 import ../rules/tower { Tower }

@@ -1,0 +1,62 @@
+import test_tabs { BrowserTab, css }
+import ../rules/fixtures { flat, rules_of }
+import ../rules/project { Project }
+import ../rules/tower { Tower }
+import ./helpers { cell, enter, open_project, open_small }
+
+with test_tabs
+
+fn comparing(tab: BrowserTab, pair: Str) {
+  tab.type("Round prices to", "$1")
+  tab.click(css(".flag", showing: pair))
+}
+
+test "a pair is compared part by part, with the clause that's responsible picked out" {
+  tab = open_small()
+  comparing(tab, "302 is cheaper than 202")
+  expect tab.texts(css("#verdict"))
+    == ["302 is at least as good as 202, yet costs $20,000 less. Responsible: “Lucky two”."]
+  expect tab.texts(css(".parts td, tfoot td"))
+    == ["$800,000", "$800,000", "+$80,000", "+$80,000", "–", "+$20,000", "$880,000", "$900,000"]
+  expect tab.texts(css(".blamed th")) == ["Lucky two"]
+  expect tab.texts(css(".ahead")) == ["Floor 3"]
+  expect tab.texts(css(".cell:not(.dim)")) == ["900k", "880k"]
+}
+
+test "a sale that's responsible is picked out too" {
+  tab = open_small()
+  enter(tab, "Revenue target", "3,402,000")
+  comparing(tab, "201 is cheaper than 101")
+  expect tab.texts(css(".blamed > *")) == ["Held price", "–", "+$50,000"]
+  expect tab.texts(css(".ahead")) == ["Floor 2", "Quiet"]
+  tab.click("Open 101")
+  expect tab.is_visible("Apartment 101")
+}
+
+test "mending the clause shows that the pair is in order" {
+  tab = open_small()
+  comparing(tab, "302 is cheaper than 202")
+  tab.click("Edit “Lucky two”")
+  enter(tab, "Amount", "0")
+  expect tab.texts(css("#verdict")) == ["These two are no longer out of order."]
+  expect tab.count(css(".blamed, .arc")) == 0
+}
+
+test "pointing at a pair draws an arc from the better apartment to the worse" {
+  tab = open_small()
+  expect tab.count(css(".arc")) == 0
+  tab.hover(css(".flag", showing: "301 is cheaper than 201"))
+
+  // The left-hand cells are 140 of 310 wide, and the three rows are centered at 1/6, 1/2 and 5/6.
+  expect tab.attribute(css(".arc"), "d") == "M 44.2 16.7 Q 49.2 33.3 44.2 50.0"
+  tab.hover(cell(101))
+  expect tab.count(css(".arc")) == 0
+}
+
+test "twins whose prices cross are still out of order" {
+  twins = Tower([flat(1), flat(1, door: 2, status: :sold(600_000))])
+  tab = open_project(Project { name: "Twins", tower: twins, rules: rules_of([]) })
+  comparing(tab, "101 is cheaper than 102")
+  enter(tab, "Revenue target", "1.3m")
+  expect tab.has_text(css("#verdict"), "102 is at least as good as 101, yet costs $100,000 less.")
+}
