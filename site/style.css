@@ -42,6 +42,9 @@ main { display: flex; flex: 1; flex-direction: column; min-height: 0; }
 
 .number-field { display: grid; align-content: start; gap: 0.25rem; }
 .number-field input { width: 100%; min-width: 0; }
+.pane > [role="tablist"] { flex: none; margin: 0; padding-inline: 1rem; }
+.pane > [role="tabpanel"] { margin: 0; padding: 0; }
+
 label.inline { display: flex; align-items: center; gap: 0.5rem; white-space: nowrap; }
 
 @media screen and (width >= 72rem) {

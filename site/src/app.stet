@@ -1,15 +1,17 @@
 // Prices a tower's apartments by rules, and finds those that cost less than a worse neighbor.
 import widgets/dialog { ConfirmDialog }
 import widgets/shortcuts { Command }
+import widgets/tabs { Panel, Tabs }
 import widgets/toasts { ToastList }
 import widgets/tooltips { Tooltips }
-import ./focus
+import ./focus { RulesTab }
 import ./views/apartment_pane { ApartmentPane }
 import ./views/clause_editor { ClauseEditor }
 import ./views/clause_list { ClauseList }
 import ./views/diagram { Diagram }
 import ./views/flag_list { FlagOverview }
 import ./views/pair_pane { PairPane }
+import ./views/ranking_pane { RankingPane }
 import ./views/summary { Summary }
 import ./views/top_bar { TopBar }
 import ./work
@@ -54,12 +56,25 @@ view Page() {
 }
 
 view RulesPane() {
-  if focus.clause_at is some(at) {
-    edited = work.rules.clauses[at]
-    <ClauseEditor key={edited.id} edited={edited} at={at}/>
-  } else {
-    <ClauseList/>
-  }
+  <Tabs
+    id="rules-tabs"
+    aria-label="Rules"
+    items={RulesTab.all}
+    selected={focus.rules_tab}
+    on.select={focus.show_rules_tab(value)}
+  >
+    view label(tab) { {tab.label} }
+  </Tabs>
+  <Panel id="rules-tabs">
+    if focus.rules_tab is :ranking {
+      <RankingPane/>
+    } else if focus.clause_at is some(at) {
+      edited = work.rules.clauses[at]
+      <ClauseEditor key={edited.id} edited={edited} at={at}/>
+    } else {
+      <ClauseList/>
+    }
+  </Panel>
 }
 
 view ChecksPane() {

@@ -7,6 +7,12 @@ import ./work
 
 type Subject = overview | apartment(number: Int) | pair(better: Int, worse: Int)
 
+pub table RulesTab | label: Str {
+  clauses          | "Clauses"
+  ranking          | "Ranking"
+}
+
+pub var rules_tab = RulesTab.clauses
 var clause_id: Int? = none
 var chosen_cause: Cause? = none
 var subject = Subject.overview
@@ -58,7 +64,13 @@ pub fn toggle_cause(cause: Cause) {
   @chosen_cause = if @cause == cause { none } else { cause }
 }
 
+pub fn show_rules_tab(tab: RulesTab) {
+  @rules_tab = tab
+  close_clause()
+}
+
 pub fn open_clause(id: Int) {
+  @rules_tab = :clauses
   @clause_id = id
   bring_into_view("rules")
 }

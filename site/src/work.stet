@@ -7,6 +7,7 @@ import ./rules/clause { Clause }
 import ./rules/price_list { PriceList }
 import ./rules/pricing { Rules }
 import ./rules/project { Project }
+import ./rules/ranking { Ranking }
 import ./rules/sample
 
 var history = undo.History<Project>.new(max_steps: 200)
@@ -46,6 +47,8 @@ pub fn change_clause(id: Int, make_change: pure fn(edit Clause)) {
 }
 
 pub fn remove_clause(id: Int) { change_rules(it => project.remove_clause(edit it, id)) }
+
+pub fn set_ranking(chosen: Ranking) { change(it => it.ranking = copy chosen) }
 
 // Returns false if the apartment is sold, or has gone.
 pub fn set_status(number: Int, status: Status) -> Bool {
