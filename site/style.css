@@ -42,6 +42,8 @@ main { display: flex; flex: 1; flex-direction: column; min-height: 0; }
 
 .number-field { display: grid; align-content: start; gap: 0.25rem; }
 .number-field input { width: 100%; min-width: 0; }
+.middle { display: flex; flex-direction: column; }
+.middle > [role="tabpanel"] { flex: 1 0 auto; display: grid; grid-template-columns: minmax(0, 1fr); }
 .pane > [role="tablist"] { flex: none; margin: 0; padding-inline: 1rem; }
 .pane > [role="tabpanel"] { margin: 0; padding: 0; }
 

@@ -11,6 +11,7 @@ import ./views/clause_list { ClauseList }
 import ./views/diagram { Diagram }
 import ./views/flag_list { FlagOverview }
 import ./views/pair_pane { PairPane }
+import ./views/price_table { PriceTable }
 import ./views/ranking_pane { RankingPane }
 import ./views/summary { Summary }
 import ./views/top_bar { TopBar }
@@ -43,7 +44,7 @@ view Page() {
         <section id="rules" tabindex="-1" class="pane left" aria-label="Rules">
           <RulesPane/>
         </section>
-        <section class="pane middle" aria-label="Tower"><Diagram/></section>
+        <section class="pane middle" aria-label="Prices"><PricesPane/></section>
         <section id="checks" tabindex="-1" class="pane right" aria-label="Checks">
           <ChecksPane/>
         </section>
@@ -73,6 +74,31 @@ view RulesPane() {
       <ClauseEditor key={edited.id} edited={edited} at={at}/>
     } else {
       <ClauseList/>
+    }
+  </Panel>
+}
+
+table PricesTab | label: Str {
+  tower         | "Tower"
+  list          | "Price list"
+}
+
+view PricesPane() {
+  var shown = PricesTab.tower
+
+  <Tabs
+    id="prices-tabs"
+    aria-label="Prices"
+    items={PricesTab.all}
+    selected={@shown}
+    on.select={@shown = value}
+  >
+    view label(tab) { {tab.label} }
+  </Tabs>
+  <Panel id="prices-tabs">
+    match @shown {
+      :tower => <Diagram/>
+      :list => <PriceTable/>
     }
   </Panel>
 }

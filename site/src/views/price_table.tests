@@ -1,0 +1,35 @@
+import test_tabs { BrowserTab, css, open_tab, role }
+import ./helpers { enter, open_small }
+
+with test_tabs
+
+fn column_texts(tab: BrowserTab, position: Int) -> Text {
+  tab.texts(css(".price-table tbody tr > :nth-child({position})")).join(" ")
+}
+
+test "the table has each apartment's figures, and follows the rules" {
+  tab = open_small()
+  tab.click(role(:tab, "Price list"))
+  expect List.filled_by(8, at => column_texts(tab, at + 1)) == [
+    "101 102 201 202 301 302",
+    "1 bed 2 bed 1 bed 2 bed 1 bed 2 bed",
+    "50 80 50 80 50 80",
+    "Street Park Street Park Street Park",
+    "Sold Open Open Open Open Open",
+    "  1 1 1 1",
+    "$9,000 $11,000 $10,400 $11,250 $10,000 $11,000",
+    "$450,000 $880,000 $520,000 $900,000 $500,000 $880,000",
+  ]
+  enter(tab, "Revenue target", "4,494,000")
+  expect column_texts(tab, 8) == "$450,000 $968,000 $570,000 $988,000 $550,000 $968,000"
+  tab.click("Open 202")
+  expect tab.is_visible("Apartment 202")
+}
+
+test "the total is of every row that matches, on any page" {
+  tab = open_tab("/")
+  tab.click(role(:tab, "Price list"))
+  expect tab.texts(css("#table-total")) == ["Total for 300 apartments: $268,000,000"]
+  tab.type("Search", "fixed")
+  expect tab.texts(css("#table-total")) == ["Total for 3 apartments: $3,745,000"]
+}
