@@ -64,6 +64,8 @@ pub fn read_dollars(text: Str) -> Int? {
   read_scaled(plain.strip_suffix(".00") else plain, 0)
 }
 
+pub fn read_price(text: Str) -> Price? { Price.of(try read_dollars(text)) }
+
 // Reads "1.5" or "1.5%" as 150.
 pub fn read_percent(text: Str) -> Int? { read_scaled(text.trim().strip_suffix("%") else text, 2) }
 

@@ -8,6 +8,13 @@ import ./pricing { Rules, base_price, rounded, subtotal_after }
 // from what the rules would ask.
 pub type Source = base | clause(Size) | rounding | hold
 
+// In the order that they're applied.
+pub fn all_sources(rules: Rules) -> List<Source> {
+  [Source.base]
+    + List.filled_by(rules.clauses.size, at => Source.clause(at))
+    + [Source.rounding, :hold]
+}
+
 pub type Amount = Int where -max_price <= it <= max_price
 
 pub data Part { source: Source, amount: Amount }

@@ -62,7 +62,7 @@ view Receipt(quote: Quote) {
 // A blank field stands for the price as it is, and the buttons say which price they'll use.
 view HoldForm(quote: Quote, bounds: Bounds) {
   var typed = ""
-  live price: Price? = if @typed.is_blank() { quote.price } else { read_price(@typed) }
+  live price: Price? = if @typed.is_blank() { quote.price } else { money.read_price(@typed) }
   live at_price = if @price is some(price) { " at {money.dollars(price)}" } else { Text() }
 
   fn hold(status: Status) {
@@ -103,8 +103,6 @@ view HoldForm(quote: Quote, bounds: Bounds) {
     }
   </form>
 }
-
-fn read_price(text: Str) -> Price? { Price.of(try money.read_dollars(text)) }
 
 fn describe_bounds(bounds: Bounds) -> Text {
   range: Text = match (bounds.least, bounds.most) {

@@ -74,12 +74,9 @@ fn verdict(flag: Flag?, better: Quote, worse: Quote) -> Text {
   "{better.apartment.number()} is at least as good as {worse.apartment.number()}, yet costs {money.dollars(found.shortfall)} less. Responsible: {wording.causes(found.causes, work.rules)}."
 }
 
-// The sources of both prices' parts, in the order that they're applied.
 fn sources(one: Quote, other: Quote) -> List<Source> {
-  var all: List<Source> = [:base]
-  for at in 0..work.rules.clauses.size { all.push(:clause(at)) }
-  all.extend([:rounding, :hold])
-  all.filter(it => one.amount_from(it) is not none or other.amount_from(it) is not none)
+  quote.all_sources(work.rules)
+    .filter(it => one.amount_from(it) is not none or other.amount_from(it) is not none)
 }
 
 fn amount_in(quote: Quote, source: Source) -> Text {

@@ -1,0 +1,137 @@
+// The price list as a CSV file, and a tower read from one. A file that's written can be read again.
+import csv
+import ./apartment {
+  Apartment, Area, Balcony, Door, Features, Floor, Layout, Noise, Outlook, Status,
+}
+import ./money { Price }
+import ./pricing { Rules }
+import ./quote { Quote, Source }
+import ./tower { Tower, Unbuildable, max_apartments }
+import ./wording
+
+const needed_columns: List<Text> = [
+  "Floor", "Door", "Layout", "Area", "Outlook", "Balcony", "Noise",
+]
+
+// After its price, a row has a column for each part, and those add up to it.
+pub fn write(rules: Rules, quotes: [Quote]) -> Text {
+  parts = quote.all_sources(rules)
+  var writer = csv.Writer.for_people(',')
+  for heading in ["Apartment"] + needed_columns + ["Status", "Price"] { writer.write_cell(heading) }
+  for source in parts { writer.write_cell(heading_for(source, rules)) }
+  writer.end_row()
+  for it in quotes {
+    writer.write_row(describe(it) + parts.map(source => "{it.amount_from(source) else 0}"))
+  }
+
+  // Without this mark, Excel misreads any letter that isn't ASCII.
+  "\u{feff}{writer.take_text()}"
+}
+
+// Clauses are numbered, since one may have the same name as another column.
+fn heading_for(source: Source, rules: Rules) -> Text {
+  name = wording.source(source, rules)
+  if source is :clause(at) { "{at + 1}. {name}" } else { name }
+}
+
+fn describe(quote: Quote) -> List<Text> {
+  (it, features) = (quote.apartment, quote.apartment.features)
+  [
+    "{it.number()}",
+    "{it.floor}",
+    "{it.door}",
+    features.layout.label,
+    "{features.area}",
+    features.outlook.label,
+    features.balcony.label,
+    features.noise.label,
+    it.status.label(),
+    "{quote.price}",
+  ]
+}
+
+// `reason` is a sentence for the person who chose the file.
+pub data Unreadable { reason: Text }
+
+// Status and Price may be left out, and any other column is ignored.
+pub fn read_tower(text: Str) -> Tower fails Unreadable {
+  Tower(read_rows(text)) catch e {
+    match e {
+      Unreadable(problem) => fail problem
+      csv.ParseError(problem) => fail Unreadable { reason: "It isn't valid CSV: {problem}." }
+      Unbuildable(problem) => fail Unreadable { reason: explain(problem) }
+    }
+  }
+}
+
+fn explain(problem: Unbuildable) -> Text {
+  match problem {
+    :empty => "It has no apartments."
+    :too_many => "It has more than {max_apartments.with_commas()} apartments."
+    :repeated(number) => "It has apartment {number} twice."
+  }
+}
+
+fn read_rows(text: Str) -> List<Apartment> {
+  var reader = csv.named_reader(text, csv.guess_separator(text))
+  reader.rename_columns(name => name.trim().lower_ascii())
+  for name in needed_columns {
+    if not reader.names.has(name.lower_ascii()) {
+      fail Unreadable { reason: "It has no {name} column." }
+    }
+  }
+
+  var apartments = List<Apartment>()
+  while apartments.size <= max_apartments and reader.next() {
+    if reader.row.any(cell => not cell.is_blank()) { apartments.push(read_apartment(reader)) }
+  }
+
+  apartments
+}
+
+fn read_apartment(row: csv.Reader) -> Apartment {
+  Apartment {
+    floor: Floor(read_number(row, "Floor", apartment.max_floor)),
+    door: Door(read_number(row, "Door", apartment.max_door)),
+    features: Features {
+      layout: Layout.all[read_choice(row, "Layout", Layout.all.map(it => it.label))],
+      area: Area(read_number(row, "Area", apartment.max_area)),
+      outlook: Outlook.all[read_choice(row, "Outlook", Outlook.all.map(it => it.label))],
+      balcony: Balcony.all[read_choice(row, "Balcony", Balcony.all.map(it => it.label))],
+      noise: Noise.all[read_choice(row, "Noise", Noise.all.map(it => it.label))],
+    },
+    status: read_status(row),
+  }
+}
+
+fn read_status(row: csv.Reader) -> Status {
+  match cell_in(row, "Status").lower_ascii() {
+    "" | "open" => :open
+    "fixed" => :fixed(read_price(row))
+    "sold" => :sold(read_price(row))
+    else => fail wrong_cell(row, "Status", "one of Open, Fixed, Sold")
+  }
+}
+
+fn read_price(row: csv.Reader) -> Price {
+  money.read_price(cell_in(row, "Price"))
+    else fail wrong_cell(row, "Price", "whole dollars from $1 to {money.dollars(money.max_price)}")
+}
+
+fn read_number(row: csv.Reader, column: Str, most: Int) -> Int {
+  if cell_in(row, column).to_int() is some(number) and 1 <= number <= most { return number }
+  fail wrong_cell(row, column, "a whole number from 1 to {most}")
+}
+
+// Returns the position of the label that the cell has.
+fn read_choice(row: csv.Reader, column: Str, labels: [Str]) -> Size {
+  labels.find_where(label => label.equals_no_case_ascii(cell_in(row, column)))
+    else fail wrong_cell(row, column, "one of {labels.join(", ")}")
+}
+
+fn cell_in(row: csv.Reader, column: Str) -> Text { (row.get(column.lower_ascii()) else "").trim() }
+
+fn wrong_cell(row: csv.Reader, column: Str, wanted: Str) -> Unreadable {
+  found = cell_in(row, column).first_bytes(40)
+  Unreadable { reason: "On line {row.line}, {column} is “{found}”. It has to be {wanted}." }
+}

@@ -1,0 +1,52 @@
+import ./clause { Scope }
+import ./fixtures { clause_of, flat, rules_of }
+import ./price_list { PriceList }
+
+const header = "Floor,Door,Layout,Area,Outlook,Balcony,Noise,Status,Price\n"
+
+fn refusal(text: Str) -> Text {
+  _ = read_tower(text) catch problem { return problem.reason }
+  "It was read."
+}
+
+test "a row has its price, and then the parts of that" {
+  rules = rules_of([clause_of(:add(-1250), scope: Scope { lowest: 2 })], step: 1000)
+  quotes =
+    [flat(1, status: :sold(450_000)), flat(2, door: 3)].map(it => Quote(rules, it, 1_000_000))
+  expect write(rules, quotes).starts_with("\u{feff}")
+  expect csv.rows(write(rules, quotes), ',').map(row => row.join(",")) == [
+    "Apartment,Floor,Door,Layout,Area,Outlook,Balcony,Noise,Status,Price,Base,1. Clause 1,Rounding,Held price",
+    "101,1,1,1 bed,50,Street,No balcony,Quiet,Sold,450000,500000,0,0,-50000",
+    "203,2,3,1 bed,50,Street,No balcony,Quiet,Open,499000,500000,-1250,250,0",
+  ]
+}
+
+test "a price list reads back as its tower" (rules: Rules, tower: Tower) {
+  expect read_tower(write(rules, PriceList(rules, tower).quotes)) == tower
+}
+
+test "a file that a person typed is read" {
+  text = " noise;FLOOR;door;layout;area;outlook;balcony;Notes\nquiet;2;1; 1 BED ;50;park;terrace;x\n;;;;;;;\n"
+  expect read_tower(text).apartments == [flat(2, outlook: :park, balcony: :terrace)]
+  expect read_tower(header + `1,1,1 bed,50,Street,No balcony,Quiet,sold,"$450,000"`).apartments
+    == [flat(1, status: :sold(450_000))]
+}
+
+test "a file that can't be read says where and why" {
+  good = "1,1,Studio,50,Park,Terrace,Loud,Open,\n"
+  expect refusal("Floor,Door\n1,1\n") == "It has no Layout column."
+  expect refusal(header) == "It has no apartments."
+  expect refusal(header + good + good) == "It has apartment 101 twice."
+  expect refusal(header + good.repeat(1001)) == "It has more than 1,000 apartments."
+  expect refusal(header + good + good.replace("50", "50.5"))
+    == "On line 3, Area is “50.5”. It has to be a whole number from 1 to 2000."
+  expect refusal(header + good.replace("Loud", "Noisy"))
+    == "On line 2, Noise is “Noisy”. It has to be one of Loud, Moderate, Quiet."
+  expect refusal(header + good.replace("Open", "Sold")).starts_with("On line 2, Price is “”.")
+  expect refusal(header + good.replace("Open", "Reserved")).starts_with("On line 2, Status is")
+  expect refusal(header + "1,\"1").starts_with("It isn't valid CSV")
+}
+
+test "no text makes the reader panic" (text: Text) {
+  expect refusal(text) != "" and refusal(header + text) != ""
+}
