@@ -92,6 +92,10 @@ pub fn show_pair(better: Int, worse: Int) {
 
 pub fn point_at(pair: Pair?) { @pointed_at = pair }
 
+pub fn start_over() {
+  (@subject, @clause_id, @chosen_cause, @pointed_at) = (:overview, none, none, none)
+}
+
 // Goes back by one level.
 pub fn step_back() {
   if @subject is not :overview {

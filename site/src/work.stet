@@ -13,7 +13,12 @@ import ./rules/sample
 var history = undo.History<Project>.new(max_steps: 200)
 
 // Undo mustn't take back what another tab has done, which may be a sale.
-live store = storage.slot("project", sample.project(), on.outside_change: @history.clear())
+live store = storage.slot(
+  "project",
+  sample.project(),
+  shows_notice: false,
+  on.outside_change: @history.clear(),
+)
 
 pub live current = @store.value
 pub live tower = @current.tower
@@ -23,6 +28,8 @@ pub live prices = PriceList(@rules, @tower)
 pub live flags = audit.flags(@rules, @ranking, @prices)
 pub live tally = audit.tally(@flags)
 
+pub live is_saved_work_unreadable = @store.is_unreadable
+pub live has_save_failed = @store.has_failed
 pub live can_undo = @history.can_undo()
 pub live can_redo = @history.can_redo()
 
@@ -62,6 +69,10 @@ pub fn cancel_sale(number: Int) {
 pub fn set_features(number: Int, features: Features) {
   change(it => if it.tower.position_of(number) is some(at) { it.tower.set_features(at, features) })
 }
+
+pub fn rename(name: Str) { change(it => it.name = name) }
+
+pub fn replace_project(next: Project) { change(it => it = copy next) }
 
 pub fn undo_change() {
   @store.read_again()

@@ -34,6 +34,14 @@ pub fn Tower.position_of(self, number: Int) -> Size? {
   @apartments.find_where(it => it.number() == number)
 }
 
+// How many sold or fixed prices would go or change, if another tower took this one's place.
+pub fn Tower.count_holds_lost_in(self, other: Tower) -> Size {
+  @apartments.count(held => {
+    held.status is not :open
+      and not other.apartments.any(it => it.number() == held.number() and it.status == held.status)
+  })
+}
+
 // Fixes a price, frees it or records a sale. It returns false if the apartment is already sold.
 pub fn Tower.set_status(edit self, at: Size, status: Status) -> Bool {
   require at < @apartments.size

@@ -22,3 +22,19 @@ test "a sold price can't be changed until the sale is canceled" {
   tower.cancel_sale(0)
   expect tower.apartments[0].status == :open
 }
+
+test "a hold is lost if its apartment goes, or its price or its status changes" {
+  tower = Tower([
+    flat(1, status: :sold(5)),
+    flat(2, status: :sold(5)),
+    flat(3, status: :fixed(5)),
+    flat(4, status: :sold(5)),
+    flat(5),
+  ])
+  other = Tower([
+    flat(1, area: 9, status: :sold(5)),
+    flat(2, status: :sold(6)),
+    flat(3, status: :sold(5)),
+  ])
+  expect tower.count_holds_lost_in(other) == 3
+}

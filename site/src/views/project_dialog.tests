@@ -1,0 +1,91 @@
+import test_tabs { BrowserTab, css, open_tab, role }
+import ./helpers { cell, cells, enter, open_small }
+
+with test_tabs
+
+const two_flats = """
+  Floor,Door,Layout,Area,Outlook,Balcony,Noise
+  1,1,Studio,100,Wall,No balcony,Quiet
+  2,1,Studio,200,Wall,No balcony,Quiet
+  """
+
+fn load(tab: BrowserTab, name: Str, bytes: [u8]) {
+  tab.add_file(name, "text/plain", bytes)
+  tab.drop_files(css(".drop-zone"), [name])
+}
+
+test "a CSV file replaces the tower and keeps the rules, after a warning about the sales" {
+  tab = open_small()
+  tab.click(cell(302))
+  tab.click("Project")
+  load(tab, "mine.csv", two_flats)
+  expect tab.has_text(
+    css("dialog.confirm"),
+    "The tower will have 2 apartments. That drops or changes 1 sold or fixed price.",
+  )
+  tab.click("Cancel")
+  expect tab.count(css(".cell")) == 6
+  load(tab, "mine.csv", two_flats)
+  tab.click("Replace")
+
+  // That leaves $4,110,000 for 300 m², after the $20,000 for floor 2.
+  expect cells(tab) == "1,370k 2,760k"
+  expect tab.count(css("dialog")) == 0 and tab.is_visible("Every price is in order")
+  tab.click("Undo")
+  expect cells(tab) == "450k 880k 520k 900k 500k 880k"
+}
+
+test "a file that can't be read changes nothing, and says why" {
+  tab = open_small()
+  tab.click("Project")
+  load(tab, "a.csv", two_flats.replace("200", "big"))
+  expect tab.has_text(role(:alert), "a.csv wasn't loaded. On line 3, Area is “big”.")
+  load(tab, "b.json", `{"name": "Half a backup"}`)
+  expect tab.has_text(role(:alert), "b.json wasn't loaded. It isn't a backup")
+  load(tab, "c.xlsx", [0x50, 0x4b, 0xff, 0xfe])
+  expect tab.has_text(role(:alert), "c.xlsx wasn't loaded. It isn't text.")
+  tab.click("Done")
+  expect tab.is_disabled("Undo")
+}
+
+test "the downloaded price list has the prices, and loads again with no sale lost" {
+  tab = open_small()
+  tab.click("Download price list")
+  file = tab.downloads()[0]
+  expect file.name == "Small price list.csv"
+  expect file.body.contains("202,2,2,2 bed,80,Park,Balcony,Quiet,Open,900000,")
+  tab.click("Project")
+  load(tab, file.name, file.body)
+  expect tab.has_text(css("dialog.confirm"), "The tower will have 6 apartments. Undo can")
+}
+
+test "a backup brings back the name, the rules and the sales" {
+  tab = open_small()
+  tab.click("Project")
+  enter(tab, "Tower's name", "Dock 9")
+  tab.click("Download backup")
+  tab.click("Reset to the sample")
+  tab.click("Replace")
+  expect tab.count(css(".cell")) == 300
+  file = tab.downloads()[0]
+  tab.click("Project")
+  load(tab, file.name, file.body)
+  tab.click("Replace")
+  expect tab.is_visible("Dock 9") and cells(tab) == "450k 880k 520k 900k 500k 880k"
+}
+
+test "saved work that can't be read isn't passed off as the sample" {
+  tab = open_tab("/")
+  tab.store(:local, "project", "damaged")
+  tab.reload()
+  expect tab.has_text(role(:alert), "couldn't be read")
+}
+
+test "a change that can't be saved is reported" {
+  tab = open_small()
+  tab.set_storage_full(true)
+  enter(tab, "Revenue target", "4,494,000")
+  expect tab.has_text(role(:alert), "couldn't save")
+  tab.click("Apply Lucky two")
+  expect tab.value("Revenue target") == "$4,494,000" and not tab.is_checked("Apply Lucky two")
+}
