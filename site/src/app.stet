@@ -25,27 +25,27 @@ const commands: List<Command<Shortcut>> = [
   Command { id: :back, label: "Go back", keys: "escape" },
 ]
 
-fn run(shortcut: Shortcut) {
+fn run(shortcut: Shortcut, event: KeyEvent) {
   match shortcut {
     :undo => work.undo_change()
     :redo => work.redo_change()
-    :back => focus.step_back()
+    :back => if not event.in_text_field { focus.step_back() }
   }
 }
 
 view Page() {
   var listener = shortcuts.Listener()
 
-  <div class="app" on.keydown={if @listener.press(event, commands) is some(id) { run(id) }}>
+  <div class="app" on.keydown={if @listener.press(event, commands) is some(id) { run(id, event) }}>
     <TopBar/>
     <main>
       <Summary/>
       <div class="desk">
-        <section id="rules" tabindex="-1" class="pane left" aria-label="Rules">
+        <section id="rules" tabindex="-1" class="pane" aria-label="Rules">
           <RulesPane/>
         </section>
-        <section class="pane middle" aria-label="Prices"><PricesPane/></section>
-        <section id="checks" tabindex="-1" class="pane right" aria-label="Checks">
+        <section id="prices" class="pane" aria-label="Prices"><PricesPane/></section>
+        <section id="checks" tabindex="-1" class="pane" aria-label="Checks">
           <ChecksPane/>
         </section>
       </div>

@@ -137,25 +137,25 @@ table noise(floor: Floor, door: Door) -> Noise {
 
 table status(number: Int) -> Status {
   105  => :sold(1_031_500)
+  108  => :sold(1_031_500)
   112  => :sold(394_000)
   206  => :sold(811_000)
+  207  => :sold(811_000)
   301  => :sold(356_000)
   409  => :sold(590_000)
   505  => :sold(1_229_000)
   508  => :sold(1_229_000)
   612  => :sold(405_000)
   702  => :sold(582_000)
-  711  => :sold(615_000)
-  805  => :sold(1_258_000)
-  806  => :sold(984_500)
+  711  => :sold(614_800)
   1002 => :fixed(541_000)
-  1004 => :sold(576_000)
-  2505 => :sold(1_355_000)
+  1004 => :sold(577_000)
+  1409 => :sold(626_000)
+  1603 => :sold(875_000)
+  2311 => :sold(610_000)
   2510 => :sold(980_000)
   2603 => :fixed(929_000)
-  2707 => :sold(1_081_000)
   2909 => :sold(678_000)
-  3105 => :sold(2_275_000)
-  3108 => :fixed(2_275_000)
+  3105 => :fixed(2_245_000)
   else => :open
 }

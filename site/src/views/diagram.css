@@ -56,7 +56,7 @@
   position: relative;
   display: grid;
   flex: 1 0 auto;
-  padding: 1.75rem 1.25rem 0 0.25rem;
+  padding: 1.75rem min(2vw, 1.25rem) 0 0.1rem;
   border-bottom: 5px solid var(--concrete);
   background: linear-gradient(#4d9bd633, #f0b45a22);
 }
@@ -73,14 +73,16 @@
   white-space: nowrap;
 }
 
+.hint { font-weight: 400; color: var(--muted-foreground); }
+
 .building {
   display: grid;
-  grid-template-columns: 1.9rem 1fr;
+  grid-template-columns: 1.6rem 1fr;
   align-self: end;
   justify-self: center;
   width: min(100%, 54rem);
   height: 100%;
-  min-height: calc(var(--floors) * 1.1rem);
+  min-height: calc(var(--floors) * 0.8rem);
   max-height: calc(var(--floors) * 3rem);
 }
 
@@ -118,11 +120,12 @@
   transition: background-color 250ms, opacity 150ms;
 }
 
-.cell span { font-size: min(0.6875rem, 28cqw); white-space: nowrap; }
+.cell span { font-size: min(0.6875rem, 26cqw); white-space: nowrap; }
 
 .cell.dim { opacity: 0.25; }
+.cell.dim:not(:hover, :focus-visible, [aria-current="true"]) span { opacity: 0; }
 
-.too-cheap { z-index: 1; box-shadow: inset 0 0 0 2px var(--flag), inset 0 0 0 3px #fff9; }
+.too-cheap { z-index: 1; box-shadow: 0 0 0 1px var(--flag), inset 0 0 0 1px var(--flag), inset 0 0 0 2px #fff9; }
 
 .cell:is(:hover, :focus-visible, [aria-current="true"]) {
   z-index: 2;
@@ -136,7 +139,7 @@
 .too-dear::after {
   content: "";
   position: absolute;
-  inset: 2px 2px auto auto;
+  inset: 1px 1px auto auto;
   width: 6px;
   height: 6px;
   border-radius: 50%;

@@ -7,7 +7,7 @@ import ../rules/money
 import ../rules/wording
 import ../work
 
-const page_size = 40
+const page_size = 25
 
 pub view FlagOverview() {
   <div class="detail">

@@ -50,7 +50,7 @@ test "what's promised for switching off a clause is what happens" {
 
 test "a long list of pairs is shown a part at a time" {
   tab = open_tab("/")
-  expect tab.is_visible("46 pairs out of order") and flagged(tab).size == 40
-  tab.click("Show 6 more")
-  expect flagged(tab).size == 46 and not tab.is_visible("Show 6 more")
+  expect tab.is_visible("40 pairs out of order") and flagged(tab).size == 25
+  tab.click("Show 15 more")
+  expect flagged(tab).size == 40 and not tab.is_visible("Show 15 more")
 }

@@ -29,7 +29,7 @@ test "the table has each apartment's figures, and follows the rules" {
 test "the total is of every row that matches, on any page" {
   tab = open_tab("/")
   tab.click(role(:tab, "Price list"))
-  expect tab.texts(css("#table-total")) == ["Total for 300 apartments: $268,000,000"]
+  expect tab.texts(css("#table-total")) == ["Total for 300 apartments: $268,000,300"]
   tab.type("Search", "fixed")
-  expect tab.texts(css("#table-total")) == ["Total for 3 apartments: $3,745,000"]
+  expect tab.texts(css("#table-total")) == ["Total for 3 apartments: $3,715,000"]
 }

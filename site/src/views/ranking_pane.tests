@@ -47,5 +47,5 @@ test "editing a clause from a pair leaves the ranking" {
   tab.click("Edit clause")
   expect tab.value("Name") == "Lucky two"
   tab.click("Ranking")
-  expect tab.is_visible("Rank by floor") and tab.count(css(".caption")) == 0
+  expect tab.is_visible("Rank by floor") and tab.count(css(".caption:not(.hint)")) == 0
 }

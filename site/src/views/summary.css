@@ -4,7 +4,7 @@
   align-items: start;
   gap: 0.75rem 2.5rem;
   padding: 0.65rem 1rem 0.75rem;
-  border-bottom: 1px solid var(--border);
+  border-top: 1px solid var(--border);
   background: var(--card);
 }
 
@@ -38,3 +38,11 @@ dt + dd {
 }
 
 .out-of-reach dd { color: var(--destructive); }
+
+@media (width < 44rem) {
+  .inputs { width: 100%; }
+  dl { display: grid; gap: 0.4rem; }
+  dl > div { display: grid; grid-template-columns: minmax(0, 1fr) auto; column-gap: 0.75rem; }
+  dt { color: var(--foreground); }
+  dt + dd { grid-area: 1 / 2 / span 2; align-self: center; font-size: 1.25rem; }
+}

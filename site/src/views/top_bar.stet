@@ -15,8 +15,7 @@ pub view TopBar() {
 
   <header class="top">
     <Icon name={icons.building_2}/>
-    <h1>"Apartment Price Rule Builder"</h1>
-    <p class="project-name">{work.current.name}</p>
+    <hgroup><h1>"Apartment Price Rule Builder"</h1><p>{work.current.name}</p></hgroup>
     <div class="row end">
       <button
         class="ghost icon"
