@@ -12,7 +12,6 @@
 
 .app { display: flex; flex-direction: column; min-height: 100dvh; }
 main { display: flex; flex: 1; flex-direction: column; min-height: 0; }
-.banner { margin: 0; border-radius: 0; }
 
 .desk {
   display: grid;
@@ -69,6 +68,4 @@ main { display: flex; flex: 1; flex-direction: column; min-height: 0; }
 
 .detail-bar { display: flex; align-items: center; justify-content: space-between; }
 .detail-bar > .ghost:first-child { margin-inline-start: -0.6rem; }
-.number-field { display: grid; align-content: start; gap: 0.25rem; }
-.number-field input { width: 100%; min-width: 0; }
 label.inline { display: flex; align-items: center; gap: 0.5rem; white-space: nowrap; }

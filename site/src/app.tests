@@ -1,5 +1,5 @@
 import test_tabs { css, open_tab }
-import ./views/helpers { cell, open_small }
+import ./views/helpers { cell, enter, flagged, open_small }
 
 with test_tabs
 
@@ -27,4 +27,39 @@ test "Escape in a field leaves the pane open" {
   tab.click(cell(301))
   tab.press_in("Your own price", "escape")
   expect tab.is_visible("Apartment 301")
+}
+
+test "Undo says so when it takes back a sale" {
+  tab = open_small()
+  tab.click(cell(301))
+  tab.click("Sell at $500,000")
+  enter(tab, "Revenue target", "5m")
+  tab.click("Undo")
+  expect tab.count(css(".toast")) == 0 and tab.is_visible("301, $500,000, Sold")
+  tab.click("Undo")
+  expect tab.has_text(css(".toast"), "That took back 1 sold or fixed price.")
+}
+
+test "the pairs can be narrowed after the apartment on show has gone" {
+  tab = open_small()
+  tab.click("Project")
+  tab.click("Reset to the sample")
+  tab.click("Replace")
+  tab.click(cell(2006))
+  tab.click("Undo")
+  tab.click(css(".cause"))
+  expect tab.is_visible("Switch it off")
+}
+
+test "a cause that was mended doesn't narrow the list when it comes back" {
+  tab = open_small()
+  tab.click(css(".cause"))
+  tab.click("Switch it off")
+  tab.click("Undo")
+  expect tab.is_visible("All pairs, widest first") and flagged(tab).size == 2
+}
+
+test "no run of clicks and typing makes the page panic" {
+  set_time_limit(3m)
+  open_small().run_random_steps(300)
 }

@@ -42,10 +42,15 @@ fn pair_of(better: Int, worse: Int) -> Pair? {
   }
 }
 
-// The cause that the list of pairs is narrowed to, for as long as it has any.
-pub live cause: Cause? = match (@subject, @chosen_cause) {
-  (:overview, some(it)) if work.tally.has(it) => it
-  else => none
+pub live is_overview = @apartment_at is none and @pair is none
+
+// The cause that the list of pairs is narrowed to.
+pub live cause: Cause? = if @is_overview { @chosen_cause } else { none }
+
+task forget_mended_cause {
+  restart on work.tally
+
+  if @chosen_cause is some(it) and not work.tally.has(it) { @chosen_cause = none }
 }
 
 // The pairs that are listed, and marked on the tower.
@@ -77,15 +82,12 @@ pub fn open_clause(id: Int) {
 
 pub fn close_clause() { @clause_id = none }
 
-pub fn show_overview() { @subject = :overview }
+pub fn show_overview() { show(:overview) }
+pub fn show_apartment(number: Int) { show(:apartment(number)) }
+pub fn show_pair(better: Int, worse: Int) { show(:pair(better, worse)) }
 
-pub fn show_apartment(number: Int) {
-  @subject = :apartment(number)
-  bring_into_view("checks")
-}
-
-pub fn show_pair(better: Int, worse: Int) {
-  @subject = :pair(better, worse)
+fn show(next: Subject) {
+  @subject = next
   @pointed_at = none
   bring_into_view("checks")
 }
@@ -98,7 +100,7 @@ pub fn start_over() {
 
 // Goes back by one level.
 pub fn step_back() {
-  if @subject is not :overview {
+  if not @is_overview {
     show_overview()
   } else if @clause_at is not none {
     close_clause()

@@ -1,6 +1,7 @@
 // The project that's open, and all that follows from it. It's saved in the browser at each change.
 import storage
 import extra/undo
+import widgets/toasts
 import ./rules/apartment { Features, Status }
 import ./rules/audit
 import ./rules/clause { Clause }
@@ -77,11 +78,21 @@ pub fn replace_project(next: Project) { change(it => it = copy next) }
 pub fn undo_change() {
   @store.read_again()
   var restored = copy @current
-  if @history.undo(edit restored) { @store.set(restored) }
+  if @history.undo(edit restored) { restore(restored) }
 }
 
 pub fn redo_change() {
   @store.read_again()
   var restored = copy @current
-  if @history.redo(edit restored) { @store.set(restored) }
+  if @history.redo(edit restored) { restore(restored) }
+}
+
+// One press of Undo too many could take back a sale unnoticed.
+fn restore(restored: Project) {
+  lost = @tower.count_holds_lost_in(restored.tower)
+  if lost > 0 {
+    toasts.show("That took back {lost.with_noun("sold or fixed price")}.", kind: :warning)
+  }
+
+  @store.set(restored)
 }

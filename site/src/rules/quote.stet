@@ -1,6 +1,5 @@
 // An apartment's price, with the parts that it's made of.
 import ./apartment { Apartment }
-import ./clause { Subtotal }
 import ./money { Price, Rate, max_price }
 import ./pricing { Rules, base_price, rounded, subtotal_after }
 
@@ -54,7 +53,7 @@ pub fn Quote.new(rules: Rules, apartment: Apartment, rate: Rate) -> Quote {
   }
 
   asking_price = rounded(subtotal, rules.step)
-  if asking_price != subtotal {
+  if rules.step > 1 or asking_price != subtotal {
     parts.push(Part { source: :rounding, amount: asking_price - subtotal })
   }
 

@@ -70,7 +70,7 @@ pub fn working(source: Source, quote: Quote, rules: Rules, rate: Rate) -> Text {
       "{effect(applied.effect)} × {applied.times(quote.apartment).with_noun("floor")}"
     }
     :rounding => "to {money.dollars(rules.step)}"
-    :hold => "the rules ask {money.dollars(quote.asking_price)}"
+    :hold => "rules ask {money.dollars(quote.asking_price)}"
   }
 }
 

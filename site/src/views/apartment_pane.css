@@ -23,7 +23,7 @@ dd { margin: 0; white-space: nowrap; }
 .sum dd { font-size: 1.25rem; }
 
 .hold { display: grid; gap: 0.5rem; margin: 0.25rem 0; }
-.hold > small { margin: 0; }
+.hold > small { min-height: 2lh; margin: 0; }
 .hold > button { justify-self: start; }
 .buttons { display: flex; flex-wrap: wrap; gap: 0.5rem; }
 .buttons button { flex: 1 1 auto; }

@@ -48,7 +48,7 @@ pub view Diagram() {
     <div class="sky">
       if focus.clause_at is some(at) {
         <p class="caption">"What “{work.rules.clauses[at].name}” does to each price"</p>
-      } else if focus.apartment_at is none and focus.pair is none {
+      } else if focus.is_overview {
         <p class="caption hint">"Choose an apartment to see how its price is made"</p>
       }
       <div class="building" style.--floors="{@elevation.floors.size}">

@@ -36,9 +36,11 @@ pub fn Unit.refusal(self, text: Str, least: Int, most: Int) -> Text {
 pub view NumberField(label: Str, number: Int, unit: Unit, least: Int, most: Int, on.set: Int) {
   var problem: Text? = none
 
-  task forget_problem {
-    restart on number, unit
+  action complain(text: Str) {
+    restart if running
 
+    @problem = unit.refusal(text, least, most)
+    await sleep(8s)
     @problem = none
   }
 
@@ -47,7 +49,7 @@ pub view NumberField(label: Str, number: Int, unit: Unit, least: Int, most: Int,
       @problem = none
       on.set(entered)
     } else {
-      @problem = unit.refusal(text, least, most)
+      complain(text)
     }
   }
 
@@ -55,6 +57,6 @@ pub view NumberField(label: Str, number: Int, unit: Unit, least: Int, most: Int,
     <label>
       {label} <input value={unit.write(number)} autocomplete="off" on.change={enter(value)}/>
     </label>
-    if @problem is some(problem) { <small class="danger" role="alert">{problem}</small> }
+    if @problem is some(problem) { <small role="alert">{problem}</small> }
   </div>
 }

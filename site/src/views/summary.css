@@ -39,6 +39,17 @@ dt + dd {
 
 .out-of-reach dd { color: var(--destructive); }
 
+/* It floats, since it can appear in the middle of a click, as the target loses the focus. */
+.limit {
+  position: fixed;
+  inset: auto 1rem 0.5rem;
+  z-index: 5;
+  width: fit-content;
+  margin: 0 auto;
+  border: 1px solid var(--warning-mark);
+  pointer-events: none;
+}
+
 @media (width < 44rem) {
   .inputs { width: 100%; }
   dl { display: grid; gap: 0.4rem; }

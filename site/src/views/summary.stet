@@ -68,7 +68,7 @@ pub view Summary() {
     </dl>
   </section>
   if @at_a_limit > 0 {
-    <p class="alert warning banner" role="alert">
+    <p class="alert warning limit" role="alert">
       "{@at_a_limit.with_noun("open price")} ran into $0 or {money.dollars(money.max_price)} and stopped there. Check the target and the clauses."
     </p>
   }

@@ -1,4 +1,4 @@
-import test_tabs { BrowserTab, css, open_tab, role }
+import test_tabs { BrowserTab, css, open_tab, role, wait }
 import ./helpers { cells, enter, open_small }
 
 with test_tabs
@@ -73,4 +73,14 @@ test "Undo can't take back what another tab did" {
   enter(tab, "Revenue target", "5m")
   enter(other, "Revenue target", "6m")
   expect tab.value("Revenue target") == "$6,000,000" and tab.is_disabled("Undo")
+}
+
+test "a refusal doesn't move what's being clicked, and goes after a while" {
+  tab = open_small()
+  before = tab.bounding_box("Edit Park")
+  tab.type("Revenue target", "9000000000000000")
+  tab.focus("Edit Park")
+  expect tab.count(role(:alert)) == 1 and tab.bounding_box("Edit Park") == before
+  wait(9s)
+  expect tab.count(role(:alert)) == 0
 }

@@ -10,6 +10,8 @@ h1 {
 
 hgroup p { margin: 0; color: var(--muted-foreground); overflow-wrap: anywhere; }
 
+.banner { margin: 0; border-radius: 0; }
+
 @media (width < 44rem) {
   h1 { font-size: 1rem; }
   .top > :global(svg) { display: none; }
