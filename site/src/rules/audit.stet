@@ -11,6 +11,18 @@ pub data Flag { key pair: Pair, shortfall: Int, causes: List<Cause> }
 
 // Returns a flag for each pair, with the largest shortfall first.
 pub fn flags(rules: Rules, ranking: Ranking, list: PriceList) -> List<Flag> {
+  // The flags are the pairs that are out of order, each of them once.
+  claim is_permutation(result.map(flag => flag.pair), pairs.find(ranking, list.quotes))
+  claim every flag in result {
+    pairs.is_listable(ranking, list.quotes, flag.pair)
+      and flag.shortfall == list.quotes[flag.pair.worse].price - list.quotes[flag.pair.better].price
+  }
+
+  // Each has a cause, if the list was priced by these rules.
+  claim if every it in list.quotes { it.price == rules.price(it.apartment, list.rate) } {
+    every flag in result { not flag.causes.is_empty() }
+  }
+
   found = pairs.find(ranking, list.quotes).map(pair => flag_for(rules, list, pair))
   found.sorted_by(flag => -flag.shortfall)
 }

@@ -18,6 +18,14 @@ pub type Percent = Int where least_percent <= it <= most_percent
 // matters.
 pub type Effect = add(Sum) | add_per_m2(SumPerM2) | multiply(Percent)
 
+spec fn Effect.amount(self) -> Int {
+  match self {
+    :add(sum) => sum
+    :add_per_m2(sum) => sum
+    :multiply(percent) => percent
+  }
+}
+
 // An empty list lets any apartment through.
 pub data Scope {
   lowest: Floor = 1,
@@ -67,6 +75,10 @@ type Dollars = Int where -100 * max_price <= it <= 100 * max_price
 pub fn Clause.adjustment(self, apartment: Apartment) -> Adjustment {
   claim if not @is_on or not @scope.covers(apartment) { result == Adjustment {} }
 
+  // A premium never lowers a price, and a discount never raises one.
+  claim if @effect.amount() >= 0 { result.factor >= whole and result.dollars >= 0 }
+  claim if @effect.amount() <= 0 { result.factor <= whole and result.dollars <= 0 }
+
   times = @times(apartment)
   match @effect {
     :add(sum) => Adjustment { dollars: sum * times }
@@ -79,6 +91,9 @@ pub fn Clause.adjustment(self, apartment: Apartment) -> Adjustment {
 // premium stops at `max_price`.
 pub fn Adjustment.apply(self, subtotal: Subtotal) -> Subtotal {
   claim if self == Adjustment {} { result == subtotal }
+  claim if 0 < result < max_price {
+    2 * ((result - @dollars) * whole - subtotal * @factor).abs() <= whole
+  }
 
   ((subtotal * @factor + whole / 2) / whole + @dollars).clamp(0, max_price)
 }

@@ -26,17 +26,8 @@ pub fn solve(rules: Rules, tower: Tower) -> Rate {
     if revenue(rules, tower, middle) < rules.target { low = middle } else { high = middle }
   }
 
-  prove every other: Rate {
-    if other <= low { revenue(rules, tower, other) <= revenue(rules, tower, low) }
-  } by {
-    revenue_never_falls(rules, tower, other, low)
-  }
-
-  prove every other: Rate {
-    if high <= other { revenue(rules, tower, high) <= revenue(rules, tower, other) }
-  } by {
-    revenue_never_falls(rules, tower, high, other)
-  }
+  proof revenue_never_falls(rules, tower, low, high)
+  proof rates_outside_go_further(rules, tower, low, high)
 
   // In a tie, the lowest rate that meets the target wins.
   is_low_enough = revenue(rules, tower, low) >= rules.target

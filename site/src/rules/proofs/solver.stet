@@ -29,3 +29,17 @@ proof fn revenue_never_falls(rules: Rules, tower: Tower, low: Rate, high: Rate) 
 
   sum_le(tower.apartments, it => Int(rules.price(it, low)), it => Int(rules.price(it, high)))
 }
+
+proof fn rates_outside_go_further(rules: Rules, tower: Tower, low: Rate, high: Rate) {
+  claim every other: Rate {
+    if other <= low { revenue(rules, tower, other) <= revenue(rules, tower, low) }
+  } by {
+    revenue_never_falls(rules, tower, other, low)
+  }
+
+  claim every other: Rate {
+    if high <= other { revenue(rules, tower, high) <= revenue(rules, tower, other) }
+  } by {
+    revenue_never_falls(rules, tower, high, other)
+  }
+}
