@@ -33,22 +33,30 @@ pub fn PriceList.new(rules: Rules, tower: Tower) -> PriceList {
     revenue(rules, tower, 0) <= rules.target <= revenue(rules, tower, max_rate)
   }
 
-  is_any_open = tower.apartments.any(it => it.status is :open)
-  rate = if is_any_open { solver.solve(rules, tower) } else { 0 }
+  rate = best_rate(rules, tower)
   quotes = tower.apartments.map(apartment => Quote(rules, apartment, rate))
   total = quotes.sum(quote => Int(quote.price))
+  prove total == revenue(rules, tower, rate)
+
   gap = total - rules.target
-  fit: Fit = if gap == 0 {
-    :exact
-  } else if not is_any_open {
-    :nothing_open
-  } else if revenue(rules, tower, 0) > rules.target {
-    :target_too_low
-  } else if revenue(rules, tower, max_rate) < rules.target {
-    :target_too_high
-  } else {
-    :rounding
+  PriceList { rate, quotes, total, gap, fit: fit_of(rules, tower, gap) }
+}
+
+fn is_any_open(tower: Tower) -> Bool { tower.apartments.any(it => it.status is :open) }
+
+// With nothing open, one rate is as good as another.
+fn best_rate(rules: Rules, tower: Tower) -> Rate {
+  claim every other: Rate {
+    solver.miss(rules, tower, result) <= solver.miss(rules, tower, other)
   }
 
-  PriceList { rate, quotes, total, gap, fit }
+  if is_any_open(tower) { solver.solve(rules, tower) } else { 0 }
+}
+
+fn fit_of(rules: Rules, tower: Tower, gap: Int) -> Fit {
+  if gap == 0 { return :exact }
+  if not is_any_open(tower) { return :nothing_open }
+  if revenue(rules, tower, 0) > rules.target { return :target_too_low }
+  if revenue(rules, tower, max_rate) < rules.target { return :target_too_high }
+  :rounding
 }

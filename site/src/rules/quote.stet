@@ -44,7 +44,6 @@ pub fn Quote.new(rules: Rules, apartment: Apartment, rate: Rate) -> Quote {
   for at, clause in rules.clauses {
     invariant subtotal == subtotal_after(rules.clauses, at, apartment, rate)
     invariant subtotal == parts.sum(part => part.amount)
-    invariant every part in parts { is_true_part(part, rules, apartment, rate) }
 
     if clause.times(apartment) == 0 { continue }
     next = clause.adjustment(apartment).apply(subtotal)

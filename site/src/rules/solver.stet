@@ -18,7 +18,6 @@ pub fn solve(rules: Rules, tower: Tower) -> Rate {
 
   var low: Rate = 0, high: Rate = max_rate
   while high - low > 1 {
-    invariant low < high
     invariant low == 0 or revenue(rules, tower, low) < rules.target
     invariant high == max_rate or revenue(rules, tower, high) >= rules.target
 

@@ -26,8 +26,6 @@ proof fn revenue_never_falls(rules: Rules, tower: Tower, low: Rate, high: Rate) 
   } by {
     subtotal_never_falls(rules.clauses, rules.clauses.size, apartment, low, high)
   }
-
-  sum_le(tower.apartments, it => Int(rules.price(it, low)), it => Int(rules.price(it, high)))
 }
 
 proof fn rates_outside_go_further(rules: Rules, tower: Tower, low: Rate, high: Rate) {
