@@ -12,6 +12,15 @@ pub type Cause = clause(id: Int) | sold_price | fixed_price | area
 
 // Whether a clause gives `one` a larger premium than `other`, or a smaller discount.
 pub fn favors(clause: Clause, one: Apartment, other: Apartment) -> Bool {
+  spec is_no_kinder = clause.adjustment(one).factor <= clause.adjustment(other).factor
+    and clause.adjustment(one).dollars <= clause.adjustment(other).dollars
+  claim result == not is_no_kinder
+
+  // A clause that's off, or that covers neither apartment, is never to blame.
+  claim if result {
+    clause.is_on and (clause.scope.covers(one) or clause.scope.covers(other))
+  }
+
   (ours, theirs) = (clause.adjustment(one), clause.adjustment(other))
   ours.factor > theirs.factor or ours.dollars > theirs.dollars
 }

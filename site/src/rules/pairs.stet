@@ -7,6 +7,12 @@ import ./ranking { Ranking }
 pub data Pair { better: Size, worse: Size }
 
 pub fn is_out_of_order(ranking: Ranking, better: Quote, worse: Quote) -> Bool {
+  spec is_worse_somehow = any feature in ranking.ranked {
+    ranking.level(feature, better.apartment) < ranking.level(feature, worse.apartment)
+  }
+
+  claim result == not (is_worse_somehow or better.price >= worse.price)
+
   better.price < worse.price and ranking.is_at_least_as_good(better.apartment, worse.apartment)
 }
 

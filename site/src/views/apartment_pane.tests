@@ -126,3 +126,22 @@ test "the arrow keys move around the tower, and Escape goes back to the pairs" {
   tab.press("escape")
   expect tab.is_visible("2 pairs out of order")
 }
+
+test "the working counts the floors of a clause, and says what the rules ask for a sold apartment" {
+  tab = showing(101)
+  expect tab.texts(css(".receipt dt"))[1] == "Held price rules ask $500,000"
+  tab.click("Add clause")
+  tab.click("Floor premium")
+  tab.click(cell(301))
+  expect tab.texts(css(".receipt dt"))[1] == "Floor premium +$1,000 × 2 floors"
+  expect amounts(tab)[1] == "+$2,000"
+}
+
+test "every kind of bounds is put into words" {
+  for (least, most, words) in [
+    (0, 0, "at any price."), (0, 7, "at $7 or less."), (7, 7, "only at $7."),
+    (8, 7, "suit them all."),
+  ] {
+    expect describe_bounds(Bounds { least: Price.of(least), most: Price.of(most) }).ends_with(words)
+  }
+}

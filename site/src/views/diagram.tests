@@ -1,5 +1,5 @@
 import test_tabs { BrowserTab, css }
-import ./helpers { cells, open_small }
+import ./helpers { cell, cells, open_small }
 
 with test_tabs
 
@@ -38,4 +38,14 @@ test "the colors follow what's chosen, and the legend says what they mean" {
   tab.type("Color by", "Noise")
   expect tones(tab) == [0, 9, 9, 9, 9, 9]
   expect legend(tab) == ["Loud", "Moderate", "Quiet"]
+}
+
+test "floors are drawn from the ground up, and doors from left to right" {
+  tab = open_small()
+  [low, beside, above] =
+    [101, 102, 201].map(number => tab.bounding_box(cell(number))) else panic("there are three")
+  expect (beside.x - low.x - low.width).abs() < 1.0
+    and beside.y == low.y
+    and beside.width > low.width
+  expect (low.y - above.y - above.height).abs() < 1.0 and above.x == low.x
 }

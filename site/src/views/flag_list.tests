@@ -24,6 +24,7 @@ test "choosing a cause shows only its pairs" {
   enter(tab, "Revenue target", "3,402,000")
   expect causes(tab) == ["Sold prices", "2", "“Lucky two”", "2"]
   expect tab.texts(css(".shortfall")) == ["by $50,000", "by $30,000", "by $20,000", "by $20,000"]
+  expect tab.count(css(".cause i[style*='width: 50%']")) == 2
   tab.click(css(".cause", showing: "Sold prices"))
   expect flagged(tab) == ["301 is cheaper than 101", "201 is cheaper than 101"]
   expect tab.texts(css(".cell:not(.dim)")) == ["450k", "420k", "400k"]

@@ -60,3 +60,12 @@ test "twins whose prices cross are still out of order" {
   enter(tab, "Revenue target", "1.3m")
   expect tab.has_text(css("#verdict"), "102 is at least as good as 101, yet costs $100,000 less.")
 }
+
+test "the base is picked out when the worse apartment is simply larger" {
+  tab = open_small()
+  tab.click("Ranking")
+  for feature in ["area", "layout", "outlook", "balcony"] { tab.click("Rank by {feature}") }
+  comparing(tab, "301 is cheaper than 102")
+  expect tab.texts(css(".blamed th")) == ["Base", "Park"]
+  expect tab.texts(css(".features th")) == ["Floor", "Noise"]
+}

@@ -33,3 +33,12 @@ test "the total is of every row that matches, on any page" {
   tab.type("Search", "fixed")
   expect tab.texts(css("#table-total")) == ["Total for 3 apartments: $3,715,000"]
 }
+
+test "the balcony and the noise can be shown too" {
+  tab = open_small()
+  tab.click(role(:tab, "Price list"))
+  tab.click("Columns")
+  for name in ["Balcony", "Noise"] { tab.click(name) }
+  expect column_texts(tab, 5) == "No balcony Balcony No balcony Balcony No balcony Balcony"
+  expect column_texts(tab, 6) == "Loud Quiet Quiet Quiet Quiet Quiet"
+}
