@@ -60,6 +60,7 @@ pub view ClauseEditor(edited: Clause, at: Size) {
     </div>
     <label>"Name" <input value={edited.name} maxlength="60" on.change={rename(value)}/></label>
     <EffectFields effect={edited.effect} on.set={change(it => it.effect = value)}/>
+    <small class="muted">"Use a minus sign for a discount."</small>
     <label class="inline">
       <input
         type="checkbox"
