@@ -13,6 +13,8 @@ const needed_columns: List<Text> = [
   "Floor", "Door", "Layout", "Area", "Outlook", "Balcony", "Noise",
 ]
 
+const separators: List<csv.Separator> = [',', ';', '\t']
+
 // After its price, a row has a column for each part, and those add up to it.
 pub fn write(rules: Rules, quotes: [Quote]) -> Text {
   parts = quote.all_sources(rules)
@@ -72,9 +74,25 @@ fn explain(problem: Unbuildable) -> Text {
   }
 }
 
-fn read_rows(text: Str) -> List<Apartment> {
-  var reader = csv.named_reader(text, csv.guess_separator(text))
+fn reader_for(text: Str, separator: csv.Separator) -> csv.Reader {
+  var reader = csv.named_reader(text, separator)
   reader.rename_columns(name => name.trim().lower_ascii())
+  reader
+}
+
+// Excel's separator depends on the country. A guess from how often each one comes could be misled
+// by the clauses' names, so this looks for the one that finds the first columns.
+fn separator_of(text: Str) -> csv.Separator {
+  for separator in separators {
+    reader = reader_for(text, separator) catch _ { continue }
+    if reader.names.has("floor") and reader.names.has("door") { return separator }
+  }
+
+  ','
+}
+
+fn read_rows(text: Str) -> List<Apartment> {
+  var reader = reader_for(text, separator_of(text))
   for name in needed_columns {
     if not reader.names.has(name.lower_ascii()) {
       fail Unreadable { reason: "It has no {name} column." }

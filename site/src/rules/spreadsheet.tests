@@ -50,3 +50,16 @@ test "a file that can't be read says where and why" {
 test "no text makes the reader panic" (text: Text) {
   expect refusal(text) != "" and refusal(header + text) != ""
 }
+
+test "a clause's name can't be taken for the separator" {
+  tower = Tower([flat(1)])
+  for names in [
+    ["\t", "\n", "\t\n\t"],
+    [";", "\n", ";\n;"],
+    ["a;Floor;Door;b", "a;".repeat(20), "=1"],
+  ] {
+    var rules = rules_of(List.filled(3, clause_of(:add(1))))
+    for at, name in names { rules.clauses[at].name = name }
+    expect read_tower(write(rules, PriceList(rules, tower).quotes)) == tower
+  }
+}
