@@ -18,15 +18,15 @@
 
 .inputs :global(input) { font-weight: 600; }
 
+/* The last column has room for any of its notes on one line, so the panes below never move. */
 dl {
-  display: flex;
-  flex: 1 1 36rem;
-  flex-wrap: wrap;
+  display: grid;
+  flex: 1 1 42rem;
+  grid-template-columns: 1fr 1fr 1.5fr;
   gap: 0.6rem 1.5rem;
   margin: 0;
 }
 
-dl > div { flex: 1 1 9rem; }
 dt, dd { margin: 0; font-size: 0.8125rem; font-weight: 400; color: var(--muted-foreground); }
 
 dt + dd {
@@ -52,7 +52,8 @@ dt + dd {
 
 @media (width < 44rem) {
   .inputs { width: 100%; }
-  dl { display: grid; gap: 0.4rem; }
+  dl { grid-template-columns: minmax(0, 1fr); gap: 0.4rem; }
+  #gap dd:last-child { min-height: 2lh; }
   dl > div { display: grid; grid-template-columns: minmax(0, 1fr) auto; column-gap: 0.75rem; }
   dt { color: var(--foreground); }
   dt + dd { grid-area: 1 / 2 / span 2; align-self: center; font-size: 1.25rem; }

@@ -9,7 +9,7 @@ import ./number_field { NumberField }
 table explanation(fit: Fit) -> Str {
   :exact           => "The prices add up to the target exactly"
   :rounding        => "Left by rounding. No base rate comes closer"
-  :target_too_low  => "Held prices and premiums alone pass the target"
+  :target_too_low  => "Even a base rate of $0 brings in more"
   :target_too_high => "No base rate reaches the target"
   :nothing_open    => "Every price is sold or fixed"
 }

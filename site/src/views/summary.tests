@@ -34,7 +34,7 @@ test "a target that's out of reach says so" {
 
   // The sale, the two $20,000 premiums and three prices of one step come to $493,000.
   enter(tab, "Revenue target", "400k")
-  expect figure(tab, "gap") == ["$93,000 over", "Held prices and premiums alone pass the target"]
+  expect figure(tab, "gap") == ["$93,000 over", "Even a base rate of $0 brings in more"]
   expect tab.has_text(role(:alert), "5 open prices ran into $0")
   enter(tab, "Revenue target", "400m")
   expect figure(tab, "gap") == ["$35,510,000 short", "No base rate reaches the target"]
