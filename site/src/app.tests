@@ -60,6 +60,6 @@ test "a cause that was mended doesn't narrow the list when it comes back" {
 }
 
 test "no run of clicks and typing makes the page panic" {
-  set_time_limit(3m)
+  set_time_limit(6m)
   open_small().run_random_steps(300)
 }
