@@ -1,5 +1,8 @@
-import ./clause { Scope }
+import ./apartment { Apartment, Balcony, Area, Status }
+import ./clause { Clause, Scope }
 import ./fixtures { clause_of, flat, rules_of }
+import ./pricing { Target }
+import ./sample
 import ./tower { Tower }
 
 test "the widest pair comes first, and each cause is counted once for a pair" {
@@ -19,4 +22,90 @@ test "the widest pair comes first, and each cause is counted once for a pair" {
 test "every flag has a cause" (rules: Rules, tower: Tower) {
   expect flags(rules, Ranking { ranked: [:floor] }, PriceList(rules, tower))
     .all(flag => flag.causes.size > 0)
+}
+
+test "the sample's pairs are counted by cause" {
+  current = sample.project()
+  found = flags(current.rules, current.ranking, PriceList(current.rules, current.tower))
+  expect found.size == 40
+  expect tally(found).map((cause, count) => (cause, count)) == [
+    (Cause.clause(10), 18),
+    (Cause.clause(9), 17),
+    (Cause.fixed_price, 4),
+    (Cause.sold_price, 1),
+  ]
+}
+
+const park_floors = Scope { lowest: 9, highest: 11, outlooks: [:park] }
+
+test "an offer on the sample's park side is named for the pairs that it puts out of order" {
+  current = sample.project()
+  var rules = copy current.rules
+  id = project.add_clause(edit rules, clause_of(:multiply(-1000), scope: park_floors))
+    else panic("there's room")
+  list = PriceList(rules, current.tower)
+  found = flags(rules, current.ranking, list)
+  expect (list.rate, found.size) == (980_085, 155)
+
+  named = found.filter(flag => flag.causes.has(:clause(id))).map(flag => {
+    (
+      list.quotes[flag.pair.better].apartment.number(),
+      list.quotes[flag.pair.worse].apartment.number(),
+    )
+  })
+
+  for pair in [(910, 803), (909, 804), (911, 802), (1009, 804), (1011, 802)] {
+    expect named.has(pair)
+  }
+}
+
+const lucky_eight = clause_of(:add(5000), scope: Scope { lowest: 8, highest: 8 })
+const park_offer = clause_of(:add(-40_000), scope: park_floors)
+
+fn on_street(area: Area = 80, balcony: Balcony = :no_balcony, status: Status = :open) -> Apartment {
+  flat(8, area: area, layout: :two_bed, balcony: balcony, status: status)
+}
+
+fn on_park(balcony: Balcony = :no_balcony) -> Apartment {
+  flat(9, area: 80, layout: :two_bed, outlook: :park, balcony: balcony)
+}
+
+// The prices of a tower of two at $10,000 a square meter, and the causes of its one pair.
+fn audited(
+  clauses: List<Clause>,
+  target: Target,
+  apartments: List<Apartment>,
+  ranking: Ranking = Ranking {},
+) -> (List<Int>, List<Cause>) {
+  rules = rules_of(clauses, target: target)
+  list = PriceList(rules, Tower(apartments))
+  found = flags(rules, ranking, list)
+  expect list.rate == 1_000_000 and found.size == 1
+  (list.quotes.map(it => Int(it.price)), found[0].causes)
+}
+
+test "an offer is named beside a smaller premium" {
+  expect audited([lucky_eight, park_offer], 1_565_000, [on_street(), on_park()])
+    == ([805_000, 760_000], [:clause(1), :clause(2)])
+}
+
+test "an offer is named, and the premiums for a balcony and a terrace aren't" {
+  balcony = clause_of(:add(18_000), scope: Scope { balconies: [:balcony] })
+  terrace = clause_of(:add(20_000), scope: Scope { balconies: [:terrace] })
+  apartments = [on_street(balcony: :balcony), on_park(balcony: :terrace)]
+  expect audited([lucky_eight, park_offer, balcony, terrace], 1_603_000, apartments)
+    == ([823_000, 780_000], [:clause(1), :clause(2)])
+}
+
+test "an offer is named beside an area that isn't ranked" {
+  ranking = Ranking { ranked: [:floor, :layout, :outlook, :balcony, :noise] }
+  expect audited([park_offer], 1_570_000, [on_street(area: 81), on_park()], ranking: ranking)
+    == ([810_000, 760_000], [:clause(1), :area])
+}
+
+test "an offer is named when the worse apartment was sold for what the rules ask" {
+  expect audited([lucky_eight, park_offer], 1_565_000, [
+    on_street(status: :sold(805_000)),
+    on_park(),
+  ]) == ([805_000, 760_000], [:clause(1), :clause(2)])
 }

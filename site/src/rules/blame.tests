@@ -58,3 +58,26 @@ test "no clause is named when both prices are held" {
 test "a larger area is named when it isn't ranked" {
   expect blamed([height], flat(9), flat(8, area: 60)) == [:area]
 }
+
+const lucky = clause_of(:add(5000), scope: Scope { lowest: 8, highest: 8 })
+
+const park_offer =
+  clause_of(:add(-40_000), scope: Scope { lowest: 9, highest: 11, outlooks: [:park] })
+
+test "a discount that takes two features together is named beside a premium that isn't enough" {
+  better = flat(9, outlook: :park)
+  expect blamed([lucky, park_offer], better, flat(8)) == [:clause(1), :clause(2)]
+  expect blamed([park_offer, lucky], better, flat(8)) == [:clause(1), :clause(2)]
+}
+
+test "a premium that another makes up for isn't named in place of such a discount" {
+  skyline = clause_of(:add(50_000), scope: Scope { outlooks: [:skyline] })
+  park = clause_of(:add(51_000), scope: Scope { outlooks: [:park] })
+
+  // Switching off `skyline` would put the two in order as well.
+  expect blamed(
+    [park_offer, skyline, park, lucky],
+    flat(9, outlook: :park),
+    flat(8, outlook: :skyline),
+  ) == [:clause(1), :clause(4)]
+}

@@ -1,5 +1,7 @@
 import test_tabs { BrowserTab, css }
+import ../rules/clause { Clause, Scope }
 import ../rules/fixtures { flat, rules_of }
+import ../rules/pricing { Rules }
 import ../rules/project { Project }
 import ../rules/tower { Tower }
 import ./helpers { cell, enter, open_project, open_small }
@@ -68,4 +70,41 @@ test "the base is picked out when the worse apartment is simply larger" {
   comparing(tab, "301 is cheaper than 102")
   expect tab.texts(css(".blamed th")) == ["Base", "Park"]
   expect tab.texts(css(".features th")) == ["Floor", "Noise"]
+}
+
+test "the list, the counts, the badges and the comparison all name both of a pair's clauses" {
+  clauses: List<Clause> = [
+    Clause {
+      id: 1,
+      name: "Lucky eight",
+      effect: :add(5000),
+      scope: Scope { lowest: 8, highest: 8 },
+    },
+    Clause {
+      id: 2,
+      name: "Park offer",
+      effect: :add(-40_000),
+      scope: Scope { lowest: 9, highest: 11, outlooks: [:park] },
+    },
+  ]
+  tab = open_project(Project {
+    name: "Two",
+    tower: Tower([
+      flat(8, area: 80, layout: :two_bed),
+      flat(9, area: 80, layout: :two_bed, outlook: :park),
+    ]),
+    rules: Rules { clauses, target: 1_565_000, step: 1 },
+  })
+
+  expect tab.texts(css(".flag small")) == ["“Lucky eight”, “Park offer”"]
+  expect tab.texts(css(".cause span, .cause b")) == ["“Lucky eight”", "1", "“Park offer”", "1"]
+  expect tab.texts(css(".clause .badge")) == ["1 pair", "1 pair"]
+
+  tab.click(css(".flag"))
+  expect tab.texts(css("#verdict")) == [
+    "901 is at least as good as 801, yet costs $45,000 less. Responsible: “Lucky eight”, “Park offer”.",
+  ]
+  expect tab.texts(css(".blamed > *"))
+    == ["Lucky eight", "–", "+$5,000", "Park offer", "−$40,000", "–"]
+  expect tab.is_visible("Edit “Lucky eight”") and tab.is_visible("Edit “Park offer”")
 }
