@@ -23,8 +23,19 @@ pub fn flags(rules: Rules, ranking: Ranking, list: PriceList) -> List<Flag> {
     every flag in result { not flag.causes.is_empty() }
   }
 
+  // Its causes are enough to explain it, unless both prices are held.
+  claim every flag in result { is_explained(rules, list, flag) }
+
   found = pairs.find(ranking, list.quotes).map(pair => flag_for(rules, list, pair))
   found.sorted_by(flag => -flag.shortfall)
+}
+
+spec fn is_explained(rules: Rules, list: PriceList, flag: Flag) -> Bool {
+  better = list.quotes[flag.pair.better].apartment
+  worse = list.quotes[flag.pair.worse].apartment
+  if better.status is :open or worse.status is :open {
+    blame.are_enough(flag.causes, rules, list.rate, better, worse)
+  }
 }
 
 fn flag_for(rules: Rules, list: PriceList, pair: Pair) -> Flag {

@@ -1,8 +1,8 @@
 // Names what makes a better apartment cheaper than a worse one.
-import ./apartment { Apartment }
+import ./apartment { Apartment, Features }
 import ./clause { Clause }
 import ./money { Rate }
-import ./pricing { Rules, subtotal_after }
+import ./pricing { Rules, rounded, subtotal_after }
 import ./ranking { Feature }
 
 part proofs/blame
@@ -25,9 +25,34 @@ pub fn favors(clause: Clause, one: Apartment, other: Apartment) -> Bool {
   ours.factor > theirs.factor or ours.dollars > theirs.dollars
 }
 
+// With every named clause switched off, the rules ask at least as much for the better apartment as
+// for the worse. If area is named, the worse one is given the better one's area first.
+pub spec fn are_enough(
+  named: [Cause],
+  rules: Rules,
+  rate: Rate,
+  better: Apartment,
+  worse: Apartment,
+) -> Bool {
+  clauses = switched_off(rules.clauses, named)
+  area = if named.has(:area) { better.features.area } else { worse.features.area }
+  rival = Apartment { ..worse, features: Features { ..worse.features, area } }
+  rounded(subtotal_after(clauses, clauses.size, better, rate), rules.step)
+    >= rounded(subtotal_after(clauses, clauses.size, rival, rate), rules.step)
+}
+
+spec fn switched_off(clauses: [Clause], named: [Cause]) -> [Clause] {
+  clauses.map(it => Clause { ..it, is_on: it.is_on and not named.has(:clause(it.id)) })
+}
+
 pub fn causes(rules: Rules, rate: Rate, better: Apartment, worse: Apartment) -> List<Cause> {
   // No pair goes unexplained.
   claim if rules.price(better, rate) < rules.price(worse, rate) { not result.is_empty() }
+
+  // Nothing is left for an unnamed clause to explain, unless both prices are held.
+  claim if better.status is :open or worse.status is :open {
+    are_enough(result, rules, rate, better, worse)
+  }
 
   // A clause is only named if it's kinder to the worse apartment.
   claim every cause in result {
