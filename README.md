@@ -13,6 +13,15 @@ server, and your work is saved in the browser.
     stet test           # Runs the tests, some of them in Chromium.
     stet release        # Writes the site to site/dist.
 
+## An open question
+
+A discount that's both for each m² and for each floor can make the two rules for causes clash. At −$50,
+it takes $25,000 off 50 m² on floor 10, and $27,000 off 60 m² on floor 9. So the worse apartment's
+discount is the larger in dollars, and yet the causes aren't enough without that clause, since at 50 m²
+the worse one would get only $22,500 off. There the page counts it as a smaller discount, by the m², and
+names it along with "Unranked area". It only does so if switching off all the clauses that favor the
+worse apartment wouldn't be enough. Is that what's wanted?
+
 ## Using it
 
 It opens with a sample of 300 apartments, in which 40 pairs are out of order.
@@ -38,6 +47,21 @@ It opens with a sample of 300 apartments, in which 40 pairs are out of order.
 The target includes the sold and fixed prices, so selling one apartment cheaply raises the open ones.
 A price that runs into $0 or $1 billion on the way stops there, and the page warns of it.
 
+## How a pair's causes are named
+
+The named causes have to be enough. With every named clause switched off, at the same base rate, the
+rules ask at least as much for the better apartment as for the worse. Where "Unranked area" is named,
+that's with the worse apartment given the better one's area.
+
+1. If the rules ask less for the better apartment, the suspects are the clauses that give the worse one
+   a larger premium or a smaller discount. "Unranked area" is named if the worse one is larger.
+2. The page gives the worse apartment each of the better one's features in turn. Where that lowers its
+   price, the suspects that take part are named. If nothing is named by now, all the suspects are.
+3. If that isn't enough, the other suspects are named too, such as a discount that takes both a floor
+   and an outlook. One that another clause makes up for is left out, if the rest are enough.
+4. A sold or fixed price is named if it's below what the rules ask for the better apartment, or above
+   what they ask for the worse. If both prices are held, they're named, and no clause is.
+
 ## The rules that it keeps
 
 These are proved for every tower and every set of clauses, in site/src/rules.
@@ -48,14 +72,14 @@ These are proved for every tower and every set of clauses, in site/src/rules.
 | Each price equals its parts | The parts add up to the price exactly. Each clause's part is the change that it made, and rounding moves a price by at most half a step, except to lift it to one step. No price is below $1. | quote, pricing |
 | The gap is the true one | The total is the sum of the prices, and the gap is that less the target. No base rate from $0 to $1,000,000 leaves a smaller gap. It's only put down to rounding if the target lies between the totals at those two rates. | price_list, solver |
 | Every pair is flagged | A pair is flagged, once, just when one apartment is at least as good on every ranked feature and is cheaper. That covers the whole tower, and includes equal apartments at different prices. | pairs, audit |
-| Every pair is explained | Each pair has at least one cause: a clause, a sold or fixed price, or an area that isn't ranked. A clause is only named if it gives the worse apartment a larger premium or a smaller discount. | blame, audit |
+| Every pair is explained | Each pair has at least one cause: a clause, a sold or fixed price, or an area that isn't ranked. Unless both prices are held, its causes are enough, in the sense above. | blame, audit |
+| No clause is named unfairly | A clause is only named if it gives the worse apartment a larger premium or a smaller discount. That's judged at equal areas only in the case that the open question describes. | blame |
 
 These are only tested:
 
 - Which apartments a clause covers, how large its premium is, and the order of the layouts, balconies,
   outlooks and levels of noise.
-- Which of the possible causes are named. A balcony's premium isn't blamed if a terrace gets more from
-  another clause.
+- Which of the suspects are left out, and when a held price or the area is named.
 - All that the page draws and says, including the colors, the counts by cause and the range of prices
   that it suggests, and that its controls make the changes that they name.
 - Reading typed numbers, CSV files and backups, and saving in the browser.

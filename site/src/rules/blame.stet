@@ -2,7 +2,7 @@
 import ./apartment { Apartment, Features }
 import ./clause { Clause }
 import ./money { Rate }
-import ./pricing { Rules, rounded, subtotal_after }
+import ./pricing { Rules, base_price, rounded, subtotal_after }
 import ./ranking { Feature }
 
 part proofs/blame
@@ -35,14 +35,41 @@ pub spec fn are_enough(
   worse: Apartment,
 ) -> Bool {
   clauses = switched_off(rules.clauses, named)
-  area = if named.has(:area) { better.features.area } else { worse.features.area }
-  rival = Apartment { ..worse, features: Features { ..worse.features, area } }
+  rival = if named.has(:area) { with_area_of(worse, better) } else { worse }
   rounded(subtotal_after(clauses, clauses.size, better, rate), rules.step)
     >= rounded(subtotal_after(clauses, clauses.size, rival, rate), rules.step)
 }
 
+spec fn with_area_of(apartment: Apartment, donor: Apartment) -> Apartment {
+  Apartment { ..apartment, features: Features { ..apartment.features, area: donor.features.area } }
+}
+
 spec fn switched_off(clauses: [Clause], named: [Cause]) -> [Clause] {
   clauses.map(it => Clause { ..it, is_on: it.is_on and not named.has(:clause(it.id)) })
+}
+
+// Each named clause favors the worse apartment. But a discount for each m² and each floor can be
+// smaller on each of the worse one's m², and yet larger in all. It may be named along with area, if
+// switching off every clause that does favor the worse apartment wouldn't be enough.
+spec fn are_fair(
+  named: [Cause],
+  rules: Rules,
+  rate: Rate,
+  better: Apartment,
+  worse: Apartment,
+) -> Bool {
+  suspects = rules.clauses.filter(it => favors(it, worse, better)).map(it => Cause.clause(it.id))
+  may_go_by_m2 =
+    named.has(:area) and not are_enough(suspects + [Cause.area], rules, rate, better, worse)
+  resized = with_area_of(worse, better)
+  every cause in named {
+    if cause is :clause(id) {
+      any it in rules.clauses {
+        it.id == id
+          and (favors(it, worse, better) or (may_go_by_m2 and favors(it, resized, better)))
+      }
+    }
+  }
 }
 
 pub fn causes(rules: Rules, rate: Rate, better: Apartment, worse: Apartment) -> List<Cause> {
@@ -55,11 +82,7 @@ pub fn causes(rules: Rules, rate: Rate, better: Apartment, worse: Apartment) -> 
   }
 
   // A clause is only named if it's kinder to the worse apartment.
-  claim every cause in result {
-    if cause is :clause(id) {
-      any it in rules.clauses { it.id == id and favors(it, worse, better) }
-    }
-  }
+  claim are_fair(result, rules, rate, better, worse)
 
   (better_asking, worse_asking) =
     (rules.asking_price(better, rate), rules.asking_price(worse, rate))
@@ -84,37 +107,102 @@ fn hold_on(apartment: Apartment) -> Cause {
   if apartment.status is :sold(_) { :sold_price } else { :fixed_price }
 }
 
+// Names the likely causes if they're enough. Otherwise it names all that could be causes, and then
+// lets off the clauses that another makes up for.
+fn causes_in_rules(rules: Rules, rate: Rate, better: Apartment, worse: Apartment) -> List<Cause> {
+  claim are_enough(result, rules, rate, better, worse)
+  claim are_fair(result, rules, rate, better, worse)
+
+  likely = likely_causes(rules, rate, better, worse)
+  if suffice(likely, rules, rate, better, worse) { return likely }
+
+  // If a clause takes part in a swap and isn't a likely cause, that swap lost nothing.
+  swaps = swaps_of(worse, better)
+  made_up_for = rules.clauses
+    .filter(it => swaps.any(swapped => favors(it, worse, swapped)))
+    .map(it => Cause.clause(it.id))
+    .filter(cause => not likely.has(cause))
+  let_off(made_up_for, possible_causes(rules, rate, better, worse), rules, rate, better, worse)
+}
+
 // A balcony's premium favors it over a terrace, but it's not to blame if terraces get more from a
 // clause of their own. So of the clauses that favor the worse apartment, this picks those that take
 // part in a losing swap. If it takes several features together to lose, it names them all.
-fn causes_in_rules(rules: Rules, rate: Rate, better: Apartment, worse: Apartment) -> List<Cause> {
-  claim if rules.asking_price(better, rate) < rules.asking_price(worse, rate) {
-    not result.is_empty()
-  }
-
+fn likely_causes(rules: Rules, rate: Rate, better: Apartment, worse: Apartment) -> List<Cause> {
   claim every cause in result {
     if cause is :clause(id) {
       any it in rules.clauses { it.id == id and favors(it, worse, better) }
     }
   }
 
-  proof unfavored_is_no_dearer(rules.clauses, rules.clauses.size, rate, better, worse)
-
-  swaps = losing_swaps(rules, rate, better, worse)
+  asking = rules.asking_price(worse, rate)
+  losing = swaps_of(worse, better).filter(swapped => rules.asking_price(swapped, rate) < asking)
   suspects = rules.clauses.filter(it => favors(it, worse, better))
-  culprits = suspects.filter(it => swaps.any(swapped => favors(it, worse, swapped)))
+  culprits = suspects.filter(it => losing.any(swapped => favors(it, worse, swapped)))
   var found = culprits.map(it => Cause.clause(it.id))
   if better.features.area < worse.features.area { found.push(:area) }
   if found.is_empty() { suspects.map(it => Cause.clause(it.id)) } else { found }
 }
 
-// Gives the worse apartment each of the better one's features in turn, and returns the versions of
-// it that would cost less for that.
-fn losing_swaps(rules: Rules, rate: Rate, better: Apartment, worse: Apartment) -> List<Apartment> {
-  asking = rules.asking_price(worse, rate)
-  Feature.all
-    .map(feature => with_feature(worse, feature, better))
-    .filter(swapped => swapped != worse and rules.asking_price(swapped, rate) < asking)
+// Every clause that favors the worse apartment, and its area if it's the larger.
+fn possible_causes(rules: Rules, rate: Rate, better: Apartment, worse: Apartment) -> List<Cause> {
+  claim are_enough(result, rules, rate, better, worse)
+  claim are_fair(result, rules, rate, better, worse)
+
+  is_larger = better.features.area < worse.features.area
+  area: List<Cause> = if is_larger { [:area] } else { [] }
+  suspects = rules.clauses.filter(it => favors(it, worse, better))
+  found = suspects.map(it => Cause.clause(it.id)) + area
+  if suffice(found, rules, rate, better, worse) { return found }
+
+  // What's left is a discount that's only smaller by the m².
+  rival = if is_larger { with_feature(worse, :area, better) } else { worse }
+  suspects_by_m2 =
+    rules.clauses.filter(it => favors(it, worse, better) or favors(it, rival, better))
+  found_by_m2 = suspects_by_m2.map(it => Cause.clause(it.id)) + area
+  spec rest = switched_off(rules.clauses, found_by_m2)
+  proof unfavored_is_no_dearer(rest, rest.size, rate, better, rival)
+  found_by_m2
+}
+
+// Takes each of the excused clauses out of `named`, unless the rest wouldn't be enough.
+fn let_off(
+  excused: [Cause],
+  take named: List<Cause>,
+  rules: Rules,
+  rate: Rate,
+  better: Apartment,
+  worse: Apartment,
+) -> List<Cause> {
+  for cause in excused {
+    if not named.has(cause) { continue }
+    rest = named.filter(it => it != cause)
+    if suffice(rest, rules, rate, better, worse) { named = rest }
+  }
+
+  named
+}
+
+fn suffice(named: [Cause], rules: Rules, rate: Rate, better: Apartment, worse: Apartment) -> Bool {
+  claim result == are_enough(named, rules, rate, better, worse)
+
+  rival = if named.has(:area) { with_feature(worse, :area, better) } else { worse }
+  var ours = base_price(better, rate), theirs = base_price(rival, rate)
+  for at, clause in rules.clauses {
+    invariant ours == subtotal_after(switched_off(rules.clauses, named), at, better, rate)
+    invariant theirs == subtotal_after(switched_off(rules.clauses, named), at, rival, rate)
+
+    if named.has(:clause(clause.id)) { continue }
+    ours = clause.adjustment(better).apply(ours)
+    theirs = clause.adjustment(rival).apply(theirs)
+  }
+
+  rounded(ours, rules.step) >= rounded(theirs, rules.step)
+}
+
+// Gives the worse apartment each of the better one's features in turn, where the two differ.
+fn swaps_of(worse: Apartment, better: Apartment) -> List<Apartment> {
+  Feature.all.map(feature => with_feature(worse, feature, better)).filter(it => it != worse)
 }
 
 fn with_feature(take apartment: Apartment, feature: Feature, donor: Apartment) -> Apartment {

@@ -81,3 +81,11 @@ test "a premium that another makes up for isn't named in place of such a discoun
     flat(8, outlook: :skyline),
   ) == [:clause(1), :clause(4)]
 }
+
+test "a discount that's only smaller by the m² is named with area, if nothing else would do" {
+  // It takes $25,000 off the better apartment, and $27,000 off the worse, or $22,500 at 50 m².
+  by_m2 = clause_of(:add_per_m2(-50), is_per_floor: true)
+  (better, worse) = (flat(10), flat(9, area: 60))
+  expect blamed([by_m2], better, worse) == [:clause(1), :area]
+  expect blamed([by_m2, clause_of(:add(2500), is_per_floor: true)], better, worse) == [:area]
+}
