@@ -89,3 +89,30 @@ test "a discount that's only smaller by the m² is named with area, if nothing e
   expect blamed([by_m2], better, worse) == [:clause(1), :area]
   expect blamed([by_m2, clause_of(:add(2500), is_per_floor: true)], better, worse) == [:area]
 }
+
+const balcony_premium = clause_of(:add(18_000), scope: Scope { balconies: [:balcony] })
+const terrace_premium = clause_of(:add(20_000), scope: Scope { balconies: [:terrace] })
+
+test "a balcony's premium isn't named beside an offer that's enough alone" {
+  (better, worse) = (flat(9, outlook: :park, balcony: :terrace), flat(8, balcony: :balcony))
+  expect blamed([balcony_premium, terrace_premium, park_offer], better, worse) == [:clause(3)]
+}
+
+test "a balcony's premium isn't named for going by the m², or by the floor" {
+  (better, worse) = (flat(9, balcony: :terrace), flat(8, area: 60, balcony: :balcony))
+  by_m2 = Clause { ..balcony_premium, effect: :add_per_m2(300) }
+  expect blamed([by_m2, terrace_premium], better, worse) == [:area]
+
+  low = Clause { ..balcony_premium, scope: Scope { highest: 8, balconies: [:balcony] } }
+  expect blamed([low, terrace_premium, lucky], better, flat(8, balcony: :balcony)) == [:clause(3)]
+}
+
+test "a balcony's premium is named if a terrace gets no more, or the rest aren't enough" {
+  (better, worse) = (flat(9, outlook: :park, balcony: :terrace), flat(8, balcony: :balcony))
+  same = Clause { ..terrace_premium, effect: :add(18_000) }
+  expect blamed([balcony_premium, same, park_offer], better, worse) == [:clause(1), :clause(3)]
+
+  // Halving the price between the two leaves $10,000 of the terrace's premium.
+  halving = clause_of(:multiply(-5000))
+  expect blamed([terrace_premium, halving, balcony_premium], better, worse) == [:clause(3)]
+}
