@@ -1,4 +1,6 @@
-import ./clause { Scope }
+import ./apartment { Balcony }
+import ./clause { Effect, Scope }
+import ./quote { Quote }
 import ./fixtures { clause_of, flat, rules_of }
 
 // At $10,000 a square meter, the 50 of `flat` cost $500,000.
@@ -115,4 +117,68 @@ test "a balcony's premium is named if a terrace gets no more, or the rest aren't
   // Halving the price between the two leaves $10,000 of the terrace's premium.
   halving = clause_of(:multiply(-5000))
   expect blamed([terrace_premium, halving, balcony_premium], better, worse) == [:clause(3)]
+}
+
+// Clauses are drawn from few floors and sizes, so that they often overlap and outweigh each other.
+type Kind = sum | per_m2 | percent
+type Weight = Int where -9 <= it <= 9
+type Reach = all_floors | up_to_eight | from_nine
+
+data Drawn { kind: Kind, weight: Weight, reach: Reach, is_per_floor: Bool, is_park_only: Bool }
+
+type Others = List<Drawn> where it.size <= 6
+
+fn Drawn.clause(self, balconies: List<Balcony> = []) -> Clause {
+  effect: Effect = match @kind {
+    :sum => :add(5000 * @weight)
+    :per_m2 => :add_per_m2(100 * @weight)
+    :percent => :multiply(100 * @weight)
+  }
+
+  var scope = Scope { lowest: if @reach is :from_nine { 9 } else { 7 }, balconies }
+  if @reach is :up_to_eight { scope.highest = 8 }
+  if @is_park_only { scope.outlooks = [:park] }
+  clause_of(effect, scope: scope, is_per_floor: @is_per_floor)
+}
+
+// Switches the clauses off as the page would, and asks the rules again.
+fn is_mended_by(
+  named: [Cause],
+  take rules: Rules,
+  better: Apartment,
+  take worse: Apartment,
+) -> Bool {
+  for edit clause in rules.clauses {
+    if named.has(:clause(clause.id)) { clause.is_on = false }
+  }
+
+  if named.has(:area) { worse.features.area = better.features.area }
+  rules.asking_price(better, rate) >= rules.asking_price(worse, rate)
+}
+
+test "a balcony's premium that's less than a terrace's is only named if it has to be" (
+  balcony: Drawn,
+  terrace: Drawn,
+  others: Others,
+) {
+  premiums = [
+    Drawn { ..balcony, weight: balcony.weight.abs(), is_park_only: false }.clause(balconies: [
+      :balcony,
+    ]),
+    Drawn { ..terrace, weight: terrace.weight.abs() }.clause(balconies: [:terrace]),
+  ]
+  rules = rules_of(premiums.list() + others.map(it => it.clause()))
+  better = flat(9, outlook: :park, balcony: :terrace)
+  for area in [45, 50, 55] {
+    worse = flat(8, area: area, balcony: :balcony)
+    named = causes(rules, rate, better, worse)
+    expect is_mended_by(named, rules, better, worse)
+
+    for_balcony = Quote(rules, worse, rate).amount_from(:clause(0)) else 0
+    for_terrace = Quote(rules, better, rate).amount_from(:clause(1)) else 0
+    if for_terrace > for_balcony
+        and is_mended_by(named.filter(it => it != :clause(1)), rules, better, worse) {
+      expect not named.has(:clause(1))
+    }
+  }
 }
