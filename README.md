@@ -59,7 +59,9 @@ that's with the worse apartment given the better one's area.
    price, the suspects that take part are named. If nothing is named by now, all the suspects are.
 3. If that isn't enough, the other suspects are named too, such as a discount that takes both a floor
    and an outlook. One that another clause makes up for is left out, if the rest are enough.
-4. A sold or fixed price is named if it's below what the rules ask for the better apartment, or above
+4. A balcony's premium is left out if another clause adds more for the better apartment's terrace, and
+   the rest are enough.
+5. A sold or fixed price is named if it's below what the rules ask for the better apartment, or above
    what they ask for the worse. If both prices are held, they're named, and no clause is.
 
 ## The rules that it keeps
@@ -79,7 +81,7 @@ These are only tested:
 
 - Which apartments a clause covers, how large its premium is, and the order of the layouts, balconies,
   outlooks and levels of noise.
-- Which of the suspects are left out, and when a held price or the area is named.
+- Which of the suspects are left out, such as a balcony's premium, and when a held price or the area is named.
 - All that the page draws and says, including the colors, the counts by cause and the range of prices
   that it suggests, and that its controls make the changes that they name.
 - Reading typed numbers, CSV files and backups, and saving in the browser.

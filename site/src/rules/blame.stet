@@ -1,8 +1,9 @@
 // Names what makes a better apartment cheaper than a worse one.
-import ./apartment { Apartment, Features }
+import ./apartment { Apartment, Balcony, Features }
 import ./clause { Clause }
 import ./money { Rate }
 import ./pricing { Rules, base_price, rounded, subtotal_after }
+import ./quote { Quote }
 import ./ranking { Feature }
 
 part proofs/blame
@@ -107,9 +108,17 @@ fn hold_on(apartment: Apartment) -> Cause {
   if apartment.status is :sold(_) { :sold_price } else { :fixed_price }
 }
 
+fn causes_in_rules(rules: Rules, rate: Rate, better: Apartment, worse: Apartment) -> List<Cause> {
+  claim are_enough(result, rules, rate, better, worse)
+  claim are_fair(result, rules, rate, better, worse)
+
+  found = enough_causes(rules, rate, better, worse)
+  let_off(outbid_premiums(rules, rate, better, worse), found, rules, rate, better, worse)
+}
+
 // Names the likely causes if they're enough. Otherwise it names all that could be causes, and then
 // lets off the clauses that another makes up for.
-fn causes_in_rules(rules: Rules, rate: Rate, better: Apartment, worse: Apartment) -> List<Cause> {
+fn enough_causes(rules: Rules, rate: Rate, better: Apartment, worse: Apartment) -> List<Cause> {
   claim are_enough(result, rules, rate, better, worse)
   claim are_fair(result, rules, rate, better, worse)
 
@@ -125,9 +134,9 @@ fn causes_in_rules(rules: Rules, rate: Rate, better: Apartment, worse: Apartment
   let_off(made_up_for, possible_causes(rules, rate, better, worse), rules, rate, better, worse)
 }
 
-// A balcony's premium favors it over a terrace, but it's not to blame if terraces get more from a
-// clause of their own. So of the clauses that favor the worse apartment, this picks those that take
-// part in a losing swap. If it takes several features together to lose, it names them all.
+// A park's premium favors it over a harbor, but it's not to blame if harbors get more from a clause
+// of their own. So of the clauses that favor the worse apartment, this picks those that take part
+// in a losing swap. If it takes several features together to lose, it names them all.
 fn likely_causes(rules: Rules, rate: Rate, better: Apartment, worse: Apartment) -> List<Cause> {
   claim every cause in result {
     if cause is :clause(id) {
@@ -163,6 +172,26 @@ fn possible_causes(rules: Rules, rate: Rate, better: Apartment, worse: Apartment
   spec rest = switched_off(rules.clauses, found_by_m2)
   proof unfavored_is_no_dearer(rest, rest.size, rate, better, rival)
   found_by_m2
+}
+
+// The clauses that add less for the worse apartment's balcony than one adds for the better one's
+// terrace.
+fn outbid_premiums(rules: Rules, rate: Rate, better: Apartment, worse: Apartment) -> List<Cause> {
+  if (better.features.balcony, worse.features.balcony) is not (:terrace, :balcony) { return [] }
+  for_terrace = parts_denied_to(:balcony, rules, Quote(rules, better, rate))
+  parts_denied_to(:terrace, rules, Quote(rules, worse, rate))
+    .filter(((_, amount)) => for_terrace.any(((_, other)) => other > amount))
+    .map(((cause, _)) => cause)
+}
+
+// The clauses in a price that leave out one kind of balcony, each with what it adds.
+fn parts_denied_to(balcony: Balcony, rules: Rules, quote: Quote) -> List<(Cause, Int)> {
+  quote.parts.filter_map(part => {
+    :clause(at) = part.source else return none
+    clause = rules.clauses[at]
+    if clause.scope.balconies.is_empty() or clause.scope.balconies.has(balcony) { return none }
+    (Cause.clause(clause.id), Int(part.amount))
+  })
 }
 
 // Takes each of the excused clauses out of `named`, unless the rest wouldn't be enough.
