@@ -52,6 +52,8 @@ pub fn Rules.asking_price(self, apartment: Apartment, rate: Rate) -> Price {
   for at, clause in @clauses {
     invariant subtotal == subtotal_after(@clauses, at, apartment, rate)
 
+    // This only saves time, since such a clause would change nothing.
+    if clause.times(apartment) == 0 { continue }
     subtotal = clause.adjustment(apartment).apply(subtotal)
   }
 
