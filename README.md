@@ -74,14 +74,15 @@ These are proved for every tower and every set of clauses, in site/src/rules.
 | Each price equals its parts | The parts add up to the price exactly. Each clause's part is the change that it made, and rounding moves a price by at most half a step, except to lift it to one step. No price is below $1. | quote, pricing |
 | The gap is the true one | The total is the sum of the prices, and the gap is that less the target. No base rate from $0 to $1,000,000 leaves a smaller gap. It's only put down to rounding if the target lies between the totals at those two rates. | price_list, solver |
 | Every pair is flagged | A pair is flagged, once, just when one apartment is at least as good on every ranked feature and is cheaper. That covers the whole tower, and includes equal apartments at different prices. | pairs, audit |
-| Every pair is explained | Each pair has at least one cause: a clause, a sold or fixed price, or an area that isn't ranked. Unless both prices are held, its causes are enough, in the sense above. | blame, audit |
-| No clause is named unfairly | A clause is only named if it gives the worse apartment a larger premium or a smaller discount. That's judged at equal areas only in the case that the open question describes. | blame |
+| Every pair is explained | Each pair has at least one cause: a clause, a sold or fixed price, or an area that isn't ranked. If both prices are held, no clause is named. Otherwise the causes are enough, in the sense above. | blame, audit |
+| No clause is named unfairly | A clause is only named if it gives the worse apartment a larger premium or a smaller discount. That may be judged at equal areas, but only if area is named, and switching off all such clauses wouldn't be enough (see the open question). | blame |
 
 These are only tested:
 
 - Which apartments a clause covers, how large its premium is, and the order of the layouts, balconies,
   outlooks and levels of noise.
-- Which of the suspects are left out, such as a balcony's premium, and when a held price or the area is named.
+- Which of the suspects are left out, such as a balcony's premium, and when a held price or the area is
+  named.
 - All that the page draws and says, including the colors, the counts by cause and the range of prices
   that it suggests, and that its controls make the changes that they name.
 - Reading typed numbers, CSV files and backups, and saving in the browser.

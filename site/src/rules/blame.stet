@@ -77,9 +77,11 @@ pub fn causes(rules: Rules, rate: Rate, better: Apartment, worse: Apartment) -> 
   // No pair goes unexplained.
   claim if rules.price(better, rate) < rules.price(worse, rate) { not result.is_empty() }
 
-  // Nothing is left for an unnamed clause to explain, unless both prices are held.
+  // Nothing is left for an unnamed clause to explain. If both prices are held, only they are named.
   claim if better.status is :open or worse.status is :open {
     are_enough(result, rules, rate, better, worse)
+  } else {
+    every cause in result { cause is :sold_price | :fixed_price }
   }
 
   // A clause is only named if it's kinder to the worse apartment.
