@@ -52,6 +52,9 @@ pub data Apartment { floor: Floor, door: Door, features: Features, status: Statu
 pub fn Apartment.number(self) -> Int { @floor * 100 + @door }
 
 pub fn Status.held_price(self) -> Price? {
+  claim (result is none) == (self is :open)
+  claim if result is some(price) { self == :sold(price) or self == :fixed(price) }
+
   match self {
     :open => none
     :fixed(price) | :sold(price) => price

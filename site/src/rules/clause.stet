@@ -47,6 +47,15 @@ pub data Clause {
 }
 
 pub fn Scope.covers(self, apartment: Apartment) -> Bool {
+  // It covers every apartment that none of its conditions rules out.
+  claim result
+    == not (apartment.floor < @lowest
+      or apartment.floor > @highest
+      or rules_out(@outlooks, apartment.features.outlook)
+      or rules_out(@balconies, apartment.features.balcony)
+      or rules_out(@noises, apartment.features.noise)
+      or rules_out(@layouts, apartment.features.layout))
+
   features = apartment.features
   @lowest <= apartment.floor <= @highest
     and (@outlooks.is_empty() or @outlooks.has(features.outlook))
@@ -55,10 +64,21 @@ pub fn Scope.covers(self, apartment: Apartment) -> Bool {
     and (@layouts.is_empty() or @layouts.has(features.layout))
 }
 
+spec fn rules_out<T: Equal>(choices: [T], actual: T) -> Bool {
+  choices.size > 0 and every choice in choices { choice != actual }
+}
+
 pub type Times = Int where 0 <= it <= max_floor
 
 // How many times the clause counts for this apartment.
 pub fn Clause.times(self, apartment: Apartment) -> Times {
+  claim (result > 0) == (@is_on and @scope.covers(apartment))
+
+  // It counts once, or else once for each floor from its lowest up to the apartment's.
+  claim if result > 0 {
+    result == if @is_per_floor { range_list(@scope.lowest, apartment.floor + 1).size } else { 1 }
+  }
+
   if not @is_on or not @scope.covers(apartment) { return 0 }
   if @is_per_floor { apartment.floor - @scope.lowest + 1 } else { 1 }
 }
@@ -72,12 +92,33 @@ pub data Adjustment { factor: Factor = whole, dollars: Dollars = 0 }
 type Factor = Int where 0 <= it <= whole + most_percent * max_floor
 type Dollars = Int where -100 * max_price <= it <= 100 * max_price
 
+// What a clause adds to a price so far, exactly, in ten-thousandths of a dollar.
+spec fn Clause.premium(self, apartment: Apartment, subtotal: Subtotal) -> Int {
+  @times(apartment) * match @effect {
+    :add(dollars) => dollars * 10_000
+    :add_per_m2(dollars) => dollars * apartment.features.area * 10_000
+    :multiply(hundredths) => hundredths * subtotal
+  }
+}
+
+// Whether `dollars` is the nearest that a price can be to an exact sum in ten-thousandths of a
+// dollar. Half a dollar goes up.
+pub spec fn is_nearest(dollars: Subtotal, exact: Int) -> Bool {
+  (dollars == 0 or dollars * 10_000 - 5000 <= exact)
+    and (dollars == max_price or exact < dollars * 10_000 + 5000)
+}
+
 pub fn Clause.adjustment(self, apartment: Apartment) -> Adjustment {
   claim if not @is_on or not @scope.covers(apartment) { result == Adjustment {} }
 
   // A premium never lowers a price, and a discount never raises one.
   claim if @effect.amount() >= 0 { result.factor >= whole and result.dollars >= 0 }
   claim if @effect.amount() <= 0 { result.factor <= whole and result.dollars <= 0 }
+
+  // The premium is the clause's amount, each time that it counts. A percentage doesn't compound.
+  claim every subtotal: Subtotal {
+    is_nearest(result.apply(subtotal), subtotal * 10_000 + @premium(apartment, subtotal))
+  }
 
   times = @times(apartment)
   match @effect {

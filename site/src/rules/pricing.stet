@@ -17,6 +17,7 @@ pub data Rules { clauses: List<Clause>, target: Target, step: Step }
 
 pub fn base_price(apartment: Apartment, rate: Rate) -> Subtotal {
   claim if result < max_price { (100 * result - apartment.features.area * rate).abs() <= 50 }
+  claim clause.is_nearest(result, apartment.features.area * rate * 100)
 
   min((apartment.features.area * rate + 50) / 100, max_price)
 }
@@ -61,5 +62,10 @@ pub fn Rules.asking_price(self, apartment: Apartment, rate: Rate) -> Price {
 }
 
 pub fn Rules.price(self, apartment: Apartment, rate: Rate) -> Price {
+  claim match apartment.status {
+    :open => result == @asking_price(apartment, rate)
+    :fixed(held) | :sold(held) => result == held
+  }
+
   apartment.status.held_price() else @asking_price(apartment, rate)
 }

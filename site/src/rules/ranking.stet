@@ -1,5 +1,5 @@
 // What makes one apartment at least as good as another.
-import ./apartment { Apartment, Outlook }
+import ./apartment { Apartment, Balcony, Layout, Noise, Outlook }
 
 pub table Feature | label: Str {
   floor           | "Floor"
@@ -18,6 +18,17 @@ pub data Ranking {
 
 // How good an apartment is at one feature. More is better.
 pub fn Ranking.level(self, feature: Feature, apartment: Apartment) -> Int {
+  // The orders are written out here, so that moving a row of a feature's table can't change them.
+  spec its = apartment.features
+  claim match feature {
+    :floor => result == apartment.floor
+    :area => result == its.area
+    :layout => [Layout.studio, :one_bed, :two_bed, :three_bed, :penthouse].get(result) == its.layout
+    :outlook => @outlooks.get(-result) == its.outlook
+    :balcony => [Balcony.no_balcony, :balcony, :terrace].get(result) == its.balcony
+    :noise => [Noise.loud, :moderate, :quiet].get(result) == its.noise
+  }
+
   features = apartment.features
   match feature {
     :floor => apartment.floor
