@@ -1,5 +1,6 @@
 // An apartment's price, with the parts that it's made of.
 import ./apartment { Apartment }
+import ./clause { Clause }
 import ./money { Price, Rate, max_price }
 import ./pricing { Rules, base_price, rounded, subtotal_after }
 
@@ -9,6 +10,11 @@ pub type Source = base | clause(Size) | rounding | hold
 
 // In the order that they're applied.
 pub fn all_sources(rules: Rules) -> List<Source> {
+  claim every source: Source {
+    result.count_of(source)
+      == if source is :clause(at) and at >= rules.clauses.size { 0 } else { 1 }
+  }
+
   [Source.base]
     + List.filled_by(rules.clauses.size, at => Source.clause(at))
     + [Source.rounding, :hold]
@@ -26,6 +32,10 @@ pub type Quote {
 }
   // Each price equals its listed parts exactly.
   claim @price == @parts.sum(part => part.amount)
+  // No two parts have the same source, so a table with a cell for each source shows them all.
+  claim every later in 0..@parts.size {
+    every earlier in 0..later { @parts[earlier].source != @parts[later].source }
+  }
   // A sold or fixed price never moves, whatever the rules are.
   claim if @apartment.status is :sold(held) { @price == held }
   claim if @apartment.status is :fixed(held) { @price == held }
@@ -39,11 +49,16 @@ pub fn Quote.new(rules: Rules, apartment: Apartment, rate: Rate) -> Quote {
   // No part hides a difference that belongs to another.
   claim every part in result.parts { is_true_part(part, rules, apartment, rate) }
 
+  // Each thing that bears on the price has one part of its own, in the order that they're applied.
+  claim result.parts.map(part => part.source) == sources_for(rules, apartment, rate)
+
   var subtotal = base_price(apartment, rate)
   var parts: List<Part> = [Part { source: :base, amount: subtotal }]
   for at, clause in rules.clauses {
     invariant subtotal == subtotal_after(rules.clauses, at, apartment, rate)
     invariant subtotal == parts.sum(part => part.amount)
+    invariant parts.map(part => part.source)
+      == [Source.base] + clauses_for(rules.clauses, at, apartment)
 
     if clause.times(apartment) == 0 { continue }
     next = clause.adjustment(apartment).apply(subtotal)
@@ -62,6 +77,25 @@ pub fn Quote.new(rules: Rules, apartment: Apartment, rate: Rate) -> Quote {
   }
 
   Quote { apartment, parts, asking_price, price: held else asking_price }
+}
+
+// Rounding to the dollar is only listed if it lifts a price of nothing.
+spec fn sources_for(rules: Rules, apartment: Apartment, rate: Rate) -> [Source] {
+  clauses = rules.clauses
+  is_rounded = rules.step > 1 or subtotal_after(clauses, clauses.size, apartment, rate) == 0
+  [Source.base]
+    + clauses_for(clauses, clauses.size, apartment)
+    + (if is_rounded { [Source.rounding] } else { [] })
+    + (if apartment.status is :open { [] } else { [Source.hold] })
+}
+
+// Those of the first `count` clauses that are on, and cover the apartment.
+spec fn clauses_for(clauses: [Clause], count: Int, apartment: Apartment) -> [Source] {
+  require 0 <= count <= clauses.size
+
+  range_list(0, count)
+    .filter(at => clauses[at].is_on and clauses[at].scope.covers(apartment))
+    .map(at => Source.clause(at))
 }
 
 spec fn is_true_part(part: Part, rules: Rules, apartment: Apartment, rate: Rate) -> Bool {
@@ -83,6 +117,12 @@ spec fn is_true_part(part: Part, rules: Rules, apartment: Apartment, rate: Rate)
 
 // Returns none if the price has no such part.
 pub fn Quote.amount_from(self, source: Source) -> Amount? {
+  claim every part in @parts {
+    if part.source == source { result == part.amount }
+  }
+
+  claim (result is none) == every part in @parts { part.source != source }
+
   @parts.first_where(part => part.source == source)?.amount
 }
 
