@@ -21,6 +21,7 @@ pub fn PriceList.new(rules: Rules, tower: Tower) -> PriceList {
   claim every i in 0..tower.apartments.size {
     result.quotes[i].apartment == tower.apartments[i]
       and result.quotes[i].price == rules.price(tower.apartments[i], result.rate)
+      and result.quotes[i] == Quote(rules, tower.apartments[i], result.rate)
   }
 
   claim result.total == result.quotes.sum(quote => Int(quote.price))
@@ -33,6 +34,22 @@ pub fn PriceList.new(rules: Rules, tower: Tower) -> PriceList {
     revenue(rules, tower, 0) <= rules.target <= revenue(rules, tower, max_rate)
   }
 
+  // "Nothing open" is said of a gap just when every price is sold or fixed.
+  spec is_all_held = every it in tower.apartments { it.status is :sold(_) | :fixed(_) }
+  claim (result.fit is :nothing_open) == (result.gap != 0 and is_all_held)
+
+  // Otherwise a target is "too low" just when every base rate brings in more, and "too high" just
+  // when every one brings in less.
+  claim (result.fit is :target_too_low)
+    == (not is_all_held and every other: Rate { revenue(rules, tower, other) > rules.target })
+  claim (result.fit is :target_too_high)
+    == (not is_all_held and every other: Rate { revenue(rules, tower, other) < rules.target })
+
+  // The reason never contradicts the gap that's shown beside it.
+  claim if result.fit is :target_too_low { result.gap > 0 }
+  claim if result.fit is :target_too_high { result.gap < 0 }
+
+  proof solver.rates_outside_go_further(rules, tower, max_rate, 0)
   rate = best_rate(rules, tower)
   quotes = tower.apartments.map(apartment => Quote(rules, apartment, rate))
   total = quotes.sum(quote => Int(quote.price))

@@ -129,6 +129,11 @@ pub fn Quote.amount_from(self, source: Source) -> Amount? {
 // Whether the price ran into zero or `max_price` on the way, so that some clause may not have had
 // its full effect.
 pub fn Quote.has_hit_a_limit(self) -> Bool {
+  claim result == any at in 0..@parts.size {
+    (every part in @parts[..=at] { part.source is :base | :clause(_) })
+      and @parts[..=at].sum(part => part.amount) is 0 | money.max_price
+  }
+
   var subtotal = 0
   for part in @parts {
     if part.source is :rounding | :hold { break }
@@ -141,6 +146,8 @@ pub fn Quote.has_hit_a_limit(self) -> Bool {
 
 // To the nearest dollar.
 pub fn Quote.per_m2(self) -> Int {
+  claim 2 * (result * @apartment.features.area - @price).abs() <= @apartment.features.area
+
   area = @apartment.features.area
   (@price + area / 2) / area
 }

@@ -35,5 +35,8 @@ pub fn solve(rules: Rules, tower: Tower) -> Rate {
 
 // How far the revenue is from the target, either way.
 pub fn miss(rules: Rules, tower: Tower, rate: Rate) -> Int {
+  spec total = revenue(rules, tower, rate)
+  claim result == max(total, rules.target) - min(total, rules.target)
+
   (revenue(rules, tower, rate) - rules.target).abs()
 }

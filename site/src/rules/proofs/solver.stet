@@ -28,7 +28,7 @@ proof fn revenue_never_falls(rules: Rules, tower: Tower, low: Rate, high: Rate) 
   }
 }
 
-proof fn rates_outside_go_further(rules: Rules, tower: Tower, low: Rate, high: Rate) {
+pub proof fn rates_outside_go_further(rules: Rules, tower: Tower, low: Rate, high: Rate) {
   claim every other: Rate {
     if other <= low { revenue(rules, tower, other) <= revenue(rules, tower, low) }
   } by {
