@@ -23,8 +23,16 @@ pub fn flags(rules: Rules, ranking: Ranking, list: PriceList) -> List<Flag> {
     every flag in result { not flag.causes.is_empty() }
   }
 
-  // Its causes are enough to explain it, unless both prices are held.
+  // Its causes are enough to explain it. If both prices are held, only they are named.
   claim every flag in result { is_explained(rules, list, flag) }
+
+  // No cause is named unfairly, and neither a held price nor an area is left out if it had a part.
+  claim every flag in result { is_blamed_truly(rules, list, flag) }
+
+  // "Unranked area" is never said of an area that's ranked.
+  claim if ranking.ranked.has(:area) {
+    every flag in result { not flag.causes.has(:area) }
+  }
 
   found = pairs.find(ranking, list.quotes).map(pair => flag_for(rules, list, pair))
   found.sorted_by(flag => -flag.shortfall)
@@ -35,7 +43,17 @@ spec fn is_explained(rules: Rules, list: PriceList, flag: Flag) -> Bool {
   worse = list.quotes[flag.pair.worse].apartment
   if better.status is :open or worse.status is :open {
     blame.are_enough(flag.causes, rules, list.rate, better, worse)
+  } else {
+    every cause in flag.causes { cause is :sold_price | :fixed_price }
   }
+}
+
+spec fn is_blamed_truly(rules: Rules, list: PriceList, flag: Flag) -> Bool {
+  better = list.quotes[flag.pair.better].apartment
+  worse = list.quotes[flag.pair.worse].apartment
+  blame.are_fair(flag.causes, rules, list.rate, better, worse)
+    and blame.are_holds_named_truly(flag.causes, rules, list.rate, better, worse)
+    and blame.are_rules_named_truly(flag.causes, rules, list.rate, better, worse)
 }
 
 fn flag_for(rules: Rules, list: PriceList, pair: Pair) -> Flag {

@@ -52,7 +52,7 @@ spec fn switched_off(clauses: [Clause], named: [Cause]) -> [Clause] {
 // Each named clause favors the worse apartment. But a discount for each m² and each floor can be
 // smaller on each of the worse one's m², and yet larger in all. It may be named along with area, if
 // switching off every clause that does favor the worse apartment wouldn't be enough.
-spec fn are_fair(
+pub spec fn are_fair(
   named: [Cause],
   rules: Rules,
   rate: Rate,
@@ -73,6 +73,44 @@ spec fn are_fair(
   }
 }
 
+// A held price has a part in a pair if the two would be nearer to being in order without it. If
+// both are held, both have.
+pub spec fn are_holds_named_truly(
+  named: [Cause],
+  rules: Rules,
+  rate: Rate,
+  better: Apartment,
+  worse: Apartment,
+) -> Bool {
+  lead = rules.price(better, rate) - rules.price(worse, rate)
+  are_both_held = better.status is not :open and worse.status is not :open
+  has_better_a_part =
+    are_both_held or rules.asking_price(better, rate) - rules.price(worse, rate) > lead
+  has_worse_a_part =
+    are_both_held or rules.price(better, rate) - rules.asking_price(worse, rate) > lead
+  has_sale_a_part = (has_better_a_part and better.status is :sold(_))
+    or (has_worse_a_part and worse.status is :sold(_))
+  has_fix_a_part = (has_better_a_part and better.status is :fixed(_))
+    or (has_worse_a_part and worse.status is :fixed(_))
+  named.has(:sold_price) == has_sale_a_part and named.has(:fixed_price) == has_fix_a_part
+}
+
+// The rules only have a part in a pair if they ask less for the better apartment, and set one of
+// the two prices. Only then is a clause named, and then area is named just if the worse one is
+// larger.
+pub spec fn are_rules_named_truly(
+  named: [Cause],
+  rules: Rules,
+  rate: Rate,
+  better: Apartment,
+  worse: Apartment,
+) -> Bool {
+  have_rules_a_part = (better.status is :open or worse.status is :open)
+    and rules.asking_price(better, rate) < rules.asking_price(worse, rate)
+  named.has(:area) == (have_rules_a_part and worse.features.area > better.features.area)
+    and have_rules_a_part == any cause in named { cause is :clause(_) | :area }
+}
+
 pub fn causes(rules: Rules, rate: Rate, better: Apartment, worse: Apartment) -> List<Cause> {
   // No pair goes unexplained.
   claim if rules.price(better, rate) < rules.price(worse, rate) { not result.is_empty() }
@@ -86,6 +124,10 @@ pub fn causes(rules: Rules, rate: Rate, better: Apartment, worse: Apartment) -> 
 
   // A clause is only named if it's kinder to the worse apartment.
   claim are_fair(result, rules, rate, better, worse)
+
+  // Nothing is blamed that had no part in the pair, and no held price that had one is left out.
+  claim are_holds_named_truly(result, rules, rate, better, worse)
+  claim are_rules_named_truly(result, rules, rate, better, worse)
 
   (better_asking, worse_asking) =
     (rules.asking_price(better, rate), rules.asking_price(worse, rate))
@@ -110,9 +152,17 @@ fn hold_on(apartment: Apartment) -> Cause {
   if apartment.status is :sold(_) { :sold_price } else { :fixed_price }
 }
 
+// They're clauses, along with area if the worse apartment is the larger.
+spec fn are_clauses_and_area(named: [Cause], better: Apartment, worse: Apartment) -> Bool {
+  not named.has(:sold_price)
+    and not named.has(:fixed_price)
+    and named.has(:area) == (worse.features.area > better.features.area)
+}
+
 fn causes_in_rules(rules: Rules, rate: Rate, better: Apartment, worse: Apartment) -> List<Cause> {
   claim are_enough(result, rules, rate, better, worse)
   claim are_fair(result, rules, rate, better, worse)
+  claim are_clauses_and_area(result, better, worse)
 
   found = enough_causes(rules, rate, better, worse)
   let_off(outbid_premiums(rules, rate, better, worse), found, rules, rate, better, worse)
@@ -123,6 +173,7 @@ fn causes_in_rules(rules: Rules, rate: Rate, better: Apartment, worse: Apartment
 fn enough_causes(rules: Rules, rate: Rate, better: Apartment, worse: Apartment) -> List<Cause> {
   claim are_enough(result, rules, rate, better, worse)
   claim are_fair(result, rules, rate, better, worse)
+  claim are_clauses_and_area(result, better, worse)
 
   likely = likely_causes(rules, rate, better, worse)
   if suffice(likely, rules, rate, better, worse) { return likely }
@@ -146,6 +197,8 @@ fn likely_causes(rules: Rules, rate: Rate, better: Apartment, worse: Apartment) 
     }
   }
 
+  claim are_clauses_and_area(result, better, worse)
+
   asking = rules.asking_price(worse, rate)
   losing = swaps_of(worse, better).filter(swapped => rules.asking_price(swapped, rate) < asking)
   suspects = rules.clauses.filter(it => favors(it, worse, better))
@@ -159,6 +212,7 @@ fn likely_causes(rules: Rules, rate: Rate, better: Apartment, worse: Apartment) 
 fn possible_causes(rules: Rules, rate: Rate, better: Apartment, worse: Apartment) -> List<Cause> {
   claim are_enough(result, rules, rate, better, worse)
   claim are_fair(result, rules, rate, better, worse)
+  claim are_clauses_and_area(result, better, worse)
 
   is_larger = better.features.area < worse.features.area
   area: List<Cause> = if is_larger { [:area] } else { [] }
