@@ -49,7 +49,12 @@ pub type Status = open | fixed(Price) | sold(Price)
 pub data Apartment { floor: Floor, door: Door, features: Features, status: Status = :open }
 
 // The number on its door, such as 1204 for the fourth door on floor 12.
-pub fn Apartment.number(self) -> Int { @floor * 100 + @door }
+pub fn Apartment.number(self) -> Int {
+  // No two places in the tower have the same number.
+  claim (result / 100, result % 100) == (Int(@floor), Int(@door))
+
+  @floor * 100 + @door
+}
 
 pub fn Status.held_price(self) -> Price? {
   claim (result is none) == (self is :open)

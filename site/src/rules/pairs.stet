@@ -1,4 +1,5 @@
 // Finds the apartments that cost less than a plainly worse neighbor.
+import ./apartment { Apartment }
 import ./money { Price }
 import ./quote { Quote }
 import ./ranking { Ranking }
@@ -58,7 +59,24 @@ spec fn comes_before(first: Pair, second: Pair) -> Bool {
 // none if no neighbor sets one.
 pub data Bounds { least: Price?, most: Price? }
 
+spec fn Bounds.allows(self, price: Price) -> Bool {
+  (@least else price) <= price <= (@most else price)
+}
+
+// Whether an apartment at this price would make no pair with `other`, either way round.
+spec fn is_in_order(ranking: Ranking, apartment: Apartment, price: Price, other: Quote) -> Bool {
+  is_too_cheap = price < other.price and ranking.is_at_least_as_good(apartment, other.apartment)
+  is_too_dear = price > other.price and ranking.is_at_least_as_good(other.apartment, apartment)
+  other.apartment.number() == apartment.number() or not (is_too_cheap or is_too_dear)
+}
+
 pub fn bounds(ranking: Ranking, quotes: [Quote], at: Size) -> Bounds {
+  // A price is within the bounds just when it would be in order with every neighbor's.
+  claim every price: Price {
+    result.allows(price)
+      == every other in quotes { is_in_order(ranking, quotes[at].apartment, price, other) }
+  }
+
   apartment = quotes[at].apartment
   others = quotes.filter(quote => quote.apartment.number() != apartment.number())
   worse = others.filter(other => ranking.is_at_least_as_good(apartment, other.apartment))
