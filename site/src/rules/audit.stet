@@ -18,6 +18,8 @@ pub fn flags(rules: Rules, ranking: Ranking, list: PriceList) -> List<Flag> {
       and flag.shortfall == list.quotes[flag.pair.worse].price - list.quotes[flag.pair.better].price
   }
 
+  claim every i in 1..result.size { result[i - 1].shortfall >= result[i].shortfall }
+
   // Each has a cause, if the list was priced by these rules.
   claim if every it in list.quotes { it.price == rules.price(it.apartment, list.rate) } {
     every flag in result { not flag.causes.is_empty() }
@@ -64,6 +66,10 @@ fn flag_for(rules: Rules, list: PriceList, pair: Pair) -> Flag {
 
 // How many pairs each cause has a part in, with the most first.
 pub fn tally(flags: [Flag]) -> Map<Cause, Int> {
+  claim every cause: Cause {
+    (result.get(cause) else 0) == flags.sum(flag => flag.causes.count_of(cause))
+  }
+
   var counts = Map<Cause, Int>()
   for flag in flags {
     for cause in flag.causes { counts.get_or_insert(cause, 0) += 1 }
