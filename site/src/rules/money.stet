@@ -1,5 +1,7 @@
 // Sums of money, and how people write them. Prices are in whole dollars.
 
+part proofs/money
+
 pub const max_price = 1_000_000_000
 
 pub type Price = Int where 1 <= it <= max_price
@@ -65,6 +67,13 @@ pub fn read_dollars(text: Str) -> Int? {
 }
 
 pub fn read_price(text: Str) -> Price? { Price.of(try read_dollars(text)) }
+
+// A price that's written in plain digits, as a CSV file has it, is read as that price.
+pub proof fn price_reads_back(price: Price) {
+  claim read_price("{price}") == price
+
+  digits_are_dollars("{price}")
+}
 
 // Reads "1.5" or "1.5%" as 150.
 pub fn read_percent(text: Str) -> Int? { read_scaled(text.trim().strip_suffix("%") else text, 2) }

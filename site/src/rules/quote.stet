@@ -4,6 +4,8 @@ import ./clause { Clause }
 import ./money { Price, Rate, max_price }
 import ./pricing { Rules, base_price, rounded, subtotal_after }
 
+part proofs/quote
+
 // A clause is known here by its position in the rules. `hold` is how far a sold or fixed price is
 // from what the rules would ask.
 pub type Source = base | clause(Size) | rounding | hold
@@ -124,6 +126,20 @@ pub fn Quote.amount_from(self, source: Source) -> Amount? {
   claim (result is none) == every part in @parts { part.source != source }
 
   @parts.first_where(part => part.source == source)?.amount
+}
+
+// A table that has a cell for each source, as the CSV file does, adds up to the price too.
+pub proof fn sources_add_up(rules: Rules, quote: Quote, rate: Rate) {
+  require every part in quote.parts { is_true_part(part, rules, quote.apartment, rate) }
+  claim all_sources(rules).sum(source => quote.amount_from(source) else 0) == quote.price
+
+  prove every source in all_sources(rules) {
+    (quote.amount_from(source) else 0) == total_from(quote.parts, source)
+  } by {
+    amount_is_total(quote, source)
+  }
+
+  totals_add_up(all_sources(rules), quote.parts)
 }
 
 // Whether the price ran into zero or `max_price` on the way, so that some clause may not have had

@@ -9,9 +9,14 @@ import ./quote { Quote, Source }
 import ./tower { Tower, Unbuildable, max_apartments }
 import ./wording
 
+part proofs/spreadsheet
+
 const needed_columns: List<Text> = [
   "Floor", "Door", "Layout", "Area", "Outlook", "Balcony", "Noise",
 ]
+
+// The columns that a written row starts with, which `describe` fills.
+const first_columns: List<Text> = ["Apartment"] + needed_columns + ["Status", "Price"]
 
 const separators: List<csv.Separator> = [',', ';', '\t']
 
@@ -19,7 +24,7 @@ const separators: List<csv.Separator> = [',', ';', '\t']
 pub fn write(rules: Rules, quotes: [Quote]) -> Text {
   parts = quote.all_sources(rules)
   var writer = csv.Writer.for_people(',')
-  for heading in ["Apartment"] + needed_columns + ["Status", "Price"] { writer.write_cell(heading) }
+  for heading in first_columns { writer.write_cell(heading) }
   for source in parts { writer.write_cell(heading_for(source, rules)) }
   writer.end_row()
   for it in quotes {
@@ -52,6 +57,29 @@ fn describe(quote: Quote) -> List<Text> {
   ]
 }
 
+// If a row starts with the cells that were written for an apartment, it's read as that apartment,
+// with any sold or fixed price unchanged, whatever columns come after them.
+pub proof fn row_reads_back(quote: Quote, row: csv.Reader) {
+  require row.names.size == row.row.size >= first_columns.size
+  require every at, heading in first_columns {
+    row.names[at] == column_name(heading) and row.row[at] == describe(quote)[at]
+  }
+
+  claim read_apartment(row) == quote.apartment
+
+  prove every at in 0..first_columns.size {
+    cell_in(row, first_columns[at]) == row.row[at].trim()
+  } by {
+    cell_is_found(row, at)
+  }
+
+  number_reads_back(row, "Floor", apartment.max_floor, quote.apartment.floor)
+  number_reads_back(row, "Door", apartment.max_door, quote.apartment.door)
+  number_reads_back(row, "Area", apartment.max_area, quote.apartment.features.area)
+  features_read_back(row, quote.apartment.features)
+  status_reads_back(row, quote)
+}
+
 // `reason` is a sentence for the person who chose the file.
 pub data Unreadable { reason: Text }
 
@@ -76,9 +104,11 @@ fn explain(problem: Unbuildable) -> Text {
 
 fn reader_for(text: Str, separator: csv.Separator) -> csv.Reader {
   var reader = csv.named_reader(text, separator)
-  reader.rename_columns(name => name.trim().lower_ascii())
+  reader.rename_columns(name => column_name(name))
   reader
 }
+
+fn column_name(heading: Str) -> Text { heading.trim().lower_ascii() }
 
 // Excel's separator depends on the country. A guess from how often each one comes could be misled
 // by the clauses' names, so this looks for the one that finds the first columns.

@@ -63,3 +63,21 @@ test "a clause's name can't be taken for the separator" {
     expect read_tower(write(rules, PriceList(rules, tower).quotes)) == tower
   }
 }
+
+test "each row's parts add up to its price" (rules: Rules, tower: Tower) {
+  for row in csv.rows(write(rules, PriceList(rules, tower).quotes), ',')[1..] {
+    sums = row[first_columns.size - 1..].map(cell => cell.to_int() else panic("{cell} isn't a sum"))
+    expect sums[1..].sum() == sums[0]
+  }
+}
+
+test "the largest tower reads back, with held prices at both limits" {
+  statuses = [Status.sold(1), :fixed(money.max_price), :open, :fixed(1), :sold(money.max_price)]
+  tower = Tower(List.filled_by(max_apartments, at => {
+    flat(Floor(120 - at / 40), door: Door(at % 40 + 1), area: 2000, status: statuses[at % 5])
+  }))
+
+  rules = rules_of(List.filled(60, clause_of(:multiply(-150))), step: 5000)
+  quotes = tower.apartments.map(it => Quote(rules, it, 1_000_000))
+  expect read_tower(write(rules, quotes)) == tower
+}

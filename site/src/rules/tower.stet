@@ -16,6 +16,10 @@ pub type Unbuildable = empty | too_many | repeated(number: Int)
 
 pub fn Tower.new(take apartments: List<Apartment>) -> Tower {
   claim if succeeds { is_permutation(result.apartments, old apartments) }
+  claim succeeds
+    == (1 <= (old apartments).size <= max_apartments and every it in old apartments {
+      (old apartments).count(other => other.number() == it.number()) == 1
+    })
 
   if apartments.is_empty() { fail Unbuildable.empty }
   if apartments.size > max_apartments { fail Unbuildable.too_many }
