@@ -1,5 +1,6 @@
+import json
 import test_tabs { css, open_tab }
-import ./views/helpers { cell, enter, flagged, open_small }
+import ./views/helpers { cell, enter, flagged, open_small, small_project }
 
 with test_tabs
 
@@ -62,4 +63,22 @@ test "a cause that was mended doesn't narrow the list when it comes back" {
 test "no run of clicks and typing makes the page panic" {
   set_time_limit(6m)
   open_small().run_random_steps(300)
+}
+
+test "a tab that hasn't heard of a sale can't take it back, or sell the apartment again" {
+  for step in ["Undo", "Apply Park", "Sell at $500,000", "Fix at $500,000"] {
+    tab = open_small()
+    enter(tab, "Revenue target", "4,130,100")
+    tab.click(cell(301))
+
+    var sold = small_project()
+    expect sold.tower.set_status(4, :sold(777_000))
+    tab.store(:local, "project", json.encode(sold), is_heard: false)
+    expect tab.is_visible("301, $500,000, Open")
+    tab.click(step)
+    expect tab.is_visible("301, $777,000, Sold")
+    tab.reload()
+    expect tab.is_visible("301, $777,000, Sold")
+    tab.close()
+  }
 }

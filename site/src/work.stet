@@ -5,6 +5,7 @@ import widgets/toasts
 import ./rules/apartment { Features, Status }
 import ./rules/audit
 import ./rules/clause { Clause }
+import ./rules/money { Price }
 import ./rules/price_list { PriceList }
 import ./rules/pricing { Rules }
 import ./rules/project { Project }
@@ -63,8 +64,14 @@ pub fn set_status(number: Int, status: Status) -> Bool {
   change(it => it.tower.position_of(number) is some(at) and it.tower.set_status(at, status))
 }
 
-pub fn cancel_sale(number: Int) {
-  change(it => if it.tower.position_of(number) is some(at) { it.tower.cancel_sale(at) })
+// Returns false if the apartment is no longer sold at that price, as another tab may have seen to.
+pub fn cancel_sale(number: Int, price: Price) -> Bool {
+  change(it => {
+    at = it.tower.position_of(number) else return false
+    if it.tower.apartments[at].status != :sold(price) { return false }
+    it.tower.cancel_sale(at)
+    true
+  })
 }
 
 pub fn set_features(number: Int, features: Features) {
@@ -73,7 +80,15 @@ pub fn set_features(number: Int, features: Features) {
 
 pub fn rename(name: Str) { change(it => it.name = name) }
 
-pub fn replace_project(next: Project) { change(it => it = copy next) }
+// `seen` is the project that the person agreed to give up. This returns false if it has changed
+// since, as it may then have a sale that they weren't warned of.
+pub fn replace_project(seen: Project, next: Project) -> Bool {
+  change(it => {
+    if it != seen { return false }
+    it = copy next
+    true
+  })
+}
 
 pub fn undo_change() {
   @store.read_again()

@@ -118,18 +118,27 @@ fn describe_bounds(bounds: Bounds) -> Text {
   "As its neighbors are priced now, it's in order {range}."
 }
 
+fn ask_to_cancel(number: Int, price: Price) {
+  is_sure = await dialog.confirm(
+    "Cancel the sale of {number}?",
+    detail: "It sold for {money.dollars(price)}. The rules will price it again.",
+    accept: "Cancel the sale",
+    decline: "Keep it",
+    is_destructive: true,
+  )
+  if is_sure and not work.cancel_sale(number, price) {
+    toasts.show(
+      "That sale has changed since you were asked, so it wasn't canceled.",
+      kind: :warning,
+    )
+  }
+}
+
 view Sale(number: Int, price: Price) {
   action cancel() {
     skip if running
 
-    is_sure = await dialog.confirm(
-      "Cancel the sale of {number}?",
-      detail: "It sold for {money.dollars(price)}. The rules will price it again.",
-      accept: "Cancel the sale",
-      decline: "Keep it",
-      is_destructive: true,
-    )
-    if is_sure { work.cancel_sale(number) }
+    await ask_to_cancel(number, price)
   }
 
   <div class="hold">

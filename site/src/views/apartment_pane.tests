@@ -145,3 +145,15 @@ test "every kind of bounds is put into words" {
     expect describe_bounds(Bounds { least: Price.of(least), most: Price.of(most) }).ends_with(words)
   }
 }
+
+test "a yes doesn't cancel another sale than the one that it was asked about" {
+  tab = showing(101)
+  tab.click("Cancel sale…")
+
+  // Another tab loads a backup in which the apartment sold for more.
+  saved = tab.stored(:local, "project") else panic("it was saved")
+  tab.store(:local, "project", saved.replace("450000", "470000"))
+  tab.click("Cancel the sale")
+  expect tab.is_visible("101, $470,000, Sold")
+  expect tab.has_text(css(".toast"), "That sale has changed since you were asked")
+}

@@ -32,8 +32,8 @@ fn text_of(file: File) -> Text {
     else fail Unreadable { reason: "It isn't text. Save a spreadsheet as CSV UTF-8 first." }
 }
 
-fn consequences(next: Project) -> Text {
-  lost = work.tower.count_holds_lost_in(next.tower)
+fn consequences(seen: Project, next: Project) -> Text {
+  lost = seen.tower.count_holds_lost_in(next.tower)
   warning = if lost == 0 {
     Text()
   } else {
@@ -56,16 +56,22 @@ pub view ProjectDialog(on.close) {
   var problem: Text? = none
 
   fn offer(question: Str, next: Project) {
+    @problem = none
+    seen = copy work.current
     if not await dialog.confirm(
       question,
-      detail: consequences(next),
+      detail: consequences(seen, next),
       accept: "Replace",
       is_destructive: true,
     ) {
       return
     }
 
-    work.replace_project(next)
+    if not work.replace_project(seen, next) {
+      @problem = "Your work changed while you were being asked, so nothing was replaced. Try again."
+      return
+    }
+
     focus.start_over()
     toasts.show("Loaded {next.tower.apartments.size.with_noun("apartment")}.", kind: :success)
     await on.close()

@@ -89,3 +89,64 @@ test "a change that can't be saved is reported" {
   tab.click("Apply Lucky two")
   expect tab.value("Revenue target") == "$4,494,000" and not tab.is_checked("Apply Lucky two")
 }
+
+test "a yes doesn't drop a sale that another tab made after the question was asked" {
+  tab = open_small()
+  other = open_tab("/")
+  tab.click("Project")
+  tab.click("Reset to the sample")
+  other.click(cell(301))
+  other.click("Sell at $500,000")
+  tab.click("Replace")
+  expect other.is_visible("301, $500,000, Sold")
+  expect tab.texts(role(:alert))
+    == ["Your work changed while you were being asked, so nothing was replaced. Try again."]
+
+  tab.click("Reset to the sample")
+  expect tab.has_text(css("dialog.confirm"), "That drops or changes 2 sold or fixed prices.")
+  tab.click("Replace")
+  expect other.count(css(".cell")) == 300
+}
+
+test "Redo can't bring back a sale behind a question" {
+  tab = open_small()
+  tab.click(cell(301))
+  tab.click("Sell at $500,000")
+  tab.click("Undo")
+  tab.click("Project")
+  tab.click("Reset to the sample")
+  tab.press("control+shift+z")
+  expect tab.count(css(".cell.sold")) == 1
+  tab.click("Cancel")
+  tab.click("Done")
+  tab.press("control+shift+z")
+  expect tab.is_visible("301, $500,000, Sold")
+}
+
+test "a CSV file doesn't bring back the rules from before the question was asked" {
+  tab = open_small()
+  other = open_tab("/")
+  tab.click("Project")
+  load(tab, "mine.csv", two_flats)
+  enter(other, "Revenue target", "6m")
+  tab.click("Replace")
+  expect other.value("Revenue target") == "$6,000,000"
+}
+
+test "work that couldn't be saved or read can still be replaced" {
+  tab = open_small()
+  tab.set_storage_full(true)
+  enter(tab, "Revenue target", "5m")
+  tab.click("Project")
+  load(tab, "mine.csv", two_flats)
+  tab.click("Replace")
+  expect tab.count(css(".cell")) == 2
+
+  tab.set_storage_full(false)
+  tab.store(:local, "project", "damaged")
+  tab.reload()
+  tab.click("Project")
+  load(tab, "mine.csv", two_flats)
+  tab.click("Replace")
+  expect tab.count(css(".cell")) == 2
+}
