@@ -17,6 +17,22 @@ import ./views/summary { Summary }
 import ./views/top_bar { TopBar }
 import ./work
 
+// These cover every handler on the page. The saved project only changes by Undo and Redo, or
+// through the functions that are listed here.
+claim never uses Storage.set except [work.change, work.restore]
+claim never uses work.restore except [work.undo_change, work.redo_change]
+
+claim never uses work.change except [
+  work.change_rules,
+  work.add_clause,
+  work.set_ranking,
+  work.rename,
+  work.set_status,
+  work.set_features,
+  work.cancel_sale,
+  work.replace_project,
+]
+
 type Shortcut = undo | redo | back
 
 const commands: List<Command<Shortcut>> = [

@@ -2,7 +2,7 @@
 import storage
 import extra/undo
 import widgets/toasts
-import ./rules/apartment { Features, Status }
+import ./rules/apartment { Apartment, Features, Status }
 import ./rules/audit
 import ./rules/clause { Clause }
 import ./rules/money { Price }
@@ -35,7 +35,8 @@ pub live has_save_failed = @store.has_failed
 pub live can_undo = @history.can_undo()
 pub live can_redo = @history.can_redo()
 
-// Makes a change to the newest saved project, as one step for Undo.
+// Makes a change to the newest saved project, as one step for Undo. app.stet lists the functions
+// that may call this, and each of them claims what its change leaves alone.
 fn change<R: Owned>(make_change: pure fn(edit Project) -> R) -> R {
   @store.read_again()
   before = copy @current
@@ -45,10 +46,20 @@ fn change<R: Owned>(make_change: pure fn(edit Project) -> R) -> R {
 }
 
 // This can't reach the tower, which is where sold and fixed prices are kept.
-pub fn change_rules(make_change: pure fn(edit Rules)) { change(it => make_change(edit it.rules)) }
+pub fn change_rules(make_change: pure fn(edit Rules)) {
+  change(it => {
+    claim identical(it, Project { ..old it, rules: it.rules })
+
+    make_change(edit it.rules)
+  })
+}
 
 pub fn add_clause(clause: Clause) -> Int? {
-  change(it => project.add_clause(edit it.rules, clause))
+  change(it => {
+    claim identical(it, Project { ..old it, rules: it.rules })
+
+    project.add_clause(edit it.rules, clause)
+  })
 }
 
 pub fn change_clause(id: Int, make_change: pure fn(edit Clause)) {
@@ -57,16 +68,40 @@ pub fn change_clause(id: Int, make_change: pure fn(edit Clause)) {
 
 pub fn remove_clause(id: Int) { change_rules(it => project.remove_clause(edit it, id)) }
 
-pub fn set_ranking(chosen: Ranking) { change(it => it.ranking = copy chosen) }
+pub fn set_ranking(chosen: Ranking) {
+  change(it => {
+    claim identical(it, Project { ..old it, ranking: chosen })
+
+    it.ranking = copy chosen
+  })
+}
 
 // Returns false if the apartment is sold, or has gone.
 pub fn set_status(number: Int, status: Status) -> Bool {
-  change(it => it.tower.position_of(number) is some(at) and it.tower.set_status(at, status))
+  change(it => {
+    claim identical(it, Project { ..old it, tower: it.tower })
+    claim result == (old it).tower.apartments.any(was => is_unsold(was, number))
+    claim it.tower.apartments == (old it).tower.apartments.map(was => {
+      if is_unsold(was, number) { Apartment { ..was, status } } else { was }
+    })
+
+    it.tower.position_of(number) is some(at) and it.tower.set_status(at, status)
+  })
 }
 
-// Returns false if the apartment is no longer sold at that price, as another tab may have seen to.
+spec fn is_unsold(apartment: Apartment, number: Int) -> Bool {
+  apartment.number() == number and apartment.status is not :sold(_)
+}
+
+// Returns false if the apartment is no longer sold at that price, since another tab has changed it.
 pub fn cancel_sale(number: Int, price: Price) -> Bool {
   change(it => {
+    claim identical(it, Project { ..old it, tower: it.tower })
+    claim result == (old it).tower.apartments.any(was => is_sale(was, number, price))
+    claim it.tower.apartments == (old it).tower.apartments.map(was => {
+      if is_sale(was, number, price) { Apartment { ..was, status: :open } } else { was }
+    })
+
     at = it.tower.position_of(number) else return false
     if it.tower.apartments[at].status != :sold(price) { return false }
     it.tower.cancel_sale(at)
@@ -74,16 +109,36 @@ pub fn cancel_sale(number: Int, price: Price) -> Bool {
   })
 }
 
-pub fn set_features(number: Int, features: Features) {
-  change(it => if it.tower.position_of(number) is some(at) { it.tower.set_features(at, features) })
+spec fn is_sale(apartment: Apartment, number: Int, price: Price) -> Bool {
+  apartment.number() == number and apartment.status == :sold(price)
 }
 
-pub fn rename(name: Str) { change(it => it.name = name) }
+pub fn set_features(number: Int, features: Features) {
+  change(it => {
+    claim identical(it, Project { ..old it, tower: it.tower })
+    claim it.tower.apartments == (old it).tower.apartments.map(was => {
+      if was.number() == number { Apartment { ..was, features } } else { was }
+    })
+
+    if it.tower.position_of(number) is some(at) { it.tower.set_features(at, features) }
+  })
+}
+
+pub fn rename(name: Str) {
+  change(it => {
+    claim identical(it, Project { ..old it, name })
+
+    it.name = name
+  })
+}
 
 // `seen` is the project that the person agreed to give up. This returns false if it has changed
 // since, as it may then have a sale that they weren't warned of.
 pub fn replace_project(seen: Project, next: Project) -> Bool {
   change(it => {
+    claim result == (old it == seen)
+    claim it == if result { next } else { old it }
+
     if it != seen { return false }
     it = copy next
     true
