@@ -5,6 +5,7 @@ import widgets/tabs { Panel, Tabs }
 import widgets/toasts { ToastList }
 import widgets/tooltips { Tooltips }
 import ./focus { RulesTab }
+import ./rules/wording
 import ./views/apartment_pane { ApartmentPane }
 import ./views/clause_editor { ClauseEditor }
 import ./views/clause_list { ClauseList }
@@ -33,9 +34,24 @@ claim never uses work.change except [
   work.replace_project,
 ]
 
+// A sale is only canceled after a yes to a question that names its apartment and its price.
+claim before work.cancel_sale(number, price) {
+  any dialog.confirm(title, detail) returned true {
+    title == wording.cancel_question(number) and detail == wording.canceling(price)
+  }
+}
+
+// The project is only replaced after a yes to a question that counts the held prices which will go.
+claim before work.replace_project(seen, next) {
+  any dialog.confirm(_, detail) returned true {
+    detail == wording.replacing(seen.tower, next.tower)
+  }
+}
+
 type Shortcut = undo | redo | back
 
-const commands: List<Command<Shortcut>> = [
+// This isn't a constant, since the claims above would then have to prove that its keys are valid.
+live commands: List<Command<Shortcut>> = [
   Command { id: :undo, label: "Undo", keys: "mod+z" },
   Command { id: :redo, label: "Redo", keys: "mod+shift+z" },
   Command { id: :back, label: "Go back", keys: "escape" },
@@ -52,7 +68,7 @@ fn run(shortcut: Shortcut, event: KeyEvent) {
 view Page() {
   var listener = shortcuts.Listener()
 
-  <div class="app" on.keydown={if @listener.press(event, commands) is some(id) { run(id, event) }}>
+  <div class="app" on.keydown={if @listener.press(event, @commands) is some(id) { run(id, event) }}>
     <TopBar/>
     <main>
       <Summary/>

@@ -159,6 +159,8 @@ pub fn redo_change() {
 
 // One press of Undo too many could take back a sale unnoticed.
 fn restore(restored: Project) {
+  claim if (old @tower).count_holds_lost_in(restored.tower) > 0 { toasts.show called }
+
   lost = @tower.count_holds_lost_in(restored.tower)
   if lost > 0 {
     toasts.show("That took back {lost.with_noun("sold or fixed price")}.", kind: :warning)

@@ -40,10 +40,19 @@ pub fn Tower.position_of(self, number: Int) -> Size? {
 
 // How many sold or fixed prices would go or change, if another tower took this one's place.
 pub fn Tower.count_holds_lost_in(self, other: Tower) -> Size {
+  spec held_prices = @apartments.filter(it => it.status is :sold(_) | :fixed(_))
+  claim result == held_prices.size - held_prices.count(it => other.has_status_of(it))
+
   @apartments.count(held => {
     held.status is not :open
       and not other.apartments.any(it => it.number() == held.number() and it.status == held.status)
   })
+}
+
+spec fn Tower.has_status_of(self, apartment: Apartment) -> Bool {
+  any it in @apartments {
+    it.floor == apartment.floor and it.door == apartment.door and it.status == apartment.status
+  }
 }
 
 // Fixes a price, frees it or records a sale. It returns false if the apartment is already sold.

@@ -1,11 +1,12 @@
-// Clauses, causes and the parts of a price, put into words.
+// Clauses, causes, the parts of a price and the questions that the page asks, put into words.
 import ./apartment { Apartment, max_floor }
 import ./blame { Cause }
 import ./clause { Clause, Effect, Scope }
-import ./money { Rate }
+import ./money { Price, Rate }
 import ./pricing { Rules }
 import ./quote { Quote, Source }
 import ./ranking { Feature }
+import ./tower { Tower }
 
 // As in "+0.6%" or "+$30/m²".
 pub fn effect(effect: Effect) -> Text {
@@ -76,6 +77,25 @@ pub fn working(source: Source, quote: Quote, rules: Rules, rate: Rate) -> Text {
 
 pub fn amount(source: Source, amount: Int) -> Text {
   if source is :base { money.dollars(amount) } else { money.signed(amount) }
+}
+
+pub fn cancel_question(number: Int) -> Text { "Cancel the sale of {number}?" }
+
+// What comes of canceling a sale at this price.
+pub fn canceling(price: Price) -> Text {
+  "It sold for {money.dollars(price)}. The rules will price it again."
+}
+
+// What comes of putting one tower in another's place.
+pub fn replacing(current: Tower, next: Tower) -> Text {
+  lost = current.count_holds_lost_in(next)
+  warning = if lost == 0 {
+    Text()
+  } else {
+    " That drops or changes {lost.with_noun("sold or fixed price")}."
+  }
+
+  "The tower will have {next.apartments.size.with_noun("apartment")}.{warning} Undo can bring back what you have now."
 }
 
 expect [Effect.add(-500), :add_per_m2(30), :multiply(60)].map(it => effect(it))

@@ -120,8 +120,8 @@ fn describe_bounds(bounds: Bounds) -> Text {
 
 fn ask_to_cancel(number: Int, price: Price) {
   is_sure = await dialog.confirm(
-    "Cancel the sale of {number}?",
-    detail: "It sold for {money.dollars(price)}. The rules will price it again.",
+    wording.cancel_question(number),
+    detail: wording.canceling(price),
     accept: "Cancel the sale",
     decline: "Keep it",
     is_destructive: true,

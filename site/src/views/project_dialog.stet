@@ -11,6 +11,7 @@ import ../rules/apartment { Balcony, Layout, Noise, Outlook }
 import ../rules/project { Project }
 import ../rules/sample
 import ../rules/spreadsheet { Unreadable }
+import ../rules/wording
 import ../work
 
 // Far more than the largest project takes.
@@ -32,17 +33,6 @@ fn text_of(file: File) -> Text {
     else fail Unreadable { reason: "It isn't text. Save a spreadsheet as CSV UTF-8 first." }
 }
 
-fn consequences(seen: Project, next: Project) -> Text {
-  lost = seen.tower.count_holds_lost_in(next.tower)
-  warning = if lost == 0 {
-    Text()
-  } else {
-    " That drops or changes {lost.with_noun("sold or fixed price")}."
-  }
-
-  "The tower will have {next.tower.apartments.size.with_noun("apartment")}.{warning} Undo can bring back what you have now."
-}
-
 fn rename(text: Str) {
   name = unicode.trim(text)
   if not name.is_empty() { work.rename(name) }
@@ -60,7 +50,7 @@ pub view ProjectDialog(on.close) {
     seen = copy work.current
     if not await dialog.confirm(
       question,
-      detail: consequences(seen, next),
+      detail: wording.replacing(seen.tower, next.tower),
       accept: "Replace",
       is_destructive: true,
     ) {
