@@ -1,5 +1,8 @@
 import test_tabs { BrowserTab, css, open_tab, role, wait }
-import ./helpers { cells, enter, open_small }
+import ../rules/fixtures { flat }
+import ../rules/project { Project }
+import ../rules/tower { Tower }
+import ./helpers { cells, enter, open_project, open_small, small_project }
 
 with test_tabs
 
@@ -83,4 +86,15 @@ test "a refusal doesn't move what's being clicked, and goes after a while" {
   expect tab.count(role(:alert)) == 1 and tab.bounding_box("Edit Park") == before
   wait(9s)
   expect tab.count(role(:alert)) == 0
+}
+
+test "a tower with nothing open has no base rate, whether or not it meets the target" {
+  tower = Tower([flat(1, status: :sold(450_000)), flat(2, status: :fixed(500_000))])
+  tab = open_project(Project { ..small_project(), tower })
+  expect figure(tab, "total") == ["$950,000", "0 open, 1 sold, 1 fixed"]
+  expect figure(tab, "gap") == ["$3,180,000 short", "Every price is sold or fixed"]
+  expect figure(tab, "rate")[0] == "None"
+  enter(tab, "Revenue target", "950k")
+  expect figure(tab, "gap") == ["None", "The prices add up to the target exactly"]
+  expect figure(tab, "rate")[0] == "None"
 }
