@@ -109,3 +109,10 @@ test "an offer is named when the worse apartment was sold for what the rules ask
     on_park(),
   ]) == ([805_000, 760_000], [:clause(1), :clause(2)])
 }
+
+test "no cause is named twice for a pair" (clauses: List<Clause>, tower: Tower) {
+  rules = rules_of(clauses)
+  for flag in flags(rules, Ranking { ranked: [:noise] }, PriceList(rules, tower)) {
+    expect Set.of(flag.causes).size == flag.causes.size
+  }
+}

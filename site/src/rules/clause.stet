@@ -120,6 +120,10 @@ pub fn Clause.adjustment(self, apartment: Apartment) -> Adjustment {
     is_nearest(result.apply(subtotal), subtotal * 10_000 + @premium(apartment, subtotal))
   }
 
+  // Clauses are compared by these two figures, which matter even where a price stops at a limit.
+  claim result.dollars * 10_000 == @premium(apartment, 0)
+  claim result.factor == max(0, 10_000 + @premium(apartment, 1) - @premium(apartment, 0))
+
   times = @times(apartment)
   match @effect {
     :add(sum) => Adjustment { dollars: sum * times }

@@ -25,6 +25,7 @@ pub fn PriceList.new(rules: Rules, tower: Tower) -> PriceList {
   }
 
   claim result.total == result.quotes.sum(quote => Int(quote.price))
+  claim result.total == revenue(rules, tower, result.rate)
   claim result.total == rules.target + result.gap
   claim (result.fit is :exact) == (result.gap == 0)
   claim every other: Rate { result.gap.abs() <= solver.miss(rules, tower, other) }

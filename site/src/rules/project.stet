@@ -18,6 +18,13 @@ fn has_distinct_ids(clauses: [Clause]) -> Bool {
 
 // Puts the clause last under an id of its own, which it returns. It's none if there's no room.
 pub fn add_clause(edit rules: Rules, clause: Clause) -> Int? {
+  claim (result is none) == (old rules.clauses.size >= max_clauses)
+  claim match result {
+    some(id) => rules.clauses == old rules.clauses + [Clause { ..clause, id }]
+      and not (old rules.clauses).any(it => it.id == id)
+    none => identical(rules, old rules)
+  }
+
   if rules.clauses.size >= max_clauses { return none }
   var id = 1
   while rules.clauses.any(other => other.id == id) { id += 1 }

@@ -5,6 +5,15 @@ test "a project reads back as it was saved" {
   expect json.try_decode<Project>(json.encode(sample.project())) == sample.project()
 }
 
+test "any tower and clauses read back from a backup" (
+  name: Text,
+  tower: Tower,
+  clauses: List<Clause>,
+) {
+  saved = Project { name, tower, rules: rules_of(clauses[..min(clauses.size, max_clauses)]) }
+  expect json.try_decode<Project>(json.encode(saved)) == saved
+}
+
 test "a saved project that breaks a rule isn't read" {
   rules = rules_of([clause_of(:add(5)), clause_of(:add(6))])
   saved = json.encode(Project { name: "", tower: Tower([flat(1), flat(2)]), rules })
