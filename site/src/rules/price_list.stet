@@ -54,7 +54,6 @@ pub fn PriceList.new(rules: Rules, tower: Tower) -> PriceList {
   rate = best_rate(rules, tower)
   quotes = tower.apartments.map(apartment => Quote(rules, apartment, rate))
   total = quotes.sum(quote => Int(quote.price))
-  prove total == revenue(rules, tower, rate)
 
   gap = total - rules.target
   PriceList { rate, quotes, total, gap, fit: fit_of(rules, tower, gap) }

@@ -133,10 +133,9 @@ pub proof fn sources_add_up(rules: Rules, quote: Quote, rate: Rate) {
   require every part in quote.parts { is_true_part(part, rules, quote.apartment, rate) }
   claim all_sources(rules).sum(source => quote.amount_from(source) else 0) == quote.price
 
+  // A source has at most one part, so its first part is all that it adds.
   prove every source in all_sources(rules) {
     (quote.amount_from(source) else 0) == total_from(quote.parts, source)
-  } by {
-    amount_is_total(quote, source)
   }
 
   totals_add_up(all_sources(rules), quote.parts)

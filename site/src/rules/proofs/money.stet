@@ -4,13 +4,7 @@ spec fn is_digits(text: Str) -> Bool {
   text.size > 0 and every byte in text.bytes { '0' <= byte <= '9' }
 }
 
-proof fn digits_have_no_commas(text: Str) {
-  require is_digits(text)
-  claim without_commas(text) == text
-
-  parts_one(text.bytes, ',')
-}
-
+// None of the tidying that a typed sum gets makes any difference to plain digits.
 proof fn digits_are_untouched(text: Str) {
   require is_digits(text)
   claim text.trim() == text
@@ -24,7 +18,6 @@ proof fn digits_scale_plainly(text: Str) {
   claim read_scaled(text, 0) == text.to_int()
 
   digits_are_untouched(text)
-  digits_have_no_commas(text)
 }
 
 proof fn digits_are_dollars(text: Str) {

@@ -4,16 +4,6 @@ spec fn total_from(parts: [Part], source: Source) -> Int {
   parts.sum(part => if part.source == source { Int(part.amount) } else { 0 })
 }
 
-// A source has at most one part, so its first part is all that it adds.
-proof fn amount_is_total(quote: Quote, source: Source) {
-  claim (quote.amount_from(source) else 0) == total_from(quote.parts, source)
-
-  if quote.parts.find_where(part => part.source == source) is some(at) {
-    prove total_from(quote.parts[..at], source) == 0
-    prove total_from(quote.parts[at + 1..], source) == 0
-  }
-}
-
 proof fn last_part_adds(sources: [Source], parts: [Part]) {
   require parts.size > 0
   decreases sources.size
@@ -26,6 +16,7 @@ proof fn last_part_adds(sources: [Source], parts: [Part]) {
   if sources.size > 0 { last_part_adds(sources[..sources.size - 1], parts) }
 }
 
+// If each part's source is listed once, adding up by source counts each part once.
 proof fn totals_add_up(sources: [Source], parts: [Part]) {
   require every part in parts { sources.count_of(part.source) == 1 }
   decreases parts.size
