@@ -13,7 +13,7 @@ server, and your work is saved in the browser.
     stet test           # Runs the tests, some of them in Chromium.
     stet release        # Writes the site to site/dist.
 
-## An open question
+## Open questions
 
 A discount that's both for each m² and for each floor can make the two rules for causes clash. At −$50,
 it takes $25,000 off 50 m² on floor 10, and $27,000 off 60 m² on floor 9. So the worse apartment's
@@ -21,6 +21,9 @@ discount is the larger in dollars, and yet the causes aren't enough without that
 the worse one would get only $22,500 off. There the page counts it as a smaller discount, by the m², and
 names it along with "Unranked area". It only does so if switching off all the clauses that favor the
 worse apartment wouldn't be enough. Is that what's wanted?
+
+Undo and Redo can take back a sale without asking, and show a warning afterward. Every other way to lose
+a sale needs a yes first. Should they ask too?
 
 ## Using it
 
@@ -66,29 +69,64 @@ that's with the worse apartment given the better one's area.
 
 ## The rules that it keeps
 
+Canceling a sale, loading a file, resetting, Undo and Redo can each take away a sale. The first three ask
+before they do, and the others say so afterward. If another tab changes that sale while you're being
+asked to cancel it, or changes anything while you're being asked to replace your work, a yes does
+nothing, and the page says why. A fixed price can be changed or freed without a question.
+
+### Proved of the prices
+
 These are proved for every tower and every set of clauses, in site/src/rules.
 
 | Rule | What's proved | Where |
 |-|-|-|
 | Sold and fixed prices never move | Whatever the clauses, the target and the rounding, such an apartment is listed at its own price. Selling, fixing or correcting one apartment changes no other's features or held price, and a sold one can't be sold again or fixed until its sale is canceled. | quote, tower |
-| Each price equals its parts | The parts add up to the price exactly. Each clause's part is the change that it made, and rounding moves a price by at most half a step, except to lift it to one step. No price is below $1. | quote, pricing |
-| The gap is the true one | The total is the sum of the prices, and the gap is that less the target. No base rate from $0 to $1,000,000 leaves a smaller gap. It's only put down to rounding if the target lies between the totals at those two rates. | price_list, solver |
-| Every pair is flagged | A pair is flagged, once, just when one apartment is at least as good on every ranked feature and is cheaper. That covers the whole tower, and includes equal apartments at different prices. | pairs, audit |
-| Every pair is explained | Each pair has at least one cause: a clause, a sold or fixed price, or an area that isn't ranked. If both prices are held, no clause is named. Otherwise the causes are enough, in the sense above. | blame, audit |
-| No clause is named unfairly | A clause is only named if it gives the worse apartment a larger premium or a smaller discount. That may be judged at equal areas, but only if area is named, and switching off all such clauses wouldn't be enough (see the open question). | blame |
+| A clause does what it says | It counts for just the apartments that meet all its conditions, if it's on. It adds its sum, its sum for each m² or its percentage of the price so far, once or once for each floor. That's to the nearest dollar, and stops at $0 and $1 billion. | clause, pricing |
+| Each price equals its parts | The parts add up to the price exactly. Each clause that's on and covers the apartment has one part, in order, which is the change that it made. Rounding moves a price by at most half a step, except to lift it to one step. No price is below $1. | quote, pricing |
+| The gap is the true one | The total is the sum of the prices, and the gap is that less the target. No base rate from $0 to $1,000,000 leaves a smaller gap. | price_list, solver |
+| The reason for a gap is true | A gap is put down to nothing being open just when every price is held. Otherwise the target is too low just when every base rate brings in more, too high just when every one brings in less, and else the gap is put down to rounding. | price_list |
+| Every pair is flagged | A pair is flagged, once, just when one apartment is at least as good on every ranked feature and is cheaper. That covers the whole tower, and includes equal apartments at different prices. Each feature is ranked from worst to best, with the outlooks in your order, and the widest pair comes first. | ranking, pairs, audit |
+| Every pair is explained | Each pair has at least one cause: a clause, a sold or fixed price, or an area that isn't ranked. If both prices are held, no clause is named. Otherwise the causes are enough, in the sense above. A cause's count is how often it's named. | blame, audit |
+| No clause is named unfairly | A clause is only named if the rules ask less for the better apartment, and it gives the worse one a larger premium or a smaller discount. That may be judged at equal areas, but only if area is named, and switching off all such clauses wouldn't be enough (see the first open question). | blame, audit |
+| Held prices and area are named truly | A sold or fixed price is named just when both prices are held, or the pair would be nearer to being in order at what the rules ask. "Unranked area" is named just when one of the two is open, the rules ask less for the better one, and the worse one is larger. It's never named if area is ranked. | blame, audit |
+| The suggested range is exact | A price is in an apartment's range just when it would make no pair with any neighbor, at their present prices. | pairs |
+| A row of the CSV file reads back | The cells that are written for an apartment are read as that apartment, with its sold or fixed price unchanged. The amounts for its parts add up to its price. This stops at the cells, so the file as a whole is only tested. | spreadsheet, money, quote |
 
-These are only tested:
+### Proved of the page
 
-- Which apartments a clause covers, how large its premium is, and the order of the layouts, balconies,
-  outlooks and levels of noise.
-- Which of the suspects are left out, such as a balcony's premium, and when a held price or the area is
-  named.
-- All that the page draws and says, including the colors, the counts by cause and the range of prices
-  that it suggests, and that its controls make the changes that they name.
-- Reading typed numbers, CSV files and backups, and saving in the browser.
+These are in site/src/app.stet and site/src/work.stet, and cover every handler, including any that's
+added later.
 
-Canceling a sale, loading a file, resetting and Undo can each take away a held price. The first three
-ask before they do, and Undo says so afterward.
+| Rule | What's proved |
+|-|-|
+| The rules can't reach the tower | A change to the clauses, the target, the rounding, the ranking or the name leaves every apartment as it was, with its sold or fixed price. |
+| A change to an apartment does just that | Selling, fixing, freeing or correcting one changes nothing else in the project, and can't change a sale. Selling, fixing and freeing are only refused if it's sold or has gone. |
+| A sale is only canceled after a yes | The yes was to the question for that apartment and that price, and no other sale is canceled. |
+| The project is only replaced after a yes | The question's warning was worked out from the two towers, with a true count of the held prices that will go, and the project hasn't changed since. |
+| There's no other way to save | Nothing else writes the saved project, apart from Undo and Redo. Those show a notice whenever they take back a held price. |
+
+These proofs take it that Stet's pages, which are experimental, behave as its model says. They're about
+the change that's handed to Stet's storage, and not about the saving itself. A browser has no lock on
+that, so if two tabs save within a few milliseconds, one change may be lost.
+
+### Checked as it runs
+
+- After each change to the clauses, there are at most 60, and no two have the same id.
+- A backup or a saved project is refused if it breaks that rule, has a figure out of range, or has two
+  apartments with one number.
+
+### Only tested
+
+- Which of the suspects are left out, such as a balcony's premium, and that no cause is named twice.
+- All that the page draws and says, including the colors, the words of its questions and warnings, and
+  the number of pairs that would be left with a clause switched off.
+- That the page passes the open project to the rules, and that its controls make the changes that they
+  name.
+- That a downloaded CSV file or a backup loads as the same tower. That takes in the file's headings, its
+  quoting, and that every row is written and read.
+- Reading typed numbers and CSV files that people wrote, saving in the browser, which step Undo goes back
+  to, and two tabs at once.
+- That nothing panics. The proofs say nothing about a step that does.
 
 ## Limits
 
@@ -99,8 +137,9 @@ flagged 350,000 pairs, and a change then took over 4 s.
 
 ## The code
 
-- site/src/rules has the rules and their claims, with no page in them.
-- site/src/work.stet has the saved project and Undo, and focus.stet has what's being looked at.
+- site/src/rules has the rules and their claims, with no page in them. Their lemmas are in its proofs/.
+- site/src/work.stet has the saved project and Undo, and focus.stet has what's being looked at. A new
+  kind of change needs a claim there about what it leaves alone, and a place in the list in app.stet.
 - site/src/views has a file for each part of the page, with its styles and its page tests.
 
 It uses Stet's look, data table, sortable list, range slider, uploads, dialogs, tabs, menus, toasts,
