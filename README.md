@@ -102,7 +102,7 @@ added later.
 | The rules can't reach the tower | A change to the clauses, the target, the rounding, the ranking or the name leaves every apartment as it was, with its sold or fixed price. |
 | A change to an apartment does just that | Selling, fixing, freeing or correcting one changes nothing else in the project, and can't change a sale. Selling, fixing and freeing are only refused if it's sold or has gone. |
 | A sale is only canceled after a yes | The yes was to the question for that apartment and that price, and no other sale is canceled. |
-| The project is only replaced after a yes | The question's warning was worked out from the two towers, with a true count of the held prices that will go, and the project hasn't changed since. |
+| The project is only replaced after a yes | The yes was to the warning for the new tower and the one that it replaces, as that then stands. The warning is made from a true count of the held prices that go. |
 | There's no other way to save | Nothing else writes the saved project, apart from Undo and Redo. Those show a notice whenever they take back a held price. |
 
 These proofs take it that Stet's pages, which are experimental, behave as its model says. They're about
