@@ -157,3 +157,11 @@ test "a yes doesn't cancel another sale than the one that it was asked about" {
   expect tab.is_visible("101, $470,000, Sold")
   expect tab.has_text(css(".toast"), "That sale has changed since you were asked")
 }
+
+test "a sale is at the price on its button, though pressing that enters a typed target" {
+  tab = showing(301)
+  tab.type("Revenue target", "4,494,000")
+  tab.click("Sell at $500,000")
+  expect tab.attribute(cell(301), "aria-label") == "301, $500,000, Sold"
+  expect tab.value("Revenue target") == "$4,494,000"
+}
