@@ -165,3 +165,46 @@ test "a sale is at the price on its button, though pressing that enters a typed 
   expect tab.attribute(cell(301), "aria-label") == "301, $500,000, Sold"
   expect tab.value("Revenue target") == "$4,494,000"
 }
+
+type Press = click | tap
+
+test "a press holds the price that its button showed, whichever field it leaves" {
+  fields = [
+    ("Revenue target", "5m", "$5,000,000"),
+    ("Percent of the price so far", "25", "25%"),
+    ("Its area in m²", "60", "60"),
+  ]
+  for press in Press.all {
+    for (verb, status) in [("Fix", "Fixed"), ("Sell", "Sold")] {
+      for (field, typed, entered) in fields {
+        tab = showing(301)
+        tab.click("Edit Park")
+        tab.click("Correct its features")
+        tab.type(field, typed)
+        match press {
+          :click => tab.click("{verb} at $500,000")
+          :tap => tab.tap("{verb} at $500,000")
+        }
+
+        expect tab.attribute(cell(301), "aria-label") == "301, $500,000, {status}"
+        tab.reload()
+        tab.click("Edit Park")
+        tab.click(cell(301))
+        tab.click("Correct its features")
+        expect tab.value(field) == entered
+        tab.close()
+      }
+    }
+  }
+}
+
+test "a press that's given up doesn't set the price of a later one" {
+  tab = showing(301)
+  tab.hover("Sell at $500,000")
+  tab.pointer_down()
+  tab.hover(css("#features"))
+  tab.pointer_up()
+  enter(tab, "Revenue target", "4,494,000")
+  tab.press_in("Sell at $550,000", "enter")
+  expect tab.attribute(cell(301), "aria-label") == "301, $550,000, Sold"
+}
