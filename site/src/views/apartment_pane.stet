@@ -62,6 +62,7 @@ view Receipt(quote: Quote) {
 // A blank field stands for the price as it is, and the buttons say which price they'll use.
 view HoldForm(quote: Quote, bounds: Bounds) {
   var typed = ""
+  var price_at_press: Price? = none
   live price: Price? = if @typed.is_blank() { quote.price } else { money.read_price(@typed) }
   live at_price = if @price is some(price) { " at {money.dollars(price)}" } else { Text() }
 
@@ -71,6 +72,13 @@ view HoldForm(quote: Quote, bounds: Bounds) {
     }
 
     @typed = ""
+  }
+
+  // A press takes the focus from another field, which enters what was typed there. That can move
+  // the price before the click arrives, so a click uses the one that showed when the press began.
+  fn price_chosen_by(click: PointerEvent) -> Price? {
+    pressed = @price_at_press.take()
+    if click.click_count > 0 and pressed is some(price) { price } else { @price }
   }
 
   <form class="hold" on.submit={if @price is some(price) { hold(:fixed(price)) }}>
@@ -83,15 +91,20 @@ view HoldForm(quote: Quote, bounds: Bounds) {
     } else {
       <small id="bounds" class="muted">{describe_bounds(bounds)}</small>
     }
-    <div class="buttons">
-      <button class="small" disabled={@price is none}>
+    <div class="buttons" on.mousedown={@price_at_press = @price}>
+      <button
+        type="button"
+        class="small"
+        disabled={@price is none}
+        on.click={if price_chosen_by(event) is some(price) { hold(:fixed(price)) }}
+      >
         <Icon name={icons.pin}/>"Fix{@at_price}"
       </button>
       <button
         type="button"
         class="small"
         disabled={@price is none}
-        on.click={if @price is some(price) { hold(:sold(price)) }}
+        on.click={if price_chosen_by(event) is some(price) { hold(:sold(price)) }}
       >
         <Icon name={icons.handshake}/>"Sell{@at_price}"
       </button>

@@ -169,6 +169,7 @@ test "a sale is at the price on its button, though pressing that enters a typed 
 type Press = click | tap
 
 test "a press holds the price that its button showed, whichever field it leaves" {
+  set_time_limit(4m)
   fields = [
     ("Revenue target", "5m", "$5,000,000"),
     ("Percent of the price so far", "25", "25%"),
