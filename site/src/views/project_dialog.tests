@@ -150,3 +150,13 @@ test "work that couldn't be saved or read can still be replaced" {
   tab.click("Replace")
   expect tab.count(css(".cell")) == 2
 }
+
+test "a file that's dropped straight after typing a name is loaded under that name" {
+  tab = open_small()
+  tab.click("Project")
+  tab.type("Tower's name", "Dock 9")
+  load(tab, "mine.csv", two_flats)
+  tab.click("Replace")
+  expect tab.texts(role(:alert)) == []
+  expect tab.count(css(".cell")) == 2 and tab.is_visible("Dock 9")
+}
