@@ -73,6 +73,11 @@ pub view ProjectDialog(on.close) {
     file = files.first() else return
     name = Files.name(file)
     @problem = none
+
+    // A drop leaves the focus where it was. Moving it enters a typed name now, and not once the
+    // question is open, when that would count as a change.
+    Window.focus("choose-file")
+    await next_draw()
     next = project_from(await text_of(file)) catch e {
       @problem = "{name} wasn't loaded. {e.reason}"
       return
@@ -89,7 +94,12 @@ pub view ProjectDialog(on.close) {
       </label>
       <DropZone class="empty" on.files={open_file(value)}>
         <p>"Drop a CSV file of your own apartments here, or a backup."</p>
-        <FileButton accept=".csv,.json" multiple={false} on.files={open_file(value)}>
+        <FileButton
+          id="choose-file"
+          accept=".csv,.json"
+          multiple={false}
+          on.files={open_file(value)}
+        >
           "Choose a file"
         </FileButton>
       </DropZone>
