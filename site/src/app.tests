@@ -82,3 +82,14 @@ test "a tab that hasn't heard of a sale can't take it back, or sell the apartmen
     tab.close()
   }
 }
+
+// A test can't kill its browser, so this does what that does, and puts `:local` back as it was.
+test "a sale outlasts a crash" {
+  tab = open_small()
+  on_disk = tab.stored(:local, "project")
+  tab.click(cell(301))
+  tab.click("Sell at $500,000")
+  tab.store(:local, "project", on_disk, is_heard: false)
+  tab.reload()
+  expect tab.attribute(cell(301), "aria-label") == "301, $500,000, Sold"
+}
