@@ -1,5 +1,5 @@
 import json
-import test_tabs { css, open_tab }
+import test_tabs { BrowserTab, css, open_tab, role }
 import ./views/helpers { cell, enter, flagged, open_small, small_project }
 
 with test_tabs
@@ -73,7 +73,7 @@ test "a tab that hasn't heard of a sale can't take it back, or sell the apartmen
 
     var sold = small_project()
     expect sold.tower.set_status(4, :sold(777_000))
-    tab.store(:local, "project", json.encode(sold), is_heard: false)
+    tab.store(:unsent, "project", json.encode(sold), is_heard: false)
     expect tab.is_visible("301, $500,000, Open")
     tab.click(step)
     expect tab.is_visible("301, $777,000, Sold")
@@ -92,4 +92,26 @@ test "a sale outlasts a crash" {
   tab.store(:local, "project", on_disk, is_heard: false)
   tab.reload()
   expect tab.attribute(cell(301), "aria-label") == "301, $500,000, Sold"
+}
+
+fn open_older(saved: Str) -> BrowserTab {
+  tab = open_tab("/")
+  tab.store(:local, "project", saved)
+  tab.reload()
+  tab
+}
+
+test "work that an earlier version saved is opened, and keeps its sales through a change" {
+  tab = open_older(json.encode(small_project()))
+  expect tab.is_visible("101, $450,000, Sold")
+  enter(tab, "Revenue target", "5m")
+  tab.reload()
+  expect tab.is_visible("101, $450,000, Sold") and tab.value("Revenue target") == "$5,000,000"
+}
+
+test "damaged work from an earlier version is reported until there's new work, and left alone" {
+  tab = open_older("damaged")
+  expect tab.has_text(role(:alert), "couldn't be read")
+  enter(tab, "Revenue target", "300m")
+  expect tab.count(role(:alert)) == 0 and tab.stored(:local, "project") == "damaged"
 }

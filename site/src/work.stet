@@ -14,10 +14,15 @@ import ./rules/sample
 
 var history = undo.History<Project>.new(max_steps: 200)
 
-// Undo mustn't take back what another tab has done, which may be a sale.
+// Earlier versions of the page saved here. It's only read, and stands in until the first change.
+live older_store = storage.slot("project", sample.project(), area: :local)
+
+// Only `:unsent` outlasts a crash. Undo mustn't take back what another tab has done, which may be a
+// sale.
 live store = storage.slot(
   "project",
-  sample.project(),
+  @older_store.value,
+  area: :unsent,
   shows_notice: false,
   on.outside_change: @history.clear(),
 )
@@ -30,7 +35,9 @@ pub live prices = PriceList(@rules, @tower)
 pub live flags = audit.flags(@rules, @ranking, @prices)
 pub live tally = audit.tally(@flags)
 
-pub live is_saved_work_unreadable = @store.is_unreadable
+pub live is_saved_work_unreadable =
+  @store.is_unreadable or (@store.found is none and @older_store.is_unreadable)
+
 pub live has_save_failed = @store.has_failed
 pub live can_undo = @history.can_undo()
 pub live can_redo = @history.can_redo()

@@ -151,8 +151,8 @@ test "a yes doesn't cancel another sale than the one that it was asked about" {
   tab.click("Cancel sale…")
 
   // Another tab loads a backup in which the apartment sold for more.
-  saved = tab.stored(:local, "project") else panic("it was saved")
-  tab.store(:local, "project", saved.replace("450000", "470000"))
+  saved = tab.stored(:unsent, "project") else panic("it was saved")
+  tab.store(:unsent, "project", saved.replace("450000", "470000"))
   tab.click("Cancel the sale")
   expect tab.is_visible("101, $470,000, Sold")
   expect tab.has_text(css(".toast"), "That sale has changed since you were asked")

@@ -38,7 +38,7 @@ pub fn small_project() -> Project {
 
 pub fn open_project(project: Project) -> BrowserTab {
   tab = open_tab("/")
-  tab.store(:local, "project", json.encode(project))
+  tab.store(:unsent, "project", json.encode(project))
   tab.reload()
   tab
 }

@@ -76,7 +76,7 @@ test "a backup brings back the name, the rules and the sales" {
 
 test "saved work that can't be read isn't passed off as the sample" {
   tab = open_tab("/")
-  tab.store(:local, "project", "damaged")
+  tab.store(:unsent, "project", "damaged")
   tab.reload()
   expect tab.has_text(role(:alert), "couldn't be read")
 }
@@ -143,7 +143,7 @@ test "work that couldn't be saved or read can still be replaced" {
   expect tab.count(css(".cell")) == 2
 
   tab.set_storage_full(false)
-  tab.store(:local, "project", "damaged")
+  tab.store(:unsent, "project", "damaged")
   tab.reload()
   tab.click("Project")
   load(tab, "mine.csv", two_flats)

@@ -49,7 +49,7 @@ pub view TopBar() {
     </p>
   } else if work.is_saved_work_unreadable {
     <p class="alert warning banner" role="alert">
-      "Your saved work couldn't be read, so this is the sample tower. If you have a backup, load it from Project."
+      "Your saved work couldn't be read, so this is the sample tower or an older copy. If you have a backup, load it from Project."
     </p>
   }
   if @is_project_open { <ProjectDialog on.close={@is_project_open = false}/> }
