@@ -34,3 +34,9 @@ test "what's written reads back" (amount: i32) {
   expect read_dollars(signed(amount)) == Int(amount)
   expect read_percent(percent(amount)) == Int(amount)
 }
+
+test "a decimal comma before three digits isn't taken for thousands" {
+  expect read_percent("0,125") is none
+  expect read_dollars("0,850m") is none
+  expect read_dollars("1250,000") is none
+}
