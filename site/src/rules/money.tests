@@ -40,3 +40,24 @@ test "a decimal comma before three digits isn't taken for thousands" {
   expect read_dollars("0,850m") is none
   expect read_dollars("1250,000") is none
 }
+
+type Lead = Int where 0 <= it <= 9999
+type Padding = Int where 0 <= it <= 2
+type Group = Int where 0 <= it <= 999
+type Groups = List<Group> where 1 <= it.size <= 3
+
+test "commas are read just when they're where the page would write them" (
+  zeros: Padding,
+  lead: Lead,
+  groups: Groups,
+) {
+  var number = Int(lead)
+  for group in groups { number = number * 1000 + group }
+  digits = "{"0".repeat(zeros)}{lead},{groups.map(it => it.zero_pad(3)).join(",")}"
+  for (sign, signed_number) in [("", number), ("+", number), ("−", -number)] {
+    expected: Int? = if digits == number.with_commas() { signed_number } else { none }
+    expect read_dollars("{sign}${digits}") == expected
+    expect read_dollars("{sign}{digits}k") == expected.map(it => it * 1000)
+    expect read_percent("{sign}{digits}%") == expected.map(it => it * 100)
+  }
+}
