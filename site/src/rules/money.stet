@@ -88,9 +88,13 @@ fn read_scaled(text: Str, places: Size) -> Int? {
   "{try without_commas(whole)}{decimals.pad_end(places, '0')}".to_int()
 }
 
-// A comma may only set off three digits. "1,5" is refused, since its writer didn't mean 15.
+// A comma may only set off thousands. "1,5" and "0,125" are refused, since their writers didn't
+// mean 15 and 125.
 fn without_commas(text: Str) -> Text? {
   groups = text.split(',').list()
+  if groups.size == 1 { return Text(text) }
+  lead = groups[0].strip_prefix("-") else groups[0].strip_prefix("+") else groups[0]
+  if lead.size is not 1..=3 or lead.starts_with("0") { return none }
   if groups[1..].any(group => group.size != 3) { return none }
   groups.join("")
 }
