@@ -81,3 +81,9 @@ test "the largest tower reads back, with held prices at both limits" {
   quotes = tower.apartments.map(it => Quote(rules, it, 1_000_000))
   expect read_tower(write(rules, quotes)) == tower
 }
+
+test "a file with semicolons isn't said to lack a Floor column that it has" {
+  expect refusal("Floor;Unit;Layout;Area;Outlook;Balcony;Noise\n") == "It has no Door column."
+  expect refusal("Floor;Door;Layout;Area;Outlook;Balcony;Noise;Notes;Notes\n")
+    == "It isn't valid CSV: two columns have the same name, on line 1."
+}
