@@ -87,3 +87,27 @@ test "a file with semicolons isn't said to lack a Floor column that it has" {
   expect refusal("Floor;Door;Layout;Area;Outlook;Balcony;Noise;Notes;Notes\n")
     == "It isn't valid CSV: two columns have the same name, on line 1."
 }
+
+table Column | heading: Str | cell: Str {
+  floor      | "Floor"      | "1"
+  door       | "Door"       | "2"
+  layout     | "Layout"     | "Studio"
+  area       | "Area"       | "50"
+  outlook    | "Outlook"    | "Park"
+  balcony    | "Balcony"    | "Terrace"
+  noise      | "Noise"      | "Loud"
+  notes      | "Notes"      | "corner"
+}
+
+type FewColumns = List<Column> where it.size <= 3
+
+test "a file is read, or refused for the same reason, whatever its separator" (
+  left_out: FewColumns,
+  added: FewColumns,
+) {
+  columns = Column.all.filter(it => not left_out.has(it)) + added
+  text = "{columns.map(it => it.heading).join(",")}\n{columns.map(it => it.cell).join(",")}\n"
+  for separator in [";", "\t"] {
+    expect refusal(text.replace(",", separator)) == refusal(text)
+  }
+}
