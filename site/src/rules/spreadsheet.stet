@@ -83,7 +83,7 @@ pub proof fn row_reads_back(quote: Quote, row: csv.Reader) {
 // `reason` is a sentence for the person who chose the file.
 pub data Unreadable { reason: Text }
 
-// Status and Price may be left out, and any other column is ignored.
+// Status and Price may be left out, and any other column is ignored. No heading may come twice.
 pub fn read_tower(text: Str) -> Tower fails Unreadable {
   Tower(read_rows(text)) catch e {
     match e {
@@ -102,27 +102,24 @@ fn explain(problem: Unbuildable) -> Text {
   }
 }
 
-fn reader_for(text: Str, separator: csv.Separator) -> csv.Reader {
-  var reader = csv.named_reader(text, separator)
-  reader.rename_columns(name => column_name(name))
-  reader
-}
-
 fn column_name(heading: Str) -> Text { heading.trim().lower_ascii() }
 
 // Excel's separator depends on the country. A guess from how often each one comes could be misled
-// by the clauses' names, so this looks for the one that finds the first columns.
+// by the clauses' names, so this takes the first that finds the most of the needed columns.
 fn separator_of(text: Str) -> csv.Separator {
-  for separator in separators {
-    reader = reader_for(text, separator) catch _ { continue }
-    if reader.names.has("floor") and reader.names.has("door") { return separator }
-  }
+  separators.min_by(it => count_missing_columns(text, it)) else panic("there's a separator")
+}
 
-  ','
+fn count_missing_columns(text: Str, separator: csv.Separator) -> Size {
+  var reader = csv.reader(text, separator)
+  _ = reader.next() catch _ { return needed_columns.size }
+  names = reader.row.map(heading => column_name(heading))
+  needed_columns.count(heading => not names.has(column_name(heading)))
 }
 
 fn read_rows(text: Str) -> List<Apartment> {
-  var reader = reader_for(text, separator_of(text))
+  var reader = csv.named_reader(text, separator_of(text))
+  reader.rename_columns(name => column_name(name))
   for name in needed_columns {
     if not reader.names.has(name.lower_ascii()) {
       fail Unreadable { reason: "It has no {name} column." }

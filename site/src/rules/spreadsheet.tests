@@ -57,6 +57,7 @@ test "a clause's name can't be taken for the separator" {
     ["\t", "\n", "\t\n\t"],
     [";", "\n", ";\n;"],
     ["a;Floor;Door;b", "a;".repeat(20), "=1"],
+    ["a;{needed_columns.join(";")};b", "a", "b"],
   ] {
     var rules = rules_of(List.filled(3, clause_of(:add(1))))
     for at, name in names { rules.clauses[at].name = name }
