@@ -160,3 +160,13 @@ test "a file that's dropped straight after typing a name is loaded under that na
   expect tab.texts(role(:alert)) == []
   expect tab.count(css(".cell")) == 2 and tab.is_visible("Dock 9")
 }
+
+test "the question says that Undo won't outlast a reload" {
+  tab = open_small()
+  tab.click("Project")
+  tab.click("Reset to the sample")
+  expect tab.has_text(css("dialog.confirm"), "but not after a reload")
+  tab.click("Replace")
+  tab.reload()
+  expect tab.is_disabled("Undo")
+}
