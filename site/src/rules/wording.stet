@@ -95,7 +95,9 @@ pub fn replacing(current: Tower, next: Tower) -> Text {
     " That drops or changes {lost.with_noun("sold or fixed price")}."
   }
 
-  "The tower will have {next.apartments.size.with_noun("apartment")}.{warning} Undo can bring back what you have now."
+  way_back =
+    "Undo can bring back what you have now, but not after a reload or a change in another tab."
+  "The tower will have {next.apartments.size.with_noun("apartment")}.{warning} {way_back} To keep it, download a backup first."
 }
 
 expect [Effect.add(-500), :add_per_m2(30), :multiply(60)].map(it => effect(it))
