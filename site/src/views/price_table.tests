@@ -42,3 +42,12 @@ test "the balcony and the noise can be shown too" {
   expect column_texts(tab, 5) == "No balcony Balcony No balcony Balcony No balcony Balcony"
   expect column_texts(tab, 6) == "Loud Quiet Quiet Quiet Quiet Quiet"
 }
+
+test "a price is found by searching for it as the table shows it" {
+  tab = open_small()
+  tab.click(role(:tab, "Price list"))
+  for text in ["$880,000", "880,000", "880000"] {
+    tab.type("Search", text)
+    expect column_texts(tab, 1) == "102 302"
+  }
+}
