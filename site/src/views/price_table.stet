@@ -17,6 +17,7 @@ data Row {
   pairs: Int,
   per_m2: Int,
   price: Int,
+  price_text: Text,
 }
 
 pub Row is fields.Fields
@@ -31,7 +32,7 @@ const columns = [
   column("status", "Status", filter: true),
   column("pairs", "Pairs", searchable: false),
   column("per_m2", "Per m²", searchable: false),
-  column("price", "Price"),
+  column("price", "Price", also_shows: ["price_text"]),
 ]
 
 fn all_rows() -> List<Row> {
@@ -57,6 +58,7 @@ fn row_for(quote: Quote) -> Row {
     pairs: 0,
     per_m2: quote.per_m2(),
     price: quote.price,
+    price_text: money.dollars(quote.price),
   }
 }
 
@@ -78,7 +80,7 @@ pub view PriceTable() {
           </button>
           "pairs" => if row.pairs > 0 { <span class="badge danger">"{row.pairs}"</span> }
           "per_m2" => "{money.dollars(row.per_m2)}"
-          "price" => <b>{money.dollars(row.price)}</b>
+          "price" => <b>{row.price_text}</b>
           else => "{@table.cell_text(row, field)}"
         }
       }
