@@ -22,14 +22,29 @@ the worse one would get only $22,500 off. There the page counts it as a smaller 
 names it along with "Unranked area". It only does so if switching off all the clauses that favor the
 worse apartment wouldn't be enough. Is that what's wanted?
 
-Undo and Redo can take back a sale without asking, and show a warning afterward. Every other way to lose
-a sale needs a yes first. Should they ask too?
+Undo and Redo can take back a sale without asking, and show a warning afterward. Once another change is
+made, Redo can't bring that sale back. Every other way to lose a sale needs a yes first. Should they ask
+too?
+
+Once every price is sold or fixed there's no base rate, and the parts of each price are worked out at
+$0. So selling the last apartment can turn another's "rules ask $727,000" into "rules ask $1,000", and
+its base into 0 in the CSV file. The parts still add up. Should the page keep the last base rate, or
+list a held price as one part?
+
+An outlook's premium can be named although the better outlook gets more. Add a discount of 15% for the
+harbor on floors 12 to 14 of the sample, and 1206 (harbor) is cheaper than 1110 (park). The page names
+the discount, and also "Park view" at 6%, though "Harbor view" gives 12%. Only a balcony's premium is
+always let off in such a case. Should an outlook's be too?
+
+A CSV row's price is ignored, with no warning, unless its Status is Sold or Fixed. That lets a downloaded
+list load again, but it also drops a price that was typed over an open one. Should the page say so?
 
 ## Using it
 
 It opens with a sample of 300 apartments, in which 40 pairs are out of order.
 
-- **Set the target** at the top. Sums can be typed as `268,000,000`, `268m` or `850k`.
+- **Set the target** at the top. Sums can be typed as `268,000,000`, `268m` or `850k`. A comma only sets
+  off thousands, so `0,125` is refused.
 - **Edit a clause** on the left, and the tower shows what it does to each price. Drag the clauses to
   change their order.
 - **Choose a cause or a pair** on the right, to see it on the tower and compare the two prices part
@@ -74,6 +89,9 @@ before they do, and the others say so afterward. If another tab changes that sal
 asked to cancel it, or changes anything while you're being asked to replace your work, a yes does
 nothing, and the page says why. A fixed price can be changed or freed without a question.
 
+Fix and Sell use the price that their button showed as it was pressed. Saved work outlasts a crash of the
+browser. Undo goes back up to 200 steps, and is forgotten at a reload, or when another tab makes a change.
+
 ### Proved of the prices
 
 These are proved for every tower and every set of clauses, in site/src/rules.
@@ -101,13 +119,14 @@ added later.
 |-|-|
 | The rules can't reach the tower | A change to the clauses, the target, the rounding, the ranking or the name leaves every apartment as it was, with its sold or fixed price. |
 | A change to an apartment does just that | Selling, fixing, freeing or correcting one changes nothing else in the project, and can't change a sale. Selling, fixing and freeing are only refused if it's sold or has gone. |
-| A sale is only canceled after a yes | The yes was to the question for that apartment and that price, and no other sale is canceled. |
-| The project is only replaced after a yes | The yes was to the warning for the new tower and the one that it replaces, as that then stands. The warning is made from a true count of the held prices that go. |
+| A sale is only canceled after a yes | The yes was to the question for that apartment and that price, and no other sale is canceled. Its words are only tested. |
+| The project is only replaced after a yes | The yes was to the warning for the new tower and the one that it replaces, as that then stands. The held prices that go are counted truly, but that the warning gives that count is only tested. |
 | There's no other way to save | Nothing else writes the saved project, apart from Undo and Redo. Those show a notice whenever they take back a held price. |
 
 These proofs take it that Stet's pages, which are experimental, behave as its model says. They're about
 the change that's handed to Stet's storage, and not about the saving itself. A browser has no lock on
-that, so if two tabs save within a few milliseconds, one change may be lost.
+that, so if two tabs save within a few milliseconds, one change may be lost, even a sale. In Chromium one
+was lost at 5 ms apart, and none at 20 ms.
 
 ### Checked as it runs
 
@@ -121,11 +140,11 @@ that, so if two tabs save within a few milliseconds, one change may be lost.
 - All that the page draws and says, including the colors, the words of its questions and warnings, and
   the number of pairs that would be left with a clause switched off.
 - That the page passes the open project to the rules, and that its controls make the changes that they
-  name.
+  name, at the prices that they show.
 - That a downloaded CSV file or a backup loads as the same tower. That takes in the file's headings, its
   quoting, and that every row is written and read.
 - Reading typed numbers and CSV files that people wrote, saving in the browser, which step Undo goes back
-  to, and two tabs at once.
+  to, and two tabs at once. The test of a crash only imitates one. A real one was tried by hand.
 - That nothing panics. The proofs say nothing about a step that does.
 
 ## Limits
@@ -133,13 +152,15 @@ that, so if two tabs save within a few milliseconds, one change may be lost.
 Prices are in dollars, areas in whole m², and the five outlooks and five layouts are fixed. A tower
 can have 1,000 apartments, on floors 1 to 120 with doors 1 to 40, and 60 clauses. A change to the
 sample took under 0.1 s here, and 0.25 s at those limits. Ranking only noise in a tower that large
-flagged 350,000 pairs, and a change then took over 4 s.
+flagged over 300,000 pairs, and each change then took from 4 to 7 s, as did opening the page.
 
 ## The code
 
 - site/src/rules has the rules and their claims, with no page in them. Their lemmas are in its proofs/.
 - site/src/work.stet has the saved project and Undo, and focus.stet has what's being looked at. A new
   kind of change needs a claim there about what it leaves alone, and a place in the list in app.stet.
+  It saves in the `:unsent` area, and still reads what earlier versions left in `:local`. Those versions
+  can't see newer work, so download a backup before going back to one.
 - site/src/views has a file for each part of the page, with its styles and its page tests.
 
 It uses Stet's look, data table, sortable list, range slider, uploads, dialogs, tabs, menus, toasts,
