@@ -15,13 +15,6 @@ server, and your work is saved in the browser.
 
 ## Open questions
 
-A discount that's both for each m² and for each floor can make the two rules for causes clash. At −$50,
-it takes $25,000 off 50 m² on floor 10, and $27,000 off 60 m² on floor 9. So the worse apartment's
-discount is the larger in dollars, and yet the causes aren't enough without that clause, since at 50 m²
-the worse one would get only $22,500 off. There the page counts it as a smaller discount, by the m², and
-names it along with "Unranked area". It only does so if switching off all the clauses that favor the
-worse apartment wouldn't be enough. Is that what's wanted?
-
 Undo and Redo can take back a sale without asking, and show a warning afterward. Once another change is
 made, Redo can't bring that sale back. Every other way to lose a sale needs a yes first. Should they ask
 too?
@@ -82,6 +75,11 @@ that's with the worse apartment given the better one's area.
 5. A sold or fixed price is named if it's below what the rules ask for the better apartment, or above
    what they ask for the worse. If both prices are held, they're named, and no clause is.
 
+A discount that's both for each m² and for each floor may be judged at equal areas. At −$50, it takes
+$25,000 off 50 m² on floor 10, and $27,000 off 60 m² on floor 9, but only $22,500 off that at 50 m². So
+it counts as a smaller discount for the worse apartment, and is named along with "Unranked area". That's
+only done if switching off all the clauses that favor the worse apartment wouldn't be enough.
+
 ## The rules that it keeps
 
 Canceling a sale, loading a file, resetting, Undo and Redo can each take away a sale. The first three ask
@@ -105,7 +103,7 @@ These are proved for every tower and every set of clauses, in site/src/rules.
 | The reason for a gap is true | A gap is put down to nothing being open just when every price is held. Otherwise the target is too low just when every base rate brings in more, too high just when every one brings in less, and else the gap is put down to rounding. | price_list |
 | Every pair is flagged | A pair is flagged, once, just when one apartment is at least as good on every ranked feature and is cheaper. That covers the whole tower, and includes equal apartments at different prices. Each feature is ranked from worst to best, with the outlooks in your order, and the widest pair comes first. | ranking, pairs, audit |
 | Every pair is explained | Each pair has at least one cause: a clause, a sold or fixed price, or an area that isn't ranked. If both prices are held, no clause is named. Otherwise the causes are enough, in the sense above. A cause's count is how often it's named. | blame, audit |
-| No clause is named unfairly | A clause is only named if the rules ask less for the better apartment, and it gives the worse one a larger premium or a smaller discount. That may be judged at equal areas, but only if area is named, and switching off all such clauses wouldn't be enough (see the first open question). | blame, audit |
+| No clause is named unfairly | A clause is only named if the rules ask less for the better apartment, and it gives the worse one a larger premium or a smaller discount. That may be judged at equal areas, but only if area is named, and switching off all such clauses wouldn't be enough. | blame, audit |
 | Held prices and area are named truly | A sold or fixed price is named just when both prices are held, or the pair would be nearer to being in order at what the rules ask. "Unranked area" is named just when one of the two is open, the rules ask less for the better one, and the worse one is larger. It's never named if area is ranked. | blame, audit |
 | The suggested range is exact | A price is in an apartment's range just when it would make no pair with any neighbor, at their present prices. | pairs |
 | A row of the CSV file reads back | The cells that are written for an apartment are read as that apartment, with its sold or fixed price unchanged. The amounts for its parts add up to its price. This stops at the cells, so the file as a whole is only tested. | spreadsheet, money, quote |
@@ -124,9 +122,7 @@ added later.
 | There's no other way to save | Nothing else writes the saved project, apart from Undo and Redo. Those show a notice whenever they take back a held price. |
 
 These proofs take it that Stet's pages, which are experimental, behave as its model says. They're about
-the change that's handed to Stet's storage, and not about the saving itself. A browser has no lock on
-that, so if two tabs save within a few milliseconds, one change may be lost, even a sale. In Chromium one
-was lost at 5 ms apart, and none at 20 ms.
+the change that's handed to Stet's storage, and not about the saving itself (see Limits).
 
 ### Checked as it runs
 
@@ -151,8 +147,12 @@ was lost at 5 ms apart, and none at 20 ms.
 
 Prices are in dollars, areas in whole m², and the five outlooks and five layouts are fixed. A tower
 can have 1,000 apartments, on floors 1 to 120 with doors 1 to 40, and 60 clauses. A change to the
-sample took under 0.1 s here, and 0.25 s at those limits. Ranking only noise in a tower that large
-flagged over 300,000 pairs, and each change then took from 4 to 7 s, as did opening the page.
+sample took under 0.1 s here, and 0.25 s at those limits. The owner accepts these two limits as well:
+
+- Ranking just one feature in a tower that large is slow. Noise alone flagged over 300,000 pairs, and
+  each change then took from 4 to 7 s, as did opening the page.
+- A browser has no lock on its storage, so if two tabs save within a few milliseconds, one change may be
+  lost, even a sale. In Chromium one was lost at 5 ms apart, and none at 20 ms.
 
 ## The code
 
