@@ -41,6 +41,44 @@ test "Undo says so when it takes back a sale" {
   expect tab.has_text(css(".toast"), "That took back 1 sold or fixed price.")
 }
 
+fn question(tab: BrowserTab) -> List<Text> { tab.texts(css("dialog.confirm :is(h2, p)")) }
+
+test "Undo asks before it drops a sale, and a no leaves the step to take" {
+  tab = open_tab("/")
+  tab.click(cell(106))
+  tab.click("Sell at $806,500")
+  tab.press("control+z")
+  asked = question(tab)
+  expect asked == ["Undo this step?", "That drops or changes 1 sale: 106 at $806,500."]
+  tab.click("Cancel")
+  expect tab.is_visible("106, $806,500, Sold") and tab.is_disabled("Redo")
+  tab.click("Undo")
+  expect question(tab) == asked
+  tab.click("Undo it")
+  expect tab.is_visible("106, $806,500, Open")
+  tab.click("Redo")
+  expect question(tab) == [] and tab.is_visible("106, $806,500, Sold")
+}
+
+test "Redo asks before it cancels a sale again, and a fixed price only gets a notice" {
+  tab = open_tab("/")
+  tab.click(cell(105))
+  tab.click("Cancel sale…")
+  tab.click("Cancel the sale")
+  tab.click("Undo")
+  expect question(tab) == [] and tab.is_visible("105, $1,031,500, Sold")
+  tab.press("control+shift+z")
+  expect question(tab) == ["Redo this step?", "That drops or changes 1 sale: 105 at $1,031,500."]
+  tab.press("escape")
+  expect tab.is_visible("105, $1,031,500, Sold") and tab.count(css(".toast")) == 0
+
+  tab.click(cell(106))
+  tab.click("Fix at $806,500")
+  tab.click("Undo")
+  expect question(tab) == [] and tab.is_visible("106, $806,500, Open")
+  expect tab.has_text(css(".toast"), "That took back 1 sold or fixed price.")
+}
+
 test "the pairs can be narrowed after the apartment on show has gone" {
   tab = open_small()
   tab.click("Project")
