@@ -48,6 +48,15 @@ claim before work.replace_project(seen, next) {
   }
 }
 
+// Undo and Redo keep every sale at its price, unless there was a yes to a question that lists those
+// which will go.
+claim before work.restore(seen, next) {
+  seen.tower.are_sales_kept_in(next.tower)
+    or any dialog.confirm(_, detail) returned true {
+      detail == wording.dropping(seen.tower.sales_lost_in(next.tower))
+    }
+}
+
 type Shortcut = undo | redo | back
 
 // This isn't a constant, since the claims above would then have to prove that its keys are valid.

@@ -155,17 +155,18 @@ pub fn replace_project(seen: Project, next: Project) -> Bool {
 pub fn undo_change() {
   @store.read_again()
   var restored = copy @current
-  if @history.undo(edit restored) { restore(restored) }
+  if @history.undo(edit restored) { restore(copy @current, restored) }
 }
 
 pub fn redo_change() {
   @store.read_again()
   var restored = copy @current
-  if @history.redo(edit restored) { restore(restored) }
+  if @history.redo(edit restored) { restore(copy @current, restored) }
 }
 
 // One press of Undo too many could take back a sale unnoticed.
-fn restore(restored: Project) {
+fn restore(seen: Project, restored: Project) {
+  proved require seen == @current
   claim if (old @tower).count_holds_lost_in(restored.tower) > 0 { toasts.show called }
 
   lost = @tower.count_holds_lost_in(restored.tower)

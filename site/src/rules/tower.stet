@@ -2,6 +2,7 @@
 // price of one that's sold.
 import json { Json }
 import ./apartment { Apartment, Features, Floor, Status }
+import ./money { Price }
 
 pub const max_apartments = 1000
 
@@ -43,10 +44,33 @@ pub fn Tower.count_holds_lost_in(self, other: Tower) -> Size {
   spec held_prices = @apartments.filter(it => it.status is :sold(_) | :fixed(_))
   claim result == held_prices.size - held_prices.count(it => other.has_status_of(it))
 
-  @apartments.count(held => {
-    held.status is not :open
-      and not other.apartments.any(it => it.number() == held.number() and it.status == held.status)
+  @apartments.count(held => held.status is not :open and not other.keeps(held))
+}
+
+pub data Sale { number: Int, price: Price }
+
+// The sales that would go or change their price, if another tower took this one's place.
+pub fn Tower.sales_lost_in(self, other: Tower) -> List<Sale> {
+  spec lost = @apartments.filter(it => it.status is :sold(_) and not other.has_status_of(it))
+  claim result.map(it => (it.number, Status.sold(it.price)))
+    == lost.map(it => (it.number(), it.status))
+  claim result.is_empty() == @are_sales_kept_in(other)
+
+  @apartments.filter_map(it => {
+    :sold(price) = it.status else return none
+    if other.keeps(it) { none } else { Sale { number: it.number(), price } }
   })
+}
+
+// Every apartment that's sold here is sold there too, at the same price.
+pub spec fn Tower.are_sales_kept_in(self, other: Tower) -> Bool {
+  every it in @apartments { it.status is not :sold(_) or other.has_status_of(it) }
+}
+
+fn Tower.keeps(self, held: Apartment) -> Bool {
+  claim result == @has_status_of(held)
+
+  @apartments.any(it => it.number() == held.number() and it.status == held.status)
 }
 
 spec fn Tower.has_status_of(self, apartment: Apartment) -> Bool {

@@ -37,4 +37,8 @@ test "a hold is lost if its apartment goes, or its price or its status changes" 
     flat(3, status: :sold(5)),
   ])
   expect tower.count_holds_lost_in(other) == 3
+  expect tower.sales_lost_in(other)
+    == [Sale { number: 201, price: 5 }, Sale { number: 401, price: 5 }]
+  expect other.sales_lost_in(tower)
+    == [Sale { number: 201, price: 6 }, Sale { number: 301, price: 5 }]
 }

@@ -6,7 +6,7 @@ import ./money { Price, Rate }
 import ./pricing { Rules }
 import ./quote { Quote, Source }
 import ./ranking { Feature }
-import ./tower { Tower }
+import ./tower { Sale, Tower }
 
 // As in "+0.6%" or "+$30/m²".
 pub fn effect(effect: Effect) -> Text {
@@ -86,6 +86,16 @@ pub fn canceling(price: Price) -> Text {
   "It sold for {money.dollars(price)}. The rules will price it again."
 }
 
+const max_sales_named = 5
+
+// What comes of a step that loses these sales. It names the first few, and counts the rest.
+pub fn dropping(sales: [Sale]) -> Text {
+  named =
+    sales[..min(sales.size, max_sales_named)].map(it => "{it.number} at {money.dollars(it.price)}")
+  rest = if sales.size > named.size { " and {sales.size - named.size} more" } else { Text() }
+  "That drops or changes {sales.size.with_noun("sale")}: {named.join(", ")}{rest}."
+}
+
 // What comes of putting one tower in another's place.
 pub fn replacing(current: Tower, next: Tower) -> Text {
   lost = current.count_holds_lost_in(next)
@@ -102,6 +112,12 @@ pub fn replacing(current: Tower, next: Tower) -> Text {
 
 expect [Effect.add(-500), :add_per_m2(30), :multiply(60)].map(it => effect(it))
   == ["−$500", "+$30/m²", "+0.6%"]
+
+expect dropping(List.filled_by(5, at => Sale { number: 101 + at, price: Price(at + 1) }))
+  == "That drops or changes 5 sales: 101 at $1, 102 at $2, 103 at $3, 104 at $4, 105 at $5."
+
+expect dropping(List.filled_by(6, at => Sale { number: 101 + at, price: Price(at + 1) }))
+  == "That drops or changes 6 sales: 101 at $1, 102 at $2, 103 at $3, 104 at $4, 105 at $5 and 1 more."
 
 expect scope(Scope {}) == "Every apartment"
 expect scope(Scope { lowest: 8, highest: 8, noises: [:loud] }) == "Floor 8 · Loud"
