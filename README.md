@@ -15,10 +15,6 @@ server, and your work is saved in the browser.
 
 ## Open questions
 
-Undo and Redo can take back a sale without asking, and show a warning afterward. Once another change is
-made, Redo can't bring that sale back. Every other way to lose a sale needs a yes first. Should they ask
-too?
-
 Once every price is sold or fixed there's no base rate, and the parts of each price are worked out at
 $0. So selling the last apartment can turn another's "rules ask $727,000" into "rules ask $1,000", and
 its base into 0 in the CSV file. The parts still add up. Should the page keep the last base rate, or
@@ -82,10 +78,11 @@ only done if switching off all the clauses that favor the worse apartment wouldn
 
 ## The rules that it keeps
 
-Canceling a sale, loading a file, resetting, Undo and Redo can each take away a sale. The first three ask
-before they do, and the others say so afterward. If another tab changes that sale while you're being
-asked to cancel it, or changes anything while you're being asked to replace your work, a yes does
-nothing, and the page says why. A fixed price can be changed or freed without a question.
+Canceling a sale, loading a file, resetting, Undo and Redo can each take away a sale, and each asks before
+it does. Undo and Redo only ask if the step drops a sale or changes its price. They name up to five such
+sales, lowest number first, and count the rest. A no leaves the step there to take. If that sale changes
+while you're being asked to cancel it, or anything does while you're being asked one of the others, a yes
+does nothing, and the page says why. A fixed price can be changed or freed without a question.
 
 Fix and Sell use the price that their button showed as it was pressed. Saved work outlasts a crash of the
 browser. Undo goes back up to 200 steps, and is forgotten at a reload, or when another tab makes a change.
@@ -119,6 +116,7 @@ added later.
 | A change to an apartment does just that | Selling, fixing, freeing or correcting one changes nothing else in the project, and can't change a sale. Selling, fixing and freeing are only refused if it's sold or has gone. |
 | A sale is only canceled after a yes | The yes was to the question for that apartment and that price, and no other sale is canceled. Its words are only tested. |
 | The project is only replaced after a yes | The yes was to the warning for the new tower and the one that it replaces, as that then stands. The held prices that go are counted truly, but that the warning gives that count is only tested. |
+| Undo and Redo only lose a sale after a yes | Either the step keeps every sale at its price, or the yes was to a question made from the list of just those sales that go, in the project as it then stands. The question's words are only tested, as is that other steps don't ask. |
 | There's no other way to save | Nothing else writes the saved project, apart from Undo and Redo. Those show a notice whenever they take back a held price. |
 
 These proofs take it that Stet's pages, which are experimental, behave as its model says. They're about

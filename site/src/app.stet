@@ -21,7 +21,7 @@ import ./work
 // These cover every handler on the page. The saved project only changes by Undo and Redo, or
 // through the functions that are listed here.
 claim never uses Storage.set except [work.change, work.restore]
-claim never uses work.restore except [work.undo_change, work.redo_change]
+claim never uses work.restore except [work.retrace]
 
 claim never uses work.change except [
   work.change_rules,
@@ -50,11 +50,10 @@ claim before work.replace_project(seen, next) {
 
 // Undo and Redo keep every sale at its price, unless there was a yes to a question that lists those
 // which will go.
-claim before work.restore(seen, next) {
-  seen.tower.are_sales_kept_in(next.tower)
-    or any dialog.confirm(_, detail) returned true {
-      detail == wording.dropping(seen.tower.sales_lost_in(next.tower))
-    }
+claim before work.restore(_, seen, next) {
+  seen.tower.are_sales_kept_in(next.tower) or any dialog.confirm(_, detail) returned true {
+    detail == wording.dropping(seen.tower.sales_lost_in(next.tower))
+  }
 }
 
 type Shortcut = undo | redo | back
@@ -68,8 +67,8 @@ live commands: List<Command<Shortcut>> = [
 
 fn run(shortcut: Shortcut, event: KeyEvent) {
   match shortcut {
-    :undo => work.undo_change()
-    :redo => work.redo_change()
+    :undo => work.retrace(:undo)
+    :redo => work.retrace(:redo)
     :back => if not event.in_text_field { focus.step_back() }
   }
 }

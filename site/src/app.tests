@@ -38,6 +38,7 @@ test "Undo says so when it takes back a sale" {
   tab.click("Undo")
   expect tab.count(css(".toast")) == 0 and tab.is_visible("301, $500,000, Sold")
   tab.click("Undo")
+  tab.click("Undo it")
   expect tab.has_text(css(".toast"), "That took back 1 sold or fixed price.")
 }
 
@@ -79,6 +80,81 @@ test "Redo asks before it cancels a sale again, and a fixed price only gets a no
   expect tab.has_text(css(".toast"), "That took back 1 sold or fixed price.")
 }
 
+test "the question names five sales and counts the rest, and leaves out fixed prices" {
+  tab = open_small()
+  tab.click("Project")
+  tab.click("Reset to the sample")
+  tab.click("Replace")
+  tab.click("Undo")
+  expect question(tab)[1]
+    == "That drops or changes 18 sales: 105 at $1,031,500, 108 at $1,031,500, 112 at $394,000, 206 at $811,000, 207 at $811,000 and 13 more."
+}
+
+test "Undo asks before it changes a sale's price, or makes it a fixed price again" {
+  tab = open_small()
+  tab.click(cell(301))
+  tab.click("Fix at $500,000")
+  tab.click("Sell at $500,000")
+  tab.click("Undo")
+  expect question(tab)[1] == "That drops or changes 1 sale: 301 at $500,000."
+  tab.click("Undo it")
+  expect tab.is_visible("301, $500,000, Fixed")
+
+  tab.click("Project")
+  tab.add_file("b.json", "text/plain", json.encode(small_project()).replace("450000", "470000"))
+  tab.drop_files(css(".drop-zone"), ["b.json"])
+  tab.click("Replace")
+  tab.click("Undo")
+  expect question(tab)[1] == "That drops or changes 1 sale: 101 at $470,000."
+}
+
+type Meddling = sells | sells_unheard | changes_and_undoes
+
+test "a yes to Undo does nothing if another tab has changed the work, and the page says why" {
+  for meddling in Meddling.all {
+    tab = open_small()
+    other = open_tab("/")
+    tab.click(cell(301))
+    tab.click("Sell at $500,000")
+    tab.click("Undo")
+    match meddling {
+      :sells => {
+        other.click(cell(302))
+        other.click("Sell at $880,000")
+      }
+      :sells_unheard => {
+        var sold = small_project()
+        expect sold.tower.set_status(4, :sold(500_000)) and sold.tower.set_status(5, :sold(880_000))
+        tab.store(:unsent, "project", json.encode(sold), is_heard: false)
+      }
+      :changes_and_undoes => {
+        enter(other, "Revenue target", "5m")
+        other.click("Undo")
+      }
+    }
+
+    saved = tab.stored(:unsent, "project")
+    tab.click("Undo it")
+    expect tab.stored(:unsent, "project") == saved and tab.is_visible("301, $500,000, Sold")
+    expect tab.has_text(
+      css(".toast"),
+      "Your work changed while you were being asked, so Undo did nothing.",
+    )
+    for it in [tab, other] { it.close() }
+  }
+}
+
+test "Ctrl+Z that's held down stops at the question, and a yes takes one step" {
+  tab = open_small()
+  enter(tab, "Revenue target", "4,130,100")
+  tab.click(cell(301))
+  tab.click("Sell at $500,000")
+  for _ in 0..3 { tab.press("control+z") }
+  tab.click("Undo it")
+  expect question(tab) == [] and tab.is_visible("301, $500,000, Open")
+  expect tab.value("Revenue target") == "$4,130,100"
+}
+
 test "the pairs can be narrowed after the apartment on show has gone" {
   tab = open_small()
   tab.click("Project")
@@ -86,6 +162,7 @@ test "the pairs can be narrowed after the apartment on show has gone" {
   tab.click("Replace")
   tab.click(cell(2006))
   tab.click("Undo")
+  tab.click("Undo it")
   tab.click(css(".cause"))
   expect tab.is_visible("Switch it off")
 }

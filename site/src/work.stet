@@ -1,6 +1,7 @@
 // The project that's open, and all that follows from it. It's saved in the browser at each change.
 import storage
 import extra/undo
+import widgets/dialog
 import widgets/toasts
 import ./rules/apartment { Apartment, Features, Status }
 import ./rules/audit
@@ -11,6 +12,7 @@ import ./rules/pricing { Rules }
 import ./rules/project { Project }
 import ./rules/ranking { Ranking }
 import ./rules/sample
+import ./rules/wording
 
 var history = undo.History<Project>.new(max_steps: 200)
 
@@ -152,20 +154,59 @@ pub fn replace_project(seen: Project, next: Project) -> Bool {
   })
 }
 
-pub fn undo_change() {
-  @store.read_again()
-  var restored = copy @current
-  if @history.undo(edit restored) { restore(copy @current, restored) }
+pub table Way | label: Str {
+  undo        | "Undo"
+  redo        | "Redo"
 }
 
-pub fn redo_change() {
+// Takes one step of Undo or Redo, and asks first if that would lose a sale.
+pub action retrace(way: Way) {
+  skip if running
+
   @store.read_again()
-  var restored = copy @current
-  if @history.redo(edit restored) { restore(copy @current, restored) }
+  seen = copy @current
+  next = look_ahead(way) else return
+  lost = seen.tower.sales_lost_in(next.tower)
+  if not lost.is_empty() {
+    is_sure = await dialog.confirm(
+      "{way.label} this step?",
+      detail: wording.dropping(lost),
+      accept: "{way.label} it",
+      is_destructive: true,
+    )
+    if not is_sure { return }
+    @store.read_again()
+  }
+
+  // Another tab's change ends the history, even if it has since put the project back as it was.
+  if look_ahead(way) == next and @current == seen {
+    restore(way, seen, next)
+  } else {
+    toasts.show(
+      "Your work changed while you were being asked, so {way.label} did nothing.",
+      kind: :warning,
+    )
+  }
 }
 
-// One press of Undo too many could take back a sale unnoticed.
-fn restore(seen: Project, restored: Project) {
+// Where a step would lead. The history can only tell by taking it, so this then takes it back.
+fn look_ahead(way: Way) -> Project? {
+  var next = copy @current
+  if not move_history(way, edit next) { return none }
+  var back = copy next
+  _ = move_history(if way is :undo { :redo } else { :undo }, edit back)
+  next
+}
+
+fn move_history(way: Way, edit moved: Project) -> Bool {
+  match way {
+    :undo => @history.undo(edit moved)
+    :redo => @history.redo(edit moved)
+  }
+}
+
+// One press of Undo too many could take back a fixed price unnoticed.
+fn restore(way: Way, seen: Project, restored: Project) {
   proved require seen == @current
   claim if (old @tower).count_holds_lost_in(restored.tower) > 0 { toasts.show called }
 
@@ -174,5 +215,7 @@ fn restore(seen: Project, restored: Project) {
     toasts.show("That took back {lost.with_noun("sold or fixed price")}.", kind: :warning)
   }
 
+  var left = copy seen
+  _ = move_history(way, edit left)
   @store.set(restored)
 }

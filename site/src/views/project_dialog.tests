@@ -113,6 +113,7 @@ test "Redo can't bring back a sale behind a question" {
   tab.click(cell(301))
   tab.click("Sell at $500,000")
   tab.click("Undo")
+  tab.click("Undo it")
   tab.click("Project")
   tab.click("Reset to the sample")
   tab.press("control+shift+z")

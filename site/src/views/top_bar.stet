@@ -22,7 +22,7 @@ pub view TopBar() {
         aria-label="Undo"
         data-tip="Undo"
         disabled={not work.can_undo}
-        on.click={work.undo_change()}
+        on.click={work.retrace(:undo)}
       >
         <Icon name={icons.undo_2}/>
       </button>
@@ -31,7 +31,7 @@ pub view TopBar() {
         aria-label="Redo"
         data-tip="Redo"
         disabled={not work.can_redo}
-        on.click={work.redo_change()}
+        on.click={work.retrace(:redo)}
       >
         <Icon name={icons.redo_2}/>
       </button>
