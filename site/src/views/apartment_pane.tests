@@ -1,6 +1,6 @@
 import test_tabs { BrowserTab, css, open_tab, role }
 import ../rules/money
-import ./helpers { cell, cells, enter, flagged, open_small }
+import ./helpers { cell, cells, enter, flagged, nearly_sold_out, open_project, open_small }
 
 with test_tabs
 
@@ -208,4 +208,26 @@ test "a press that's given up doesn't set the price of a later one" {
   enter(tab, "Revenue target", "4,494,000")
   tab.press_in("Sell at $550,000", "enter")
   expect tab.attribute(cell(301), "aria-label") == "301, $550,000, Sold"
+}
+
+test "while nothing is open a price is one part, and the usual parts return afterward" {
+  tab = open_project(nearly_sold_out())
+  tab.click(cell(901))
+  tab.click("Sell at $848,000")
+  tab.click(cell(801))
+  expect tab.texts(css(".receipt dt")) == ["Held price", "Price $9,875/m²"]
+  expect amounts(tab) == ["$790,000", "$790,000"]
+  tab.click("Download price list")
+  expect tab.downloads()[0].text().lines().map(it => it.trim()) == [
+    "\u{feff}Apartment,Floor,Door,Layout,Area,Outlook,Balcony,Noise,Status,Price,Base,1. Park view,Rounding,Held price",
+    "801,8,1,2 bed,80,Street,No balcony,Quiet,Sold,790000,0,0,0,790000",
+    "901,9,1,2 bed,80,Park,No balcony,Quiet,Sold,848000,0,0,0,848000",
+  ]
+
+  tab.click(cell(901))
+  tab.click("Cancel sale…")
+  tab.click("Cancel the sale")
+  tab.click(cell(801))
+  expect amounts(tab) == ["$799,528", "+$472", "−$10,000", "$790,000"]
+  expect tab.texts(css(".receipt dt"))[2] == "Held price rules ask $800,000"
 }

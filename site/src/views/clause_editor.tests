@@ -1,5 +1,5 @@
 import test_tabs { BrowserTab, css, role }
-import ./helpers { cells, enter, open_small }
+import ./helpers { cell, cells, enter, nearly_sold_out, open_project, open_small }
 
 with test_tabs
 
@@ -98,4 +98,14 @@ test "undoing a new clause closes its editor" {
   expect tab.value("Name") == "Noise discount"
   tab.click("Undo")
   expect tab.count(css(".clause")) == 2
+}
+
+test "while nothing is open, the diagram still shows which apartments a clause covers" {
+  tab = open_project(nearly_sold_out())
+  tab.click(cell(901))
+  tab.click("Sell at $848,000")
+  tab.click("Edit Park view")
+  expect cells(tab) == " Sold"
+  tab.click("Applied")
+  expect cells(tab) == " "
 }

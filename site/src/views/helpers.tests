@@ -43,6 +43,25 @@ pub fn open_project(project: Project) -> BrowserTab {
   tab
 }
 
+// 801 is sold, and at $10,000 a square meter 901 costs $848,000.
+pub fn nearly_sold_out() -> Project {
+  park = Clause {
+    id: 1,
+    name: "Park view",
+    effect: :multiply(600),
+    scope: Scope { outlooks: [:park] },
+  }
+
+  Project {
+    name: "Two",
+    tower: Tower([
+      flat(8, area: 80, layout: :two_bed, status: :sold(790_000)),
+      flat(9, area: 80, layout: :two_bed, outlook: :park),
+    ]),
+    rules: Rules { clauses: [park], target: 1_638_000, step: 1000 },
+  }
+}
+
 pub fn open_small() -> BrowserTab { open_project(small_project()) }
 
 // What the diagram's cells say, in order of their numbers.

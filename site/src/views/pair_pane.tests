@@ -4,7 +4,7 @@ import ../rules/fixtures { flat, rules_of }
 import ../rules/pricing { Rules }
 import ../rules/project { Project }
 import ../rules/tower { Tower }
-import ./helpers { cell, enter, open_project, open_small }
+import ./helpers { cell, enter, nearly_sold_out, open_project, open_small }
 
 with test_tabs
 
@@ -107,4 +107,14 @@ test "the list, the counts, the badges and the comparison all name both of a pai
   expect tab.texts(css(".blamed > *"))
     == ["Lucky eight", "–", "+$5,000", "Park offer", "−$40,000", "–"]
   expect tab.is_visible("Edit “Lucky eight”") and tab.is_visible("Edit “Park offer”")
+}
+
+test "while nothing is open, two prices are compared as one part each" {
+  tab = open_project(nearly_sold_out())
+  tab.click(cell(901))
+  enter(tab, "Your own price", "700k")
+  tab.click(css(".flag"))
+  expect tab.texts(css(".parts tr > *")) == ["Held price", "$700,000", "$790,000"]
+  expect tab.texts(css(".blamed th")) == ["Held price"]
+  expect tab.has_text(css("#verdict"), "Responsible: Fixed prices, Sold prices.")
 }
