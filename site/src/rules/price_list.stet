@@ -1,7 +1,7 @@
 // Every apartment's price at the solved base rate, and how their total compares with the target.
 import ./money { Rate, max_rate }
 import ./pricing { Rules }
-import ./quote { Quote }
+import ./quote { Part, Quote }
 import ./solver { revenue }
 import ./tower { Tower }
 
@@ -38,6 +38,11 @@ pub fn PriceList.new(rules: Rules, tower: Tower) -> PriceList {
   // "Nothing open" is said of a gap just when every price is sold or fixed.
   spec is_all_held = every it in tower.apartments { it.status is :sold(_) | :fixed(_) }
   claim (result.fit is :nothing_open) == (result.gap != 0 and is_all_held)
+
+  // With nothing open there's no base rate, so no part of a price is worked out from one.
+  claim if is_all_held {
+    every it in result.quotes { it.parts == [Part { source: :hold, amount: it.price }] }
+  }
 
   // Otherwise a target is "too low" just when every base rate brings in more, and "too high" just
   // when every one brings in less.
