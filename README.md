@@ -15,11 +15,6 @@ server, and your work is saved in the browser.
 
 ## Open questions
 
-Once every price is sold or fixed there's no base rate, and the parts of each price are worked out at
-$0. So selling the last apartment can turn another's "rules ask $727,000" into "rules ask $1,000", and
-its base into 0 in the CSV file. The parts still add up. Should the page keep the last base rate, or
-list a held price as one part?
-
 An outlook's premium can be named although the better outlook gets more. Add a discount of 15% for the
 harbor on floors 12 to 14 of the sample, and 1206 (harbor) is cheaper than 1110 (park). The page names
 the discount, and also "Park view" at 6%, though "Harbor view" gives 12%. Only a balcony's premium is
@@ -53,6 +48,10 @@ It opens with a sample of 300 apartments, in which 40 pairs are out of order.
 
 The target includes the sold and fixed prices, so selling one apartment cheaply raises the open ones.
 A price that runs into $0 or $1 billion on the way stops there, and the page warns of it.
+
+While no apartment is open there's no base rate, and each price is listed as one part, "Held price". The
+CSV file keeps its columns, with 0 for every other part. The usual parts return once an apartment is
+open, even if the target is so low that the base rate really is $0.
 
 ## How a pair's causes are named
 
@@ -95,7 +94,7 @@ These are proved for every tower and every set of clauses, in site/src/rules.
 |-|-|-|
 | Sold and fixed prices never move | Whatever the clauses, the target and the rounding, such an apartment is listed at its own price. Selling, fixing or correcting one apartment changes no other's features or held price, and a sold one can't be sold again or fixed until its sale is canceled. | quote, tower |
 | A clause does what it says | It counts for just the apartments that meet all its conditions, if it's on. It adds its sum, its sum for each m² or its percentage of the price so far, once or once for each floor. That's to the nearest dollar, and stops at $0 and $1 billion. | clause, pricing |
-| Each price equals its parts | The parts add up to the price exactly. Each clause that's on and covers the apartment has one part, in order, which is the change that it made. Rounding moves a price by at most half a step, except to lift it to one step. No price is below $1. | quote, pricing |
+| Each price equals its parts | The parts add up to the price exactly, sold out or not. While nothing is open, there's no base rate and each price is its one held part. Otherwise each clause that's on and covers the apartment has one part, in order, which is the change that it made. Rounding moves a price by at most half a step, except to lift it to one step. No price is below $1. | quote, pricing |
 | The gap is the true one | The total is the sum of the prices, and the gap is that less the target. No base rate from $0 to $1,000,000 leaves a smaller gap. | price_list, solver |
 | The reason for a gap is true | A gap is put down to nothing being open just when every price is held. Otherwise the target is too low just when every base rate brings in more, too high just when every one brings in less, and else the gap is put down to rounding. | price_list |
 | Every pair is flagged | A pair is flagged, once, just when one apartment is at least as good on every ranked feature and is cheaper. That covers the whole tower, and includes equal apartments at different prices. Each feature is ranked from worst to best, with the outlooks in your order, and the widest pair comes first. | ranking, pairs, audit |

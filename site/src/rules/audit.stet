@@ -1,5 +1,6 @@
 // The pairs that are out of order, each with its causes, as the page lists them.
 import ./blame { Cause }
+import ./money { Rate }
 import ./pairs { Pair }
 import ./price_list { PriceList }
 import ./pricing { Rules }
@@ -21,7 +22,9 @@ pub fn flags(rules: Rules, ranking: Ranking, list: PriceList) -> List<Flag> {
   claim every i in 1..result.size { result[i - 1].shortfall >= result[i].shortfall }
 
   // Each has a cause, if the list was priced by these rules.
-  claim if every it in list.quotes { it.price == rules.price(it.apartment, list.rate) } {
+  claim if list.rate is none
+      or (list.rate is some(rate)
+        and every it in list.quotes { it.price == rules.price(it.apartment, rate) }) {
     every flag in result { not flag.causes.is_empty() }
   }
 
@@ -44,7 +47,7 @@ spec fn is_explained(rules: Rules, list: PriceList, flag: Flag) -> Bool {
   better = list.quotes[flag.pair.better].apartment
   worse = list.quotes[flag.pair.worse].apartment
   if better.status is :open or worse.status is :open {
-    blame.are_enough(flag.causes, rules, list.rate, better, worse)
+    list.rate is some(rate) and blame.are_enough(flag.causes, rules, rate, better, worse)
   } else {
     every cause in flag.causes { cause is :sold_price | :fixed_price }
   }
@@ -53,14 +56,22 @@ spec fn is_explained(rules: Rules, list: PriceList, flag: Flag) -> Bool {
 spec fn is_blamed_truly(rules: Rules, list: PriceList, flag: Flag) -> Bool {
   better = list.quotes[flag.pair.better].apartment
   worse = list.quotes[flag.pair.worse].apartment
-  blame.are_fair(flag.causes, rules, list.rate, better, worse)
-    and blame.are_holds_named_truly(flag.causes, rules, list.rate, better, worse)
-    and blame.are_rules_named_truly(flag.causes, rules, list.rate, better, worse)
+  every rate: Rate {
+    if list.is_at(rate) {
+      blame.are_fair(flag.causes, rules, rate, better, worse)
+        and blame.are_holds_named_truly(flag.causes, rules, rate, better, worse)
+        and blame.are_rules_named_truly(flag.causes, rules, rate, better, worse)
+    }
+  }
 }
 
 fn flag_for(rules: Rules, list: PriceList, pair: Pair) -> Flag {
   (better, worse) = (list.quotes[pair.better], list.quotes[pair.worse])
-  causes = blame.causes(rules, list.rate, better.apartment, worse.apartment)
+  causes = match list.rate {
+    some(rate) => blame.causes(rules, rate, better.apartment, worse.apartment)
+    none => blame.holds_on(better.apartment, worse.apartment)
+  }
+
   Flag { pair, shortfall: worse.price - better.price, causes }
 }
 

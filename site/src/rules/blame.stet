@@ -129,23 +129,22 @@ pub fn causes(rules: Rules, rate: Rate, better: Apartment, worse: Apartment) -> 
   claim are_holds_named_truly(result, rules, rate, better, worse)
   claim are_rules_named_truly(result, rules, rate, better, worse)
 
+  (better_held, worse_held) = (better.status.held_price(), worse.status.held_price())
+  if better_held is not none and worse_held is not none { return holds_on(better, worse) }
+
   (better_asking, worse_asking) =
     (rules.asking_price(better, rate), rules.asking_price(worse, rate))
-  (better_held, worse_held) = (better.status.held_price(), worse.status.held_price())
-
-  // No clause can put two held prices in order, or out of it.
-  are_both_held = better_held is not none and worse_held is not none
-  is_better_held_low = better_held is some(price) and (are_both_held or price < better_asking)
-  is_worse_held_high = worse_held is some(price) and (are_both_held or price > worse_asking)
-
   var found = List<Cause>()
-  if better_asking < worse_asking and not are_both_held {
-    found = causes_in_rules(rules, rate, better, worse)
-  }
-
-  if is_better_held_low { found.push(hold_on(better)) }
-  if is_worse_held_high and not found.has(hold_on(worse)) { found.push(hold_on(worse)) }
+  if better_asking < worse_asking { found = causes_in_rules(rules, rate, better, worse) }
+  if better_held is some(price) and price < better_asking { found.push(hold_on(better)) }
+  if worse_held is some(price) and price > worse_asking { found.push(hold_on(worse)) }
   found
+}
+
+// The causes of a pair whose prices are both held. No clause can put those in order, or out of it.
+pub fn holds_on(better: Apartment, worse: Apartment) -> List<Cause> {
+  (first, second) = (hold_on(better), hold_on(worse))
+  if first == second { [first] } else { [first, second] }
 }
 
 fn hold_on(apartment: Apartment) -> Cause {

@@ -14,18 +14,36 @@ pub type Fit =
   | nothing_open     // Every price is sold or fixed.
 
 // `gap` is positive if the list brings in more than the target.
-pub data PriceList { rate: Rate, quotes: List<Quote>, total: Int, gap: Int, fit: Fit }
+pub type PriceList {
+  pub readonly rate: Rate?,
+  pub readonly quotes: List<Quote>,
+  pub readonly total: Int,
+  pub readonly gap: Int,
+  pub readonly fit: Fit,
+}
+  // There's a base rate just when some apartment is open.
+  claim (@rate is none) == every it in @quotes { it.apartment.status is not :open }
+
+// Whether the list's prices are those at this rate. With nothing open, they are at any rate.
+pub spec fn PriceList.is_at(self, rate: Rate) -> Bool { @rate is none or @rate == rate }
 
 pub fn PriceList.new(rules: Rules, tower: Tower) -> PriceList {
   claim result.quotes.size == tower.apartments.size
   claim every i in 0..tower.apartments.size {
     result.quotes[i].apartment == tower.apartments[i]
-      and result.quotes[i].price == rules.price(tower.apartments[i], result.rate)
-      and result.quotes[i] == Quote(rules, tower.apartments[i], result.rate)
+      and if result.rate is some(rate) {
+        result.quotes[i] == Quote(rules, tower.apartments[i], rate)
+      }
+  }
+
+  claim every rate: Rate {
+    if result.is_at(rate) {
+      result.total == revenue(rules, tower, rate)
+        and every it in result.quotes { it.price == rules.price(it.apartment, rate) }
+    }
   }
 
   claim result.total == result.quotes.sum(quote => Int(quote.price))
-  claim result.total == revenue(rules, tower, result.rate)
   claim result.total == rules.target + result.gap
   claim (result.fit is :exact) == (result.gap == 0)
   claim every other: Rate { result.gap.abs() <= solver.miss(rules, tower, other) }
@@ -56,24 +74,18 @@ pub fn PriceList.new(rules: Rules, tower: Tower) -> PriceList {
   claim if result.fit is :target_too_high { result.gap < 0 }
 
   proof solver.rates_outside_go_further(rules, tower, max_rate, 0)
-  rate = best_rate(rules, tower)
-  quotes = tower.apartments.map(apartment => Quote(rules, apartment, rate))
-  total = quotes.sum(quote => Int(quote.price))
+  rate: Rate? = if is_any_open(tower) { solver.solve(rules, tower) } else { none }
+  quotes = match rate {
+    some(solved) => tower.apartments.map(apartment => Quote(rules, apartment, solved))
+    none => tower.apartments.map(apartment => Quote.held(apartment))
+  }
 
+  total = quotes.sum(quote => Int(quote.price))
   gap = total - rules.target
   PriceList { rate, quotes, total, gap, fit: fit_of(rules, tower, gap) }
 }
 
 fn is_any_open(tower: Tower) -> Bool { tower.apartments.any(it => it.status is :open) }
-
-// With nothing open, one rate is as good as another.
-fn best_rate(rules: Rules, tower: Tower) -> Rate {
-  claim every other: Rate {
-    solver.miss(rules, tower, result) <= solver.miss(rules, tower, other)
-  }
-
-  if is_any_open(tower) { solver.solve(rules, tower) } else { 0 }
-}
 
 fn fit_of(rules: Rules, tower: Tower, gap: Int) -> Fit {
   if gap == 0 { return :exact }

@@ -31,7 +31,7 @@ test "a tower with nothing open keeps its prices" {
   list =
     PriceList(rules_of([]), Tower([flat(1, status: :sold(400_000)), flat(2, status: :fixed(7))]))
   expect prices(list) == [400_000, 7]
-  expect (list.gap, list.fit) == (-599_993, :nothing_open)
+  expect (list.gap, list.fit) == (-599_993, :nothing_open) and list.rate is none
 }
 
 test "any rules give a list, whose every price is above zero" (rules: Rules, tower: Tower) {

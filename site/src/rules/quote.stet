@@ -7,7 +7,7 @@ import ./pricing { Rules, base_price, rounded, subtotal_after }
 part proofs/quote
 
 // A clause is known here by its position in the rules. `hold` is how far a sold or fixed price is
-// from what the rules would ask.
+// from what the rules would ask, or all of it if there's no base rate for them to start from.
 pub type Source = base | clause(Size) | rounding | hold
 
 // In the order that they're applied.
@@ -29,7 +29,7 @@ pub data Part { source: Source, amount: Amount }
 pub type Quote {
   pub readonly apartment: Apartment,
   pub readonly parts: List<Part>,
-  pub readonly asking_price: Price,
+  pub readonly asking_price: Price?,
   pub readonly price: Price,
 }
   // Each price equals its listed parts exactly.
@@ -41,7 +41,7 @@ pub type Quote {
   // A sold or fixed price never moves, whatever the rules are.
   claim if @apartment.status is :sold(held) { @price == held }
   claim if @apartment.status is :fixed(held) { @price == held }
-  claim if @apartment.status is :open { @price == @asking_price }
+  claim if @apartment.status is :open { @asking_price == @price }
 
 pub fn Quote.new(rules: Rules, apartment: Apartment, rate: Rate) -> Quote {
   claim result.apartment == apartment
@@ -79,6 +79,16 @@ pub fn Quote.new(rules: Rules, apartment: Apartment, rate: Rate) -> Quote {
   }
 
   Quote { apartment, parts, asking_price, price: held else asking_price }
+}
+
+// A sold or fixed price in a tower that has no base rate, so that the rules ask nothing.
+pub fn Quote.held(apartment: Apartment) -> Quote {
+  proved require apartment.status is not :open
+  claim result.apartment == apartment and result.asking_price is none
+  claim result.parts == [Part { source: :hold, amount: result.price }]
+
+  price = apartment.status.held_price() else panic("it isn't open")
+  Quote { apartment, parts: [Part { source: :hold, amount: price }], asking_price: none, price }
 }
 
 // Rounding to the dollar is only listed if it lifts a price of nothing.
@@ -130,7 +140,10 @@ pub fn Quote.amount_from(self, source: Source) -> Amount? {
 
 // A table that has a cell for each source, as the CSV file does, adds up to the price too.
 pub proof fn sources_add_up(rules: Rules, quote: Quote, rate: Rate) {
-  require every part in quote.parts { is_true_part(part, rules, quote.apartment, rate) }
+  require every part in quote.parts {
+    part.source is :hold or is_true_part(part, rules, quote.apartment, rate)
+  }
+
   claim all_sources(rules).sum(source => quote.amount_from(source) else 0) == quote.price
 
   // A source has at most one part, so its first part is all that it adds.

@@ -4,7 +4,7 @@ import ./blame { Cause }
 import ./clause { Clause, Effect, Scope }
 import ./money { Price, Rate }
 import ./pricing { Rules }
-import ./quote { Quote, Source }
+import ./quote { Part, Quote, Source }
 import ./ranking { Feature }
 import ./tower { Sale, Tower }
 
@@ -61,22 +61,24 @@ pub fn source(source: Source, rules: Rules) -> Text {
   }
 }
 
-// How a part of a price comes about, as in "78 m² × $9,774.39" or "+0.6% × 11 floors".
-pub fn working(source: Source, quote: Quote, rules: Rules, rate: Rate) -> Text {
+// How a part of a price comes about, as in "78 m² × $9,774.39" or "+0.6% × 11 floors". A price that
+// isn't worked out from a base rate has none.
+pub fn working(source: Source, quote: Quote, rules: Rules, rate: Rate?) -> Text? {
   match source {
-    :base => "{quote.apartment.features.area} m² × {money.rate(rate)}"
+    :base => "{quote.apartment.features.area} m² × {money.rate(try rate)}"
     :clause(at) => {
       applied = rules.clauses[at]
       if not applied.is_per_floor { return effect(applied.effect) }
       "{effect(applied.effect)} × {applied.times(quote.apartment).with_noun("floor")}"
     }
     :rounding => "to {money.dollars(rules.step)}"
-    :hold => "rules ask {money.dollars(quote.asking_price)}"
+    :hold => "rules ask {money.dollars(try quote.asking_price)}"
   }
 }
 
-pub fn amount(source: Source, amount: Int) -> Text {
-  if source is :base { money.dollars(amount) } else { money.signed(amount) }
+// A price starts from its first part, and the others are changes to that.
+pub fn amount(part: Part, quote: Quote) -> Text {
+  if quote.parts.first() == part { money.dollars(part.amount) } else { money.signed(part.amount) }
 }
 
 pub fn cancel_question(number: Int) -> Text { "Cancel the sale of {number}?" }

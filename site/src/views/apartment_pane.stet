@@ -46,10 +46,12 @@ view Receipt(quote: Quote) {
       <div>
         <dt>
           {wording.source(part.source, work.rules)}
-          " "
-          <small>{wording.working(part.source, quote, work.rules, work.prices.rate)}</small>
+          if wording.working(part.source, quote, work.rules, work.prices.rate) is some(working) {
+            " "
+            <small>{working}</small>
+          }
         </dt>
-        <dd>{wording.amount(part.source, part.amount)}</dd>
+        <dd>{wording.amount(part, quote)}</dd>
       </div>
     }
     <div class="sum">

@@ -219,7 +219,7 @@ test "while nothing is open a price is one part, and the usual parts return afte
   expect amounts(tab) == ["$790,000", "$790,000"]
   tab.click("Download price list")
   expect tab.downloads()[0].text().lines().map(it => it.trim()) == [
-    "\u{feff}Apartment,Floor,Door,Layout,Area,Outlook,Balcony,Noise,Status,Price,Base,1. Park view,Rounding,Held price",
+    "Apartment,Floor,Door,Layout,Area,Outlook,Balcony,Noise,Status,Price,Base,1. Park view,Rounding,Held price",
     "801,8,1,2 bed,80,Street,No balcony,Quiet,Sold,790000,0,0,0,790000",
     "901,9,1,2 bed,80,Park,No balcony,Quiet,Sold,848000,0,0,0,848000",
   ]

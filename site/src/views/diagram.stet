@@ -77,8 +77,12 @@ pub view Diagram() {
 // While a clause is open, a cell shows what that adds, and is blank if it isn't covered.
 fn label_for(quote: Quote, clause_at: Size?) -> Text {
   at = clause_at else return money.short(quote.price)
+  if quote.apartment.status is not :open {
+    is_covered = work.rules.clauses[at].times(quote.apartment) > 0
+    return if is_covered { quote.apartment.status.label() } else { "" }
+  }
+
   amount = quote.amount_from(:clause(at)) else return ""
-  if quote.apartment.status is not :open { return quote.apartment.status.label() }
   if amount > 0 { "+{money.short(amount)}" } else { money.short(amount) }
 }
 

@@ -80,7 +80,7 @@ fn sources(one: Quote, other: Quote) -> List<Source> {
 }
 
 fn amount_in(quote: Quote, source: Source) -> Text {
-  wording.amount(source, quote.amount_from(source) else return "–")
+  wording.amount(quote.parts.first_where(it => it.source == source) else return "–", quote)
 }
 
 fn is_blamed(source: Source, causes: [Cause]) -> Bool {

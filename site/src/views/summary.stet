@@ -27,7 +27,6 @@ fn describe_gap(gap: Int) -> Text {
 
 pub view Summary() {
   live prices = work.prices
-  live is_any_open = @prices.quotes.any(it => it.apartment.status is :open)
   live at_a_limit =
     @prices.quotes.count(it => it.apartment.status is :open and it.has_hit_a_limit())
 
@@ -52,7 +51,7 @@ pub view Summary() {
       <div id="rate">
         <dt>"Base rate"</dt>
         <dd>
-          if @is_any_open { {money.rate(@prices.rate)} } else { "None" }
+          if @prices.rate is some(rate) { {money.rate(rate)} } else { "None" }
         </dd>
         <dd>"for each m², before premiums"</dd>
       </div>
