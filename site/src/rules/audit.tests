@@ -116,3 +116,46 @@ test "no cause is named twice for a pair" (clauses: List<Clause>, tower: Tower) 
     expect Set.of(flag.causes).size == flag.causes.size
   }
 }
+
+test "the sample's outlook premiums aren't blamed for an offer on the harbor side" {
+  current = sample.project()
+  var rules = copy current.rules
+  offer = clause_of(:multiply(-1500), scope: Scope { lowest: 12, highest: 14, outlooks: [:harbor] })
+  id = project.add_clause(edit rules, offer) else panic("there's room")
+  list = PriceList(rules, current.tower)
+  found = flags(rules, current.ranking, list)
+  expect list.rate == 985_858 and found.size == 279
+  expect tally(found).map((cause, count) => (cause, count)) == [
+    (Cause.clause(id), 222),
+    (Cause.clause(9), 48),
+    (Cause.clause(10), 18),
+    (Cause.sold_price, 15),
+    (Cause.fixed_price, 7),
+  ]
+
+  (better, worse) = (current.tower.position_of(1206), current.tower.position_of(1110))
+  expect found.first_where(it => better == it.pair.better and worse == it.pair.worse)?.causes
+    == [:clause(id)]
+}
+
+test "a layout's premium isn't named if the better layout gets more" {
+  clauses: List<Clause> = [
+    clause_of(:add(10_000), scope: Scope { layouts: [:two_bed] }),
+    clause_of(:add(25_000), scope: Scope { layouts: [:three_bed] }),
+    clause_of(:add(-40_000), scope: Scope { lowest: 9, highest: 9, layouts: [:three_bed] }),
+  ]
+  expect audited(clauses, 1_595_000, [on_street(), flat(9, area: 80, layout: :three_bed)])
+    == ([810_000, 785_000], [:clause(3)])
+}
+
+test "an outlook's premium is named if the better outlook gets less" {
+  clauses: List<Clause> = [
+    clause_of(:add(30_000), scope: Scope { outlooks: [:park] }),
+    clause_of(:add(20_000), scope: Scope { outlooks: [:harbor] }),
+    clause_of(:add(-40_000), scope: Scope { lowest: 9, highest: 9, outlooks: [:harbor] }),
+  ]
+  expect audited(clauses, 1_610_000, [
+    flat(8, area: 80, layout: :two_bed, outlook: :park),
+    flat(9, area: 80, layout: :two_bed, outlook: :harbor),
+  ]) == ([830_000, 780_000], [:clause(1), :clause(3)])
+}
