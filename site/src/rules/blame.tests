@@ -182,3 +182,67 @@ test "a balcony's premium that's less than a terrace's is only named if it has t
     }
   }
 }
+
+// The four features that a clause can ask about, besides the floor.
+type Trait = outlook | layout | balcony | noise
+
+// Whose choice of a feature a clause asks for.
+type Side = of_worse | of_better
+
+data Condition { feature: Trait, side: Side }
+
+data Conditional { drawn: Drawn, first: Condition, second: Condition? }
+
+type Conditionals = List<Conditional> where it.size <= 8
+
+const finer = flat(9, layout: :three_bed, outlook: :park, balcony: :balcony, noise: :quiet)
+const plainer = flat(8, layout: :two_bed, outlook: :skyline, balcony: :no_balcony, noise: :loud)
+
+fn Conditional.conditions(self) -> List<Condition> {
+  if @second is some(it) and it.feature != @first.feature { [@first, it] } else { [@first] }
+}
+
+fn Conditional.clause(self) -> Clause {
+  var made = Drawn { ..@drawn, is_park_only: false }.clause()
+  for condition in @conditions() {
+    its = if condition.side is :of_worse { plainer.features } else { finer.features }
+    match condition.feature {
+      :outlook => made.scope.outlooks = [its.outlook]
+      :layout => made.scope.layouts = [its.layout]
+      :balcony => made.scope.balconies = [its.balcony]
+      :noise => made.scope.noises = [its.noise]
+    }
+  }
+
+  made
+}
+
+test "just the premiums that are outbid for the same feature are left out, from the top down" (
+  conditionals: Conditionals,
+  others: Others,
+) {
+  rules = rules_of(conditionals.map(it => it.clause()) + others.map(it => it.clause()))
+  for area in [45, 50, 55] {
+    worse = Apartment { ..plainer, features: Features { ..plainer.features, area } }
+    if rules.asking_price(finer, rate) >= rules.asking_price(worse, rate) { continue }
+    (ours, theirs) = (Quote(rules, finer, rate), Quote(rules, worse, rate))
+
+    var expected = enough_causes(rules, rate, finer, worse)
+    for at, premium in conditionals {
+      added = theirs.amount_from(:clause(at)) else continue
+      is_outbid = premium.conditions().any(missed => {
+        List.filled_by(conditionals.size, it => it).any(other => {
+          conditionals[other].conditions().has(Condition { ..missed, side: :of_better })
+            and ours.amount_from(:clause(other)) is some(more)
+            and more > added
+        })
+      })
+
+      rest = expected.filter(it => it != :clause(at + 1))
+      if is_outbid and is_mended_by(rest, rules, finer, worse) { expected = rest }
+    }
+
+    expect causes(rules, rate, finer, worse) == expected
+    expect is_mended_by(expected, rules, finer, worse)
+  }
+}
