@@ -15,11 +15,6 @@ server, and your work is saved in the browser.
 
 ## Open questions
 
-An outlook's premium can be named although the better outlook gets more. Add a discount of 15% for the
-harbor on floors 12 to 14 of the sample, and 1206 (harbor) is cheaper than 1110 (park). The page names
-the discount, and also "Park view" at 6%, though "Harbor view" gives 12%. Only a balcony's premium is
-always let off in such a case. Should an outlook's be too?
-
 A CSV row's price is ignored, with no warning, unless its Status is Sold or Fixed. That lets a downloaded
 list load again, but it also drops a price that was typed over an open one. Should the page say so?
 
@@ -65,8 +60,11 @@ that's with the worse apartment given the better one's area.
    price, the suspects that take part are named. If nothing is named by now, all the suspects are.
 3. If that isn't enough, the other suspects are named too, such as a discount that takes both a floor
    and an outlook. One that another clause makes up for is left out, if the rest are enough.
-4. A balcony's premium is left out if another clause adds more for the better apartment's terrace, and
-   the rest are enough.
+4. A premium that the better apartment misses because of its outlook, layout, balcony or noise is left out
+   if the rest are enough, and another clause, which the worse one misses because of that same feature,
+   adds more dollars to the better one's price than the premium adds to the worse one's. Such premiums
+   are tried from the top of the list down. It makes no difference if a clause is also missed for
+   another reason, such as the floor.
 5. A sold or fixed price is named if it's below what the rules ask for the better apartment, or above
    what they ask for the worse. If both prices are held, they're named, and no clause is.
 
@@ -129,7 +127,8 @@ the change that's handed to Stet's storage, and not about the saving itself (see
 
 ### Only tested
 
-- Which of the suspects are left out, such as a balcony's premium, and that no cause is named twice.
+- Which of the suspects are left out, such as a premium that another clause outbids, and that no cause
+  is named twice.
 - All that the page draws and says, including the colors, the words of its questions and warnings, and
   the number of pairs that would be left with a clause switched off.
 - That the page passes the open project to the rules, and that its controls make the changes that they

@@ -68,7 +68,7 @@ spec fn is_blamed_truly(rules: Rules, list: PriceList, flag: Flag) -> Bool {
 fn flag_for(rules: Rules, list: PriceList, pair: Pair) -> Flag {
   (better, worse) = (list.quotes[pair.better], list.quotes[pair.worse])
   causes = match list.rate {
-    some(rate) => blame.causes(rules, rate, better.apartment, worse.apartment)
+    some(rate) => blame.causes(rules, rate, better, worse)
     none => blame.holds_on(better.apartment, worse.apartment)
   }
 

@@ -1,9 +1,9 @@
 // Names what makes a better apartment cheaper than a worse one.
-import ./apartment { Apartment, Balcony, Features }
+import ./apartment { Apartment, Features }
 import ./clause { Clause }
 import ./money { Rate }
 import ./pricing { Rules, base_price, rounded, subtotal_after }
-import ./quote { Quote }
+import ./quote { Part, Quote }
 import ./ranking { Feature }
 
 part proofs/blame
@@ -111,7 +111,11 @@ pub spec fn are_rules_named_truly(
     and have_rules_a_part == any cause in named { cause is :clause(_) | :area }
 }
 
-pub fn causes(rules: Rules, rate: Rate, better: Apartment, worse: Apartment) -> List<Cause> {
+// `ours` is the better apartment's quote at this rate, and `theirs` is the worse one's.
+pub fn causes(rules: Rules, rate: Rate, ours: Quote, theirs: Quote) -> List<Cause> {
+  spec better = ours.apartment
+  spec worse = theirs.apartment
+
   // No pair goes unexplained.
   claim if rules.price(better, rate) < rules.price(worse, rate) { not result.is_empty() }
 
@@ -129,15 +133,15 @@ pub fn causes(rules: Rules, rate: Rate, better: Apartment, worse: Apartment) -> 
   claim are_holds_named_truly(result, rules, rate, better, worse)
   claim are_rules_named_truly(result, rules, rate, better, worse)
 
-  (better_held, worse_held) = (better.status.held_price(), worse.status.held_price())
-  if better_held is not none and worse_held is not none { return holds_on(better, worse) }
+  (better_held, worse_held) = (ours.apartment.status.held_price(), theirs.apartment.status.held_price())
+  if better_held is not none and worse_held is not none { return holds_on(ours.apartment, theirs.apartment) }
 
   (better_asking, worse_asking) =
-    (rules.asking_price(better, rate), rules.asking_price(worse, rate))
+    (rules.asking_price(ours.apartment, rate), rules.asking_price(theirs.apartment, rate))
   var found = List<Cause>()
-  if better_asking < worse_asking { found = causes_in_rules(rules, rate, better, worse) }
-  if better_held is some(price) and price < better_asking { found.push(hold_on(better)) }
-  if worse_held is some(price) and price > worse_asking { found.push(hold_on(worse)) }
+  if better_asking < worse_asking { found = causes_in_rules(rules, rate, ours, theirs) }
+  if better_held is some(price) and price < better_asking { found.push(hold_on(ours.apartment)) }
+  if worse_held is some(price) and price > worse_asking { found.push(hold_on(theirs.apartment)) }
   found
 }
 
@@ -158,13 +162,14 @@ spec fn are_clauses_and_area(named: [Cause], better: Apartment, worse: Apartment
     and named.has(:area) == (worse.features.area > better.features.area)
 }
 
-fn causes_in_rules(rules: Rules, rate: Rate, better: Apartment, worse: Apartment) -> List<Cause> {
-  claim are_enough(result, rules, rate, better, worse)
-  claim are_fair(result, rules, rate, better, worse)
-  claim are_clauses_and_area(result, better, worse)
+fn causes_in_rules(rules: Rules, rate: Rate, ours: Quote, theirs: Quote) -> List<Cause> {
+  claim are_enough(result, rules, rate, ours.apartment, theirs.apartment)
+  claim are_fair(result, rules, rate, ours.apartment, theirs.apartment)
+  claim are_clauses_and_area(result, ours.apartment, theirs.apartment)
 
+  (better, worse) = (ours.apartment, theirs.apartment)
   found = enough_causes(rules, rate, better, worse)
-  let_off(outbid_premiums(rules, rate, better, worse), found, rules, rate, better, worse)
+  let_off(outbid_premiums(rules, ours, theirs), found, rules, rate, better, worse)
 }
 
 // Names the likely causes if they're enough. Otherwise it names all that could be causes, and then
@@ -229,24 +234,35 @@ fn possible_causes(rules: Rules, rate: Rate, better: Apartment, worse: Apartment
   found_by_m2
 }
 
-// The clauses that add less for the worse apartment's balcony than one adds for the better one's
-// terrace.
-fn outbid_premiums(rules: Rules, rate: Rate, better: Apartment, worse: Apartment) -> List<Cause> {
-  if (better.features.balcony, worse.features.balcony) is not (:terrace, :balcony) { return [] }
-  for_terrace = parts_denied_to(:balcony, rules, Quote(rules, better, rate))
-  parts_denied_to(:terrace, rules, Quote(rules, worse, rate))
-    .filter(((_, amount)) => for_terrace.any(((_, other)) => other > amount))
-    .map(((cause, _)) => cause)
+// The premiums that the better apartment misses because of some feature, where a clause that the
+// worse one misses because of that same feature adds more. They're in the order of the list.
+fn outbid_premiums(rules: Rules, better: Quote, worse: Quote) -> List<Cause> {
+  best_bids = [Feature.layout, :outlook, :balcony, :noise].filter_map(feature => {
+    bids = better.parts.filter(it => is_denied(it, feature, worse.apartment, rules))
+    (feature, try bids.map(it => it.amount).max())
+  })
+
+  worse.parts.filter_map(part => {
+    :clause(at) = part.source else return none
+    is_outbid = best_bids.any(((feature, bid)) => {
+      bid > part.amount and is_denied(part, feature, better.apartment, rules)
+    })
+
+    if is_outbid { Cause.clause(rules.clauses[at].id) } else { none }
+  })
 }
 
-// The clauses in a price that leave out one kind of balcony, each with what it adds.
-fn parts_denied_to(balcony: Balcony, rules: Rules, quote: Quote) -> List<(Cause, Int)> {
-  quote.parts.filter_map(part => {
-    :clause(at) = part.source else return none
-    clause = rules.clauses[at]
-    if clause.scope.balconies.is_empty() or clause.scope.balconies.has(balcony) { return none }
-    (Cause.clause(clause.id), Int(part.amount))
-  })
+// Whether a part comes from a clause that an apartment misses because of this feature.
+fn is_denied(part: Part, feature: Feature, apartment: Apartment, rules: Rules) -> Bool {
+  :clause(at) = part.source else return false
+  (scope, its) = (rules.clauses[at].scope, apartment.features)
+  match feature {
+    :layout => not scope.layouts.is_empty() and not scope.layouts.has(its.layout)
+    :outlook => not scope.outlooks.is_empty() and not scope.outlooks.has(its.outlook)
+    :balcony => not scope.balconies.is_empty() and not scope.balconies.has(its.balcony)
+    :noise => not scope.noises.is_empty() and not scope.noises.has(its.noise)
+    :floor | :area => false
+  }
 }
 
 // Takes each of the excused clauses out of `named`, unless the rest wouldn't be enough.
@@ -276,9 +292,11 @@ fn suffice(named: [Cause], rules: Rules, rate: Rate, better: Apartment, worse: A
     invariant ours == subtotal_after(switched_off(rules.clauses, named), at, better, rate)
     invariant theirs == subtotal_after(switched_off(rules.clauses, named), at, rival, rate)
 
-    if named.has(:clause(clause.id)) { continue }
-    ours = clause.adjustment(better).apply(ours)
-    theirs = clause.adjustment(rival).apply(theirs)
+    // Asking whether it counts only saves time, since a clause that doesn't would change nothing.
+    (is_ours, is_theirs) = (clause.times(better) > 0, clause.times(rival) > 0)
+    if not (is_ours or is_theirs) or named.has(:clause(clause.id)) { continue }
+    if is_ours { ours = clause.adjustment(better).apply(ours) }
+    if is_theirs { theirs = clause.adjustment(rival).apply(theirs) }
   }
 
   rounded(ours, rules.step) >= rounded(theirs, rules.step)

@@ -9,10 +9,14 @@ const rate = 1_000_000
 const height = clause_of(:multiply(50), is_per_floor: true)
 const lucky_eight = clause_of(:add(30_000), scope: Scope { lowest: 8, highest: 8 })
 
+fn causes_for(rules: Rules, better: Apartment, worse: Apartment) -> List<Cause> {
+  causes(rules, rate, Quote(rules, better, rate), Quote(rules, worse, rate))
+}
+
 fn blamed(clauses: List<Clause>, better: Apartment, worse: Apartment) -> List<Cause> {
   rules = rules_of(clauses)
   expect rules.price(better, rate) < rules.price(worse, rate)
-  causes(rules, rate, better, worse)
+  causes_for(rules, better, worse)
 }
 
 test "a premium that only the worse apartment gets is named" {
@@ -171,7 +175,7 @@ test "a balcony's premium that's less than a terrace's is only named if it has t
   better = flat(9, outlook: :park, balcony: :terrace)
   for area in [45, 50, 55] {
     worse = flat(8, area: area, balcony: :balcony)
-    named = causes(rules, rate, better, worse)
+    named = causes_for(rules, better, worse)
     expect is_mended_by(named, rules, better, worse)
 
     for_balcony = Quote(rules, worse, rate).amount_from(:clause(0)) else 0
@@ -191,15 +195,18 @@ type Side = of_worse | of_better
 
 data Condition { feature: Trait, side: Side }
 
-data Conditional { drawn: Drawn, first: Condition, second: Condition? }
+type Conditions = List<Condition> where it.size <= 2
 
-type Conditionals = List<Conditional> where it.size <= 8
+data Conditional { drawn: Drawn, wishes: Conditions }
+
+type Conditionals = List<Conditional> where it.size <= 14
 
 const finer = flat(9, layout: :three_bed, outlook: :park, balcony: :balcony, noise: :quiet)
 const plainer = flat(8, layout: :two_bed, outlook: :skyline, balcony: :no_balcony, noise: :loud)
 
+// There's at most one for each feature.
 fn Conditional.conditions(self) -> List<Condition> {
-  if @second is some(it) and it.feature != @first.feature { [@first, it] } else { [@first] }
+  Trait.all.filter_map(feature => @wishes.first_where(it => it.feature == feature))
 }
 
 fn Conditional.clause(self) -> Clause {
@@ -217,32 +224,68 @@ fn Conditional.clause(self) -> Clause {
   made
 }
 
-test "just the premiums that are outbid for the same feature are left out, from the top down" (
-  conditionals: Conditionals,
-  others: Others,
-) {
-  rules = rules_of(conditionals.map(it => it.clause()) + others.map(it => it.clause()))
-  for area in [45, 50, 55] {
-    worse = Apartment { ..plainer, features: Features { ..plainer.features, area } }
-    if rules.asking_price(finer, rate) >= rules.asking_price(worse, rate) { continue }
-    (ours, theirs) = (Quote(rules, finer, rate), Quote(rules, worse, rate))
+// Goes down the list, and leaves out each premium that's outbid, so long as the rest are enough.
+fn expect_outbid_let_off(listed: [Conditional], worse: Apartment) {
+  rules = rules_of(listed.map(it => it.clause()) + [park_offer])
+  if rules.asking_price(finer, rate) >= rules.asking_price(worse, rate) { return }
+  (ours, theirs) = (Quote(rules, finer, rate), Quote(rules, worse, rate))
 
-    var expected = enough_causes(rules, rate, finer, worse)
-    for at, premium in conditionals {
-      added = theirs.amount_from(:clause(at)) else continue
-      is_outbid = premium.conditions().any(missed => {
-        List.filled_by(conditionals.size, it => it).any(other => {
-          conditionals[other].conditions().has(Condition { ..missed, side: :of_better })
-            and ours.amount_from(:clause(other)) is some(more)
-            and more > added
-        })
-      })
-
-      rest = expected.filter(it => it != :clause(at + 1))
-      if is_outbid and is_mended_by(rest, rules, finer, worse) { expected = rest }
+  var expected = enough_causes(rules, rate, finer, worse)
+  for at, premium in listed {
+    added = theirs.amount_from(:clause(at)) else continue
+    var is_outbid = false
+    for other_at, other in listed {
+      bid = ours.amount_from(:clause(other_at)) else continue
+      is_rival =
+        premium.conditions().any(it => other.conditions().has(Condition { ..it, side: :of_better }))
+      if is_rival and bid > added { is_outbid = true }
     }
 
-    expect causes(rules, rate, finer, worse) == expected
-    expect is_mended_by(expected, rules, finer, worse)
+    rest = expected.filter(it => it != :clause(at + 1))
+    if is_outbid and is_mended_by(rest, rules, finer, worse) { expected = rest }
   }
+
+  expect causes(rules, rate, ours, theirs) == expected
+  expect is_mended_by(expected, rules, finer, worse)
+}
+
+fn Drawn.premium_for(self, feature: Trait, side: Side) -> Conditional {
+  Conditional {
+    drawn: Drawn { ..self, weight: @weight.abs() },
+    wishes: [Condition { feature, side }],
+  }
+}
+
+test "just the premiums that are outbid for the same feature are left out, from the top down" (
+  premium: Drawn,
+  bid: Drawn,
+  others: Conditionals,
+) {
+  for area in [45, 50, 55] {
+    worse = Apartment { ..plainer, features: Features { ..plainer.features, area } }
+    expect_outbid_let_off(others, worse)
+    for feature in Trait.all {
+      rivals = [premium.premium_for(feature, :of_worse), bid.premium_for(feature, :of_better)]
+      expect_outbid_let_off(others + rivals, worse)
+    }
+  }
+}
+
+test "of two outbid premiums that can't both be left out, the upper one is" {
+  // Halving the price leaves $15,000 of the better apartment's two premiums, which covers either.
+  bids = [
+    clause_of(:add(15_000), scope: Scope { outlooks: [:park] }),
+    clause_of(:add(15_000), scope: Scope { noises: [:quiet] }),
+    clause_of(:multiply(-5000)),
+  ]
+  skyline = clause_of(:add(10_000), scope: Scope { outlooks: [:skyline] })
+  loud = clause_of(:add(10_000), scope: Scope { noises: [:loud] })
+  expect blamed(bids + [skyline, loud], finer, plainer) == [:clause(5)]
+  expect blamed(bids + [loud, skyline], finer, plainer) == [:clause(5)]
+}
+
+test "a premium isn't left out for what the better apartment gets for another feature" {
+  skyline = clause_of(:add(10_000), scope: Scope { outlooks: [:skyline] })
+  quiet = clause_of(:add(20_000), scope: Scope { noises: [:quiet] })
+  expect blamed([skyline, quiet, park_offer], finer, plainer) == [:clause(1), :clause(3)]
 }
