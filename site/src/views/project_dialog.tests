@@ -171,3 +171,24 @@ test "the question says that Undo won't outlast a reload" {
   tab.reload()
   expect tab.is_disabled("Undo")
 }
+
+const four_flats = """
+  Floor,Door,Layout,Area,Outlook,Balcony,Noise,Status,Price
+  1,1,Studio,50,Wall,No balcony,Quiet,,800000
+  1,2,Studio,50,Wall,No balcony,Quiet,Open,900000
+  1,3,Studio,50,Wall,No balcony,Quiet,Sold,950000
+  1,4,Studio,50,Wall,No balcony,Quiet,Open,
+  """
+
+test "the question says how many open rows have a price, and they still load as open" {
+  tab = open_small()
+  tab.click("Project")
+  load(tab, "mine.csv", four_flats)
+  expect tab.has_text(
+    css("dialog.confirm"),
+    "2 open rows have a price that the rules will set. To keep such a price, give its row the status Fixed.",
+  )
+  tab.click("Replace")
+  expect tab.texts(css("#total dd"))[1] == "3 open, 1 sold, 0 fixed"
+  expect tab.is_visible("103, $950,000, Sold")
+}
