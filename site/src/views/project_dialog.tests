@@ -192,3 +192,43 @@ test "the question says how many open rows have a price, and they still load as 
   expect tab.texts(css("#total dd"))[1] == "3 open, 1 sold, 0 fixed"
   expect tab.is_visible("103, $950,000, Sold")
 }
+
+table Ending | cells: Str     | is_kept: Bool | is_dropped: Bool {
+  blank      | ","            | false         | false
+  spaces     | "Open,  "      | false         | false
+  no_status  | ",800000"      | false         | true
+  open       | " OPEN ,850k"  | false         | true
+  zero       | "Open,0"       | false         | true
+  words      | "Open,ask Ann" | false         | true
+  fixed      | "Fixed,700000" | true          | false
+  sold       | "sold,700000"  | true          | false
+}
+
+type Endings = List<Ending> where 1 <= it.size <= 6
+
+test "whatever is in a file's Price column is kept, or else counted in the question" (
+  endings: Endings,
+) {
+  set_time_limit(4m)
+  var text = "Floor,Door,Layout,Area,Outlook,Balcony,Noise,Status,Price\n"
+  for at, it in endings {
+    text.add("1,{at + 1},Studio,50,Wall,No balcony,Quiet,{it.cells}\n,,,,,,,,\n")
+  }
+
+  tab = open_small()
+  tab.click("Project")
+  tab.add_file("mine.csv", "text/csv", text)
+  tab.type(css("input[type=file]"), "mine.csv")
+
+  question = tab.texts(css("dialog.confirm p"))[0]
+  match endings.count(it => it.is_dropped) {
+    0 => expect not question.contains("open row") and not question.contains("Fixed")
+    1 => expect question.contains(". 1 open row has a price that the rules will set.")
+    dropped =>
+      expect question.contains(". {dropped} open rows have a price that the rules will set.")
+  }
+
+  tab.click("Replace")
+  expect tab.texts(css(".cell:is(.sold, .fixed)"))
+    == List.filled(endings.count(it => it.is_kept), "700k")
+}
