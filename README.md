@@ -13,11 +13,6 @@ server, and your work is saved in the browser.
     stet test           # Runs the tests, some of them in Chromium.
     stet release        # Writes the site to site/dist.
 
-## Open questions
-
-A CSV row's price is ignored, with no warning, unless its Status is Sold or Fixed. That lets a downloaded
-list load again, but it also drops a price that was typed over an open one. Should the page say so?
-
 ## Using it
 
 It opens with a sample of 300 apartments, in which 40 pairs are out of order.
@@ -31,7 +26,9 @@ It opens with a sample of 300 apartments, in which 40 pairs are out of order.
 - **Choose an apartment** to see the parts of its price, fix it by hand or record its sale. The arrow
   keys move around the tower, Escape goes back, and Ctrl+Z undoes a change.
 - **Project** loads your own tower from a CSV file, and saves or loads a backup. **Download price
-  list** writes a CSV file with every part of every price, which also serves as a template.
+  list** writes a CSV file with every part of every price, which also serves as a template. A row
+  only keeps its price if its Status is Sold or Fixed. The question before replacing counts the open
+  rows that have anything in Price, since the rules will set those.
 
 ## How a price is made
 
@@ -135,8 +132,9 @@ the change that's handed to Stet's storage, and not about the saving itself (see
   name, at the prices that they show.
 - That a downloaded CSV file or a backup loads as the same tower. That takes in the file's headings, its
   quoting, and that every row is written and read.
-- Reading typed numbers and CSV files that people wrote, saving in the browser, which step Undo goes back
-  to, and two tabs at once. The test of a crash only imitates one. A real one was tried by hand.
+- Reading typed numbers and CSV files that people wrote, counting the prices that a file's open rows lose,
+  saving in the browser, which step Undo goes back to, and two tabs at once. The test of a crash only
+  imitates one. A real one was tried by hand.
 - That nothing panics. The proofs say nothing about a step that does.
 
 ## Limits

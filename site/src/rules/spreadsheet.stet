@@ -83,9 +83,12 @@ pub proof fn row_reads_back(quote: Quote, row: csv.Reader) {
 // `reason` is a sentence for the person who chose the file.
 pub data Unreadable { reason: Text }
 
+// `ignored_prices` counts the open rows that have something in Price, which the rules will set.
+pub data Sheet { tower: Tower, ignored_prices: Size }
+
 // Status and Price may be left out, and any other column is ignored. No heading may come twice.
-pub fn read_tower(text: Str) -> Tower fails Unreadable {
-  Tower(read_rows(text)) catch e {
+pub fn read_sheet(text: Str) -> Sheet fails Unreadable {
+  read_rows(text) catch e {
     match e {
       Unreadable(problem) => fail problem
       csv.ParseError(problem) => fail Unreadable { reason: "It isn't valid CSV: {problem}." }
@@ -117,7 +120,7 @@ fn count_missing_columns(text: Str, separator: csv.Separator) -> Size {
   needed_columns.count(heading => not names.has(column_name(heading)))
 }
 
-fn read_rows(text: Str) -> List<Apartment> {
+fn read_rows(text: Str) -> Sheet {
   var reader = csv.named_reader(text, separator_of(text))
   reader.rename_columns(name => column_name(name))
   for name in needed_columns {
@@ -126,12 +129,15 @@ fn read_rows(text: Str) -> List<Apartment> {
     }
   }
 
-  var apartments = List<Apartment>()
+  var apartments = List<Apartment>(), ignored_prices: Size = 0
   while apartments.size <= max_apartments and reader.next() {
-    if reader.row.any(cell => not cell.is_blank()) { apartments.push(read_apartment(reader)) }
+    if reader.row.all(cell => cell.is_blank()) { continue }
+    found = read_apartment(reader)
+    if found.status is :open and cell_in(reader, "Price") != "" { ignored_prices += 1 }
+    apartments.push(found)
   }
 
-  apartments
+  Sheet { tower: Tower(apartments), ignored_prices }
 }
 
 fn read_apartment(row: csv.Reader) -> Apartment {

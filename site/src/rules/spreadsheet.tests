@@ -4,6 +4,8 @@ import ./price_list { PriceList }
 
 const header = "Floor,Door,Layout,Area,Outlook,Balcony,Noise,Status,Price\n"
 
+fn read_tower(text: Str) -> Tower { read_sheet(text).tower }
+
 fn refusal(text: Str) -> Text {
   _ = read_tower(text) catch problem { return problem.reason }
   "It was read."

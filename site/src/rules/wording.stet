@@ -98,8 +98,9 @@ pub fn dropping(sales: [Sale]) -> Text {
   "That drops or changes {sales.size.with_noun("sale")}: {named.join(", ")}{rest}."
 }
 
-// What comes of putting one tower in another's place.
-pub fn replacing(current: Tower, next: Tower) -> Text {
+// What comes of putting one tower in another's place. `ignored_prices` is how many open rows had a
+// price in the file that it came from.
+pub fn replacing(current: Tower, next: Tower, ignored_prices: Size) -> Text {
   lost = current.count_holds_lost_in(next)
   warning = if lost == 0 {
     Text()
@@ -107,9 +108,16 @@ pub fn replacing(current: Tower, next: Tower) -> Text {
     " That drops or changes {lost.with_noun("sold or fixed price")}."
   }
 
+  unpriced = if ignored_prices == 0 {
+    Text()
+  } else {
+    rows = ignored_prices.with_noun("open row has", "open rows have")
+    " {rows} a price that the rules will set. To keep such a price, give its row the status Fixed."
+  }
+
   way_back =
     "Undo can bring back what you have now, but not after a reload or a change in another tab."
-  "The tower will have {next.apartments.size.with_noun("apartment")}.{warning} {way_back} To keep it, download a backup first."
+  "The tower will have {next.apartments.size.with_noun("apartment")}.{warning}{unpriced} {way_back} To keep it, download a backup first."
 }
 
 expect [Effect.add(-500), :add_per_m2(30), :multiply(60)].map(it => effect(it))

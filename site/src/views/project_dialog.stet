@@ -17,14 +17,17 @@ import ../work
 // Far more than the largest project takes.
 const max_file_bytes = 5_000_000
 
-// A backup replaces everything. A spreadsheet replaces the tower, and keeps the rules.
-fn project_from(text: Str) -> Project {
+// A backup replaces everything. A spreadsheet replaces the tower, and keeps the rules. This also
+// returns how many of the file's prices are ignored.
+fn project_from(text: Str) -> (Project, Size) {
   if not text.trim().starts_with("\{") {
-    return Project { ..work.current, tower: spreadsheet.read_tower(text) }
+    sheet = spreadsheet.read_sheet(text)
+    return (Project { ..work.current, tower: sheet.tower }, sheet.ignored_prices)
   }
 
-  json.try_decode<Project>(text)
+  backup = json.try_decode<Project>(text)
     else fail Unreadable { reason: "It isn't a backup from this page, or it's damaged." }
+  (backup, 0)
 }
 
 fn text_of(file: File) -> Text {
@@ -45,12 +48,12 @@ fn download_backup() {
 pub view ProjectDialog(on.close) {
   var problem: Text? = none
 
-  fn offer(question: Str, next: Project) {
+  fn offer(question: Str, next: Project, ignored_prices: Size = 0) {
     @problem = none
     seen = copy work.current
     if not await dialog.confirm(
       question,
-      detail: wording.replacing(seen.tower, next.tower),
+      detail: wording.replacing(seen.tower, next.tower, ignored_prices),
       accept: "Replace",
       is_destructive: true,
     ) {
@@ -78,12 +81,12 @@ pub view ProjectDialog(on.close) {
     // question is open, when that would count as a change.
     Window.focus("choose-file")
     await next_draw()
-    next = project_from(await text_of(file)) catch e {
+    (next, ignored_prices) = project_from(await text_of(file)) catch e {
       @problem = "{name} wasn't loaded. {e.reason}"
       return
     }
 
-    await offer("Replace your work with {name}?", next)
+    await offer("Replace your work with {name}?", next, ignored_prices: ignored_prices)
   }
 
   <Dialog aria-label="Project" on.close={on.close()}>

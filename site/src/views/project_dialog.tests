@@ -56,7 +56,10 @@ test "the downloaded price list has the prices, and loads again with no sale los
   expect file.body.contains("202,2,2,2 bed,80,Park,Balcony,Quiet,Open,900000,")
   tab.click("Project")
   load(tab, file.name, file.body)
-  expect tab.has_text(css("dialog.confirm"), "The tower will have 6 apartments. Undo can")
+  expect tab.has_text(
+    css("dialog.confirm"),
+    "The tower will have 6 apartments. 5 open rows have a price that the rules will set. To keep such a price, give its row the status Fixed. Undo can",
+  )
 }
 
 test "a backup brings back the name, the rules and the sales" {
