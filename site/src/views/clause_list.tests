@@ -1,5 +1,5 @@
-import test_tabs { BrowserTab, css }
-import ./helpers { cells, open_small }
+import test_tabs { BrowserTab, css, role }
+import ./helpers { cells, enter, open_small }
 
 with test_tabs
 
@@ -29,6 +29,25 @@ test "a new clause goes last" {
   tab.click("All clauses")
   expect names(tab) == ["Park", "Lucky two", "Floor premium"]
   expect tab.texts(css(".clause .effect"))[2] == "+$1,000 a floor"
+}
+
+fn add_outlook_premium(tab: BrowserTab) {
+  tab.click("Add clause")
+  tab.click(role(:menuitem, "Outlook premium"))
+  tab.click("All clauses")
+}
+
+test "a new clause whose name is taken gets the lowest free number, and a typed name stays" {
+  tab = open_small()
+  for _ in 0..3 { add_outlook_premium(tab) }
+  expect names(tab)[2..] == ["Outlook premium", "Outlook premium 2", "Outlook premium 3"]
+  tab.click("Edit Outlook premium 2")
+  enter(tab, "Name", "Park")
+  tab.click("All clauses")
+  add_outlook_premium(tab)
+  tab.reload()
+  expect names(tab)
+    == ["Park", "Lucky two", "Outlook premium", "Park", "Outlook premium 3", "Outlook premium 2"]
 }
 
 test "a sum that's moved above a percentage is multiplied by it" {
