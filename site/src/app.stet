@@ -44,7 +44,9 @@ claim before work.cancel_sale(number, price) {
 // The project is only replaced after a yes to a question that counts the held prices which will go.
 claim before work.replace_project(seen, next) {
   any dialog.confirm(_, detail) returned true {
-    any ignored_prices: Size { detail == wording.replacing(seen.tower, next.tower, ignored_prices) }
+    any ignored_prices: Size {
+      detail == wording.replacing(seen.tower, next.tower, ignored_prices)
+    }
   }
 }
 

@@ -133,8 +133,11 @@ pub fn causes(rules: Rules, rate: Rate, ours: Quote, theirs: Quote) -> List<Caus
   claim are_holds_named_truly(result, rules, rate, better, worse)
   claim are_rules_named_truly(result, rules, rate, better, worse)
 
-  (better_held, worse_held) = (ours.apartment.status.held_price(), theirs.apartment.status.held_price())
-  if better_held is not none and worse_held is not none { return holds_on(ours.apartment, theirs.apartment) }
+  (better_held, worse_held) =
+    (ours.apartment.status.held_price(), theirs.apartment.status.held_price())
+  if better_held is not none and worse_held is not none {
+    return holds_on(ours.apartment, theirs.apartment)
+  }
 
   (better_asking, worse_asking) =
     (rules.asking_price(ours.apartment, rate), rules.asking_price(theirs.apartment, rate))
