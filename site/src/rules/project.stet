@@ -25,6 +25,11 @@ pub fn add_clause(edit rules: Rules, clause: Clause) -> Int? {
     none => identical(rules, old rules)
   }
 
+  // It can't be mistaken for another when it's named as a cause.
+  claim if result is not none {
+    every it in old rules.clauses { it.name != rules.clauses[rules.clauses.size - 1].name }
+  }
+
   if rules.clauses.size >= max_clauses { return none }
   var id = 1
   while rules.clauses.any(other => other.id == id) { id += 1 }
