@@ -20,7 +20,8 @@ It opens with a sample of 300 apartments, in which 40 pairs are out of order.
 - **Set the target** at the top. Sums can be typed as `268,000,000`, `268m` or `850k`. A comma only sets
   off thousands, so `0,125` is refused.
 - **Edit a clause** on the left, and the tower shows what it does to each price. Drag the clauses to
-  change their order.
+  change their order. If a new clause's name is taken, letter for letter, it gets the lowest free number
+  from 2 up. Names that you type or load stay as they are.
 - **Choose a cause or a pair** on the right, to see it on the tower and compare the two prices part
   by part. **Ranking** says which features count, and which outlooks are best.
 - **Choose an apartment** to see the parts of its price, fix it by hand or record its sale. The arrow
@@ -96,6 +97,7 @@ These are proved for every tower and every set of clauses, in site/src/rules.
 | Every pair is explained | Each pair has at least one cause: a clause, a sold or fixed price, or an area that isn't ranked. If both prices are held, no clause is named. Otherwise the causes are enough, in the sense above. A cause's count is how often it's named. | blame, audit |
 | No clause is named unfairly | A clause is only named if the rules ask less for the better apartment, and it gives the worse one a larger premium or a smaller discount. That may be judged at equal areas, but only if area is named, and switching off all such clauses wouldn't be enough. | blame, audit |
 | Held prices and area are named truly | A sold or fixed price is named just when both prices are held, or the pair would be nearer to being in order at what the rules ask. "Unranked area" is named just when one of the two is open, the rules ask less for the better one, and the worse one is larger. It's never named if area is ranked. | blame, audit |
+| A new clause has a name of its own | No other clause has it. It's the name that was chosen if that's free, and otherwise that name with the lowest free number from 2 up. The other clauses stay as they were. | project |
 | The suggested range is exact | A price is in an apartment's range just when it would make no pair with any neighbor, at their present prices. | pairs |
 | A row of the CSV file reads back | The cells that are written for an apartment are read as that apartment, with its sold or fixed price unchanged. The amounts for its parts add up to its price. This stops at the cells, so the file as a whole is only tested. | spreadsheet, money, quote |
 

@@ -16,11 +16,14 @@ fn has_distinct_ids(clauses: [Clause]) -> Bool {
   clauses.all(clause => clauses.count(other => other.id == clause.id) == 1)
 }
 
-// Puts the clause last under an id of its own, which it returns. It's none if there's no room.
+// Puts the clause last, with a name and an id of its own. It returns the id, or none if there's no
+// room.
 pub fn add_clause(edit rules: Rules, clause: Clause) -> Int? {
   claim (result is none) == (old rules.clauses.size >= max_clauses)
   claim match result {
-    some(id) => rules.clauses == old rules.clauses + [Clause { ..clause, id }]
+    some(id) => rules.clauses
+        == old rules.clauses
+          + [Clause { ..clause, id, name: free_name(old rules.clauses, clause.name) }]
       and not (old rules.clauses).any(it => it.id == id)
     none => identical(rules, old rules)
   }
@@ -33,9 +36,28 @@ pub fn add_clause(edit rules: Rules, clause: Clause) -> Int? {
   if rules.clauses.size >= max_clauses { return none }
   var id = 1
   while rules.clauses.any(other => other.id == id) { id += 1 }
-  rules.clauses.push(Clause { ..clause, id })
+  rules.clauses.push(Clause { ..clause, id, name: free_name(rules.clauses, clause.name) })
   id
 }
+
+// A name that's taken gets the lowest number from 2 up that makes it free.
+fn free_name(clauses: [Clause], wanted: Str) -> Text {
+  claim if not is_taken(clauses, wanted) { result == wanted }
+  claim if is_taken(clauses, wanted) {
+    any number: Int {
+      number >= 2
+        and result == "{wanted} {number}"
+        and every lower in 2..number { is_taken(clauses, "{wanted} {lower}") }
+    }
+  }
+
+  if not is_taken(clauses, wanted) { return wanted }
+  var number = 2
+  while is_taken(clauses, "{wanted} {number}") { number += 1 }
+  "{wanted} {number}"
+}
+
+fn is_taken(clauses: [Clause], name: Str) -> Bool { clauses.any(it => it.name == name) }
 
 // Does nothing if the clause has gone.
 pub fn change_clause(edit rules: Rules, id: Int, make_change: pure fn(edit Clause)) {
