@@ -1,5 +1,9 @@
-import test_tabs { BrowserTab, css }
-import ./helpers { cell, cells, open_small }
+import test_tabs { BoundingBox, BrowserTab, css }
+import ../rules/clause { Scope }
+import ../rules/fixtures { clause_of }
+import ../rules/project
+import ../rules/sample
+import ./helpers { cell, cells, open_project, open_small }
 
 with test_tabs
 
@@ -48,4 +52,40 @@ test "floors are drawn from the ground up, and doors from left to right" {
     and beside.y == low.y
     and beside.width > low.width
   expect (low.y - above.y - above.height).abs() < 1.0 and above.x == low.x
+}
+
+// Where the arc is on the screen, as squares along it that are as wide as its stroke.
+fn strokes(tab: BrowserTab) -> List<BoundingBox> {
+  path = tab.attribute(css(".arc"), "d") else panic("there's an arc")
+  [x1, y1, x2, y2, x3, y3] =
+    path.split(' ').list().filter_map(it => it.to_float()) else panic("it's one curve")
+  facade = tab.bounding_box(css(".facade"))
+  List.filled_by(201, step => {
+    (done, left) = (F64(step) / 200.0, 1.0 - F64(step) / 200.0)
+    x = left * left * x1 + 2.0 * left * done * x2 + done * done * x3
+    y = left * left * y1 + 2.0 * left * done * y2 + done * done * y3
+    BoundingBox {
+      x: facade.x + facade.width * x / 100.0 - 1.5,
+      y: facade.y + facade.height * y / 100.0 - 1.5,
+      width: 3.0,
+      height: 3.0,
+    }
+  })
+}
+
+test "the arc between a pair crosses neither of its prices" {
+  set_time_limit(120s)
+  var offered = sample.project()
+  offer = clause_of(:multiply(-1000), scope: Scope { lowest: 9, highest: 11, outlooks: [:park] })
+  expect project.add_clause(edit offered.rules, offer) is not none
+  tab = open_project(offered)
+  tab.click(cell(910))
+  tab.click(css(".flag", showing: "910 is cheaper than 803"))
+  expect tab.texts(css(".cell:not(.dim)")) == ["823k", "781k"]
+  for (width, height) in [(1400, 900), (390, 800)] {
+    tab.resize(width, height)
+    for price in tab.bounding_boxes(css(".cell:not(.dim) span")) {
+      expect strokes(tab).count(it => it.overlaps(price)) == 0
+    }
+  }
 }
