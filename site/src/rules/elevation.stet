@@ -42,6 +42,18 @@ fn width_of(apartment: Apartment) -> Int { 90 + min(apartment.features.area, 250
 
 pub fn Frame.center(self) -> (F64, F64) { (@left + @width / 2.0, @top + @height / 2.0) }
 
+// A quadratic curve, in the same percentages as a frame.
+pub data Curve { from: (F64, F64), bend: (F64, F64), to: (F64, F64) }
+
+// It joins the cells' right edges, so that it doesn't hide their prices.
+pub fn curve_between(from: Frame, to: Frame) -> Curve {
+  (x1, y1) = (from.left + from.width - 1.0, from.center().1)
+  (x2, y2) = (to.left + to.width - 1.0, to.center().1)
+  bend_x = (x1 + x2) / 2.0 + min((y2 - y1).abs() * 1.5, 5.0)
+  bend_y = (y1 + y2) / 2.0 - min((x2 - x1).abs() * 0.5, 6.0)
+  Curve { from: (x1, y1), bend: (bend_x, bend_y), to: (x2, y2) }
+}
+
 pub type Direction = up | down | left | right
 
 // The position of the apartment that an arrow key leads to, which is `from` at an edge.

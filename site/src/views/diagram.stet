@@ -1,6 +1,6 @@
 // The tower, with each apartment colored and priced.
 import ../focus
-import ../rules/elevation { Direction, Elevation, Frame }
+import ../rules/elevation { Curve, Direction, Elevation, Frame, curve_between }
 import ../rules/money
 import ../rules/quote { Quote }
 import ../rules/shading { Shading, Swatch }
@@ -60,7 +60,9 @@ pub view Diagram() {
             <Cell at={at} quote={quote} frame={@elevation.frames[at]} tone={@shades.tones[at]}/>
           }
           if focus.joined is some(pair) {
-            <Arc from={@elevation.frames[pair.better]} to={@elevation.frames[pair.worse]}/>
+            <Arc
+              curve={curve_between(@elevation.frames[pair.better], @elevation.frames[pair.worse])}
+            />
           }
         </div>
       </div>
@@ -120,19 +122,13 @@ view Cell(at: Size, quote: Quote, frame: Frame, tone: Int) {
   </button>
 }
 
-// It joins the cells' right edges, so that it doesn't hide their prices.
-view Arc(from: Frame, to: Frame) {
-  (x1, y1) = (from.left + from.width - 1.0, from.center().1)
-  (x2, y2) = (to.left + to.width - 1.0, to.center().1)
-  bend_x = (x1 + x2) / 2.0 + min((y2 - y1).abs() * 1.5, 5.0)
-  bend_y = (y1 + y2) / 2.0 - min((x2 - x1).abs() * 0.5, 6.0)
-
+view Arc(curve: Curve) {
   <svg class="overlay" viewBox="0 0 100 100" preserveAspectRatio="none" aria-hidden="true">
-    <path class="arc" d="M {point(x1, y1)} Q {point(bend_x, bend_y)} {point(x2, y2)}"/>
+    <path class="arc" d="M {point(curve.from)} Q {point(curve.bend)} {point(curve.to)}"/>
   </svg>
 }
 
-fn point(x: F64, y: F64) -> Text { "{x.to_fixed(1)} {y.to_fixed(1)}" }
+fn point(at: (F64, F64)) -> Text { "{at.0.to_fixed(1)} {at.1.to_fixed(1)}" }
 
 view Legend(swatches: [Swatch]) {
   <ul class="legend" class.ramp={swatches.size == shading.tone_count} aria-label="Colors">
