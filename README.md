@@ -23,7 +23,8 @@ It opens with a sample of 300 apartments, in which 40 pairs are out of order.
   change their order. If a new clause's name is taken, letter for letter, it gets the lowest free number
   from 2 up. Names that you type or load stay as they are.
 - **Choose a cause or a pair** on the right, to see it on the tower and compare the two prices part
-  by part. **Ranking** says which features count, and which outlooks are best.
+  by part. The line that joins a pair keeps clear of both its prices. **Ranking** says which features
+  count, and which outlooks are best.
 - **Choose an apartment** to see the parts of its price, fix it by hand or record its sale. The arrow
   keys move around the tower, Escape goes back, and Ctrl+Z undoes a change.
 - **Project** loads your own tower from a CSV file, and saves or loads a backup. **Download price

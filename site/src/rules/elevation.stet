@@ -42,16 +42,43 @@ fn width_of(apartment: Apartment) -> Int { 90 + min(apartment.features.area, 250
 
 pub fn Frame.center(self) -> (F64, F64) { (@left + @width / 2.0, @top + @height / 2.0) }
 
+fn Frame.right(self) -> F64 { @left + @width }
+
 // A quadratic curve, in the same percentages as a frame.
 pub data Curve { from: (F64, F64), bend: (F64, F64), to: (F64, F64) }
 
-// It joins the cells' right edges, so that it doesn't hide their prices.
+// Joins two cells from edge to edge. It enters neither, since a price can nearly fill its cell.
 pub fn curve_between(from: Frame, to: Frame) -> Curve {
-  (x1, y1) = (from.left + from.width - 1.0, from.center().1)
-  (x2, y2) = (to.left + to.width - 1.0, to.center().1)
-  bend_x = (x1 + x2) / 2.0 + min((y2 - y1).abs() * 1.5, 5.0)
-  bend_y = (y1 + y2) / 2.0 - min((x2 - x1).abs() * 0.5, 6.0)
-  Curve { from: (x1, y1), bend: (bend_x, bend_y), to: (x2, y2) }
+  ((x1, y1), (x2, y2)) = (from.center(), to.center())
+
+  // On one floor, it arches over both.
+  if from.top == to.top {
+    return Curve {
+      from: (x1, from.top),
+      bend: ((x1 + x2) / 2.0, from.top - from.height),
+      to: (x2, to.top),
+    }
+  }
+
+  // If their right edges are about in line, it bulges out from those.
+  if (from.right() - to.right()).abs() <= bulge {
+    bend = (max(from.right(), to.right()) + bulge, (y1 + y2) / 2.0)
+    return Curve { from: (from.right(), y1), bend, to: (to.right(), y2) }
+  }
+
+  if from.right() < to.right() { return elbow(from, to) }
+  back = elbow(to, from)
+  Curve { from: back.to, bend: back.bend, to: back.from }
+}
+
+const bulge = 3.0
+
+// Leaves one cell's right edge, and turns up or down to meet a cell that reaches further right.
+fn elbow(from: Frame, to: Frame) -> Curve {
+  x = (max(from.right(), to.left) + to.right()) / 2.0
+  y = from.center().1
+  facing_edge = if to.top > from.top { to.top } else { to.top + to.height }
+  Curve { from: (from.right(), y), bend: (x, y), to: (x, facing_edge) }
 }
 
 pub type Direction = up | down | left | right

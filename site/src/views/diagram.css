@@ -158,6 +158,9 @@
   pointer-events: none;
 }
 
+/* The arc's stroke can be wider than the margin round a price, so it goes under the cells that it joins. */
+.cell.joined { z-index: 4; }
+
 .arc {
   fill: none;
   stroke: var(--flag);

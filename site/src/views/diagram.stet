@@ -103,6 +103,7 @@ view Cell(at: Size, quote: Quote, frame: Frame, tone: Int) {
     id="apartment-{@number}"
     class="plain cell tone-{tone}"
     class.dim={if focus.clause_at is none { @is_bystander } else { @label == "" }}
+    class.joined={focus.joined is some(pair) and (at == pair.better or at == pair.worse)}
     class.too-cheap={@too_cheap.has(at)}
     class.too-dear={@too_dear.has(at)}
     class.sold={quote.apartment.status is :sold(_)}

@@ -50,9 +50,10 @@ test "pointing at a pair draws an arc from the better apartment to the worse" {
   tab.hover(css(".flag", showing: "301 is cheaper than 201"))
 
   // The left-hand cells are 140 of 310 wide, and the three rows are centered at 1/6, 1/2 and 5/6.
-  expect tab.attribute(css(".arc"), "d") == "M 44.2 16.7 Q 49.2 33.3 44.2 50.0"
+  expect tab.attribute(css(".arc"), "d") == "M 45.2 16.7 Q 48.2 33.3 45.2 50.0"
+  expect tab.texts(css(".cell.joined")) == ["520k", "500k"]
   tab.hover(cell(101))
-  expect tab.count(css(".arc")) == 0
+  expect tab.count(css(".arc, .joined")) == 0
 }
 
 test "twins whose prices cross are still out of order" {
