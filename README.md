@@ -113,7 +113,7 @@ added later.
 | A change to an apartment does just that | Selling, fixing, freeing or correcting one changes nothing else in the project, and can't change a sale. Selling, fixing and freeing are only refused if it's sold or has gone. |
 | A sale is only canceled after a yes | The yes was to the question for that apartment and that price, and no other sale is canceled. Its words are only tested. |
 | The project is only replaced after a yes | The yes was to the warning for the new tower and the one that it replaces, as that then stands. The held prices that go are counted truly, but that the warning gives that count is only tested. |
-| Undo and Redo only lose a sale after a yes | Either the step keeps every sale at its price, or the yes was to a question made from the list of just those sales that go, in the project as it then stands. The question's words are only tested, as is that other steps don't ask. |
+| Undo and Redo only lose a sale after a yes | Either the step keeps every sale at its price, or the yes was to a question made from the list of just those sales that go, in the project as this tab then has it. It's only tested that the tab has heard of another's changes, that this step is the one that's saved, what the question says, and that other steps don't ask. |
 | There's no other way to save | Nothing else writes the saved project, apart from Undo and Redo. Those show a notice whenever they take back a held price. |
 
 These proofs take it that Stet's pages, which are experimental, behave as its model says. They're about
@@ -129,8 +129,8 @@ the change that's handed to Stet's storage, and not about the saving itself (see
 
 - Which of the suspects are left out, such as a premium that another clause outbids, and that no cause
   is named twice.
-- All that the page draws and says, including the colors, the words of its questions and warnings, and
-  the number of pairs that would be left with a clause switched off.
+- All that the page draws and says, including the colors, the line between a pair, the words of its
+  questions and warnings, and the number of pairs that would be left with a clause switched off.
 - That the page passes the open project to the rules, and that its controls make the changes that they
   name, at the prices that they show.
 - That a downloaded CSV file or a backup loads as the same tower. That takes in the file's headings, its

@@ -144,6 +144,16 @@ test "a yes to Undo does nothing if another tab has changed the work, and the pa
   }
 }
 
+test "a yes to Undo is taken though the browser can't save" {
+  tab = open_small()
+  tab.set_storage_full(true)
+  tab.click(cell(301))
+  tab.click("Sell at $500,000")
+  tab.click("Undo")
+  tab.click("Undo it")
+  expect tab.is_visible("301, $500,000, Open")
+}
+
 test "Ctrl+Z that's held down stops at the question, and a yes takes one step" {
   tab = open_small()
   enter(tab, "Revenue target", "4,130,100")
