@@ -27,10 +27,11 @@ It opens with a sample of 300 apartments, in which 40 pairs are out of order.
   count, and which outlooks are best.
 - **Choose an apartment** to see the parts of its price, fix it by hand or record its sale. The arrow
   keys move around the tower, Escape goes back, and Ctrl+Z undoes a change.
+- **Releases,** on the left, publishes or reopens a range of floors, and lists what has been published.
 - **Project** loads your own tower from a CSV file, and saves or loads a backup. **Download price
   list** writes a CSV file with every part of every price, which also serves as a template. A row
-  only keeps its price if its Status is Sold or Fixed. The question before replacing counts the open
-  rows that have anything in Price, since the rules will set those.
+  only keeps its price if its Status is Published, Sold or Fixed. The question before replacing counts
+  the open rows that have anything in Price, since the rules will set those.
 
 ## How a price is made
 
@@ -38,14 +39,43 @@ It opens with a sample of 300 apartments, in which 40 pairs are out of order.
 2. Each clause that covers the apartment is applied in turn. A percentage is of the price so far. One
    that repeats counts once on its lowest floor, twice on the next, and doesn't compound.
 3. Each of those parts is rounded to the dollar, and the price to the step that you choose.
-4. A sold or fixed price has one more part, which is how far it is from what the rules ask.
+4. A published, sold or fixed price is *held*. It has one more part, which is how far it is from what
+   the rules ask.
 
-The target includes the sold and fixed prices, so selling one apartment cheaply raises the open ones.
+The target includes the held prices, so selling one apartment cheaply raises the open ones.
 A price that runs into $0 or $1 billion on the way stops there, and the page warns of it.
 
 While no apartment is open there's no base rate, and each price is listed as one part, "Held price". The
 CSV file keeps its columns, with 0 for every other part. The usual parts return once an apartment is
 open, even if the target is so low that the base rate really is $0.
+
+## Publishing
+
+- **Publish** holds each open apartment on the chosen floors at the price showing. They make a release,
+  which is numbered from 1 and dated by your own calendar on the day of the yes. The question gives
+  their count and total, and the pairs now out of order that include one. If some were published
+  before, even by a CSV file, it counts the rises and falls from the price that each last had. A range
+  with nothing open is refused, and so is a 51st release.
+- **A published apartment's page** shows its parts as they were in its release, with that day's clause
+  names and area, and what the rules ask now if there's a base rate. Elsewhere, and if it's in no
+  release, its parts are listed as a fixed price's are. The count and the mark for published prices only
+  show while there are some.
+- **Canceling a sale or freeing a fixed price** returns the apartment to its published price and release,
+  if it was published when it was sold or fixed. Otherwise it's open, even if it was once published.
+- **Reopen** makes one published apartment open, or all those on the chosen floors, after a question. A
+  range with nothing published is refused. Their releases stay as they were.
+- **A release** can be downloaded as it stood, or compared with today. The comparison lists the prices
+  that differ, with the largest change either way first and then the lowest number, and colors the tower.
+- **Loading a file or resetting** replaces the releases too, and a CSV file has none. The question counts
+  the releases that the new project lacks, and the apartments that are Published now and won't be at that
+  price. One that's sold or fixed isn't counted there, even if it has a published price to return to. A
+  CSV file doesn't keep that price.
+- **Undo and Redo** take a publishing or a reopening as one step. They ask first if the step removes a
+  release, or takes a Published apartment off its price, unless that's left sold or fixed with the price
+  to return to.
+
+If anything changes while you're being asked one of these questions, a yes does nothing, and the page says
+why.
 
 ## How a pair's causes are named
 
@@ -64,7 +94,7 @@ that's with the worse apartment given the better one's area.
    adds more dollars to the better one's price than the premium adds to the worse one's. Such premiums
    are tried from the top of the list down. It makes no difference if a clause is also missed for
    another reason, such as the floor.
-5. A sold or fixed price is named if it's below what the rules ask for the better apartment, or above
+5. A held price is named if it's below what the rules ask for the better apartment, or above
    what they ask for the worse. If both prices are held, they're named, and no clause is.
 
 A discount that's both for each m² and for each floor may be judged at equal areas. At −$50, it takes
@@ -75,7 +105,7 @@ only done if switching off all the clauses that favor the worse apartment wouldn
 ## The rules that it keeps
 
 Canceling a sale, loading a file, resetting, Undo and Redo can each take away a sale, and each asks before
-it does. Undo and Redo only ask if the step drops a sale or changes its price. They name up to five such
+it does. Undo and Redo ask about a sale if the step drops it or changes its price. They name up to five such
 sales, lowest number first, and count the rest. A no leaves the step there to take. If that sale changes
 while you're being asked to cancel it, or anything does while you're being asked one of the others, a yes
 does nothing, and the page says why. A fixed price can be changed or freed without a question.
@@ -143,7 +173,7 @@ the change that's handed to Stet's storage, and not about the saving itself (see
 ## Limits
 
 Prices are in dollars, areas in whole m², and the five outlooks and five layouts are fixed. A tower
-can have 1,000 apartments, on floors 1 to 120 with doors 1 to 40, and 60 clauses. A change to the
+can have 1,000 apartments, on floors 1 to 120 with doors 1 to 40, 60 clauses and 50 releases. A change to the
 sample took under 0.1 s here, and 0.25 s at those limits. The owner accepts these two limits as well:
 
 - Ranking just one feature in a tower that large is slow. Noise alone flagged over 300,000 pairs, and
