@@ -34,10 +34,11 @@ claim never uses work.change except [
   work.replace_project,
 ]
 
-// A sale is only canceled after a yes to a question that names its apartment and its price.
-claim before work.cancel_sale(number, price) {
+// A sale is only canceled after a yes to a question that names its apartment, its price and what it
+// returns to.
+claim before work.cancel_sale(number, price, publication) {
   any dialog.confirm(title, detail) returned true {
-    title == wording.cancel_question(number) and detail == wording.canceling(price)
+    title == wording.cancel_question(number) and detail == wording.canceling(price, publication)
   }
 }
 

@@ -3,7 +3,7 @@ import storage
 import extra/undo
 import widgets/dialog
 import widgets/toasts
-import ./rules/apartment { Apartment, Features, Status }
+import ./rules/apartment { Apartment, Features, Publication, Status }
 import ./rules/audit
 import ./rules/clause { Clause }
 import ./rules/money { Price }
@@ -12,6 +12,7 @@ import ./rules/pricing { Rules }
 import ./rules/project { Project }
 import ./rules/ranking { Ranking }
 import ./rules/sample
+import ./rules/tower { with_status }
 import ./rules/wording
 
 var history = undo.History<Project>.new(max_steps: 200)
@@ -36,6 +37,7 @@ pub live ranking = @current.ranking
 pub live prices = PriceList(@rules, @tower)
 pub live flags = audit.flags(@rules, @ranking, @prices)
 pub live tally = audit.tally(@flags)
+pub live is_any_published = @tower.apartments.any(it => it.status is :published(_))
 
 pub live is_saved_work_unreadable =
   @store.is_unreadable or (@store.found is none and @older_store.is_unreadable)
@@ -54,7 +56,7 @@ fn change<R: Owned>(make_change: pure fn(edit Project) -> R) -> R {
   outcome
 }
 
-// This can't reach the tower, which is where sold and fixed prices are kept.
+// This can't reach the tower, which is where held prices are kept.
 pub fn change_rules(make_change: pure fn(edit Rules)) {
   change(it => {
     claim identical(it, Project { ..old it, rules: it.rules })
@@ -91,7 +93,7 @@ pub fn set_status(number: Int, status: Status) -> Bool {
     claim identical(it, Project { ..old it, tower: it.tower })
     claim result == (old it).tower.apartments.any(was => is_unsold(was, number))
     claim it.tower.apartments == (old it).tower.apartments.map(was => {
-      if is_unsold(was, number) { Apartment { ..was, status } } else { was }
+      if is_unsold(was, number) { with_status(was, status) } else { was }
     })
 
     it.tower.position_of(number) is some(at) and it.tower.set_status(at, status)
@@ -102,24 +104,28 @@ spec fn is_unsold(apartment: Apartment, number: Int) -> Bool {
   apartment.number() == number and apartment.status is not :sold(_)
 }
 
-// Returns false if the apartment is no longer sold at that price, since another tab has changed it.
-pub fn cancel_sale(number: Int, price: Price) -> Bool {
+// Returns false if the apartment is no longer sold at that price, with that publication to return
+// to, since another tab has changed it.
+pub fn cancel_sale(number: Int, price: Price, publication: Publication) -> Bool {
   change(it => {
     claim identical(it, Project { ..old it, tower: it.tower })
-    claim result == (old it).tower.apartments.any(was => is_sale(was, number, price))
+    claim result == (old it).tower.apartments.any(was => is_sale(was, number, price, publication))
     claim it.tower.apartments == (old it).tower.apartments.map(was => {
-      if is_sale(was, number, price) { Apartment { ..was, status: :open } } else { was }
+      if is_sale(was, number, price, publication) { with_status(was, :open) } else { was }
     })
 
     at = it.tower.position_of(number) else return false
-    if it.tower.apartments[at].status != :sold(price) { return false }
+    found = it.tower.apartments[at]
+    if found.status != :sold(price) or found.publication != publication { return false }
     it.tower.cancel_sale(at)
     true
   })
 }
 
-spec fn is_sale(apartment: Apartment, number: Int, price: Price) -> Bool {
-  apartment.number() == number and apartment.status == :sold(price)
+spec fn is_sale(apartment: Apartment, number: Int, price: Price, publication: Publication) -> Bool {
+  apartment.number() == number
+    and apartment.status == :sold(price)
+    and apartment.publication == publication
 }
 
 pub fn set_features(number: Int, features: Features) {

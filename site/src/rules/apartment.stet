@@ -44,9 +44,29 @@ pub table Outlook | label: Str {
 pub data Features { layout: Layout, area: Area, outlook: Outlook, balcony: Balcony, noise: Noise }
 
 // The rules price an open apartment. The others are held at a price of their own.
-pub type Status = open | fixed(Price) | sold(Price)
+pub type Status = open | fixed(Price) | sold(Price) | published(Price)
 
-pub data Apartment { floor: Floor, door: Door, features: Features, status: Status = :open }
+// The price at which an apartment was last published. It stands until the apartment is reopened,
+// even behind a sale or a fixed price. One from a CSV file is in no release.
+pub type Publication = unpublished | standing(price: Price, release: Int?) | reopened(Price)
+
+pub data Apartment {
+  floor: Floor,
+  door: Door,
+  features: Features,
+  status: Status = :open,
+  publication: Publication = :unpublished,
+} where status is :fixed(_) | :sold(_) or status == publication.status()
+
+// What an apartment is while it's neither sold nor fixed.
+pub fn Publication.status(self) -> Status {
+  claim match self {
+    :standing(price, _) => result == :published(price)
+    :unpublished | :reopened(_) => result is :open
+  }
+
+  if self is :standing(price, _) { :published(price) } else { :open }
+}
 
 // The number on its door, such as 1204 for the fourth door on floor 12.
 pub fn Apartment.number(self) -> Int {
@@ -58,11 +78,13 @@ pub fn Apartment.number(self) -> Int {
 
 pub fn Status.held_price(self) -> Price? {
   claim (result is none) == (self is :open)
-  claim if result is some(price) { self == :sold(price) or self == :fixed(price) }
+  claim if result is some(price) {
+    self == :sold(price) or self == :fixed(price) or self == :published(price)
+  }
 
   match self {
     :open => none
-    :fixed(price) | :sold(price) => price
+    :fixed(price) | :sold(price) | :published(price) => price
   }
 }
 
@@ -71,5 +93,6 @@ pub fn Status.label(self) -> Str {
     :open => "Open"
     :fixed(_) => "Fixed"
     :sold(_) => "Sold"
+    :published(_) => "Published"
   }
 }

@@ -49,7 +49,7 @@ spec fn is_explained(rules: Rules, list: PriceList, flag: Flag) -> Bool {
   if better.status is :open or worse.status is :open {
     list.rate is some(rate) and blame.are_enough(flag.causes, rules, rate, better, worse)
   } else {
-    every cause in flag.causes { cause is :sold_price | :fixed_price }
+    every cause in flag.causes { cause is :sold_price | :fixed_price | :published_price }
   }
 }
 

@@ -9,7 +9,7 @@ import ./ranking { Feature }
 part proofs/blame
 
 // `area` is for a worse apartment that's larger, which can only be so if area isn't ranked.
-pub type Cause = clause(id: Int) | sold_price | fixed_price | area
+pub type Cause = clause(id: Int) | sold_price | fixed_price | published_price | area
 
 // Whether a clause gives `one` a larger premium than `other`, or a smaller discount.
 pub fn favors(clause: Clause, one: Apartment, other: Apartment) -> Bool {
@@ -92,7 +92,11 @@ pub spec fn are_holds_named_truly(
     or (has_worse_a_part and worse.status is :sold(_))
   has_fix_a_part = (has_better_a_part and better.status is :fixed(_))
     or (has_worse_a_part and worse.status is :fixed(_))
-  named.has(:sold_price) == has_sale_a_part and named.has(:fixed_price) == has_fix_a_part
+  has_publishing_a_part = (has_better_a_part and better.status is :published(_))
+    or (has_worse_a_part and worse.status is :published(_))
+  named.has(:sold_price) == has_sale_a_part
+    and named.has(:fixed_price) == has_fix_a_part
+    and named.has(:published_price) == has_publishing_a_part
 }
 
 // The rules only have a part in a pair if they ask less for the better apartment, and set one of
@@ -123,7 +127,7 @@ pub fn causes(rules: Rules, rate: Rate, ours: Quote, theirs: Quote) -> List<Caus
   claim if better.status is :open or worse.status is :open {
     are_enough(result, rules, rate, better, worse)
   } else {
-    every cause in result { cause is :sold_price | :fixed_price }
+    every cause in result { cause is :sold_price | :fixed_price | :published_price }
   }
 
   // A clause is only named if it's kinder to the worse apartment.
@@ -155,13 +159,18 @@ pub fn holds_on(better: Apartment, worse: Apartment) -> List<Cause> {
 }
 
 fn hold_on(apartment: Apartment) -> Cause {
-  if apartment.status is :sold(_) { :sold_price } else { :fixed_price }
+  match apartment.status {
+    :sold(_) => :sold_price
+    :published(_) => :published_price
+    else => :fixed_price
+  }
 }
 
 // They're clauses, along with area if the worse apartment is the larger.
 spec fn are_clauses_and_area(named: [Cause], better: Apartment, worse: Apartment) -> Bool {
   not named.has(:sold_price)
     and not named.has(:fixed_price)
+    and not named.has(:published_price)
     and named.has(:area) == (worse.features.area > better.features.area)
 }
 

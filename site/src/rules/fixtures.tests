@@ -1,6 +1,6 @@
 // Small towers and rules for the tests to share.
 import ./apartment {
-  Apartment, Area, Balcony, Door, Features, Floor, Layout, Noise, Outlook, Status,
+  Apartment, Area, Balcony, Door, Features, Floor, Layout, Noise, Outlook, Publication, Status,
 }
 import ./clause { Clause, Effect, Scope }
 import ./pricing { Rules, Step, Target }
@@ -15,7 +15,14 @@ pub fn flat(
   noise: Noise = :quiet,
   status: Status = :open,
 ) -> Apartment {
-  Apartment { floor, door, features: Features { layout, area, outlook, balcony, noise }, status }
+  publication: Publication = if status is :published(price) {
+    :standing(price, none)
+  } else {
+    :unpublished
+  }
+
+  features = Features { layout, area, outlook, balcony, noise }
+  Apartment { floor, door, features, status, publication }
 }
 
 // Each clause is named for its place in the list, as in "Clause 1".

@@ -11,7 +11,7 @@ pub type Fit =
   | rounding         // The target lies between two totals that rounding allows.
   | target_too_low   // Even a base rate of nothing brings in more.
   | target_too_high  // Even the highest base rate brings in less.
-  | nothing_open     // Every price is sold or fixed.
+  | nothing_open     // Every price is held.
 
 // `gap` is positive if the list brings in more than the target.
 pub type PriceList {
@@ -53,8 +53,11 @@ pub fn PriceList.new(rules: Rules, tower: Tower) -> PriceList {
     revenue(rules, tower, 0) <= rules.target <= revenue(rules, tower, max_rate)
   }
 
-  // "Nothing open" is said of a gap just when every price is sold or fixed.
-  spec is_all_held = every it in tower.apartments { it.status is :sold(_) | :fixed(_) }
+  // "Nothing open" is said of a gap just when every price is sold, fixed or published.
+  spec is_all_held = every it in tower.apartments {
+    it.status is :sold(_) | :fixed(_) | :published(_)
+  }
+
   claim (result.fit is :nothing_open) == (result.gap != 0 and is_all_held)
 
   // With nothing open there's no base rate, so no part of a price is worked out from one.

@@ -64,7 +64,7 @@ pub fn Rules.asking_price(self, apartment: Apartment, rate: Rate) -> Price {
 pub fn Rules.price(self, apartment: Apartment, rate: Rate) -> Price {
   claim match apartment.status {
     :open => result == @asking_price(apartment, rate)
-    :fixed(held) | :sold(held) => result == held
+    :fixed(held) | :sold(held) | :published(held) => result == held
   }
 
   apartment.status.held_price() else @asking_price(apartment, rate)

@@ -49,3 +49,21 @@ test "a change to a clause that has gone is dropped" {
 }
 
 expect sample.project().tower.apartments.size == 300
+
+const saved_before_releases = `{"name":"Two","tower":{"apartments":[`
+  + `{"floor":8,"door":1,"features":{"layout":"two_bed","area":80,"outlook":"street",`
+  + `"balcony":"no_balcony","noise":"quiet"},"status":{"sold":790000}},`
+  + `{"floor":9,"door":1,"features":{"layout":"two_bed","area":80,"outlook":"park",`
+  + `"balcony":"no_balcony","noise":"quiet"},"status":"open"}]},`
+  + `"rules":{"clauses":[],"target":1000000,"step":1},`
+  + `"ranking":{"ranked":["floor","area","layout","outlook","balcony","noise"],`
+  + `"outlooks":["harbor","park","skyline","street","wall"]}}`
+
+test "work that was saved before there were releases is read" {
+  tower = Tower([
+    flat(8, area: 80, layout: :two_bed, status: :sold(790_000)),
+    flat(9, area: 80, layout: :two_bed, outlook: :park),
+  ])
+  expect json.try_decode<Project>(saved_before_releases)
+    == Project { name: "Two", tower, rules: rules_of([]) }
+}

@@ -6,8 +6,8 @@ import ./pricing { Rules, base_price, rounded, subtotal_after }
 
 part proofs/quote
 
-// A clause is known here by its position in the rules. `hold` is how far a sold or fixed price is
-// from what the rules would ask, or all of it if there's no base rate for them to start from.
+// A clause is known here by its position in the rules. `hold` is how far a held price is from
+// what the rules would ask, or all of it if there's no base rate for them to start from.
 pub type Source = base | clause(Size) | rounding | hold
 
 // In the order that they're applied.
@@ -38,9 +38,10 @@ pub type Quote {
   claim every later in 0..@parts.size {
     every earlier in 0..later { @parts[earlier].source != @parts[later].source }
   }
-  // A sold or fixed price never moves, whatever the rules are.
+  // A sold, fixed or published price never moves, whatever the rules are.
   claim if @apartment.status is :sold(held) { @price == held }
   claim if @apartment.status is :fixed(held) { @price == held }
+  claim if @apartment.status is :published(held) { @price == held }
   claim if @apartment.status is :open { @asking_price == @price }
 
 pub fn Quote.new(rules: Rules, apartment: Apartment, rate: Rate) -> Quote {
@@ -81,7 +82,7 @@ pub fn Quote.new(rules: Rules, apartment: Apartment, rate: Rate) -> Quote {
   Quote { apartment, parts, asking_price, price: held else asking_price }
 }
 
-// A sold or fixed price in a tower that has no base rate, so that the rules ask nothing.
+// A held price in a tower that has no base rate, so that the rules ask nothing.
 pub fn Quote.held(apartment: Apartment) -> Quote {
   proved require apartment.status is not :open
   claim result.apartment == apartment and result.asking_price is none

@@ -1,7 +1,7 @@
 // The price list as a CSV file, and a tower read from one. A file that's written can be read again.
 import csv
 import ./apartment {
-  Apartment, Area, Balcony, Door, Features, Floor, Layout, Noise, Outlook, Status,
+  Apartment, Area, Balcony, Door, Features, Floor, Layout, Noise, Outlook, Publication, Status,
 }
 import ./money { Price }
 import ./pricing { Rules }
@@ -58,14 +58,16 @@ fn describe(quote: Quote) -> List<Text> {
 }
 
 // If a row starts with the cells that were written for an apartment, it's read as that apartment,
-// with any sold or fixed price unchanged, whatever columns come after them.
+// with any held price unchanged, whatever columns come after them. A row doesn't say which release
+// a price is from, or what an apartment was once published at.
 pub proof fn row_reads_back(quote: Quote, row: csv.Reader) {
   require row.names.size == row.row.size >= first_columns.size
   require every at, heading in first_columns {
     row.names[at] == column_name(heading) and row.row[at] == describe(quote)[at]
   }
 
-  claim read_apartment(row) == quote.apartment
+  claim read_apartment(row)
+    == Apartment { ..quote.apartment, publication: publication_for(quote.apartment.status) }
 
   prove every at in 0..first_columns.size {
     cell_in(row, first_columns[at]) == row.row[at].trim()
@@ -141,26 +143,31 @@ fn read_rows(text: Str) -> Sheet {
 }
 
 fn read_apartment(row: csv.Reader) -> Apartment {
-  Apartment {
-    floor: Floor(read_number(row, "Floor", apartment.max_floor)),
-    door: Door(read_number(row, "Door", apartment.max_door)),
-    features: Features {
-      layout: Layout.all[read_choice(row, "Layout", Layout.all.map(it => it.label))],
-      area: Area(read_number(row, "Area", apartment.max_area)),
-      outlook: Outlook.all[read_choice(row, "Outlook", Outlook.all.map(it => it.label))],
-      balcony: Balcony.all[read_choice(row, "Balcony", Balcony.all.map(it => it.label))],
-      noise: Noise.all[read_choice(row, "Noise", Noise.all.map(it => it.label))],
-    },
-    status: read_status(row),
+  floor = Floor(read_number(row, "Floor", apartment.max_floor))
+  door = Door(read_number(row, "Door", apartment.max_door))
+  features = Features {
+    layout: Layout.all[read_choice(row, "Layout", Layout.all.map(it => it.label))],
+    area: Area(read_number(row, "Area", apartment.max_area)),
+    outlook: Outlook.all[read_choice(row, "Outlook", Outlook.all.map(it => it.label))],
+    balcony: Balcony.all[read_choice(row, "Balcony", Balcony.all.map(it => it.label))],
+    noise: Noise.all[read_choice(row, "Noise", Noise.all.map(it => it.label))],
   }
+
+  status = read_status(row)
+  Apartment { floor, door, features, status, publication: publication_for(status) }
+}
+
+fn publication_for(status: Status) -> Publication {
+  if status is :published(price) { :standing(price, none) } else { :unpublished }
 }
 
 fn read_status(row: csv.Reader) -> Status {
   match cell_in(row, "Status").lower_ascii() {
     "" | "open" => :open
+    "published" => :published(read_price(row))
     "fixed" => :fixed(read_price(row))
     "sold" => :sold(read_price(row))
-    else => fail wrong_cell(row, "Status", "one of Open, Fixed, Sold")
+    else => fail wrong_cell(row, "Status", "one of Open, Published, Fixed, Sold")
   }
 }
 

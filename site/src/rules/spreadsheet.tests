@@ -23,8 +23,16 @@ test "a row has its price, and then the parts of that" {
   ]
 }
 
-test "a price list reads back as its tower" (rules: Rules, tower: Tower) {
-  expect read_tower(write(rules, PriceList(rules, tower).quotes)) == tower
+test "a price list reads back as its tower, with published prices in no release" (
+  rules: Rules,
+  tower: Tower,
+) {
+  expected = tower.apartments.map(it => match it.status {
+    :published(price) => Apartment { ..it, publication: :standing(price, none) }
+    else => Apartment { ..it, publication: :unpublished }
+  })
+
+  expect read_tower(write(rules, PriceList(rules, tower).quotes)).apartments == expected
 }
 
 test "a file that a person typed is read" {
@@ -45,6 +53,7 @@ test "a file that can't be read says where and why" {
   expect refusal(header + good.replace("Loud", "Noisy"))
     == "On line 2, Noise is “Noisy”. It has to be one of Loud, Moderate, Quiet."
   expect refusal(header + good.replace("Open", "Sold")).starts_with("On line 2, Price is “”.")
+  expect refusal(header + good.replace("Open", "Published")).starts_with("On line 2, Price is “”.")
   expect refusal(header + good.replace("Open", "Reserved")).starts_with("On line 2, Status is")
   expect refusal(header + "1,\"1").starts_with("It isn't valid CSV")
 }
@@ -113,4 +122,11 @@ test "a file is read, or refused for the same reason, whatever its separator" (
   for separator in [";", "\t"] {
     expect refusal(text.replace(",", separator)) == refusal(text)
   }
+}
+
+test "a published row has a fixed price's parts, and reads back" {
+  tower = Tower([flat(1, status: :published(450_000)), flat(2)])
+  text = write(rules_of([]), PriceList(rules_of([]), tower).quotes)
+  expect csv.rows(text, ',')[1][8..] == ["Published", "450000", "550000", "0", "-100000"]
+  expect read_tower(text) == tower
 }

@@ -44,7 +44,7 @@ pub fn Tower.count_holds_lost_in(self, other: Tower) -> Size {
   spec held_prices = @apartments.filter(it => it.status is :sold(_) | :fixed(_))
   claim result == held_prices.size - held_prices.count(it => other.has_status_of(it))
 
-  @apartments.count(held => held.status is not :open and not other.keeps(held))
+  @apartments.count(held => held.status is :sold(_) | :fixed(_) and not other.keeps(held))
 }
 
 pub data Sale { number: Int, price: Price }
@@ -79,34 +79,50 @@ spec fn Tower.has_status_of(self, apartment: Apartment) -> Bool {
   }
 }
 
-// Fixes a price, frees it or records a sale. It returns false if the apartment is already sold.
+// Fixes a price or records a sale. `:open` frees the price, which then returns to any published one
+// that stands. It returns false if the apartment is already sold.
 pub fn Tower.set_status(edit self, at: Size, status: Status) -> Bool {
   require at < @apartments.size
+  require status is not :published(_)
   claim result == (old @apartments[at].status is not :sold(_))
-  claim if result {
-    @apartments[at] == Apartment { ..old @apartments[at], status }
-  }
+  claim if result { @apartments[at] == with_status(old @apartments[at], status) }
 
   claim if not result { identical(self, old self) }
   claim @differs_only_at(old self, at)
 
   if @apartments[at].status is :sold(_) { return false }
-  @apartments[at].status = status
+  @apartments[at].status = if status is :open {
+    @apartments[at].publication.status()
+  } else {
+    status
+  }
+
   true
+}
+
+// Selling, fixing and freeing all leave the published price and release that it would return to.
+pub spec fn with_status(apartment: Apartment, status: Status) -> Apartment {
+  match (status, apartment.publication) {
+    (:sold(_) | :fixed(_), _) => Apartment { ..apartment, status }
+    (_, :standing(price, _)) => Apartment { ..apartment, status: :published(price) }
+    else => Apartment { ..apartment, status: :open }
+  }
 }
 
 // The only way to free a price that's sold.
 pub fn Tower.cancel_sale(edit self, at: Size) {
   require at < @apartments.size
   claim if old @apartments[at].status is :sold(_) {
-    @apartments[at] == Apartment { ..old @apartments[at], status: :open }
+    @apartments[at] == with_status(old @apartments[at], :open)
   } else {
     identical(self, old self)
   }
 
   claim @differs_only_at(old self, at)
 
-  if @apartments[at].status is :sold(_) { @apartments[at].status = :open }
+  if @apartments[at].status is :sold(_) {
+    @apartments[at].status = @apartments[at].publication.status()
+  }
 }
 
 pub fn Tower.set_features(edit self, at: Size, features: Features) {

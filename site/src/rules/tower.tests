@@ -42,3 +42,13 @@ test "a hold is lost if its apartment goes, or its price or its status changes" 
   expect other.sales_lost_in(tower)
     == [Sale { number: 201, price: 6 }, Sale { number: 301, price: 5 }]
 }
+
+test "a published price comes back when its fixed price is freed, or its sale canceled" {
+  published = Tower([flat(1, status: :published(5))])
+  var tower = copy published
+  expect tower.set_status(0, :fixed(6)) and tower.set_status(0, :open) and tower == published
+  expect tower.set_status(0, :open) and tower == published
+  expect tower.set_status(0, :fixed(6)) and tower.set_status(0, :sold(7))
+  tower.cancel_sale(0)
+  expect tower == published and published.count_holds_lost_in(Tower([flat(1)])) == 0
+}

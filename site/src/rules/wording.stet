@@ -1,5 +1,5 @@
 // Clauses, causes, the parts of a price and the questions that the page asks, put into words.
-import ./apartment { Apartment, max_floor }
+import ./apartment { Apartment, Publication, max_floor }
 import ./blame { Cause }
 import ./clause { Clause, Effect, Scope }
 import ./money { Price, Rate }
@@ -40,6 +40,7 @@ pub fn cause(cause: Cause, rules: Rules) -> Text {
     :clause(id) => "“{rules.clauses.first_where(it => it.id == id)?.name else "A deleted clause"}”"
     :sold_price => "Sold prices"
     :fixed_price => "Fixed prices"
+    :published_price => "Published prices"
     :area => "Unranked area"
   }
 }
@@ -84,8 +85,13 @@ pub fn amount(part: Part, quote: Quote) -> Text {
 pub fn cancel_question(number: Int) -> Text { "Cancel the sale of {number}?" }
 
 // What comes of canceling a sale at this price.
-pub fn canceling(price: Price) -> Text {
-  "It sold for {money.dollars(price)}. The rules will price it again."
+pub fn canceling(price: Price, publication: Publication) -> Text {
+  outcome: Text = match publication {
+    :standing(published, _) => "It will be published at {money.dollars(published)} again."
+    else => "The rules will price it again."
+  }
+
+  "It sold for {money.dollars(price)}. {outcome}"
 }
 
 const max_sales_named = 5

@@ -3,7 +3,7 @@ import icons { Icon }
 import widgets/dialog
 import widgets/toasts
 import ../focus
-import ../rules/apartment { Area, Balcony, Features, Layout, Noise, Status, max_area }
+import ../rules/apartment { Area, Balcony, Features, Layout, Noise, Publication, Status, max_area }
 import ../rules/money { Price, max_price }
 import ../rules/pairs { Bounds }
 import ../rules/quote { Quote }
@@ -28,7 +28,7 @@ pub view ApartmentPane(quote: Quote, at: Size) {
     <p id="features" class="muted">{wording.features(quote.apartment)}</p>
     <Receipt quote={quote}/>
     if @status is :sold(price) {
-      <Sale number={@number} price={price}/>
+      <Sale number={@number} price={price} publication={quote.apartment.publication}/>
     } else {
       <HoldForm quote={quote} bounds={pairs.bounds(work.ranking, work.prices.quotes, at)}/>
     }
@@ -113,7 +113,12 @@ view HoldForm(quote: Quote, bounds: Bounds) {
     </div>
     if quote.apartment.status is :fixed(_) {
       <button type="button" class="small ghost" on.click={hold(:open)}>
-        <Icon name={icons.pin_off}/>"Let the rules price it"
+        <Icon name={icons.pin_off}/>
+        if quote.apartment.publication is :standing(published, _) {
+          "Return to the published {money.dollars(published)}"
+        } else {
+          "Let the rules price it"
+        }
       </button>
     }
   </form>
@@ -133,15 +138,15 @@ fn describe_bounds(bounds: Bounds) -> Text {
   "As its neighbors are priced now, it's in order {range}."
 }
 
-fn ask_to_cancel(number: Int, price: Price) {
+fn ask_to_cancel(number: Int, price: Price, publication: Publication) {
   is_sure = await dialog.confirm(
     wording.cancel_question(number),
-    detail: wording.canceling(price),
+    detail: wording.canceling(price, publication),
     accept: "Cancel the sale",
     decline: "Keep it",
     is_destructive: true,
   )
-  if is_sure and not work.cancel_sale(number, price) {
+  if is_sure and not work.cancel_sale(number, price, publication) {
     toasts.show(
       "That sale has changed since you were asked, so it wasn't canceled.",
       kind: :warning,
@@ -149,11 +154,11 @@ fn ask_to_cancel(number: Int, price: Price) {
   }
 }
 
-view Sale(number: Int, price: Price) {
+view Sale(number: Int, price: Price, publication: Publication) {
   action cancel() {
     skip if running
 
-    await ask_to_cancel(number, price)
+    await ask_to_cancel(number, price, publication)
   }
 
   <div class="hold">

@@ -183,6 +183,14 @@
   border-left-color: var(--tone-ink);
 }
 
+.published::before {
+  content: "";
+  position: absolute;
+  inset: auto 0 0;
+  height: 2.5px;
+  background: var(--tone-ink);
+}
+
 @media (width < 72rem) {
   .building { min-height: calc(var(--floors) * 1.5rem); }
 }

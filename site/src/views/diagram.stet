@@ -72,6 +72,7 @@ pub view Diagram() {
       <li><i class="mark too-dear"></i>"Dearer than a better one"</li>
       <li><i class="mark sold"></i>"Sold"</li>
       <li><i class="mark fixed"></i>"Fixed by hand"</li>
+      if work.is_any_published { <li><i class="mark published"></i>"Published"</li> }
     </ul>
   </div>
 }
@@ -108,6 +109,7 @@ view Cell(at: Size, quote: Quote, frame: Frame, tone: Int) {
     class.too-dear={@too_dear.has(at)}
     class.sold={quote.apartment.status is :sold(_)}
     class.fixed={quote.apartment.status is :fixed(_)}
+    class.published={quote.apartment.status is :published(_)}
     aria-label="{@number}, {money.dollars(quote.price)}, {quote.apartment.status.label()}"
     aria-current={focus.apartment_at == at}
     data-tip="{@number} · {wording.features(quote.apartment)}"

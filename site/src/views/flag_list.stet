@@ -75,6 +75,9 @@ view Remedy(cause: Cause) {
       :fixed_price => <p>
         "Open the fixed apartment to change its price, or to let the rules price it."
       </p>
+      :published_price => <p>
+        "A published price stays put. Reopen the apartment, or its floors under Releases, to let the rules price it."
+      </p>
       :area => <p>
         "Area isn't ranked, so a small apartment can count as better than a large one."
       </p>

@@ -141,6 +141,6 @@ view ColumnGuide() {
     <dt>"Noise"</dt>
     <dd>{Noise.all.map(it => it.label).join(", ")}</dd>
     <dt>"Status, Price"</dt>
-    <dd>"Optional. Sold or Fixed, with its price"</dd>
+    <dd>"Optional. Published, Sold or Fixed, with its price"</dd>
   </dl>
 }

@@ -6,18 +6,22 @@ import ../rules/quote { Quote }
 import ../work
 import ./number_field { NumberField }
 
-table explanation(fit: Fit) -> Str {
-  :exact           => "The prices add up to the target exactly"
-  :rounding        => "Left by rounding. No base rate comes closer"
-  :target_too_low  => "Even a base rate of $0 brings in more"
-  :target_too_high => "No base rate reaches the target"
-  :nothing_open    => "Every price is sold or fixed"
+table explanation(fit: Fit, is_any_published: Bool) -> Str {
+  :exact           | _     => "The prices add up to the target exactly"
+  :rounding        | _     => "Left by rounding. No base rate comes closer"
+  :target_too_low  | _     => "Even a base rate of $0 brings in more"
+  :target_too_high | _     => "No base rate reaches the target"
+  :nothing_open    | false => "Every price is sold or fixed"
+  :nothing_open    | true  => "Every price is published, sold or fixed"
 }
 
 fn count_statuses(quotes: [Quote]) -> Text {
+  open = quotes.count(it => it.apartment.status is :open)
+  published = quotes.count(it => it.apartment.status is :published(_))
   sold = quotes.count(it => it.apartment.status is :sold(_))
   fixed = quotes.count(it => it.apartment.status is :fixed(_))
-  "{quotes.size - sold - fixed} open, {sold} sold, {fixed} fixed"
+  if published == 0 { return "{open} open, {sold} sold, {fixed} fixed" }
+  "{open} open, {published} published, {sold} sold, {fixed} fixed"
 }
 
 fn describe_gap(gap: Int) -> Text {
@@ -63,7 +67,7 @@ pub view Summary() {
       <div id="gap" class.out-of-reach={@prices.fit is not :exact | :rounding}>
         <dt>"Gap from target"</dt>
         <dd>{describe_gap(@prices.gap)}</dd>
-        <dd>{explanation(@prices.fit)}</dd>
+        <dd>{explanation(@prices.fit, work.is_any_published)}</dd>
       </div>
     </dl>
   </section>

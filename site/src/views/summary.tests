@@ -2,7 +2,7 @@ import test_tabs { BrowserTab, css, open_tab, role, wait }
 import ../rules/fixtures { flat }
 import ../rules/project { Project }
 import ../rules/tower { Tower }
-import ./helpers { cells, enter, open_project, open_small, small_project }
+import ./helpers { cell, cells, enter, open_project, open_small, small_project }
 
 with test_tabs
 
@@ -97,4 +97,19 @@ test "a tower with nothing open has no base rate, whether or not it meets the ta
   enter(tab, "Revenue target", "950k")
   expect figure(tab, "gap") == ["None", "The prices add up to the target exactly"]
   expect figure(tab, "rate")[0] == "None"
+}
+
+test "a published price is held, and has its own count, mark and cause" {
+  tab = open_small()
+  expect not tab.has_text(css(".marks"), "Published")
+  tower = Tower([flat(1), flat(3, status: :published(500_000))])
+  other = open_project(Project { ..small_project(), tower })
+  expect figure(other, "total") == ["$4,130,000", "1 open, 1 published, 0 sold, 0 fixed"]
+  expect other.texts(css(".cell.published")) == ["500k"]
+    and other.has_text(css(".marks"), "Published")
+  expect other.texts(css(".cause span")) == ["Published prices"]
+  other.click(cell(101))
+  enter(other, "Your own price", "400k")
+  expect figure(other, "gap") == ["$3,230,000 short", "Every price is published, sold or fixed"]
+  expect figure(other, "rate")[0] == "None"
 }
