@@ -76,6 +76,10 @@ pub fn Apartment.number(self) -> Int {
   @floor * 100 + @door
 }
 
+pub fn Apartment.published_at(self, price: Price, release: Int?) -> Apartment {
+  Apartment { ..self, status: :published(price), publication: :standing(price, release) }
+}
+
 pub fn Status.held_price(self) -> Price? {
   claim (result is none) == (self is :open)
   claim if result is some(price) {

@@ -1,9 +1,12 @@
 // Small towers and rules for the tests to share.
+import time { Date }
 import ./apartment {
   Apartment, Area, Balcony, Door, Features, Floor, Layout, Noise, Outlook, Publication, Status,
 }
 import ./clause { Clause, Effect, Scope }
 import ./pricing { Rules, Step, Target }
+
+pub const launch_day = Date { year: 2027, month: 3, day: 1 }
 
 pub fn flat(
   floor: Floor,

@@ -1,19 +1,38 @@
 // All that the page saves, and the changes that can be made to its list of clauses.
 import json { Json }
+import ./apartment { Apartment }
 import ./clause { Clause }
 import ./pricing { Rules }
 import ./ranking { Ranking }
+import ./release { Release }
 import ./tower { Tower }
 
 pub const max_clauses = 60
+pub const max_releases = 50
 
-pub data Project { name: Text, tower: Tower, rules: Rules, ranking: Ranking = Ranking {} }
-  where rules.clauses.size <= max_clauses and has_distinct_ids(rules.clauses)
+// Release 1 comes first. They're frozen so that Undo's steps can share them.
+pub data Project {
+  name: Text,
+  tower: Tower,
+  rules: Rules,
+  ranking: Ranking = Ranking {},
+  releases: List<Frozen<Release>> = [],
+}
+  where rules.clauses.size <= max_clauses
+    and has_distinct_ids(rules.clauses)
+    and releases.size <= max_releases
+    and tower.apartments.all(it => agrees_with_release(it, releases))
 
 pub Project is Json
 
 fn has_distinct_ids(clauses: [Clause]) -> Bool {
   clauses.all(clause => clauses.count(other => other.id == clause.id) == 1)
+}
+
+// A published price that names a release is the one in that release.
+fn agrees_with_release(apartment: Apartment, releases: [Frozen<Release>]) -> Bool {
+  :standing(price, some(number)) = apartment.publication else return true
+  1 <= number <= releases.size and releases[number - 1].price_of(apartment.number()) == price
 }
 
 // Puts the clause last, with a name and an id of its own. It returns the id, or none if there's no

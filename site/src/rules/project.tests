@@ -10,7 +10,18 @@ test "any tower and clauses read back from a backup" (
   tower: Tower,
   clauses: List<Clause>,
 ) {
-  saved = Project { name, tower, rules: rules_of(clauses[..min(clauses.size, max_clauses)]) }
+  // A project with no releases is refused if a price names one.
+  apartments = tower.apartments.map(it => match it.publication {
+    :standing(price, _) => Apartment { ..it, publication: :standing(price, none) }
+    else => it
+  })
+
+  saved = Project {
+    name,
+    tower: Tower(apartments),
+    rules: rules_of(clauses[..min(clauses.size, max_clauses)]),
+  }
+
   expect json.try_decode<Project>(json.encode(saved)) == saved
 }
 

@@ -17,12 +17,12 @@ import ../work
 // Far more than the largest project takes.
 const max_file_bytes = 5_000_000
 
-// A backup replaces everything. A spreadsheet replaces the tower, and keeps the rules. This also
-// returns how many of the file's prices are ignored.
+// A backup replaces everything. A spreadsheet replaces the tower, has no releases, and keeps the
+// rules. This also returns how many of the file's prices are ignored.
 fn project_from(text: Str) -> (Project, Size) {
   if not text.trim().starts_with("\{") {
     sheet = spreadsheet.read_sheet(text)
-    return (Project { ..work.current, tower: sheet.tower }, sheet.ignored_prices)
+    return (Project { ..work.current, tower: sheet.tower, releases: [] }, sheet.ignored_prices)
   }
 
   backup = json.try_decode<Project>(text)

@@ -1,0 +1,60 @@
+import csv
+import json
+import ./clause { Scope }
+import ./fixtures { clause_of, flat, launch_day, rules_of }
+import ./project { Project }
+import ./spreadsheet
+import ./tower { Tower }
+
+test "any apartment's place and features are packed and unpacked" (apartment: Apartment) {
+  expect unpack(pack(apartment))
+    == Apartment { ..apartment, status: :open, publication: :unpublished }
+  expect number_of(pack(apartment)) == apartment.number()
+}
+
+// At $9,876.54, 73 m² come to $720,987. Then come 1.25% twice, $30 a m² and a discount of $700.
+fn small_release() -> Release {
+  clauses = [
+    clause_of(:multiply(125), scope: Scope { lowest: 11 }, is_per_floor: true),
+    clause_of(:add_per_m2(30)),
+    clause_of(:add(-700), scope: Scope { outlooks: [:park] }),
+  ].list()
+  apartments = [flat(1), flat(12, door: 4, area: 73, outlook: :park)]
+  Release(launch_day, rules_of(clauses, step: 500), 987_654, apartments)
+}
+
+// Releases that people have saved are worked out again, so a change that breaks this changes them.
+test "a release gives the parts that it was made with" {
+  release = small_release()
+  expect (release.count(), release.total()) == (2, 1_236_000)
+  expect release.quote_for(1204) == release.quotes()[1] and release.quote_for(1201) is none
+  expect csv.rows(spreadsheet.write(release.rules, release.rows()), ',')[1..]
+      .map(it => it.join(","))
+    == [
+      "101,1,1,1 bed,50,Street,No balcony,Quiet,Published,495500,493827,0,1500,0,173,0",
+      "1204,12,4,1 bed,73,Park,No balcony,Quiet,Published,740500,720987,18025,2190,-700,-2,0",
+    ]
+}
+
+test "a saved release reads back, unless it's damaged or disagrees with a published price" {
+  project = Project {
+    name: "",
+    tower: Tower([flat(1).published_at(495_500, 1)]),
+    rules: rules_of([]),
+    releases: [Frozen.of(small_release())],
+  }
+
+  saved = json.encode(project)
+  expect saved.contains("[10100501102,120400731302]") and json.try_decode<Project>(saved) == project
+  for (good, bad) in [
+    ("120400731302", "120400731303"),
+    ("120400731302", "120400001302"),
+    ("10100501102", "10200501102"),
+    ("495500", "495000"),
+    (`"published":495500`, `"published":495000`),
+    ("[495500,1]", "[495500,2]"),
+    ("[495500,1]", "[495500,-9223372036854775808]"),
+  ] {
+    expect json.try_decode<Project>(saved.replace(good, bad)) is none
+  }
+}
