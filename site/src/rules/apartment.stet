@@ -68,6 +68,13 @@ pub fn Publication.status(self) -> Status {
   if self is :standing(price, _) { :published(price) } else { :open }
 }
 
+pub fn Publication.last_price(self) -> Price? {
+  match self {
+    :unpublished => none
+    :standing(price, _) | :reopened(price) => price
+  }
+}
+
 // The number on its door, such as 1204 for the fourth door on floor 12.
 pub fn Apartment.number(self) -> Int {
   // No two places in the tower have the same number.
@@ -76,7 +83,33 @@ pub fn Apartment.number(self) -> Int {
   @floor * 100 + @door
 }
 
+pub data Floors { lowest: Floor = 1, highest: Floor = max_floor }
+
+// The apartments that are to be reopened, if they're published.
+pub type Selection = one(number: Int) | floors(Floors)
+
+pub fn Apartment.is_open_on(self, floors: Floors) -> Bool {
+  @status is :open and floors.lowest <= @floor <= floors.highest
+}
+
+pub fn Apartment.is_published_in(self, selection: Selection) -> Bool {
+  spec is_left_out = match selection {
+    :one(number) => @number() != number
+    :floors(floors) => @floor < floors.lowest or @floor > floors.highest
+  }
+
+  claim result == not (is_left_out or @status is :open | :fixed(_) | :sold(_))
+
+  @status is :published(_) and match selection {
+    :one(number) => @number() == number
+    :floors(floors) => floors.lowest <= @floor <= floors.highest
+  }
+}
+
 pub fn Apartment.published_at(self, price: Price, release: Int?) -> Apartment {
+  claim result.status == :published(price) and result.publication == :standing(price, release)
+  claim (result.floor, result.door, result.features) == (@floor, @door, @features)
+
   Apartment { ..self, status: :published(price), publication: :standing(price, release) }
 }
 

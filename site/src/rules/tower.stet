@@ -1,7 +1,7 @@
 // The tower's apartments. Only the functions here can change one, and none of them can change the
 // price of one that's sold.
 import json { Json }
-import ./apartment { Apartment, Features, Floor, Status }
+import ./apartment { Apartment, Features, Floor, Floors, Selection, Status }
 import ./money { Price }
 
 pub const max_apartments = 1000
@@ -131,6 +131,47 @@ pub fn Tower.set_features(edit self, at: Size, features: Features) {
   claim @differs_only_at(old self, at)
 
   @apartments[at].features = features
+}
+
+// `prices` has one for each apartment in the tower.
+pub fn Tower.publish(edit self, floors: Floors, prices: [Price], release: Int) {
+  require prices.size == @apartments.size
+  claim @apartments.size == old @apartments.size
+  claim every at, was in old @apartments {
+    @apartments[at]
+      == if was.is_open_on(floors) { was.published_at(prices[at], release) } else { was }
+  }
+
+  for at, edit it in @apartments {
+    if it.is_open_on(floors) { it = it.published_at(prices[at], release) }
+  }
+}
+
+pub fn Tower.count_published_in(self, selection: Selection) -> Size {
+  @apartments.count(it => it.is_published_in(selection))
+}
+
+pub fn Tower.reopen(edit self, selection: Selection) {
+  claim @apartments == (old @apartments).map(was => reopened(was, selection))
+
+  // No sold or fixed price moves, and each keeps the published price that it would return to.
+  claim every at, was in old @apartments {
+    if was.status is :sold(_) | :fixed(_) { @apartments[at] == was }
+  }
+
+  for edit it in @apartments {
+    if it.is_published_in(selection) and it.status is :published(price) {
+      it = Apartment { ..it, status: :open, publication: :reopened(price) }
+    }
+  }
+}
+
+pub spec fn reopened(apartment: Apartment, selection: Selection) -> Apartment {
+  if apartment.is_published_in(selection) and apartment.publication is :standing(price, _) {
+    Apartment { ..apartment, status: :open, publication: :reopened(price) }
+  } else {
+    apartment
+  }
 }
 
 spec fn Tower.differs_only_at(self, before: Tower, at: Size) -> Bool {
