@@ -42,20 +42,19 @@ claim before work.cancel_sale(number, price, publication) {
   }
 }
 
-// The project is only replaced after a yes to a question that counts the held prices which will go.
+// The project is only replaced after a yes to a question that counts the held prices and the
+// releases which will go.
 claim before work.replace_project(seen, next) {
   any dialog.confirm(_, detail) returned true {
-    any ignored_prices: Size {
-      detail == wording.replacing(seen.tower, next.tower, ignored_prices)
-    }
+    any ignored_prices: Size { detail == wording.replacing(seen, next, ignored_prices) }
   }
 }
 
-// Undo and Redo keep every sale at its price, unless there was a yes to a question that lists those
-// which will go.
+// Undo and Redo keep every sale, release and published price, unless there was a yes to a question
+// about those which will go.
 claim before work.restore(_, seen, next) {
-  seen.tower.are_sales_kept_in(next.tower) or any dialog.confirm(_, detail) returned true {
-    detail == wording.dropping(seen.tower.sales_lost_in(next.tower))
+  seen.is_safe_step_to(next) or any dialog.confirm(_, detail) returned true {
+    detail == wording.retracing(seen.losses_in(next))
   }
 }
 

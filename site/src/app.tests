@@ -1,6 +1,6 @@
 import json
 import test_tabs { BrowserTab, css, open_tab, role }
-import ./views/helpers { cell, enter, flagged, open_small, small_project }
+import ./views/helpers { cell, enter, flagged, open_small, question, small_project }
 
 with test_tabs
 
@@ -41,8 +41,6 @@ test "Undo says so when it takes back a sale" {
   tab.click("Undo it")
   expect tab.has_text(css(".toast"), "That took back 1 sold or fixed price.")
 }
-
-fn question(tab: BrowserTab) -> List<Text> { tab.texts(css("dialog.confirm :is(h2, p)")) }
 
 test "Undo asks before it drops a sale, and a no leaves the step to take" {
   tab = open_tab("/")

@@ -165,18 +165,19 @@ pub table Way | label: Str {
   redo        | "Redo"
 }
 
-// Takes one step of Undo or Redo, and asks first if that would lose a sale.
+// Takes one step of Undo or Redo, and asks first if that would lose a sale, a release or a
+// published price.
 pub action retrace(way: Way) {
   skip if running
 
   @store.read_again()
   seen = copy @current
   next = look_ahead(way) else return
-  lost = seen.tower.sales_lost_in(next.tower)
+  lost = seen.losses_in(next)
   if not lost.is_empty() {
     is_sure = await dialog.confirm(
       "{way.label} this step?",
-      detail: wording.dropping(lost),
+      detail: wording.retracing(lost),
       accept: "{way.label} it",
       is_destructive: true,
     )

@@ -47,6 +47,38 @@ pub fn Tower.count_holds_lost_in(self, other: Tower) -> Size {
   @apartments.count(held => held.status is :sold(_) | :fixed(_) and not other.keeps(held))
 }
 
+// How many published prices would go or change, if another tower took this one's place.
+pub fn Tower.count_published_lost_in(self, other: Tower) -> Size {
+  spec published = @apartments.filter(it => it.status is :published(_))
+  claim result == published.size - published.count(it => other.has_status_of(it))
+
+  @apartments.count(it => it.status is :published(_) and not other.keeps(it))
+}
+
+// The same, apart from those that would be sold or fixed, with their published prices to return to.
+pub fn Tower.count_unpublished_in(self, other: Tower) -> Size {
+  claim (result == 0) == @do_published_prices_stand_in(other)
+
+  @apartments.count(was => {
+    :published(price) = was.status else return false
+    not other.apartments.any(
+      it => it.number() == was.number() and it.publication.status() == :published(price)
+    )
+  })
+}
+
+// Each price that's published here is published there too, or else waits behind a sale or a fixed
+// price.
+pub spec fn Tower.do_published_prices_stand_in(self, other: Tower) -> Bool {
+  every was in @apartments {
+    was.status is not :published(_) or any it in other.apartments {
+      it.number() == was.number()
+        and (it.status == was.status
+          or (it.status is :sold(_) | :fixed(_) and it.publication.status() == was.status))
+    }
+  }
+}
+
 pub data Sale { number: Int, price: Price }
 
 // The sales that would go or change their price, if another tower took this one's place.

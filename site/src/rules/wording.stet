@@ -4,9 +4,10 @@ import ./blame { Cause }
 import ./clause { Clause, Effect, Scope }
 import ./money { Price, Rate }
 import ./pricing { Rules }
+import ./project { Losses, Project }
 import ./quote { Part, Quote, Source }
 import ./ranking { Feature }
-import ./tower { Sale, Tower }
+import ./tower { Sale }
 
 // As in "+0.6%" or "+$30/m²".
 pub fn effect(effect: Effect) -> Text {
@@ -97,22 +98,45 @@ pub fn canceling(price: Price, publication: Publication) -> Text {
 const max_sales_named = 5
 
 // What comes of a step that loses these sales. It names the first few, and counts the rest.
-pub fn dropping(sales: [Sale]) -> Text {
+fn dropping(sales: [Sale]) -> Text {
   named =
     sales[..min(sales.size, max_sales_named)].map(it => "{it.number} at {money.dollars(it.price)}")
   rest = if sales.size > named.size { " and {sales.size - named.size} more" } else { Text() }
   "That drops or changes {sales.size.with_noun("sale")}: {named.join(", ")}{rest}."
 }
 
-// What comes of putting one tower in another's place. `ignored_prices` is how many open rows had a
-// price in the file that it came from.
-pub fn replacing(current: Tower, next: Tower, ignored_prices: Size) -> Text {
-  lost = current.count_holds_lost_in(next)
+// What comes of losing these many releases and published prices, or none if there are none.
+fn unpublishing(releases: Size, published: Size) -> Text? {
+  var losses = List<Text>()
+  if releases > 0 { losses.push("removes {releases.with_noun("release")}") }
+  if published > 0 {
+    losses.push("drops or changes {published.with_noun("published price")}")
+  }
+
+  if losses.is_empty() { none } else { "That {losses.join(", and ")}." }
+}
+
+// What comes of a step of Undo or Redo.
+pub fn retracing(losses: Losses) -> Text {
+  var sentences = List<Text>()
+  if not losses.sales.is_empty() { sentences.push(dropping(losses.sales)) }
+  if unpublishing(losses.releases, losses.published) is some(it) { sentences.push(it) }
+  sentences.join(" ")
+}
+
+// What comes of putting one project in another's place. `ignored_prices` is how many open rows had
+// a price in the file that it came from.
+pub fn replacing(current: Project, next: Project, ignored_prices: Size) -> Text {
+  lost = current.tower.count_holds_lost_in(next.tower)
   warning = if lost == 0 {
     Text()
   } else {
     " That drops or changes {lost.with_noun("sold or fixed price")}."
   }
+
+  (releases, published) =
+    (current.count_releases_lost_in(next), current.tower.count_published_lost_in(next.tower))
+  unpublished = if unpublishing(releases, published) is some(it) { " {it}" } else { Text() }
 
   unpriced = if ignored_prices == 0 {
     Text()
@@ -123,7 +147,7 @@ pub fn replacing(current: Tower, next: Tower, ignored_prices: Size) -> Text {
 
   way_back =
     "Undo can bring back what you have now, but not after a reload or a change in another tab."
-  "The tower will have {next.apartments.size.with_noun("apartment")}.{warning}{unpriced} {way_back} To keep it, download a backup first."
+  "The tower will have {next.tower.apartments.size.with_noun("apartment")}.{warning}{unpublished}{unpriced} {way_back} To keep it, download a backup first."
 }
 
 expect [Effect.add(-500), :add_per_m2(30), :multiply(60)].map(it => effect(it))

@@ -1,10 +1,12 @@
 // A tower that's small enough to price by hand, for the page tests.
 import json
 import test_tabs { BrowserTab, css, open_tab }
+import ../rules/apartment { Floors }
 import ../rules/clause { Clause, Scope }
-import ../rules/fixtures { flat }
+import ../rules/fixtures { flat, launch_day }
 import ../rules/pricing { Rules }
 import ../rules/project { Project }
+import ../rules/publishing
 import ../rules/tower { Tower }
 
 // At $10,000 a square meter, the prices are these.
@@ -62,6 +64,14 @@ pub fn nearly_sold_out() -> Project {
   }
 }
 
+// The same two, with 801 open at $800,000, and 901 published at $848,000 in release 1.
+pub fn half_published() -> Project {
+  var project = nearly_sold_out()
+  project.tower.cancel_sale(0)
+  project.rules = Rules { ..project.rules, target: 1_648_000, step: 1 }
+  publishing.published(project, Floors { lowest: 9, highest: 9 }, launch_day)
+}
+
 pub fn open_small() -> BrowserTab { open_project(small_project()) }
 
 // What the diagram's cells say, in order of their numbers.
@@ -75,3 +85,6 @@ pub fn enter(tab: BrowserTab, field: Str, text: Str) {
 pub fn flagged(tab: BrowserTab) -> List<Text> { tab.texts(css(".flag > :first-child")) }
 
 pub fn cell(number: Int) -> Text { css("#apartment-{number}") }
+
+// The title and the words of the question that's being asked.
+pub fn question(tab: BrowserTab) -> List<Text> { tab.texts(css("dialog.confirm :is(h2, p)")) }

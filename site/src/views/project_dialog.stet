@@ -53,7 +53,7 @@ pub view ProjectDialog(on.close) {
     seen = copy work.current
     if not await dialog.confirm(
       question,
-      detail: wording.replacing(seen.tower, next.tower, ignored_prices),
+      detail: wording.replacing(seen, next, ignored_prices),
       accept: "Replace",
       is_destructive: true,
     ) {
@@ -109,7 +109,7 @@ pub view ProjectDialog(on.close) {
       if @problem is some(problem) { <p class="alert danger" role="alert">{problem}</p> }
       <ColumnGuide/>
       <p class="muted">
-        "Your work is saved in this browser only. A backup has the tower, the sales and the rules."
+        "Your work is saved in this browser only. A backup has the tower, the sales, the releases and the rules."
       </p>
     </div>
     <footer>

@@ -1,5 +1,5 @@
 import test_tabs { BrowserTab, css, open_tab, role }
-import ./helpers { cell, cells, enter, open_small }
+import ./helpers { cell, cells, enter, half_published, open_project, open_small, question }
 
 with test_tabs
 
@@ -223,15 +223,71 @@ test "whatever is in a file's Price column is kept, or else counted in the quest
   tab.add_file("mine.csv", "text/csv", text)
   tab.type(css("input[type=file]"), "mine.csv")
 
-  question = tab.texts(css("dialog.confirm p"))[0]
+  asked = question(tab)[1]
   match endings.count(it => it.is_dropped) {
-    0 => expect not question.contains("open row") and not question.contains("Fixed")
-    1 => expect question.contains(". 1 open row has a price that the rules will set.")
-    dropped =>
-      expect question.contains(". {dropped} open rows have a price that the rules will set.")
+    0 => expect not asked.contains("open row") and not asked.contains("Fixed")
+    1 => expect asked.contains(". 1 open row has a price that the rules will set.")
+    dropped => expect asked.contains(". {dropped} open rows have a price that the rules will set.")
   }
 
   tab.click("Replace")
   expect tab.texts(css(".cell:is(.sold, .fixed)"))
     == List.filled(endings.count(it => it.is_kept), "700k")
+}
+
+test "a price list loads with its published prices, in no release, and each needs a price" {
+  tab = open_project(half_published())
+  tab.click("Download price list")
+  file = tab.downloads()[0]
+  tab.click("Project")
+  load(tab, "empty.csv", file.text().replace("Published,848000", "Published,"))
+  expect tab.has_text(role(:alert), "empty.csv wasn't loaded. On line 3, Price is “”.")
+  load(tab, "dearer.csv", file.text().replace("Published,848000", "Published,850000"))
+  expect question(tab)[1]
+    .contains("That removes 1 release, and drops or changes 1 published price.")
+  tab.click("Cancel")
+  load(tab, file.name, file.body)
+  expect question(tab)[1]
+    .starts_with("The tower will have 2 apartments. That removes 1 release. 1 open row")
+  tab.click("Replace")
+  expect tab.is_visible("901, $848,000, Published") and tab.is_visible("801, $800,000, Open")
+
+  tab.click("Undo")
+  expect question(tab) == []
+  tab.click("Redo")
+  expect question(tab) == ["Redo this step?", "That removes 1 release."]
+}
+
+test "a backup with the same releases loses none, and one with another release 1 loses this one" {
+  tab = open_project(half_published())
+  tab.click("Project")
+  tab.click("Download backup")
+  backup = tab.downloads()[0].text()
+  load(tab, "same.json", backup)
+  expect question(tab)[1].starts_with("The tower will have 2 apartments. Undo can")
+  tab.click("Cancel")
+  load(tab, "other.json", backup.replace("2027-03-01", "2027-03-02"))
+  expect question(tab)[1]
+    .starts_with("The tower will have 2 apartments. That removes 1 release. Undo can")
+}
+
+test "Undo and Redo don't ask about a published price that's only sold or fixed" {
+  tab = open_project(half_published())
+  tab.click(cell(901))
+  enter(tab, "Your own price", "860k")
+  tab.click("Return to the published $848,000")
+  for (step, shown) in [
+    ("Undo", "$860,000, Fixed"),
+    ("Undo", "$848,000, Published"),
+    ("Redo", "$860,000, Fixed"),
+  ] {
+    tab.click(step)
+    expect question(tab) == [] and tab.is_visible("901, {shown}")
+  }
+
+  tab.click("Sell at $860,000")
+  tab.click("Cancel sale…")
+  tab.click("Cancel the sale")
+  tab.click("Undo")
+  expect question(tab) == [] and tab.is_visible("901, $860,000, Sold")
 }
