@@ -5,6 +5,7 @@ import widgets/tabs { Panel, Tabs }
 import widgets/toasts { ToastList }
 import widgets/tooltips { Tooltips }
 import ./focus { RulesTab }
+import ./rules/publishing
 import ./rules/wording
 import ./views/apartment_pane { ApartmentPane }
 import ./views/clause_editor { ClauseEditor }
@@ -14,6 +15,7 @@ import ./views/flag_list { FlagOverview }
 import ./views/pair_pane { PairPane }
 import ./views/price_table { PriceTable }
 import ./views/ranking_pane { RankingPane }
+import ./views/release_list { ReleaseList }
 import ./views/summary { Summary }
 import ./views/top_bar { TopBar }
 import ./work
@@ -31,6 +33,7 @@ claim never uses work.change except [
   work.set_status,
   work.set_features,
   work.cancel_sale,
+  work.publish,
   work.replace_project,
 ]
 
@@ -39,6 +42,14 @@ claim never uses work.change except [
 claim before work.cancel_sale(number, price, publication) {
   any dialog.confirm(title, detail) returned true {
     title == wording.cancel_question(number) and detail == wording.canceling(price, publication)
+  }
+}
+
+// Floors are only published after a yes to the question about them, in the project as it was seen.
+claim before work.publish(seen, floors, _) {
+  any dialog.confirm(title, detail) returned true {
+    title == wording.publish_question(floors)
+      and detail == wording.preview(publishing.preview(seen, floors))
   }
 }
 
@@ -111,6 +122,8 @@ view RulesPane() {
   <Panel id="rules-tabs">
     if focus.rules_tab is :ranking {
       <RankingPane/>
+    } else if focus.rules_tab is :releases {
+      <ReleaseList/>
     } else if focus.clause_at is some(at) {
       edited = work.rules.clauses[at]
       <ClauseEditor key={edited.id} edited={edited} at={at}/>

@@ -10,6 +10,7 @@ type Subject = overview | apartment(number: Int) | pair(better: Int, worse: Int)
 pub table RulesTab | label: Str {
   clauses          | "Clauses"
   ranking          | "Ranking"
+  releases         | "Releases"
 }
 
 pub var rules_tab = RulesTab.clauses

@@ -1,15 +1,17 @@
 // The project that's open, and all that follows from it. It's saved in the browser at each change.
 import storage
+import time { Date }
 import extra/undo
 import widgets/dialog
 import widgets/toasts
-import ./rules/apartment { Apartment, Features, Publication, Status }
+import ./rules/apartment { Apartment, Features, Floors, Publication, Status }
 import ./rules/audit
 import ./rules/clause { Clause }
 import ./rules/money { Price }
 import ./rules/price_list { PriceList }
 import ./rules/pricing { Rules }
 import ./rules/project { Project }
+import ./rules/publishing
 import ./rules/ranking { Ranking }
 import ./rules/sample
 import ./rules/tower { with_status }
@@ -34,6 +36,7 @@ pub live current = @store.value
 pub live tower = @current.tower
 pub live rules = @current.rules
 pub live ranking = @current.ranking
+pub live releases = @current.releases
 pub live prices = PriceList(@rules, @tower)
 pub live flags = audit.flags(@rules, @ranking, @prices)
 pub live tally = audit.tally(@flags)
@@ -144,6 +147,19 @@ pub fn rename(name: Str) {
     claim identical(it, Project { ..old it, name })
 
     it.name = name
+  })
+}
+
+// `seen` is the project whose prices the person agreed to. This returns false if it has changed
+// since.
+pub fn publish(seen: Project, floors: Floors, date: Date) -> Bool {
+  change(it => {
+    claim result == (old it == seen)
+    claim it == if result { publishing.published(seen, floors, date) } else { old it }
+
+    if it != seen { return false }
+    it = publishing.published(seen, floors, date)
+    true
   })
 }
 

@@ -1,10 +1,11 @@
 // Clauses, causes, the parts of a price and the questions that the page asks, put into words.
-import ./apartment { Apartment, Publication, max_floor }
+import ./apartment { Apartment, Floors, Publication, max_floor }
 import ./blame { Cause }
 import ./clause { Clause, Effect, Scope }
 import ./money { Price, Rate }
 import ./pricing { Rules }
-import ./project { Losses, Project }
+import ./project { Losses, Project, max_releases }
+import ./publishing { Preview, Refusal }
 import ./quote { Part, Quote, Source }
 import ./ranking { Feature }
 import ./tower { Sale }
@@ -95,6 +96,36 @@ pub fn canceling(price: Price, publication: Publication) -> Text {
   "It sold for {money.dollars(price)}. {outcome}"
 }
 
+// As in "floors 1 to 15".
+pub fn floor_range(range: Floors) -> Text {
+  if range.lowest == range.highest { return "floor {range.lowest}" }
+  "floors {range.lowest} to {range.highest}"
+}
+
+pub fn refusal(refusal: Refusal, range: Floors) -> Text {
+  match refusal {
+    :nothing_open => "Nothing is open on {floor_range(range)}, so there's nothing to publish."
+    :too_many_releases => "Nothing was published. A project can have {max_releases} releases, and this one has that many."
+  }
+}
+
+pub fn publish_question(range: Floors) -> Text { "Publish {floor_range(range)}?" }
+
+// What comes of publishing.
+pub fn preview(it: Preview) -> Text {
+  count = it.count.with_noun("apartment at the price", "apartments at the prices")
+  pairs = it.pairs.with_noun("pair out of order includes", "pairs out of order include")
+  them = if it.count == 1 { "it" } else { "one of them" }
+  facts = "That holds {count} showing, {money.dollars(it.total)} in all. {pairs} {them}."
+  if it.republished == 0 { return facts }
+  "{facts} Of the {it.republished.with_commas()} published before, {how_many(it.rises, "rise")} and {how_many(it.falls, "fall")} from the last published price."
+}
+
+// As in "none fall", "1 falls" or "2 fall".
+fn how_many(count: Size, verb: Str) -> Text {
+  if count == 0 { "none {verb}" } else { count.with_noun("{verb}s", verb) }
+}
+
 const max_sales_named = 5
 
 // What comes of a step that loses these sales. It names the first few, and counts the rest.
@@ -158,6 +189,9 @@ expect dropping(List.filled_by(5, at => Sale { number: 101 + at, price: Price(at
 
 expect dropping(List.filled_by(6, at => Sale { number: 101 + at, price: Price(at + 1) }))
   == "That drops or changes 6 sales: 101 at $1, 102 at $2, 103 at $3, 104 at $4, 105 at $5 and 1 more."
+
+expect preview(Preview { count: 1, total: 5, pairs: 1, republished: 1, rises: 0, falls: 1 })
+  == "That holds 1 apartment at the price showing, $5 in all. 1 pair out of order includes it. Of the 1 published before, none rise and 1 falls from the last published price."
 
 expect scope(Scope {}) == "Every apartment"
 expect scope(Scope { lowest: 8, highest: 8, noises: [:loud] }) == "Floor 8 · Loud"

@@ -1,4 +1,5 @@
 // A tower that's small enough to price by hand, for the page tests.
+import csv
 import json
 import test_tabs { BrowserTab, css, open_tab }
 import ../rules/apartment { Floors }
@@ -88,3 +89,15 @@ pub fn cell(number: Int) -> Text { css("#apartment-{number}") }
 
 // The title and the words of the question that's being asked.
 pub fn question(tab: BrowserTab) -> List<Text> { tab.texts(css("dialog.confirm :is(h2, p)")) }
+
+pub fn choose_floors(tab: BrowserTab, lowest: Int, highest: Int) {
+  tab.click("Releases")
+  tab.type("Highest floor", "{highest}")
+  tab.type("Lowest floor", "{lowest}")
+}
+
+// The rows of the newest CSV file, without their quotes.
+pub fn last_download(tab: BrowserTab) -> List<Text> {
+  files = tab.downloads()
+  csv.rows(files[files.size - 1].text(), ',').map(row => row.join(","))
+}
