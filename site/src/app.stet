@@ -34,6 +34,7 @@ claim never uses work.change except [
   work.set_features,
   work.cancel_sale,
   work.publish,
+  work.reopen,
   work.replace_project,
 ]
 
@@ -50,6 +51,14 @@ claim before work.publish(seen, floors, _) {
   any dialog.confirm(title, detail) returned true {
     title == wording.publish_question(floors)
       and detail == wording.preview(publishing.preview(seen, floors))
+  }
+}
+
+// Apartments are only reopened after a yes to a question that counts them.
+claim before work.reopen(seen, selection) {
+  any dialog.confirm(title, detail) returned true {
+    title == wording.reopen_question(selection)
+      and detail == wording.reopening(seen.tower.count_published_in(selection))
   }
 }
 

@@ -4,7 +4,7 @@ import time { Date }
 import extra/undo
 import widgets/dialog
 import widgets/toasts
-import ./rules/apartment { Apartment, Features, Floors, Publication, Status }
+import ./rules/apartment { Apartment, Features, Floors, Publication, Selection, Status }
 import ./rules/audit
 import ./rules/clause { Clause }
 import ./rules/money { Price }
@@ -14,7 +14,7 @@ import ./rules/project { Project }
 import ./rules/publishing
 import ./rules/ranking { Ranking }
 import ./rules/sample
-import ./rules/tower { with_status }
+import ./rules/tower { reopened, with_status }
 import ./rules/wording
 
 var history = undo.History<Project>.new(max_steps: 200)
@@ -159,6 +159,21 @@ pub fn publish(seen: Project, floors: Floors, date: Date) -> Bool {
 
     if it != seen { return false }
     it = publishing.published(seen, floors, date)
+    true
+  })
+}
+
+// Returns false if the project has changed since it was seen.
+pub fn reopen(seen: Project, selection: Selection) -> Bool {
+  change(it => {
+    claim identical(it, Project { ..old it, tower: it.tower })
+    claim result == (old it == seen)
+    claim it.tower.apartments == (old it).tower.apartments.map(was => {
+      if result { reopened(was, selection) } else { was }
+    })
+
+    if it != seen { return false }
+    it.tower.reopen(selection)
     true
   })
 }

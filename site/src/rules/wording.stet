@@ -1,5 +1,5 @@
 // Clauses, causes, the parts of a price and the questions that the page asks, put into words.
-import ./apartment { Apartment, Floors, Publication, max_floor }
+import ./apartment { Apartment, Floors, Publication, Selection, max_floor }
 import ./blame { Cause }
 import ./clause { Clause, Effect, Scope }
 import ./money { Price, Rate }
@@ -124,6 +124,20 @@ pub fn preview(it: Preview) -> Text {
 // As in "none fall", "1 falls" or "2 fall".
 fn how_many(count: Size, verb: Str) -> Text {
   if count == 0 { "none {verb}" } else { count.with_noun("{verb}s", verb) }
+}
+
+pub fn selection(selection: Selection) -> Text {
+  match selection {
+    :one(number) => "apartment {number}"
+    :floors(range) => floor_range(range)
+  }
+}
+
+pub fn reopen_question(chosen: Selection) -> Text { "Reopen {selection(chosen)}?" }
+
+// What comes of reopening this many apartments.
+pub fn reopening(count: Size) -> Text {
+  "{count.with_noun("published apartment")} will be open, and priced by the rules again. No release changes."
 }
 
 const max_sales_named = 5

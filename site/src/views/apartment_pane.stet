@@ -1,21 +1,31 @@
-// One apartment: the parts of its price, and the ways to fix it or sell it.
+// One apartment: the parts of its price, and the ways to fix, sell or reopen it.
 import icons { Icon }
+import locale
 import widgets/dialog
 import widgets/toasts
 import ../focus
 import ../rules/apartment { Area, Balcony, Features, Layout, Noise, Publication, Status, max_area }
-import ../rules/money { Price, max_price }
+import ../rules/money { Price, Rate, max_price }
 import ../rules/pairs { Bounds }
+import ../rules/pricing { Rules }
 import ../rules/quote { Quote }
 import ../rules/wording
 import ../work
 import ./flag_list { FlagList }
 import ./number_field { NumberField, Unit }
+import ./reopening { ask_to_reopen }
 
 // `at` is the apartment's position in the price list.
 pub view ApartmentPane(quote: Quote, at: Size) {
   live number = quote.apartment.number()
   live status = quote.apartment.status
+
+  // This outlasts its button, which goes if another tab changes the apartment during the question.
+  action reopen() {
+    skip if running
+
+    await ask_to_reopen(:one(@number))
+  }
 
   <div class="detail">
     <div class="detail-bar">
@@ -26,7 +36,11 @@ pub view ApartmentPane(quote: Quote, at: Size) {
     </div>
     <h2>"Apartment {@number}"</h2>
     <p id="features" class="muted">{wording.features(quote.apartment)}</p>
-    <Receipt quote={quote}/>
+    if @status is :published(_) {
+      <Published quote={quote} on.reopen={reopen()}/>
+    } else {
+      <Receipt quote={quote} rules={work.rules} rate={work.prices.rate}/>
+    }
     if @status is :sold(price) {
       <Sale number={@number} price={price} publication={quote.apartment.publication}/>
     } else {
@@ -40,13 +54,34 @@ pub view ApartmentPane(quote: Quote, at: Size) {
   </div>
 }
 
-view Receipt(quote: Quote) {
+view Published(quote: Quote, on.reopen) {
+  live number = quote.apartment.number()
+
+  if quote.apartment.publication is :standing(_, some(release_number)) {
+    release = work.releases[release_number - 1]
+    as_published =
+      release.quote_for(@number) else panic("a project's releases agree with its tower")
+    <p id="release">"Published in release {release_number}, on {locale.date(release.date)}."</p>
+    <Receipt quote={as_published} rules={release.rules} rate={release.rate}/>
+  } else {
+    <p id="release">"Published by a CSV file, in no release."</p>
+    <Receipt quote={quote} rules={work.rules} rate={work.prices.rate}/>
+  }
+  <div class="row">
+    if quote.asking_price is some(price) {
+      <p id="asking">"The rules now ask {money.dollars(price)}."</p>
+    }
+    <button class="small end" on.click={on.reopen()}>"Reopen {@number}…"</button>
+  </div>
+}
+
+view Receipt(quote: Quote, rules: Rules, rate: Rate?) {
   <dl class="receipt">
     for part in quote.parts key part.source {
       <div>
         <dt>
-          {wording.source(part.source, work.rules)}
-          if wording.working(part.source, quote, work.rules, work.prices.rate) is some(working) {
+          {wording.source(part.source, rules)}
+          if wording.working(part.source, quote, rules, rate) is some(working) {
             " "
             <small>{working}</small>
           }

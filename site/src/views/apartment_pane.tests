@@ -1,6 +1,13 @@
+import json
 import test_tabs { BrowserTab, css, open_tab, role }
+import ../rules/fixtures { flat }
 import ../rules/money
-import ./helpers { cell, cells, enter, flagged, nearly_sold_out, open_project, open_small }
+import ../rules/project { Project }
+import ../rules/tower { Tower }
+import ./helpers {
+  cell, cells, enter, flagged, half_published, nearly_sold_out, open_project, open_small, question,
+  small_project,
+}
 
 with test_tabs
 
@@ -230,4 +237,89 @@ test "while nothing is open a price is one part, and the usual parts return afte
   tab.click(cell(801))
   expect amounts(tab) == ["$799,528", "+$472", "−$10,000", "$790,000"]
   expect tab.texts(css(".receipt dt"))[2] == "Held price rules ask $800,000"
+}
+
+test "a published price keeps its parts when its clause is deleted and its area corrected" {
+  tab = open_project(half_published())
+  enter(tab, "Revenue target", "1,748,000")
+  tab.click("Edit Park view")
+  tab.click("Delete clause")
+  tab.click(cell(901))
+  tab.click("Correct its features")
+  enter(tab, "Its area in m²", "85")
+  expect tab.texts(css("#release, #asking"))
+    == ["Published in release 1, on Mar 1, 2027.", "The rules now ask $956,250."]
+  expect tab.texts(css(".receipt dt"))
+    == ["Base 80 m² × $10,000.00", "Park view +6%", "Price $10,600/m²"]
+  expect amounts(tab) == ["$800,000", "+$48,000", "$848,000"]
+
+  // With nothing open, the rules ask nothing.
+  tab.click(cell(801))
+  tab.click("Fix at $900,000")
+  tab.click(cell(901))
+  expect tab.count(css("#asking")) == 0 and amounts(tab) == ["$800,000", "+$48,000", "$848,000"]
+}
+
+test "a published price that's in no release has a fixed price's parts" {
+  tower = Tower([flat(1), flat(3, status: :published(2_000_000))])
+  tab = open_project(Project { ..small_project(), tower })
+  tab.type("Round prices to", "$1")
+  tab.click(cell(301))
+  expect tab.texts(css("#release")) == ["Published by a CSV file, in no release."]
+  expect amounts(tab) == ["$2,130,000", "−$130,000", "$2,000,000"]
+}
+
+test "a canceled sale returns to the published price, unless the apartment had been reopened" {
+  tab = open_project(half_published())
+  tab.click(cell(901))
+  expect tab.is_visible("Fix at $848,000")
+  enter(tab, "Your own price", "860,000")
+  tab.type("Your own price", "855,000")
+  tab.click("Sell at $855,000")
+  tab.click("Cancel sale…")
+  expect question(tab)[1] == "It sold for $855,000. It will be published at $848,000 again."
+  tab.click("Cancel the sale")
+  expect tab.is_visible("901, $848,000, Published") and tab.has_text(css("#release"), "release 1,")
+
+  tab.click("Reopen 901…")
+  expect question(tab) == [
+    "Reopen apartment 901?",
+    "1 published apartment will be open, and priced by the rules again. No release changes.",
+  ]
+  tab.click("Reopen")
+  tab.click("Undo")
+  expect question(tab) == [] and tab.is_visible("901, $848,000, Published")
+  tab.click("Redo")
+  expect question(tab) == ["Redo this step?", "That drops or changes 1 published price."]
+  tab.click("Redo it")
+  tab.click("Sell at $848,000")
+  tab.click("Cancel sale…")
+  expect question(tab)[1] == "It sold for $848,000. The rules will price it again."
+  tab.click("Cancel the sale")
+  expect tab.is_visible("901, $848,000, Open")
+}
+
+test "Undo can remove the release of the apartment that's on show" {
+  tab = showing(301)
+  tab.click("Releases")
+  tab.click("Publish…")
+  tab.click("Publish")
+  tab.click("Undo")
+  tab.click("Undo it")
+  expect tab.texts(css("#status, #release")) == ["Open"]
+    and amounts(tab) == ["$500,000", "$500,000"]
+}
+
+test "a yes doesn't cancel a sale that no longer returns to the price that it was asked about" {
+  tab = open_project(half_published())
+  tab.click(cell(901))
+  tab.click("Sell at $848,000")
+  tab.click("Cancel sale…")
+  var resold = half_published()
+  resold.tower.reopen(:one(901))
+  expect resold.tower.set_status(1, :sold(848_000))
+  tab.store(:unsent, "project", json.encode(resold))
+  tab.click("Cancel the sale")
+  expect tab.is_visible("901, $848,000, Sold")
+  expect tab.has_text(css(".toast"), "That sale has changed since you were asked")
 }

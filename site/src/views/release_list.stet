@@ -1,4 +1,4 @@
-// Publishes a range of floors, and lists the releases.
+// Publishes or reopens a range of floors, and lists the releases.
 import browser
 import icons { Icon }
 import locale
@@ -12,6 +12,7 @@ import ../rules/release { Release }
 import ../rules/spreadsheet
 import ../rules/wording
 import ../work
+import ./reopening { ask_to_reopen }
 
 fn ask_to_publish(floors: Floors) {
   seen = copy work.current
@@ -67,6 +68,7 @@ view FloorForm(top: Floor) {
     />
     <div class="row">
       <button class="primary" on.click={await ask_to_publish(@floors)}>"Publish…"</button>
+      <button on.click={await ask_to_reopen(:floors(@floors))}>"Reopen…"</button>
     </div>
   </div>
 }

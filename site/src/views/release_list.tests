@@ -1,5 +1,5 @@
 import json
-import test_tabs { BrowserTab, css, open_blank_tab }
+import test_tabs { BrowserTab, css, open_blank_tab, open_tab }
 import time
 import ../rules/fixtures { flat, launch_day }
 import ../rules/project { Project }
@@ -108,4 +108,47 @@ test "a 51st release is refused, in a tower of one floor" {
   tab.click("Publish…")
   expect question(tab) == [] and tab.count(css(".releases li")) == 50
   expect tab.has_text(css(".toast"), "A project can have 50 releases, and this one has that many.")
+}
+
+test "reopening floors is one step, which leaves sold and fixed prices and other floors alone" {
+  tab = open_project(publishing.published(small_project(), Floors {}, launch_day))
+  tab.click(cell(202))
+  enter(tab, "Your own price", "910k")
+  choose_floors(tab, 1, 2)
+  tab.click("Reopen…")
+  expect question(tab)[0] == "Reopen floors 1 to 2?" and question(tab)[1].starts_with("2 published")
+  tab.click("Cancel")
+  expect tab.is_visible("0 open, 4 published, 1 sold, 1 fixed")
+  tab.click("Reopen…")
+  tab.click("Reopen")
+  expect tab.is_visible("2 open, 2 published, 1 sold, 1 fixed")
+  expect tab.texts(css(".cell:is(.sold, .fixed, .published)")) == ["450k", "910k", "500k", "880k"]
+
+  tab.click("Reopen…")
+  expect question(tab) == []
+  expect tab.has_text(css(".toast"), "There's no published price to reopen for floors 1 to 2.")
+  tab.click("Undo")
+  expect tab.is_visible("0 open, 4 published, 1 sold, 1 fixed")
+}
+
+test "a yes reopens nothing if another tab has changed the work, and the page says why" {
+  for button in ["Reopen…", "Reopen 901…"] {
+    for (number, price) in [(801, "$800,000"), (901, "$848,000")] {
+      tab = open_project(half_published())
+      other = open_tab("/")
+      tab.click("Releases")
+      tab.click(cell(901))
+      tab.click(button)
+      other.click(cell(number))
+      other.click("Sell at {price}")
+      saved = tab.stored(:unsent, "project")
+      tab.click("Reopen")
+      expect tab.stored(:unsent, "project") == saved
+      expect tab.has_text(
+        css(".toast"),
+        "Your work changed while you were being asked, so nothing was reopened.",
+      )
+      for it in [tab, other] { it.close() }
+    }
+  }
 }
