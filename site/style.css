@@ -39,8 +39,10 @@ main { display: flex; flex: 1; flex-direction: column; min-height: 0; }
   .desk {
     grid-template:
       "rules prices checks" minmax(0, 1fr)
-      / clamp(20rem, 24vw, 26rem) minmax(0, 1fr) clamp(21rem, 25vw, 28rem);
+      / clamp(var(--rules-width, 20rem), 24vw, 26rem) minmax(0, 1fr) clamp(21rem, 25vw, 28rem);
   }
+
+  .desk:has(.comparison) { --rules-width: 24rem; }
 
   .pane { position: relative; overflow-y: auto; }
   #prices { border-inline-start: 1px solid var(--border); }

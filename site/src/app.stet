@@ -10,6 +10,7 @@ import ./rules/wording
 import ./views/apartment_pane { ApartmentPane }
 import ./views/clause_editor { ClauseEditor }
 import ./views/clause_list { ClauseList }
+import ./views/comparison_pane { ComparisonPane }
 import ./views/diagram { Diagram }
 import ./views/flag_list { FlagOverview }
 import ./views/pair_pane { PairPane }
@@ -131,6 +132,8 @@ view RulesPane() {
   <Panel id="rules-tabs">
     if focus.rules_tab is :ranking {
       <RankingPane/>
+    } else if focus.release_at is some(at) {
+      <ComparisonPane number={at + 1} release={work.releases[at]}/>
     } else if focus.rules_tab is :releases {
       <ReleaseList/>
     } else if focus.clause_at is some(at) {

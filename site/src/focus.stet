@@ -15,12 +15,26 @@ pub table RulesTab | label: Str {
 
 pub var rules_tab = RulesTab.clauses
 var clause_id: Int? = none
+var release_number: Int? = none
 var chosen_cause: Cause? = none
 var subject = Subject.overview
 var pointed_at: Pair? = none
 
 // The position of the clause whose editor is open.
 pub live clause_at = work.rules.clauses.find_where(it => it.id == @clause_id)
+
+// The position of the release that's being compared with today.
+pub live release_at: Size? = match @release_number {
+  some(number) if number <= work.releases.size => Size(number - 1)
+  else => none
+}
+
+// The next release would have the same number.
+task forget_removed_release {
+  restart on @release_at
+
+  if @release_at is none { close_comparison() }
+}
 
 pub live apartment_at: Size? = match @subject {
   :apartment(number) => work.tower.position_of(number)
@@ -73,15 +87,24 @@ pub fn toggle_cause(cause: Cause) {
 pub fn show_rules_tab(tab: RulesTab) {
   @rules_tab = tab
   close_clause()
+  close_comparison()
 }
 
 pub fn open_clause(id: Int) {
-  @rules_tab = :clauses
+  show_rules_tab(:clauses)
   @clause_id = id
   bring_into_view("rules")
 }
 
 pub fn close_clause() { @clause_id = none }
+
+pub fn compare_release(number: Int) {
+  show_rules_tab(:releases)
+  @release_number = number
+  bring_into_view("rules")
+}
+
+pub fn close_comparison() { @release_number = none }
 
 pub fn show_overview() { show(:overview) }
 pub fn show_apartment(number: Int) { show(:apartment(number)) }
@@ -97,6 +120,7 @@ pub fn point_at(pair: Pair?) { @pointed_at = pair }
 
 pub fn start_over() {
   (@subject, @clause_id, @chosen_cause, @pointed_at) = (:overview, none, none, none)
+  close_comparison()
 }
 
 // Goes back by one level.
@@ -105,6 +129,8 @@ pub fn step_back() {
     show_overview()
   } else if @clause_at is not none {
     close_clause()
+  } else if @release_at is not none {
+    close_comparison()
   } else {
     @chosen_cause = none
   }

@@ -3,6 +3,7 @@ import ./apartment { Balcony, Layout, Noise }
 import ./money
 import ./quote { Quote }
 import ./ranking { Ranking }
+import ./release { Release }
 
 pub table Shading | label: Str {
   per_m2          | "Price per m²"
@@ -35,6 +36,30 @@ pub fn Shading.shade(self, ranking: Ranking, quotes: [Quote]) -> Shades {
     :balcony => by_level(features.map(it => Int(it.balcony)), Balcony.all.map(it => Text(it.label)))
     :noise => by_level(features.map(it => Int(it.noise)), Noise.all.map(it => Text(it.label)))
   }
+}
+
+// After those tones, the style sheet has three for falls, one for no change, three for rises, and
+// one for an apartment that isn't in the release.
+const tones_each_way = 3
+const unchanged_tone = tone_count + tones_each_way
+pub const unreleased_tone = unchanged_tone + tones_each_way + 1
+
+pub fn by_change(release: Release, quotes: [Quote]) -> Shades {
+  changes: List<Int?> =
+    quotes.map(it => release.price_of(it.apartment.number()).map(was => it.price - was))
+  widest = changes.filter_map(it => it?.abs()).max() else 0
+  var legend = List.filled_by(2 * tones_each_way + 1, at => Swatch { tone: tone_count + at })
+  legend[0].label = money.signed(-widest)
+  legend[2 * tones_each_way].label = money.signed(widest)
+  Shades { tones: changes.map(it => tone_for(it, widest)), legend }
+}
+
+// Even a change of a dollar has another tone than no change.
+fn tone_for(change: Int?, widest: Int) -> Int {
+  amount = change else return unreleased_tone
+  if amount == 0 { return unchanged_tone }
+  steps = (amount.abs() * tones_each_way).ceil_div(widest)
+  if amount > 0 { unchanged_tone + steps } else { unchanged_tone - steps }
 }
 
 fn by_amount(amounts: [Int]) -> Shades {

@@ -52,6 +52,16 @@
 .tone-8 { --tone: #274d7d; --tone-ink: white; }
 .tone-9 { --tone: #223463; --tone-ink: white; }
 
+/* These run from the largest fall since a release to the largest rise. The last wasn't in it. */
+.tone-10 { --tone: #a8500a; --tone-ink: white; }
+.tone-11 { --tone: #f0a551; }
+.tone-12 { --tone: #fcdcae; }
+.tone-13 { --tone: #fbfaf7; }
+.tone-14 { --tone: #d5cfec; }
+.tone-15 { --tone: #a99ed3; }
+.tone-16 { --tone: #5e4399; --tone-ink: white; }
+.tone-17 { --tone: #aeb6b8; }
+
 .sky {
   position: relative;
   display: grid;

@@ -14,7 +14,11 @@ var cursor: Size = 0
 live tab_stop = min(@cursor, work.tower.apartments.size - 1)
 
 live elevation = Elevation(work.tower)
-live shades = @coloring.shade(work.ranking, work.prices.quotes)
+
+live shades = match focus.release_at {
+  some(at) => shading.by_change(work.releases[at].value, work.prices.quotes)
+  none => @coloring.shade(work.ranking, work.prices.quotes)
+}
 
 live too_cheap = Set.of(focus.flags.map(it => it.pair.better))
 live too_dear = Set.of(focus.flags.map(it => it.pair.worse))
@@ -37,13 +41,20 @@ fn move_cursor(event: KeyEvent) {
 pub view Diagram() {
   <div class="diagram">
     <div class="diagram-bar">
-      <label class="inline">
-        "Color by"
-        <select value={edit @coloring}>
-          for choice in Shading.all { <option value={choice.name}>{choice.label}</option> }
-        </select>
-      </label>
+      if focus.release_at is some(at) {
+        <span>"Change since release {at + 1}"</span>
+      } else {
+        <label class="inline">
+          "Color by"
+          <select value={edit @coloring}>
+            for choice in Shading.all { <option value={choice.name}>{choice.label}</option> }
+          </select>
+        </label>
+      }
       <Legend swatches={@shades.legend}/>
+      if focus.release_at is not none {
+        <Legend swatches={[Swatch { tone: shading.unreleased_tone, label: "Not in the release" }]}/>
+      }
     </div>
     <div class="sky">
       if focus.clause_at is some(at) {
@@ -134,7 +145,7 @@ view Arc(curve: Curve) {
 fn point(at: (F64, F64)) -> Text { "{at.0.to_fixed(1)} {at.1.to_fixed(1)}" }
 
 view Legend(swatches: [Swatch]) {
-  <ul class="legend" class.ramp={swatches.size == shading.tone_count} aria-label="Colors">
+  <ul class="legend" class.ramp={swatches.any(it => it.label == "")} aria-label="Colors">
     for swatch in swatches { <li><i class="tone-{swatch.tone}"></i>{swatch.label}</li> }
   </ul>
 }

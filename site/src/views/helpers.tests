@@ -101,3 +101,9 @@ pub fn last_download(tab: BrowserTab) -> List<Text> {
   files = tab.downloads()
   csv.rows(files[files.size - 1].text(), ',').map(row => row.join(","))
 }
+
+// The rows of the comparison that's on show.
+pub fn changes(tab: BrowserTab) -> List<Text> {
+  texts = tab.texts(css(".comparison tbody :is(th, td)"))
+  List.filled_by(texts.size / 5, at => texts[5 * at..5 * at + 5].join(" "))
+}

@@ -251,6 +251,8 @@ test "a price list loads with its published prices, in no release, and each need
     .starts_with("The tower will have 2 apartments. That removes 1 release. 1 open row")
   tab.click("Replace")
   expect tab.is_visible("901, $848,000, Published") and tab.is_visible("801, $800,000, Open")
+  tab.click("Releases")
+  expect tab.is_visible("There are no releases.")
 
   tab.click("Undo")
   expect question(tab) == []

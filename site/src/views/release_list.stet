@@ -5,6 +5,7 @@ import locale
 import widgets/dialog
 import widgets/range_slider { Range, Slider }
 import widgets/toasts
+import ../focus
 import ../rules/apartment { Floor, Floors }
 import ../rules/money
 import ../rules/publishing
@@ -85,6 +86,13 @@ view ReleaseRow(number: Int, release: Frozen<Release>) {
     <span><strong>"Release {number}"</strong>" "<small>{locale.date(release.date)}</small></span>
     <small>"{release.count().with_noun("apartment")} · {money.dollars(@total)}"</small>
     <div class="row">
+      <button
+        class="small"
+        aria-label="Compare release {number} with today"
+        on.click={focus.compare_release(number)}
+      >
+        "Compare"
+      </button>
       <button
         class="ghost icon small"
         aria-label="Download release {number}"
