@@ -38,6 +38,7 @@
 .legend i, .mark { position: relative; width: 1rem; height: 0.8rem; background-color: var(--tone); }
 .legend.ramp { gap: 0; }
 .legend.ramp li:first-child { flex-direction: row-reverse; }
+.legend .tone-13 { box-shadow: inset 0 0 0 1px var(--border); }
 .mark { --tone: #a9d2bd; --tone-ink: #14302f; }
 
 /* The tones run from sand to deep water, and are the same in dark mode. */
@@ -131,6 +132,7 @@
 }
 
 .cell span { font-size: min(0.6875rem, 26cqw); white-space: nowrap; }
+.cell .long { font-size: min(0.6875rem, 18cqw); }
 
 .cell.dim { opacity: 0.25; }
 .cell.dim:not(:hover, :focus-visible, [aria-current="true"]) span { opacity: 0; }
@@ -196,8 +198,9 @@
 .published::before {
   content: "";
   position: absolute;
-  inset: auto 0 0;
-  height: 2.5px;
+  inset: 20% auto 20% 1.5px;
+  width: 2px;
+  border-radius: 1px;
   background: var(--tone-ink);
 }
 

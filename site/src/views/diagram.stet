@@ -132,7 +132,9 @@ view Cell(at: Size, quote: Quote, frame: Frame, tone: Int) {
     style.width="{frame.width}%"
     style.height="{frame.height}%"
   >
-    <span>{@label}</span>
+    <span class.long={focus.clause_at is not none and quote.apartment.status is :published(_)}>
+      {@label}
+    </span>
   </button>
 }
 

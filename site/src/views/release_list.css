@@ -14,4 +14,5 @@ output { font-weight: 600; }
 
 .releases strong { margin-inline-end: 0.25rem; font-weight: 600; }
 .releases small { color: var(--muted-foreground); }
-.releases .row { grid-area: 1 / 2 / span 2; --gap: 0.15rem; }
+.releases .row { grid-area: 1 / 2; --gap: 0.15rem; }
+.releases li > small { grid-column: 1 / -1; }

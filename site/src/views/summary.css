@@ -22,7 +22,7 @@
 dl {
   display: grid;
   flex: 1 1 42rem;
-  grid-template-columns: 1fr 1fr 1.5fr;
+  grid-template-columns: minmax(11rem, 0.8fr) 1.2fr minmax(16.5rem, 1.5fr);
   gap: 0.6rem 1.5rem;
   margin: 0;
 }
