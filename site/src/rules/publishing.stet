@@ -1,9 +1,11 @@
 // Publishes floors at the prices that are showing, and works out what to say of that first.
 import time { Date }
 import ./apartment { Apartment, Floors }
+import ./money { Rate }
 import ./packed { as_new }
 import ./pairs
 import ./price_list { PriceList }
+import ./pricing { Rules }
 import ./project { Project, max_releases }
 import ./quote { Quote }
 import ./release { Release }
@@ -87,9 +89,37 @@ pub fn published(project: Project, floors: Floors, date: Date) -> Project {
   rate = list.rate else panic("an apartment is open")
   chosen = list.quotes.filter(it => it.apartment.is_open_on(floors))
   var tower = copy project.tower, releases = copy project.releases
-  releases.push(Frozen.of(Release(date, project.rules, rate, chosen.map(it => it.apartment))))
+  releases.push(Frozen.of(release_of(chosen, project.rules, rate, date)))
   tower.publish(floors, list.quotes.map(it => it.price), releases.size)
   Project { ..project, tower, releases }
+}
+
+fn release_of(shown: [Quote], rules: Rules, rate: Rate, date: Date) -> Release {
+  proved require every it in shown { it.apartment.status is :open and it.follows(rules, rate) }
+  claim result.date == date
+  claim are_alike(result.quotes(), shown)
+
+  release = Release(date, rules, rate, shown.map(it => it.apartment))
+  prove if release.quotes() returns kept { are_alike(kept, shown) } by {
+    if release.quotes() returns kept { stay_alike(kept, shown, rules, rate) }
+  }
+
+  release
+}
+
+proof fn stay_alike(kept: [Quote], shown: [Quote], rules: Rules, rate: Rate) {
+  require kept.map(it => it.apartment) == shown.map(it => as_new(it.apartment))
+  require every it in kept { it.follows(rules, rate) }
+  require every it in shown { it.apartment.status is :open and it.follows(rules, rate) }
+  claim are_alike(kept, shown)
+
+  prove kept.size == shown.size
+  prove every at in 0..shown.size { kept[at].apartment == as_new(shown[at].apartment) }
+  prove every at in 0..shown.size {
+    kept[at].parts == shown[at].parts and kept[at].price == shown[at].price
+  } by {
+    quote.parts_are_determined(rules, rate, kept[at], shown[at])
+  }
 }
 
 spec fn are_alike(kept: [Quote], shown: [Quote]) -> Bool {

@@ -22,10 +22,13 @@ pub Release is Json
 pub fn Release.new(date: Date, rules: Rules, rate: Rate, apartments: [Apartment]) -> Release {
   require 1 <= apartments.size <= max_apartments and rules.clauses.size <= max_clauses
   claim (result.date, result.rules, result.rate) == (date, rules, rate)
-  claim result.quotes() == apartments.map(it => Quote(rules, as_new(it), rate))
+  claim result.members() == apartments.map(it => as_new(it))
 
   Release { date, rules, rate, apartments: apartments.map(it => pack(it)) }
 }
+
+// Its apartments, with the features that they had that day.
+pub spec fn Release.members(self) -> [Apartment] { @apartments.map(it => unpack(it)) }
 
 pub fn Release.count(self) -> Size {
   claim result == @quotes().size
@@ -41,6 +44,9 @@ pub fn Release.total(self) -> Int {
 
 // The prices and parts that were showing, while the apartments were still open.
 pub fn Release.quotes(self) -> List<Quote> {
+  claim result.map(it => it.apartment) == @members()
+  claim every it in result { it.follows(@rules, @rate) }
+
   @apartments.map(it => Quote(@rules, unpack(it), @rate))
 }
 
