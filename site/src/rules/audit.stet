@@ -40,6 +40,7 @@ pub fn flags(rules: Rules, ranking: Ranking, list: PriceList) -> List<Flag> {
   }
 
   found = pairs.find(ranking, list.quotes).map(pair => flag_for(rules, list, pair))
+  prove found.map(flag => flag.pair) == pairs.find(ranking, list.quotes)
   found.sorted_by(flag => -flag.shortfall)
 }
 

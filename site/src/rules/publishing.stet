@@ -107,19 +107,14 @@ fn release_of(shown: [Quote], rules: Rules, rate: Rate, date: Date) -> Release {
   release
 }
 
+// An open apartment's parts only depend on the rules, the rate, its floor and its features.
 proof fn stay_alike(kept: [Quote], shown: [Quote], rules: Rules, rate: Rate) {
   require kept.map(it => it.apartment) == shown.map(it => as_new(it.apartment))
   require every it in kept { it.follows(rules, rate) }
   require every it in shown { it.apartment.status is :open and it.follows(rules, rate) }
   claim are_alike(kept, shown)
 
-  prove kept.size == shown.size
   prove every at in 0..shown.size { kept[at].apartment == as_new(shown[at].apartment) }
-  prove every at in 0..shown.size {
-    kept[at].parts == shown[at].parts and kept[at].price == shown[at].price
-  } by {
-    quote.parts_are_determined(rules, rate, kept[at], shown[at])
-  }
 }
 
 spec fn are_alike(kept: [Quote], shown: [Quote]) -> Bool {

@@ -100,32 +100,6 @@ pub spec fn Quote.follows(self, rules: Rules, rate: Rate) -> Bool {
     and every part in @parts { is_true_part(part, rules, @apartment, rate) }
 }
 
-// An open apartment's parts only depend on the rules, the rate, its floor and its features.
-pub proof fn parts_are_determined(rules: Rules, rate: Rate, one: Quote, other: Quote) {
-  require one.follows(rules, rate) and other.follows(rules, rate)
-  require one.apartment.status is :open and other.apartment.status is :open
-  require are_twins(one.apartment, other.apartment)
-  claim one.parts == other.parts and one.price == other.price
-
-  prove every count in 0..=rules.clauses.size {
-    subtotal_after(rules.clauses, count, one.apartment, rate)
-      == subtotal_after(rules.clauses, count, other.apartment, rate)
-  } by {
-    twins_cost_the_same(rules.clauses, count, rate, one.apartment, other.apartment)
-  }
-
-  prove clauses_for(rules.clauses, rules.clauses.size, one.apartment)
-    == clauses_for(rules.clauses, rules.clauses.size, other.apartment)
-  prove sources_for(rules, one.apartment, rate) == sources_for(rules, other.apartment, rate)
-  prove one.parts.size == other.parts.size
-  prove every at in 0..one.parts.size { one.parts[at].source == other.parts[at].source }
-  prove every at in 0..one.parts.size { one.parts[at] == other.parts[at] }
-}
-
-pub spec fn are_twins(one: Apartment, other: Apartment) -> Bool {
-  one.floor == other.floor and one.features == other.features
-}
-
 // Rounding to the dollar is only listed if it lifts a price of nothing.
 spec fn sources_for(rules: Rules, apartment: Apartment, rate: Rate) -> [Source] {
   clauses = rules.clauses

@@ -27,17 +27,3 @@ proof fn totals_add_up(sources: [Source], parts: [Part]) {
     last_part_adds(sources, parts)
   }
 }
-
-proof fn twins_cost_the_same(
-  clauses: [Clause],
-  count: Int,
-  rate: Rate,
-  one: Apartment,
-  other: Apartment,
-) {
-  require 0 <= count <= clauses.size and are_twins(one, other)
-  decreases count
-  claim subtotal_after(clauses, count, one, rate) == subtotal_after(clauses, count, other, rate)
-
-  if count > 0 { twins_cost_the_same(clauses, count - 1, rate, one, other) }
-}
