@@ -48,3 +48,6 @@ pub fn number_of(packed: Packed) -> Int {
 pub spec fn as_new(apartment: Apartment) -> Apartment {
   Apartment { floor: apartment.floor, door: apartment.door, features: apartment.features }
 }
+
+// Saved releases rely on these positions. Ranking.level claims those of the other features.
+expect Outlook.all == [:wall, :street, :skyline, :park, :harbor]

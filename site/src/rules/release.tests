@@ -1,8 +1,9 @@
 import csv
 import json
+import ./apartment { Balcony, Door, Floor, Layout, Noise, Outlook }
 import ./clause { Scope }
 import ./fixtures { clause_of, flat, launch_day, rules_of }
-import ./project { Project }
+import ./project { Project, max_releases }
 import ./spreadsheet
 import ./tower { Tower }
 
@@ -57,4 +58,23 @@ test "a saved release reads back, unless it's damaged or disagrees with a publis
   ] {
     expect json.try_decode<Project>(saved.replace(good, bad)) is none
   }
+}
+
+test "the largest project takes under half of the 5 MB that a browser keeps, or a backup may have" {
+  apartments = List.filled_by(
+    max_apartments,
+    at => flat(Floor(120 - at / 40), door: Door(at % 40 + 1), area: 2000),
+  )
+  scope = Scope {
+    outlooks: Outlook.all,
+    balconies: Balcony.all,
+    noises: Noise.all,
+    layouts: Layout.all,
+  }
+
+  var rules = rules_of(List.filled(max_clauses, clause_of(:add_per_m2(-100_000), scope: scope)))
+  for edit it in rules.clauses { it.name = "x".repeat(60) }
+  releases = List.filled(max_releases, Frozen.of(Release(launch_day, rules, 1, apartments)))
+  tower = Tower(apartments.map(it => it.published_at(1, max_releases)))
+  expect json.encode(Project { name: "", tower, rules, releases }).size < 2_500_000
 }

@@ -152,3 +152,17 @@ test "a yes reopens nothing if another tab has changed the work, and the page sa
     }
   }
 }
+
+test "a yes does nothing if another tab has loaded a taller tower, and the page says why" {
+  for verb in ["Publish", "Reopen"] {
+    tab = open_project(half_published())
+    tab.click("Releases")
+    tab.click("{verb}…")
+    taller = json.encode(Project { ..small_project(), tower: Tower([flat(20)]) })
+    tab.store(:unsent, "project", taller)
+    tab.click(verb)
+    expect tab.stored(:unsent, "project") == taller and tab.is_visible("On floors 1 to 20")
+    expect tab.has_text(css(".toast"), "Your work changed while you were being asked")
+    tab.close()
+  }
+}
