@@ -119,18 +119,21 @@ These are proved for every tower and every set of clauses, in site/src/rules.
 
 | Rule | What's proved | Where |
 |-|-|-|
-| Sold and fixed prices never move | Whatever the clauses, the target and the rounding, such an apartment is listed at its own price. Selling, fixing or correcting one apartment changes no other's features or held price, and a sold one can't be sold again or fixed until its sale is canceled. | quote, tower |
+| Published, sold and fixed prices never move | Whatever the clauses, the target and the rounding, such an apartment is listed at its own price. Selling, fixing or correcting one apartment changes no other's features or held price, and a sold one can't be sold again or fixed until its sale is canceled. | quote, tower |
+| A release has what was showing | Publishing holds just the open apartments on those floors, each at its price in the list, and changes no other. The new release has just those apartments, with the same prices and parts, and the earlier releases stay as they were. Floors are refused just when nothing on them is open, or there are 50 releases. A release's count and total are those of its prices. | publishing, release, packed |
+| An apartment returns to its published price | Selling and fixing keep the published price and release, and canceling or freeing returns to them, or to open if none stands. Reopening opens just the published apartments that were chosen, and leaves sold and fixed ones as they were. | tower |
+| A comparison is true | It lists just the release's apartments whose prices differ, with both prices and today's status, by the size of the change and then by number. The rises, the falls and the net sum are those of that list. | comparison |
 | A clause does what it says | It counts for just the apartments that meet all its conditions, if it's on. It adds its sum, its sum for each m² or its percentage of the price so far, once or once for each floor. That's to the nearest dollar, and stops at $0 and $1 billion. | clause, pricing |
 | Each price equals its parts | The parts add up to the price exactly, sold out or not. While nothing is open, there's no base rate and each price is its one held part. Otherwise each clause that's on and covers the apartment has one part, in order, which is the change that it made. Rounding moves a price by at most half a step, except to lift it to one step. No price is below $1. | quote, pricing |
 | The gap is the true one | The total is the sum of the prices, and the gap is that less the target. No base rate from $0 to $1,000,000 leaves a smaller gap. | price_list, solver |
 | The reason for a gap is true | A gap is put down to nothing being open just when every price is held. Otherwise the target is too low just when every base rate brings in more, too high just when every one brings in less, and else the gap is put down to rounding. | price_list |
 | Every pair is flagged | A pair is flagged, once, just when one apartment is at least as good on every ranked feature and is cheaper. That covers the whole tower, and includes equal apartments at different prices. Each feature is ranked from worst to best, with the outlooks in your order, and the widest pair comes first. | ranking, pairs, audit |
-| Every pair is explained | Each pair has at least one cause: a clause, a sold or fixed price, or an area that isn't ranked. If both prices are held, no clause is named. Otherwise the causes are enough, in the sense above. A cause's count is how often it's named. | blame, audit |
+| Every pair is explained | Each pair has at least one cause: a clause, a held price, or an area that isn't ranked. If both prices are held, no clause is named. Otherwise the causes are enough, in the sense above. A cause's count is how often it's named. | blame, audit |
 | No clause is named unfairly | A clause is only named if the rules ask less for the better apartment, and it gives the worse one a larger premium or a smaller discount. That may be judged at equal areas, but only if area is named, and switching off all such clauses wouldn't be enough. | blame, audit |
-| Held prices and area are named truly | A sold or fixed price is named just when both prices are held, or the pair would be nearer to being in order at what the rules ask. "Unranked area" is named just when one of the two is open, the rules ask less for the better one, and the worse one is larger. It's never named if area is ranked. | blame, audit |
+| Held prices and area are named truly | A published, sold or fixed price is named just when both prices are held, or the pair would be nearer to being in order at what the rules ask. "Unranked area" is named just when one of the two is open, the rules ask less for the better one, and the worse one is larger. It's never named if area is ranked. | blame, audit |
 | A new clause has a name of its own | No other clause has it. It's the name that was chosen if that's free, and otherwise that name with the lowest free number from 2 up. The other clauses stay as they were. | project |
 | The suggested range is exact | A price is in an apartment's range just when it would make no pair with any neighbor, at their present prices. | pairs |
-| A row of the CSV file reads back | The cells that are written for an apartment are read as that apartment, with its sold or fixed price unchanged. The amounts for its parts add up to its price. This stops at the cells, so the file as a whole is only tested. | spreadsheet, money, quote |
+| A row of the CSV file reads back | The cells that are written for an apartment are read as that apartment, with its status and held price unchanged, but with no release or earlier published price. The amounts for its parts add up to its price. This stops at the cells, so the file as a whole is only tested. | spreadsheet, money, quote |
 
 ### Proved of the page
 
@@ -139,12 +142,13 @@ added later.
 
 | Rule | What's proved |
 |-|-|
-| The rules can't reach the tower | A change to the clauses, the target, the rounding, the ranking or the name leaves every apartment as it was, with its sold or fixed price. |
+| The rules can't reach the tower | A change to the clauses, the target, the rounding, the ranking or the name leaves every release and apartment as it was, with its held price. |
 | A change to an apartment does just that | Selling, fixing, freeing or correcting one changes nothing else in the project, and can't change a sale. Selling, fixing and freeing are only refused if it's sold or has gone. |
-| A sale is only canceled after a yes | The yes was to the question for that apartment and that price, and no other sale is canceled. Its words are only tested. |
-| The project is only replaced after a yes | The yes was to the warning for the new tower and the one that it replaces, as that then stands. The held prices that go are counted truly, but that the warning gives that count is only tested. |
-| Undo and Redo only lose a sale after a yes | Either the step keeps every sale at its price, or the yes was to a question made from the list of just those sales that go, in the project as this tab then has it. It's only tested that the tab has heard of another's changes, that this step is the one that's saved, what the question says, and that other steps don't ask. |
-| There's no other way to save | Nothing else writes the saved project, apart from Undo and Redo. Those show a notice whenever they take back a held price. |
+| A sale is only canceled after a yes | The yes was to the question for that apartment, that price and what it returns to, and no other sale is canceled. Its words are only tested. |
+| Publishing and reopening only follow a yes | The yes was to the question for those floors or that apartment, and nothing is done unless the project is as it was then. The question is made from the true count, and for publishing the true total. Reopening changes no release. |
+| The project is only replaced after a yes | The yes was to the warning for the new project and the one that it replaces, as that then stands. The held prices that go are counted truly, and the count of releases is 0 just when all are kept. That the warning gives those counts is only tested. |
+| Undo and Redo only lose a sale, a release or a published price after a yes | Either the step keeps every sale at its price, every release, and every published price, if only to return to from a sale or a fixed price. Or else the yes was to a question made from the list of just those sales that go, and counts of the rest, in the project as this tab then has it. It's only tested that the tab has heard of another's changes, that this step is the one that's saved, what the question says, and that other steps don't ask. |
+| There's no other way to save | Nothing else writes the saved project, apart from Undo and Redo. Those show a notice whenever they take back a sold or fixed price. |
 
 These proofs take it that Stet's pages, which are experimental, behave as its model says. They're about
 the change that's handed to Stet's storage, and not about the saving itself (see Limits).
@@ -152,7 +156,8 @@ the change that's handed to Stet's storage, and not about the saving itself (see
 ### Checked as it runs
 
 - After each change to the clauses, there are at most 60, and no two have the same id.
-- A backup or a saved project is refused if it breaks that rule, has a figure out of range, or has two
+- A project has at most 50 releases, and a published price that names a release is the one in that release.
+- A backup or a saved project is refused if it breaks those rules, has a figure out of range, or has two
   apartments with one number.
 
 ### Only tested
@@ -161,6 +166,8 @@ the change that's handed to Stet's storage, and not about the saving itself (see
   is named twice.
 - All that the page draws and says, including the colors, the line between a pair, the words of its
   questions and warnings, and the number of pairs that would be left with a clause switched off.
+- The pairs, rises and falls in the question before publishing, the exact counts of releases and published
+  prices in Undo's, a release's date, and its CSV file.
 - That the page passes the open project to the rules, and that its controls make the changes that they
   name, at the prices that they show.
 - That a downloaded CSV file or a backup loads as the same tower. That takes in the file's headings, its
@@ -174,7 +181,8 @@ the change that's handed to Stet's storage, and not about the saving itself (see
 
 Prices are in dollars, areas in whole m², and the five outlooks and five layouts are fixed. A tower
 can have 1,000 apartments, on floors 1 to 120 with doors 1 to 40, 60 clauses and 50 releases. A change to the
-sample took under 0.1 s here, and 0.25 s at those limits. The owner accepts these two limits as well:
+sample took about 0.1 s here, and 0.25 s at those limits, where publishing took 0.35 s and the saved work
+was 2 MB. The owner accepts these two limits as well:
 
 - Ranking just one feature in a tower that large is slow. Noise alone flagged over 300,000 pairs, and
   each change then took from 4 to 7 s, as did opening the page.
@@ -184,10 +192,14 @@ sample took under 0.1 s here, and 0.25 s at those limits. The owner accepts thes
 ## The code
 
 - site/src/rules has the rules and their claims, with no page in them. Their lemmas are in its proofs/.
+- A release saves that day's rules, base rate and features, and its parts are worked out from those, since
+  a browser has no room for them all. So a change to how a price is worked out would change saved releases,
+  and has to keep today's way for them. A test in release.tests pins one release's parts.
 - site/src/work.stet has the saved project and Undo, and focus.stet has what's being looked at. A new
   kind of change needs a claim there about what it leaves alone, and a place in the list in app.stet.
   It saves in the `:unsent` area, and still reads what earlier versions left in `:local`. Those versions
-  can't see newer work, so download a backup before going back to one.
+  can't see newer work, so download a backup before going back to one. No version from before releases
+  can read work that has a published price.
 - site/src/views has a file for each part of the page, with its styles and its page tests.
 
 It uses Stet's look, data table, sortable list, range slider, uploads, dialogs, tabs, menus, toasts,
@@ -195,6 +207,7 @@ tooltips, shortcuts, icons and undo. It leaves out these:
 
 - **extra/data_table for the comparison of a pair,** whose rows are the lines of a sum, and mustn't be
   sorted, searched or paged.
+- **extra/data_table for the list of releases,** which are short entries with buttons in a side pane.
 - **MultiSelect for a clause's conditions.** Each has at most five choices, which are quicker to see
   and press as toggles than to search for.
 - **extra/zoomable,** since it takes the arrow keys and a drag, which here move among the apartments
