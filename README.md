@@ -19,6 +19,8 @@ It opens with a sample of 300 apartments, in which 40 pairs are out of order.
 
 - **Set the target** at the top. Sums can be typed as `268,000,000`, `268m` or `850k`. A comma only sets
   off thousands, so `0,125` is refused.
+- **No price cuts,** beside the rounding, keeps reopened apartments from falling below their last published
+  prices.
 - **Edit a clause** on the left, and the tower shows what it does to each price. Drag the clauses to
   change their order. If a new clause's name is taken, letter for letter, it gets the lowest free number
   from 2 up. Names that you type or load stay as they are.
@@ -39,7 +41,9 @@ It opens with a sample of 300 apartments, in which 40 pairs are out of order.
 2. Each clause that covers the apartment is applied in turn. A percentage is of the price so far. One
    that repeats counts once on its lowest floor, twice on the next, and doesn't compound.
 3. Each of those parts is rounded to the dollar, and the price to the step that you choose.
-4. A published, sold or fixed price is *held*. It has one more part, which is how far it is from what
+   That's what *the rules ask*.
+4. While "No price cuts" is on, an open price that's below its last published price is *lifted* to that.
+5. A published, sold or fixed price is *held*. It has one more part, which is how far it is from what
    the rules ask.
 
 The target includes the held prices, so selling one apartment cheaply raises the open ones.
@@ -77,6 +81,24 @@ open, even if the target is so low that the base rate really is $0.
 If anything changes while you're being asked one of these questions, a yes does nothing, and the page says
 why.
 
+## No price cuts
+
+- **While the switch is on,** an open apartment for which the rules ask less than its last published price
+  costs exactly that price, whatever the rounding. It stays open, and rises once the rules ask more. A price
+  that a CSV file published counts, and an apartment that was never published is never lifted.
+- **A sold or fixed price is never lifted,** since those never move. So you can still sell or fix below a
+  published price. The lift applies once the apartment is open again.
+- **The lift is a part,** "No price cuts", after Rounding, and is only listed if there is one. The price
+  list's CSV file has that column while the switch is on. The lifts are counted and added up by the switch.
+- **The base rate is solved with the lifts counted.** If that leaves every open apartment at its last
+  published price, it's the highest rate that does so. A total that's then over the target is put down to
+  the switch, however small the gap.
+- **A lifted price is published as it shows,** and its release keeps the lift as a part. A release's CSV file
+  has the column if the switch was on that day.
+- **Switching** is one step for Undo, and asks nothing. Saved work and backups keep the setting, which is off
+  in the sample and in work from before there was a switch. Loading a CSV file leaves it alone. But that file
+  has no last published price for an open row, so those apartments are no longer lifted.
+
 ## How a pair's causes are named
 
 The named causes have to be enough. With every named clause switched off, at the same base rate, the
@@ -96,6 +118,8 @@ that's with the worse apartment given the better one's area.
    another reason, such as the floor.
 5. A held price is named if it's below what the rules ask for the better apartment, or above
    what they ask for the worse. If both prices are held, they're named, and no clause is.
+6. "No price cuts" is named if the worse apartment is lifted. A lifted price isn't held, so clauses are
+   still named by what the rules ask.
 
 A discount that's both for each m² and for each floor may be judged at equal areas. At −$50, it takes
 $25,000 off 50 m² on floor 10, and $27,000 off 60 m² on floor 9, but only $22,500 off that at 50 m². So
