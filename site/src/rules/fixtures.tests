@@ -4,6 +4,7 @@ import ./apartment {
   Apartment, Area, Balcony, Door, Features, Floor, Layout, Noise, Outlook, Publication, Status,
 }
 import ./clause { Clause, Effect, Scope }
+import ./money { Price }
 import ./pricing { Rules, Step, Target }
 
 pub const launch_day = Date { year: 2027, month: 3, day: 1 }
@@ -27,6 +28,13 @@ pub fn flat(
   features = Features { layout, area, outlook, balcony, noise }
   Apartment { floor, door, features, status, publication }
 }
+
+// The same apartment, open again after it was published at this price.
+pub fn reopened_at(apartment: Apartment, last: Price) -> Apartment {
+  Apartment { ..apartment, status: :open, publication: :reopened(last) }
+}
+
+pub fn without_cuts(rules: Rules) -> Rules { Rules { ..rules, forbids_cuts: true } }
 
 // Each clause is named for its place in the list, as in "Clause 1".
 pub fn rules_of(take clauses: List<Clause>, target: Target = 1_000_000, step: Step = 1) -> Rules {

@@ -1,4 +1,4 @@
-// How one apartment is priced: a base for its area, then each clause in turn, then rounding.
+// How one apartment is priced: a base for its area, each clause in turn, rounding, and any lift.
 import ./apartment { Apartment }
 import ./clause { Clause, Subtotal }
 import ./money { Price, Rate, max_price }
@@ -13,7 +13,8 @@ pub const max_target = 1000 * max_price
 pub type Target = Int where 1 <= it <= max_target
 
 // `target` is what all the apartments together should bring in, including those that are sold.
-pub data Rules { clauses: List<Clause>, target: Target, step: Step }
+// `forbids_cuts` is the switch "No price cuts".
+pub data Rules { clauses: List<Clause>, target: Target, step: Step, forbids_cuts: Bool = false }
 
 pub fn base_price(apartment: Apartment, rate: Rate) -> Subtotal {
   claim if result < max_price { (100 * result - apartment.features.area * rate).abs() <= 50 }
@@ -45,7 +46,7 @@ pub fn rounded(subtotal: Subtotal, step: Step) -> Price {
   max((subtotal + step / 2) / step * step, step)
 }
 
-// What the rules would ask for an apartment, whether or not it's open.
+// What the rules would ask for an apartment before any lift, whether or not it's open.
 pub fn Rules.asking_price(self, apartment: Apartment, rate: Rate) -> Price {
   claim result == rounded(subtotal_after(@clauses, @clauses.size, apartment, rate), @step)
 
@@ -61,11 +62,30 @@ pub fn Rules.asking_price(self, apartment: Apartment, rate: Rate) -> Price {
   rounded(subtotal, @step)
 }
 
-pub fn Rules.price(self, apartment: Apartment, rate: Rate) -> Price {
-  claim match apartment.status {
-    :open => result == @asking_price(apartment, rate)
-    :fixed(held) | :sold(held) | :published(held) => result == held
+// The price that an apartment is lifted to, or none if it isn't lifted.
+pub fn Rules.lifted_price(self, apartment: Apartment, asking_price: Price) -> Price? {
+  claim every price: Price {
+    (result == price)
+      == (@forbids_cuts
+        and apartment.status is :open
+        and apartment.publication == :reopened(price)
+        and asking_price < price)
   }
 
-  apartment.status.held_price() else @asking_price(apartment, rate)
+  if not @forbids_cuts or apartment.status is not :open { return none }
+  last = try apartment.publication.last_price()
+  if asking_price < last { last } else { none }
+}
+
+pub fn Rules.price(self, apartment: Apartment, rate: Rate) -> Price {
+  spec asked = @asking_price(apartment, rate)
+  claim match (apartment.status, apartment.publication) {
+    (:fixed(held) | :sold(held) | :published(held), _) => result == held
+    (:open, :reopened(last)) if @forbids_cuts => result == max(asked, last)
+    else => result == asked
+  }
+
+  if apartment.status.held_price() is some(price) { return price }
+  asking_price = @asking_price(apartment, rate)
+  @lifted_price(apartment, asking_price) else asking_price
 }

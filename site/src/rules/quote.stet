@@ -6,20 +6,28 @@ import ./pricing { Rules, base_price, rounded, subtotal_after }
 
 part proofs/quote
 
-// A clause is known here by its position in the rules. `hold` is how far a held price is from
-// what the rules would ask, or all of it if there's no base rate for them to start from.
-pub type Source = base | clause(Size) | rounding | hold
+// A clause is known here by its position in the rules. `lift` takes an open price up to its last
+// published one. `hold` is how far a held price is from what the rules would ask, or all of it if
+// there's no base rate for them to start from.
+pub type Source = base | clause(Size) | rounding | lift | hold
 
 // In the order that they're applied.
 pub fn all_sources(rules: Rules) -> List<Source> {
   claim every source: Source {
-    result.count_of(source)
-      == if source is :clause(at) and at >= rules.clauses.size { 0 } else { 1 }
+    result.count_of(source) == match source {
+      :clause(at) if at >= rules.clauses.size => 0
+      :lift if not rules.forbids_cuts => 0
+      else => 1
+    }
   }
 
-  [Source.base]
-    + List.filled_by(rules.clauses.size, at => Source.clause(at))
-    + [Source.rounding, :hold]
+  last: List<Source> = if rules.forbids_cuts {
+    [:rounding, :lift, :hold]
+  } else {
+    [:rounding, :hold]
+  }
+
+  [Source.base] + List.filled_by(rules.clauses.size, at => Source.clause(at)) + last
 }
 
 pub type Amount = Int where -max_price <= it <= max_price
@@ -42,7 +50,11 @@ pub type Quote {
   claim if @apartment.status is :sold(held) { @price == held }
   claim if @apartment.status is :fixed(held) { @price == held }
   claim if @apartment.status is :published(held) { @price == held }
-  claim if @apartment.status is :open { @asking_price == @price }
+  // An open price is what the rules ask, or else it's lifted to its last published price.
+  claim if @apartment.status is :open {
+    @asking_price is some(asked)
+      and (@price == asked or (@price > asked and @apartment.publication == :reopened(@price)))
+  }
 
 pub fn Quote.new(rules: Rules, apartment: Apartment, rate: Rate) -> Quote {
   claim result.apartment == apartment
@@ -74,12 +86,17 @@ pub fn Quote.new(rules: Rules, apartment: Apartment, rate: Rate) -> Quote {
     parts.push(Part { source: :rounding, amount: asking_price - subtotal })
   }
 
+  lifted = rules.lifted_price(apartment, asking_price)
+  if lifted is some(price) {
+    parts.push(Part { source: :lift, amount: price - asking_price })
+  }
+
   held = apartment.status.held_price()
   if held is some(price) {
     parts.push(Part { source: :hold, amount: price - asking_price })
   }
 
-  Quote { apartment, parts, asking_price, price: held else asking_price }
+  Quote { apartment, parts, asking_price, price: held else lifted else asking_price }
 }
 
 // A held price in a tower that has no base rate, so that the rules ask nothing.
@@ -100,13 +117,16 @@ pub spec fn Quote.follows(self, rules: Rules, rate: Rate) -> Bool {
     and every part in @parts { is_true_part(part, rules, @apartment, rate) }
 }
 
-// Rounding to the dollar is only listed if it lifts a price of nothing.
+// Rounding to the dollar is only listed if it raises a price of nothing.
 spec fn sources_for(rules: Rules, apartment: Apartment, rate: Rate) -> [Source] {
   clauses = rules.clauses
-  is_rounded = rules.step > 1 or subtotal_after(clauses, clauses.size, apartment, rate) == 0
+  unrounded = subtotal_after(clauses, clauses.size, apartment, rate)
+  is_rounded = rules.step > 1 or unrounded == 0
+  is_lifted = rules.lifted_price(apartment, rounded(unrounded, rules.step)) is not none
   [Source.base]
     + clauses_for(clauses, clauses.size, apartment)
     + (if is_rounded { [Source.rounding] } else { [] })
+    + (if is_lifted { [Source.lift] } else { [] })
     + (if apartment.status is :open { [] } else { [Source.hold] })
 }
 
@@ -131,6 +151,8 @@ spec fn is_true_part(part: Part, rules: Rules, apartment: Apartment, rate: Rate)
         == subtotal_after(clauses, at + 1, apartment, rate)
           - subtotal_after(clauses, at, apartment, rate)
     :rounding => part.amount == rounded(unrounded, rules.step) - unrounded
+    :lift => rules.lifted_price(apartment, rounded(unrounded, rules.step)) is some(lifted)
+      and part.amount == lifted - rounded(unrounded, rules.step)
     :hold => apartment.status.held_price() is some(held)
       and part.amount == held - rounded(unrounded, rules.step)
   }
@@ -173,7 +195,7 @@ pub fn Quote.has_hit_a_limit(self) -> Bool {
 
   var subtotal = 0
   for part in @parts {
-    if part.source is :rounding | :hold { break }
+    if part.source is :rounding | :lift | :hold { break }
     subtotal += part.amount
     if subtotal is 0 | money.max_price { return true }
   }

@@ -1,5 +1,6 @@
+import ./apartment { Publication, Status }
 import ./clause { Clause, Scope }
-import ./fixtures { clause_of, flat, rules_of }
+import ./fixtures { clause_of, flat, reopened_at, rules_of, without_cuts }
 
 // At $10,000 a square meter, the 50 of `flat` cost $500,000.
 const rate = 1_000_000
@@ -72,4 +73,39 @@ test "the largest premiums stop at the highest price" {
   huge = clause_of(:multiply(50_000), is_per_floor: true)
   quote = Quote(rules_of([huge, huge]), flat(120, area: 2000), rate)
   expect quote.price == max_price and quote.has_hit_a_limit()
+}
+
+fn parts_of(rules: Rules, apartment: Apartment) -> List<(Source, Int)> {
+  Quote(rules, apartment, rate).parts.map(part => (part.source, Int(part.amount)))
+}
+
+test "a price is lifted to exactly its last published one, after rounding" {
+  rules = rules_of([clause_of(:add(1200))], step: 5000)
+  asked = [(Source.base, 500_000), (Source.clause(0), 1200), (Source.rounding, -1200)].list()
+  lifted = reopened_at(flat(1), 500_001)
+  expect parts_of(without_cuts(rules), lifted) == asked + [(Source.lift, 1)]
+  quote = Quote(without_cuts(rules), lifted, rate)
+  expect (quote.price, quote.asking_price) == (500_001, 500_000)
+
+  expect parts_of(rules, lifted) == asked
+  for apartment in [flat(1), reopened_at(flat(1), 500_000), reopened_at(flat(1), 499_999)] {
+    expect parts_of(without_cuts(rules), apartment) == asked
+  }
+}
+
+test "a held price is never lifted" {
+  for status in [Status.sold(400_000), :fixed(400_000)] {
+    for publication in [Publication.reopened(600_000), :standing(600_000, none)] {
+      expect parts_of(without_cuts(rules_of([])), Apartment { ..flat(1), status, publication })
+        == [(Source.base, 500_000), (Source.hold, -100_000)]
+    }
+  }
+
+  expect parts_of(without_cuts(rules_of([])), flat(1, status: :published(600_000)))
+    == [(Source.base, 500_000), (Source.hold, 100_000)]
+}
+
+test "a lift to the highest price hasn't run into a limit" {
+  quote = Quote(without_cuts(rules_of([])), reopened_at(flat(1), max_price), rate)
+  expect quote.price == max_price and not quote.has_hit_a_limit()
 }

@@ -1,5 +1,5 @@
 import ./clause { Scope }
-import ./fixtures { clause_of, flat, rules_of }
+import ./fixtures { clause_of, flat, reopened_at, rules_of, without_cuts }
 import ./price_list { PriceList }
 
 const header = "Floor,Door,Layout,Area,Outlook,Balcony,Noise,Status,Price\n"
@@ -129,4 +129,14 @@ test "a published row has a fixed price's parts, and reads back" {
   text = write(rules_of([]), PriceList(rules_of([]), tower).quotes)
   expect csv.rows(text, ',')[1][8..] == ["Published", "450000", "550000", "0", "-100000"]
   expect read_tower(text) == tower
+}
+
+test "there's a column for the lifts while cuts are forbidden" {
+  rules = without_cuts(rules_of([]))
+  quotes = [flat(1), reopened_at(flat(2), 510_000)].map(it => Quote(rules, it, 1_000_000))
+  expect csv.rows(write(rules, quotes), ',').map(row => row[8..].join(",")) == [
+    "Status,Price,Base,Rounding,No price cuts,Held price",
+    "Open,500000,500000,0,0,0",
+    "Open,510000,500000,0,10000,0",
+  ]
 }

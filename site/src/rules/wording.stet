@@ -60,6 +60,7 @@ pub fn source(source: Source, rules: Rules) -> Text {
     :base => "Base"
     :clause(at) => rules.clauses[at].name
     :rounding => "Rounding"
+    :lift => "No price cuts"
     :hold => "Held price"
   }
 }
@@ -75,7 +76,7 @@ pub fn working(source: Source, quote: Quote, rules: Rules, rate: Rate?) -> Text?
       "{effect(applied.effect)} × {applied.times(quote.apartment).with_noun("floor")}"
     }
     :rounding => "to {money.dollars(rules.step)}"
-    :hold => "rules ask {money.dollars(try quote.asking_price)}"
+    :lift | :hold => "rules ask {money.dollars(try quote.asking_price)}"
   }
 }
 
