@@ -31,7 +31,7 @@ pub fn flags(rules: Rules, ranking: Ranking, list: PriceList) -> List<Flag> {
   // Its causes are enough to explain it. If both prices are held, only they are named.
   claim every flag in result { is_explained(rules, list, flag) }
 
-  // No cause is named unfairly, and neither a held price nor an area is left out if it had a part.
+  // No cause is named unfairly, and no held price, lift or area is left out if it had a part.
   claim every flag in result { is_blamed_truly(rules, list, flag) }
 
   // "Unranked area" is never said of an area that's ranked.

@@ -8,8 +8,9 @@ import ./ranking { Feature }
 
 part proofs/blame
 
-// `area` is for a worse apartment that's larger, which can only be so if area isn't ranked.
-pub type Cause = clause(id: Int) | sold_price | fixed_price | published_price | area
+// `area` is for a worse apartment that's larger, which can only be so if area isn't ranked. `lift`
+// is for one that's lifted to its last published price.
+pub type Cause = clause(id: Int) | sold_price | fixed_price | published_price | area | lift
 
 // Whether a clause gives `one` a larger premium than `other`, or a smaller discount.
 pub fn favors(clause: Clause, one: Apartment, other: Apartment) -> Bool {
@@ -74,7 +75,7 @@ pub spec fn are_fair(
 }
 
 // A held price has a part in a pair if the two would be nearer to being in order without it. If
-// both are held, both have.
+// both are held, both have. A lift has a part in the same way.
 pub spec fn are_holds_named_truly(
   named: [Cause],
   rules: Rules,
@@ -97,11 +98,11 @@ pub spec fn are_holds_named_truly(
   named.has(:sold_price) == has_sale_a_part
     and named.has(:fixed_price) == has_fix_a_part
     and named.has(:published_price) == has_publishing_a_part
+    and named.has(:lift) == (has_worse_a_part and worse.status is :open)
 }
 
-// The rules only have a part in a pair if they ask less for the better apartment, and set one of
-// the two prices. Only then is a clause named, and then area is named just if the worse one is
-// larger.
+// The rules only have a part in a pair if they ask less for the better apartment, and one of the
+// two is open. Only then is a clause named, and then area is named just if the worse one is larger.
 pub spec fn are_rules_named_truly(
   named: [Cause],
   rules: Rules,
@@ -133,7 +134,7 @@ pub fn causes(rules: Rules, rate: Rate, ours: Quote, theirs: Quote) -> List<Caus
   // A clause is only named if it's kinder to the worse apartment.
   claim are_fair(result, rules, rate, better, worse)
 
-  // Nothing is blamed that had no part in the pair, and no held price that had one is left out.
+  // Nothing is blamed that had no part in the pair, and no hold or lift that had one is left out.
   claim are_holds_named_truly(result, rules, rate, better, worse)
   claim are_rules_named_truly(result, rules, rate, better, worse)
 
@@ -149,6 +150,7 @@ pub fn causes(rules: Rules, rate: Rate, ours: Quote, theirs: Quote) -> List<Caus
   if better_asking < worse_asking { found = causes_in_rules(rules, rate, ours, theirs) }
   if better_held is some(price) and price < better_asking { found.push(hold_on(ours.apartment)) }
   if worse_held is some(price) and price > worse_asking { found.push(hold_on(theirs.apartment)) }
+  if rules.lifted_price(theirs.apartment, worse_asking) is not none { found.push(:lift) }
   found
 }
 
@@ -171,6 +173,7 @@ spec fn are_clauses_and_area(named: [Cause], better: Apartment, worse: Apartment
   not named.has(:sold_price)
     and not named.has(:fixed_price)
     and not named.has(:published_price)
+    and not named.has(:lift)
     and named.has(:area) == (worse.features.area > better.features.area)
 }
 

@@ -1,7 +1,7 @@
 import ./apartment { Balcony }
 import ./clause { Effect, Scope }
 import ./quote { Quote }
-import ./fixtures { clause_of, flat, rules_of }
+import ./fixtures { clause_of, flat, reopened_at, rules_of, without_cuts }
 
 // At $10,000 a square meter, the 50 of `flat` cost $500,000.
 const rate = 1_000_000
@@ -59,6 +59,17 @@ test "no clause is named when both prices are held" {
   (better, worse) = (flat(9, status: :sold(500_000)), flat(8, status: :fixed(530_000)))
   expect blamed([lucky_eight], better, worse) == [:sold_price, :fixed_price]
   expect blamed([lucky_eight], better, flat(8, status: :sold(530_000))) == [:sold_price]
+}
+
+test "a lift is named if it's the worse apartment's, and clauses go by what the rules ask" {
+  (fair, unfair) = (without_cuts(rules_of([height])), without_cuts(rules_of([lucky_eight])))
+  (better, worse) = (reopened_at(flat(9), 525_000), reopened_at(flat(8), 600_000))
+  expect causes_for(fair, flat(9), worse) == [:lift] and causes_for(fair, better, worse) == [:lift]
+  expect causes_for(fair, flat(9, status: :sold(400_000)), worse) == [:sold_price, :lift]
+  expect causes_for(unfair, better, worse) == [:clause(1), :lift]
+  expect causes_for(unfair, better, reopened_at(flat(8), 530_000)) == [:clause(1)]
+  expect causes_for(fair, better, Apartment { ..worse, status: :fixed(550_000) }) == [:fixed_price]
+  expect causes_for(rules_of([lucky_eight]), better, worse) == [:clause(1)]
 }
 
 test "a larger area is named when it isn't ranked" {

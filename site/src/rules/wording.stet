@@ -44,6 +44,7 @@ pub fn cause(cause: Cause, rules: Rules) -> Text {
     :fixed_price => "Fixed prices"
     :published_price => "Published prices"
     :area => "Unranked area"
+    :lift => "No price cuts"
   }
 }
 

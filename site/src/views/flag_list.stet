@@ -81,6 +81,9 @@ view Remedy(cause: Cause) {
       :area => <p>
         "Area isn't ranked, so a small apartment can count as better than a large one."
       </p>
+      :lift => <p>
+        "The worse apartment is lifted to its last published price. Raise the better one's price, fix either by hand, or turn off “No price cuts”."
+      </p>
     }
   </div>
 }

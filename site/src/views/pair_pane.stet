@@ -87,7 +87,8 @@ fn is_blamed(source: Source, causes: [Cause]) -> Bool {
   match source {
     :base => causes.has(:area)
     :clause(at) => causes.has(:clause(work.rules.clauses[at].id))
-    :rounding | :lift => false
+    :rounding => false
+    :lift => causes.has(:lift)
     :hold => causes.has(:sold_price) or causes.has(:fixed_price) or causes.has(:published_price)
   }
 }

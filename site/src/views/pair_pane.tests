@@ -1,6 +1,6 @@
 import test_tabs { BrowserTab, css }
 import ../rules/clause { Clause, Scope }
-import ../rules/fixtures { flat, rules_of }
+import ../rules/fixtures { flat, reopened_at, rules_of, without_cuts }
 import ../rules/pricing { Rules }
 import ../rules/project { Project }
 import ../rules/tower { Tower }
@@ -118,4 +118,16 @@ test "while nothing is open, two prices are compared as one part each" {
   expect tab.texts(css(".parts tr > *")) == ["Held price", "$700,000", "$790,000"]
   expect tab.texts(css(".blamed th")) == ["Held price"]
   expect tab.has_text(css("#verdict"), "Responsible: Fixed prices, Sold prices.")
+}
+
+test "a lift that puts a pair out of order is named, and picked out" {
+  tower = Tower([reopened_at(flat(1), 600_000), flat(2)])
+  tab = open_project(Project { name: "Lifted", tower, rules: without_cuts(rules_of([])) })
+  expect tab.texts(css(".cause span, .cause b")) == ["No price cuts", "1"]
+  tab.click(css(".cause"))
+  expect tab.has_text(css(".remedy"), "The worse apartment is lifted to its last published price.")
+  tab.click(css(".flag"))
+  expect tab.texts(css("#verdict"))
+    == ["201 is at least as good as 101, yet costs $200,000 less. Responsible: No price cuts."]
+  expect tab.texts(css(".blamed > *")) == ["No price cuts", "–", "+$200,000"]
 }
