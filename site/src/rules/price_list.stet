@@ -2,7 +2,7 @@
 import ./money { Rate, max_rate }
 import ./pricing { Rules }
 import ./quote { Part, Quote }
-import ./solver { revenue }
+import ./solver { is_at_last_prices, revenue }
 import ./tower { Tower }
 
 // Why the total is or isn't the target.
@@ -10,6 +10,7 @@ pub type Fit =
   | exact
   | rounding         // The target lies between two totals that rounding allows.
   | target_too_low   // Even a base rate of nothing brings in more.
+  | no_cuts          // It's too low, and every open apartment is at its last published price.
   | target_too_high  // Even the highest base rate brings in less.
   | nothing_open     // Every price is held.
 
@@ -67,10 +68,19 @@ pub fn PriceList.new(rules: Rules, tower: Tower) -> PriceList {
 
   // Otherwise a target is "too low" just when every base rate brings in more, and "too high" just
   // when every one brings in less.
-  claim (result.fit is :target_too_low)
+  claim (result.fit is :target_too_low | :no_cuts)
     == (not is_all_held and every other: Rate { revenue(rules, tower, other) > rules.target })
   claim (result.fit is :target_too_high)
     == (not is_all_held and every other: Rate { revenue(rules, tower, other) < rules.target })
+
+  // The switch is given as the reason just when it keeps every open price from falling.
+  claim (result.fit is :no_cuts)
+    == (result.gap > 0 and result.rate is some(rate) and is_at_last_prices(rules, tower, rate))
+
+  // No higher base rate would leave every open apartment at its last published price too.
+  claim if result.rate is some(rate) and is_at_last_prices(rules, tower, rate) {
+    every other: Rate { other <= rate or not is_at_last_prices(rules, tower, other) }
+  }
 
   // The reason never contradicts the gap that's shown beside it.
   claim if result.fit is :target_too_low { result.gap > 0 }
@@ -85,14 +95,15 @@ pub fn PriceList.new(rules: Rules, tower: Tower) -> PriceList {
 
   total = quotes.sum(quote => Int(quote.price))
   gap = total - rules.target
-  PriceList { rate, quotes, total, gap, fit: fit_of(rules, tower, gap) }
+  PriceList { rate, quotes, total, gap, fit: fit_of(rules, tower, rate, gap) }
 }
 
 fn is_any_open(tower: Tower) -> Bool { tower.apartments.any(it => it.status is :open) }
 
-fn fit_of(rules: Rules, tower: Tower, gap: Int) -> Fit {
+fn fit_of(rules: Rules, tower: Tower, rate: Rate?, gap: Int) -> Fit {
   if gap == 0 { return :exact }
-  if not is_any_open(tower) { return :nothing_open }
+  solved = rate else return :nothing_open
+  if gap > 0 and is_at_last_prices(rules, tower, solved) { return :no_cuts }
   if revenue(rules, tower, 0) > rules.target { return :target_too_low }
   if revenue(rules, tower, max_rate) < rules.target { return :target_too_high }
   :rounding

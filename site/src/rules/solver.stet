@@ -11,9 +11,44 @@ pub fn revenue(rules: Rules, tower: Tower, rate: Rate) -> Int {
   tower.apartments.sum(apartment => Int(rules.price(apartment, rate)))
 }
 
+// Whether cuts are forbidden, and every open apartment costs its last published price.
+pub fn is_at_last_prices(rules: Rules, tower: Tower, rate: Rate) -> Bool {
+  claim result == (rules.forbids_cuts and every it in tower.apartments {
+    if it.status is :open { it.publication == :reopened(rules.price(it, rate)) }
+  })
+
+  rules.forbids_cuts and tower.apartments.all(it => {
+    it.status is not :open or it.publication.last_price() == rules.price(it, rate)
+  })
+}
+
+pub fn solve(rules: Rules, tower: Tower) -> Rate {
+  claim every other: Rate { miss(rules, tower, result) <= miss(rules, tower, other) }
+
+  // Of the rates that leave every open apartment at its last published price, only the highest is
+  // ever used.
+  claim if is_at_last_prices(rules, tower, result) {
+    every other: Rate { other <= result or not is_at_last_prices(rules, tower, other) }
+  }
+
+  rate = closest_rate(rules, tower)
+  if is_at_last_prices(rules, tower, rate) { highest_at_last_prices(rules, tower, rate) } else { rate }
+}
+
+// `known` is a rate that leaves every open apartment at its last published price.
+fn highest_at_last_prices(rules: Rules, tower: Tower, known: Rate) -> Rate {
+  var low = known, high: Int = max_rate + 1
+  while high - low > 1 {
+    middle = Rate((low + high) / 2)
+    if is_at_last_prices(rules, tower, middle) { low = middle } else { high = middle }
+  }
+
+  low
+}
+
 // Rounding makes the revenue a staircase, so there's no formula for the rate. But it never falls as
 // the rate rises, so halving finds the two cents that the target lies between.
-pub fn solve(rules: Rules, tower: Tower) -> Rate {
+fn closest_rate(rules: Rules, tower: Tower) -> Rate {
   claim every other: Rate { miss(rules, tower, result) <= miss(rules, tower, other) }
 
   var low: Rate = 0, high: Rate = max_rate

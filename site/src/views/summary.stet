@@ -10,6 +10,7 @@ table explanation(fit: Fit, is_any_published: Bool) -> Str {
   :exact           | _     => "The prices add up to the target exactly"
   :rounding        | _     => "Left by rounding. No base rate comes closer"
   :target_too_low  | _     => "Even a base rate of $0 brings in more"
+  :no_cuts         | _     => "Coming closer would take a price cut"
   :target_too_high | _     => "No base rate reaches the target"
   :nothing_open    | false => "Every price is sold or fixed"
   :nothing_open    | true  => "Every price is published, sold or fixed"
