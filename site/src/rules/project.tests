@@ -78,3 +78,27 @@ test "work that was saved before there were releases is read" {
   expect json.try_decode<Project>(saved_before_releases)
     == Project { name: "Two", tower, rules: rules_of([]) }
 }
+
+const rules_before_the_switch = `{"clauses":[{"id":1,"name":"Park view","effect":{"multiply":600},`
+  + `"is_per_floor":false,"scope":{"lowest":1,"highest":120,"outlooks":["park"],"balconies":[],`
+  + `"noises":[],"layouts":[]},"is_on":true}],"target":1648000,"step":1}`
+
+const saved_before_the_switch = `{"name":"Two","tower":{"apartments":[`
+  + `{"floor":8,"door":1,"features":{"layout":"two_bed","area":80,"outlook":"street",`
+  + `"balcony":"no_balcony","noise":"quiet"},"status":"open","publication":"unpublished"},`
+  + `{"floor":9,"door":1,"features":{"layout":"two_bed","area":80,"outlook":"park",`
+  + `"balcony":"no_balcony","noise":"quiet"},"status":{"published":848000},`
+  + `"publication":{"standing":[848000,1]}}]},"rules":`
+  + rules_before_the_switch
+  + `,"ranking":{"ranked":["floor","area","layout","outlook","balcony","noise"],`
+  + `"outlooks":["harbor","park","skyline","street","wall"]},`
+  + `"releases":[{"date":"2027-03-01","rules":`
+  + rules_before_the_switch
+  + `,"rate":1000000,"apartments":[90100802302]}]}`
+
+test "work that was saved before the switch is read with it off, and with its release as it was" {
+  saved = json.decode<Project>(saved_before_the_switch)
+  expect not saved.rules.forbids_cuts and saved.tower.apartments[1].status == :published(848_000)
+  expect saved.releases[0].quotes().flat_map(it => it.parts.map(part => Int(part.amount)))
+    == [800_000, 48_000]
+}

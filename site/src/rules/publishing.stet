@@ -8,7 +8,7 @@ import ./price_list { PriceList }
 import ./pricing { Rules }
 import ./project { Project, max_releases }
 import ./quote { Quote }
-import ./release { Release }
+import ./release { Release, as_kept }
 
 pub type Refusal = nothing_open | too_many_releases
 
@@ -107,19 +107,20 @@ fn release_of(shown: [Quote], rules: Rules, rate: Rate, date: Date) -> Release {
   release
 }
 
-// An open apartment's parts only depend on the rules, the rate, its floor and its features.
+// An open apartment's parts only depend on the rules, the rate, and what a release keeps of it.
 proof fn stay_alike(kept: [Quote], shown: [Quote], rules: Rules, rate: Rate) {
-  require kept.map(it => it.apartment) == shown.map(it => as_new(it.apartment))
+  require kept.map(it => it.apartment) == shown.map(it => as_kept(it.apartment, rules))
   require every it in kept { it.follows(rules, rate) }
   require every it in shown { it.apartment.status is :open and it.follows(rules, rate) }
   claim are_alike(kept, shown)
 
-  prove every at in 0..shown.size { kept[at].apartment == as_new(shown[at].apartment) }
+  prove every at in 0..shown.size { kept[at].apartment == as_kept(shown[at].apartment, rules) }
 }
 
 spec fn are_alike(kept: [Quote], shown: [Quote]) -> Bool {
   kept.size == shown.size and every at in 0..shown.size {
-    kept[at].apartment == as_new(shown[at].apartment)
+    kept[at].apartment.status is :open
+      and as_new(kept[at].apartment) == as_new(shown[at].apartment)
       and kept[at].price == shown[at].price
       and kept[at].parts == shown[at].parts
   }

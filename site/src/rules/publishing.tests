@@ -49,6 +49,7 @@ type Step =
   | resize(Place, Area)
   | retarget(Target)
   | rewrite(Percent)
+  | switch_cuts
 
 type Steps = List<Step> where it.size <= 40
 
@@ -66,6 +67,7 @@ data Model {
 
 test "any steps leave the prices and releases that a plain model has" (steps: Steps) {
   var project = three_floors(), models = List.filled(3, Model {}), files = List<Text>()
+  var is_switch_on = false
   for step in steps {
     quotes = PriceList(project.rules, project.tower).quotes
     match step {
@@ -117,10 +119,19 @@ test "any steps leave the prices and releases that a plain model has" (steps: St
       :resize(at, area) => project.tower.set_features(at, flat(1, area: area).features)
       :retarget(target) => project.rules.target = target
       :rewrite(percent) => project.rules.clauses[0].effect = :multiply(percent)
+      :switch_cuts => {
+        is_switch_on = not is_switch_on
+        project.rules.forbids_cuts = is_switch_on
+      }
     }
 
     for at, it in PriceList(project.rules, project.tower).quotes {
       expect it.apartment.status == models[at].status
+      if models[at].status is :open {
+        asked = it.asking_price else panic("there's a base rate")
+        expect it.price == if is_switch_on { max(asked, models[at].last else 1) } else { asked }
+      }
+
       if models[at].status is :published(price) {
         expect it.price == price
           and it.apartment.publication == :standing(price, models[at].release)

@@ -109,6 +109,14 @@ pub fn Quote.held(apartment: Apartment) -> Quote {
   Quote { apartment, parts: [Part { source: :hold, amount: price }], asking_price: none, price }
 }
 
+// The same price and parts, with the apartment published at that price.
+pub fn Quote.as_published(self) -> Quote {
+  claim result.apartment == @apartment.published_at(@price, none)
+  claim result.price == @price and result.parts == @parts
+
+  Quote { ..self, apartment: @apartment.published_at(@price, none) }
+}
+
 // It has just the parts that these rules give its apartment at this rate.
 pub spec fn Quote.follows(self, rules: Rules, rate: Rate) -> Bool {
   opaque

@@ -10,25 +10,57 @@ import ./project { max_clauses }
 import ./quote { Quote }
 import ./tower { max_apartments }
 
+// If cuts were forbidden, `last_prices` has what each apartment was last published at before this
+// release. Otherwise it's empty, since those had no bearing on the prices.
 pub type Release {
   pub readonly date: Date,
   pub readonly rules: Rules,
   pub readonly rate: Rate,
   apartments: List<Packed>,
-} where 1 <= apartments.size <= max_apartments and rules.clauses.size <= max_clauses
+  last_prices: List<Price?> = [],
+}
+  where 1 <= apartments.size <= max_apartments
+    and rules.clauses.size <= max_clauses
+    and last_prices.size == (if rules.forbids_cuts { apartments.size } else { 0 })
 
 pub Release is Json
 
 pub fn Release.new(date: Date, rules: Rules, rate: Rate, apartments: [Apartment]) -> Release {
   require 1 <= apartments.size <= max_apartments and rules.clauses.size <= max_clauses
   claim (result.date, result.rules, result.rate) == (date, rules, rate)
-  claim result.members() == apartments.map(it => as_new(it))
+  claim result.members() == apartments.map(it => as_kept(it, rules))
 
-  Release { date, rules, rate, apartments: apartments.map(it => pack(it)) }
+  last_prices: List<Price?> = if rules.forbids_cuts {
+    apartments.map(it => it.publication.last_price())
+  } else {
+    []
+  }
+
+  Release { date, rules, rate, apartments: apartments.map(it => pack(it)), last_prices }
+}
+
+// The same apartment, open, and with its last published price if that could lift it.
+pub spec fn as_kept(apartment: Apartment, rules: Rules) -> Apartment {
+  if rules.forbids_cuts and apartment.publication.last_price() is some(last) {
+    Apartment { ..as_new(apartment), publication: :reopened(last) }
+  } else {
+    as_new(apartment)
+  }
 }
 
 // Its apartments, with the features that they had that day.
-pub spec fn Release.members(self) -> [Apartment] { @apartments.map(it => unpack(it)) }
+pub fn Release.members(self) -> List<Apartment> {
+  List.filled_by(@apartments.size, at => @member(at))
+}
+
+fn Release.member(self, at: Size) -> Apartment {
+  unpacked = unpack(@apartments[at])
+  if @rules.forbids_cuts and @last_prices[at] is some(last) {
+    Apartment { ..unpacked, publication: :reopened(last) }
+  } else {
+    unpacked
+  }
+}
 
 pub fn Release.count(self) -> Size {
   claim result == @quotes().size
@@ -39,7 +71,7 @@ pub fn Release.count(self) -> Size {
 pub fn Release.total(self) -> Int {
   claim result == @quotes().sum(it => Int(it.price))
 
-  @apartments.sum(it => Int(@rules.asking_price(unpack(it), @rate)))
+  @members().sum(it => Int(@rules.price(it, @rate)))
 }
 
 // The prices and parts that were showing, while the apartments were still open.
@@ -47,7 +79,7 @@ pub fn Release.quotes(self) -> List<Quote> {
   claim result.map(it => it.apartment) == @members()
   claim every it in result { it.follows(@rules, @rate) }
 
-  @apartments.map(it => Quote(@rules, unpack(it), @rate))
+  @members().map(it => Quote(@rules, it, @rate))
 }
 
 pub fn Release.quote_for(self, number: Int) -> Quote? {
@@ -59,16 +91,17 @@ pub fn Release.quote_for(self, number: Int) -> Quote? {
 pub fn Release.price_of(self, number: Int) -> Price? {
   claim result == @quote_for(number)?.price
 
-  @rules.asking_price(try @find(number), @rate)
+  @rules.price(try @find(number), @rate)
 }
 
 fn Release.find(self, number: Int) -> Apartment? {
-  unpack(try @apartments.first_where(it => number_of(it) == number))
+  @member(try @apartments.find_where(it => number_of(it) == number))
 }
 
 // The rows of its CSV file, in which each apartment is published.
 pub fn Release.rows(self) -> List<Quote> {
   claim result.map(it => it.apartment.status) == @quotes().map(it => Status.published(it.price))
+  claim result.map(it => it.parts) == @quotes().map(it => it.parts)
 
-  @quotes().map(it => Quote(@rules, it.apartment.published_at(it.price, none), @rate))
+  @quotes().map(it => it.as_published())
 }

@@ -13,9 +13,10 @@ pub fn revenue(rules: Rules, tower: Tower, rate: Rate) -> Int {
 
 // Whether cuts are forbidden, and every open apartment costs its last published price.
 pub fn is_at_last_prices(rules: Rules, tower: Tower, rate: Rate) -> Bool {
-  claim result == (rules.forbids_cuts and every it in tower.apartments {
-    if it.status is :open { it.publication == :reopened(rules.price(it, rate)) }
-  })
+  claim result
+    == (rules.forbids_cuts and every it in tower.apartments {
+      if it.status is :open { it.publication == :reopened(rules.price(it, rate)) }
+    })
 
   rules.forbids_cuts and tower.apartments.all(it => {
     it.status is not :open or it.publication.last_price() == rules.price(it, rate)
@@ -28,11 +29,17 @@ pub fn solve(rules: Rules, tower: Tower) -> Rate {
   // Of the rates that leave every open apartment at its last published price, only the highest is
   // ever used.
   claim if is_at_last_prices(rules, tower, result) {
-    every other: Rate { other <= result or not is_at_last_prices(rules, tower, other) }
+    every other: Rate {
+      other <= result or not is_at_last_prices(rules, tower, other)
+    }
   }
 
   rate = closest_rate(rules, tower)
-  if is_at_last_prices(rules, tower, rate) { highest_at_last_prices(rules, tower, rate) } else { rate }
+  if is_at_last_prices(rules, tower, rate) {
+    highest_at_last_prices(rules, tower, rate)
+  } else {
+    rate
+  }
 }
 
 // `known` is a rate that leaves every open apartment at its last published price.
