@@ -370,3 +370,38 @@ test "the sample is published in stages, which a reload and a backup keep" {
   tab.click("Download release 1")
   expect last_download(tab) == first_release
 }
+
+fn publish_and_reopen(tab: BrowserTab, highest: Int) {
+  choose_floors(tab, 1, highest)
+  for step in ["Publish…", "Publish", "Reopen…", "Reopen"] { tab.click(step) }
+}
+
+test "turning the switch on moves no price in a sample that was all published and reopened" {
+  set_time_limit(120s)
+  tab = open_tab("/")
+  before = price_list(tab)
+  publish_and_reopen(tab, 31)
+  tab.click("No price cuts")
+  expect price_list(tab) == before and tab.is_visible("No price is lifted")
+  expect figures(tab) == ["$9,776.59", "279 open, 18 sold, 3 fixed", "$300 over"]
+}
+
+test "the switch stops the cuts that a higher premium makes on the sample's reopened floors" {
+  set_time_limit(120s)
+  tab = open_tab("/")
+  before = price_list(tab)
+  publish_and_reopen(tab, 15)
+  for step in ["Clauses", "Edit Harbor view"] { tab.click(step) }
+  enter(tab, "Percent of the price so far", "16")
+  lower = before.count(it => it.0.size == 3 or it.0 < "1600")
+  cuts = moves(before[..lower], price_list(tab)[..lower]).map(it => it.2).filter(it => it < 0)
+  expect (cuts.size, cuts.min()) == (105, -19_000)
+  tab.click("No price cuts")
+  expect moves(before[..lower], price_list(tab)[..lower]).all(it => it.2 > 0)
+
+  // The file has a row for each lift, and the note by the switch adds those up.
+  rows = last_download(tab)[1..].map(row => row.split(',').list().map(it => it.to_int() else 0))
+  lifts = rows.map(row => row[row.size - 2]).filter(it => it > 0)
+  expect lifts.size >= 105
+  expect tab.is_visible("{lifts.size} prices are lifted, by ${lifts.sum().with_commas()} in all")
+}

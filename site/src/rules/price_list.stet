@@ -98,6 +98,18 @@ pub fn PriceList.new(rules: Rules, tower: Tower) -> PriceList {
   PriceList { rate, quotes, total, gap, fit: fit_of(rules, tower, rate, gap) }
 }
 
+// How many prices are lifted to their last published ones, and by how much in all.
+pub data Lifts { count: Size, total: Int }
+
+pub fn PriceList.lifts(self) -> Lifts {
+  spec lifted = @quotes.filter(it => it.apartment.status is :open and it.asking_price != it.price)
+  claim result.count == lifted.size
+  claim result.total == lifted.sum(it => it.price - (it.asking_price else 0))
+
+  amounts = @quotes.filter_map(it => it.amount_from(:lift))
+  Lifts { count: amounts.size, total: amounts.sum(it => Int(it)) }
+}
+
 fn is_any_open(tower: Tower) -> Bool { tower.apartments.any(it => it.status is :open) }
 
 fn fit_of(rules: Rules, tower: Tower, rate: Rate?, gap: Int) -> Fit {

@@ -65,12 +65,17 @@ pub fn nearly_sold_out() -> Project {
   }
 }
 
-// The same two, with 801 open at $800,000, and 901 published at $848,000 in release 1.
-pub fn half_published() -> Project {
+// The same two, both open, at $800,000 and $848,000.
+pub fn both_open() -> Project {
   var project = nearly_sold_out()
   project.tower.cancel_sale(0)
   project.rules = Rules { ..project.rules, target: 1_648_000, step: 1 }
-  publishing.published(project, Floors { lowest: 9, highest: 9 }, launch_day)
+  project
+}
+
+// The same again, with 901 published in release 1.
+pub fn half_published() -> Project {
+  publishing.published(both_open(), Floors { lowest: 9, highest: 9 }, launch_day)
 }
 
 pub fn open_small() -> BrowserTab { open_project(small_project()) }

@@ -2,7 +2,7 @@
   display: flex;
   flex-wrap: wrap;
   align-items: start;
-  gap: 0.75rem 2.5rem;
+  gap: 0.75rem 1.5rem;
   padding: 0.65rem 1rem 0.75rem;
   border-top: 1px solid var(--border);
   background: var(--card);
@@ -10,11 +10,15 @@
 
 .inputs {
   display: grid;
-  grid-template-columns: minmax(0, 1fr) 7.5rem;
+  grid-template-columns: minmax(0, 1fr) 7.5rem 10rem;
   align-items: start;
   gap: 0.75rem;
-  width: min(100%, 21rem);
+  width: min(100%, 29.5rem);
 }
+
+/* The note always has room for two lines, so that nothing moves as it changes. */
+.cuts { display: grid; gap: 0.25rem; padding-inline-start: 0.25rem; }
+.cuts small { min-height: 2lh; font-size: 0.8125rem; line-height: 1.3; color: var(--muted-foreground); }
 
 .inputs :global(input) { font-weight: 600; }
 
@@ -22,7 +26,7 @@
 dl {
   display: grid;
   flex: 1 1 42rem;
-  grid-template-columns: minmax(11rem, 0.8fr) 1.2fr minmax(16.5rem, 1.5fr);
+  grid-template-columns: minmax(11rem, 0.8fr) 1.4fr minmax(16.5rem, 1.5fr);
   gap: 0.6rem 1.5rem;
   margin: 0;
 }
@@ -51,7 +55,9 @@ dt + dd {
 }
 
 @media (width < 44rem) {
-  .inputs { width: 100%; }
+  .inputs { grid-template-columns: minmax(0, 1fr) 7.5rem; width: 100%; }
+  .cuts { grid-column: 1 / -1; grid-template-columns: auto minmax(0, 1fr); align-items: center; gap: 0.75rem; padding: 0; }
+  .cuts small { display: grid; align-items: center; text-align: end; }
   dl { grid-template-columns: minmax(0, 1fr); gap: 0.4rem; }
   #gap dd:last-child { min-height: 2lh; }
   dl > div { display: grid; grid-template-columns: minmax(0, 1fr) auto; column-gap: 0.75rem; }

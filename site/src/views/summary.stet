@@ -1,6 +1,6 @@
-// The revenue target, the base rate that meets it, and the gap that's left.
+// The revenue target, the base rate that meets it, any lifts, and the gap that's left.
 import ../rules/money
-import ../rules/price_list { Fit }
+import ../rules/price_list { Fit, Lifts }
 import ../rules/pricing { Step, max_target }
 import ../rules/quote { Quote }
 import ../work
@@ -30,6 +30,14 @@ fn describe_gap(gap: Int) -> Text {
   "{money.dollars(gap.abs())} {if gap > 0 { "over" } else { "short" }}"
 }
 
+fn describe_lifts(lifts: Lifts) -> Text {
+  match lifts.count {
+    0 => "No price is lifted"
+    1 => "1 price is lifted, by {money.dollars(lifts.total)}"
+    else => "{lifts.count.with_commas()} prices are lifted, by {money.dollars(lifts.total)} in all"
+  }
+}
+
 pub view Summary() {
   live prices = work.prices
   live at_a_limit =
@@ -51,6 +59,19 @@ pub view Summary() {
           for step in pricing.steps { <option value="{step}">{money.dollars(step)}</option> }
         </select>
       </label>
+      <div class="cuts">
+        <label class="inline">
+          <input
+            type="checkbox"
+            role="switch"
+            aria-describedby="lifts"
+            checked={work.rules.forbids_cuts}
+            on.change={work.change_rules(it => it.forbids_cuts = checked)}
+          />
+          "No price cuts"
+        </label>
+        <small id="lifts">{describe_lifts(@prices.lifts())}</small>
+      </div>
     </div>
     <dl>
       <div id="rate">
