@@ -195,14 +195,18 @@
   border-left-color: var(--tone-ink);
 }
 
-.published::before {
-  content: "";
-  position: absolute;
-  inset: 20% auto 20% 1.5px;
-  width: 2px;
-  border-radius: 1px;
-  background: var(--tone-ink);
+/* A published price is on a white tag, which stands out on every tone and at every size. */
+.cell.published span:not(:empty),
+.mark.published::before {
+  border-radius: 1em;
+  box-shadow: 0 0 0 1px #14302f8c;
+  background: white;
+  color: #14302f;
 }
+
+.cell.published span { padding: 0.05em 0.25em; font-size: min(0.625rem, 26cqw); }
+.cell.published .long { font-size: min(0.625rem, 18cqw); }
+.mark.published::before { content: ""; position: absolute; inset: 30% 20%; }
 
 @media (width < 72rem) {
   .building { min-height: calc(var(--floors) * 1.5rem); }

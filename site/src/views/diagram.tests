@@ -1,7 +1,9 @@
 import test_tabs { BoundingBox, BrowserTab, css }
+import ../rules/apartment { Floors }
 import ../rules/clause { Scope }
-import ../rules/fixtures { clause_of }
+import ../rules/fixtures { clause_of, launch_day }
 import ../rules/project
+import ../rules/publishing
 import ../rules/sample
 import ./helpers { cell, cells, open_project, open_small }
 
@@ -86,6 +88,21 @@ test "the arc between a pair crosses neither of its prices" {
     tab.resize(width, height)
     for price in tab.bounding_boxes(css(".cell:not(.dim) span")) {
       expect strokes(tab).count(it => it.overlaps(price)) == 0
+    }
+  }
+}
+
+test "each published price has a tag that's far wider than a cell's edge, and fits in its cell" {
+  set_time_limit(120s)
+  tab = open_project(publishing.published(sample.project(), Floors { highest: 15 }, launch_day))
+  for (width, height) in [(1280, 720), (390, 800)] {
+    tab.resize(width, height)
+    frames = tab.bounding_boxes(css(".cell.published"))
+    tags = tab.bounding_boxes(css(".cell.published span"))
+    expect frames.size == 147
+    for at, tag in tags {
+      expect frames[at].width / 3.0 < tag.width < frames[at].width
+        and tag.height < frames[at].height
     }
   }
 }
