@@ -44,6 +44,25 @@ pub fn PriceList.new(rules: Rules, tower: Tower) -> PriceList {
     }
   }
 
+  // With cuts forbidden, only a sale or a fixed price is ever below the last published price.
+  claim if rules.forbids_cuts {
+    every it in result.quotes {
+      match it.apartment.publication {
+        :unpublished => true
+        :standing(last, _) | :reopened(last) =>
+          it.price >= last or it.apartment.status is :sold(_) | :fixed(_)
+      }
+    }
+  }
+
+  // With cuts allowed, or if it was never published, an open apartment costs what the rules ask.
+  claim every it in result.quotes {
+    if it.apartment.status is :open
+        and (not rules.forbids_cuts or it.apartment.publication is :unpublished) {
+      it.asking_price == it.price
+    }
+  }
+
   claim result.total == result.quotes.sum(quote => Int(quote.price))
   claim result.total == rules.target + result.gap
   claim (result.fit is :exact) == (result.gap == 0)
@@ -102,9 +121,8 @@ pub fn PriceList.new(rules: Rules, tower: Tower) -> PriceList {
 pub data Lifts { count: Size, total: Int }
 
 pub fn PriceList.lifts(self) -> Lifts {
-  spec lifted = @quotes.filter(it => it.apartment.status is :open and it.asking_price != it.price)
-  claim result.count == lifted.size
-  claim result.total == lifted.sum(it => it.price - (it.asking_price else 0))
+  claim result.count == @quotes.count(it => it.parts.any(part => part.source is :lift))
+  claim result.total == @quotes.sum(it => Int(it.amount_from(:lift) else 0))
 
   amounts = @quotes.filter_map(it => it.amount_from(:lift))
   Lifts { count: amounts.size, total: amounts.sum(it => Int(it)) }

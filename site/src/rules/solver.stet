@@ -44,10 +44,26 @@ pub fn solve(rules: Rules, tower: Tower) -> Rate {
 
 // `known` is a rate that leaves every open apartment at its last published price.
 fn highest_at_last_prices(rules: Rules, tower: Tower, known: Rate) -> Rate {
+  proved require is_at_last_prices(rules, tower, known)
+  claim is_at_last_prices(rules, tower, result)
+  claim revenue(rules, tower, result) == revenue(rules, tower, known)
+  claim every other: Rate {
+    other <= result or not is_at_last_prices(rules, tower, other)
+  }
+
   var low = known, high: Int = max_rate + 1
   while high - low > 1 {
+    invariant low < high <= max_rate + 1 and is_at_last_prices(rules, tower, low)
+    invariant high > max_rate or not is_at_last_prices(rules, tower, Rate(high))
+
     middle = Rate((low + high) / 2)
     if is_at_last_prices(rules, tower, middle) { low = middle } else { high = middle }
+  }
+
+  prove every other: Rate { other <= low or not is_at_last_prices(rules, tower, other) } by {
+    if other >= high {
+      lower_rates_stay_at_last_prices(rules, tower, Rate(high), other)
+    }
   }
 
   low

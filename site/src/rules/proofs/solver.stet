@@ -41,3 +41,14 @@ pub proof fn rates_outside_go_further(rules: Rules, tower: Tower, low: Rate, hig
     revenue_never_falls(rules, tower, high, other)
   }
 }
+
+proof fn lower_rates_stay_at_last_prices(rules: Rules, tower: Tower, low: Rate, high: Rate) {
+  require low <= high
+  claim if is_at_last_prices(rules, tower, high) { is_at_last_prices(rules, tower, low) }
+
+  prove every apartment in tower.apartments {
+    rules.price(apartment, low) <= rules.price(apartment, high)
+  } by {
+    subtotal_never_falls(rules.clauses, rules.clauses.size, apartment, low, high)
+  }
+}
