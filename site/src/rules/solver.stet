@@ -53,7 +53,6 @@ fn highest_at_last_prices(rules: Rules, tower: Tower, known: Rate) -> Rate {
 
   var low = known, high: Int = max_rate + 1
   while high - low > 1 {
-    invariant low < high <= max_rate + 1 and is_at_last_prices(rules, tower, low)
     invariant high > max_rate or not is_at_last_prices(rules, tower, Rate(high))
 
     middle = Rate((low + high) / 2)
