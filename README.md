@@ -62,7 +62,8 @@ open, even if the target is so low that the base rate really is $0.
   with nothing open is refused, and so is a 51st release.
 - **A published apartment's page** shows its parts as they were in its release, with that day's clause
   names and area, and what the rules ask now if there's a base rate. Elsewhere, and if it's in no
-  release, its parts are listed as a fixed price's are. The count and the mark for published prices only
+  release, its parts are listed as a fixed price's are.
+- **On the tower,** a published price is on a white tag. Its key, and the count of published prices, only
   show while there are some.
 - **Canceling a sale or freeing a fixed price** returns the apartment to its published price and release,
   if it was published when it was sold or fixed. Otherwise it's open, even if it was once published.
@@ -143,18 +144,19 @@ These are proved for every tower and every set of clauses, in site/src/rules.
 
 | Rule | What's proved | Where |
 |-|-|-|
-| Published, sold and fixed prices never move | Whatever the clauses, the target and the rounding, such an apartment is listed at its own price. Selling, fixing or correcting one apartment changes no other's features or held price, and a sold one can't be sold again or fixed until its sale is canceled. | quote, tower |
-| A release has what was showing | Publishing holds just the open apartments on those floors, each at its price in the list, and changes no other. The new release has just those apartments, with the same prices and parts, and the earlier releases stay as they were. Floors are refused just when nothing on them is open, or there are 50 releases. A release's count and total are those of its prices. | publishing, release, packed |
+| Published, sold and fixed prices never move | Whatever the clauses, the target, the rounding and the switch, such an apartment is listed at its own price. Selling, fixing or correcting one apartment changes no other's features or held price, and a sold one can't be sold again or fixed until its sale is canceled. | quote, tower |
+| No price is cut while the switch is on | Whatever the clauses, the target and the rounding, no apartment is listed below its last published price, unless it's sold or fixed. An open one costs that price or what the rules ask, whichever is more, and any lift is one part, after Rounding. With the switch off, or if it was never published, it costs what the rules ask. The lifts' count and total are those of the parts. | price_list, pricing, quote |
+| A release has what was showing | Publishing holds just the open apartments on those floors, each at its price in the list, and changes no other. The new release has just those apartments, with the same prices and parts, lifts included, and the earlier releases stay as they were. Floors are refused just when nothing on them is open, or there are 50 releases. A release's count and total are those of its prices. | publishing, release, packed |
 | An apartment returns to its published price | Selling and fixing keep the published price and release, and canceling or freeing returns to them, or to open if none stands. Reopening opens just the published apartments that were chosen, and leaves sold and fixed ones as they were. | tower |
 | A comparison is true | It lists just the release's apartments whose prices differ, with both prices and today's status, by the size of the change and then by number. The rises, the falls and the net sum are those of that list. | comparison |
 | A clause does what it says | It counts for just the apartments that meet all its conditions, if it's on. It adds its sum, its sum for each m² or its percentage of the price so far, once or once for each floor. That's to the nearest dollar, and stops at $0 and $1 billion. | clause, pricing |
-| Each price equals its parts | The parts add up to the price exactly, sold out or not. While nothing is open, there's no base rate and each price is its one held part. Otherwise each clause that's on and covers the apartment has one part, in order, which is the change that it made. Rounding moves a price by at most half a step, except to lift it to one step. No price is below $1. | quote, pricing |
-| The gap is the true one | The total is the sum of the prices, and the gap is that less the target. No base rate from $0 to $1,000,000 leaves a smaller gap. | price_list, solver |
-| The reason for a gap is true | A gap is put down to nothing being open just when every price is held. Otherwise the target is too low just when every base rate brings in more, too high just when every one brings in less, and else the gap is put down to rounding. | price_list |
+| Each price equals its parts | The parts add up to the price exactly, sold out or not. While nothing is open, there's no base rate and each price is its one held part. Otherwise each clause that's on and covers the apartment has one part, in order, which is the change that it made. Rounding moves a price by at most half a step, except to raise it to one step. No price is below $1. | quote, pricing |
+| The gap is the true one | The total is the sum of the prices, lifts included, and the gap is that less the target. No base rate from $0 to $1,000,000 leaves a smaller gap. If the switch is on and every open apartment is at its last published price, no higher rate would leave them so. | price_list, solver |
+| The reason for a gap is true | A gap is put down to nothing being open just when every price is held. Otherwise the target is too low just when every base rate brings in more, too high just when every one brings in less, and else the gap is put down to rounding. A target that's too low is put down to the switch just when that's on and every open apartment is at its last published price. | price_list |
 | Every pair is flagged | A pair is flagged, once, just when one apartment is at least as good on every ranked feature and is cheaper. That covers the whole tower, and includes equal apartments at different prices. Each feature is ranked from worst to best, with the outlooks in your order, and the widest pair comes first. | ranking, pairs, audit |
-| Every pair is explained | Each pair has at least one cause: a clause, a held price, or an area that isn't ranked. If both prices are held, no clause is named. Otherwise the causes are enough, in the sense above. A cause's count is how often it's named. | blame, audit |
+| Every pair is explained | Each pair has at least one cause: a clause, a held price, a lift, or an area that isn't ranked. If both prices are held, no clause is named. Otherwise the causes are enough, in the sense above. A cause's count is how often it's named. | blame, audit |
 | No clause is named unfairly | A clause is only named if the rules ask less for the better apartment, and it gives the worse one a larger premium or a smaller discount. That may be judged at equal areas, but only if area is named, and switching off all such clauses wouldn't be enough. | blame, audit |
-| Held prices and area are named truly | A published, sold or fixed price is named just when both prices are held, or the pair would be nearer to being in order at what the rules ask. "Unranked area" is named just when one of the two is open, the rules ask less for the better one, and the worse one is larger. It's never named if area is ranked. | blame, audit |
+| Held prices, lifts and area are named truly | A published, sold or fixed price is named just when both prices are held, or the pair would be nearer to being in order at what the rules ask. "No price cuts" is named just when the worse apartment is lifted. "Unranked area" is named just when one of the two is open, the rules ask less for the better one, and the worse one is larger. It's never named if area is ranked. | blame, audit |
 | A new clause has a name of its own | No other clause has it. It's the name that was chosen if that's free, and otherwise that name with the lowest free number from 2 up. The other clauses stay as they were. | project |
 | The suggested range is exact | A price is in an apartment's range just when it would make no pair with any neighbor, at their present prices. | pairs |
 | A row of the CSV file reads back | The cells that are written for an apartment are read as that apartment, with its status and held price unchanged, but with no release or earlier published price. The amounts for its parts add up to its price. This stops at the cells, so the file as a whole is only tested. | spreadsheet, money, quote |
@@ -166,7 +168,7 @@ added later.
 
 | Rule | What's proved |
 |-|-|
-| The rules can't reach the tower | A change to the clauses, the target, the rounding, the ranking or the name leaves every release and apartment as it was, with its held price. |
+| The rules can't reach the tower | A change to the clauses, the target, the rounding, the switch, the ranking or the name leaves every release and apartment as it was, with its held price and its last published one. |
 | A change to an apartment does just that | Selling, fixing, freeing or correcting one changes nothing else in the project, and can't change a sale. Selling, fixing and freeing are only refused if it's sold or has gone. |
 | A sale is only canceled after a yes | The yes was to the question for that apartment, that price and what it returns to, and no other sale is canceled. Its words are only tested. |
 | Publishing and reopening only follow a yes | The yes was to the question for those floors or that apartment, and nothing is done unless the project is as it was then. The question is made from the true count, and for publishing the true total. Reopening changes no release. |
@@ -194,6 +196,8 @@ the change that's handed to Stet's storage, and not about the saving itself (see
   prices in Undo's, a release's date, and its CSV file.
 - That the page passes the open project to the rules, and that its controls make the changes that they
   name, at the prices that they show.
+- That the switch is off in the sample and in older work, that a CSV file leaves it alone, and that with it
+  off a last published price has no bearing on the base rate.
 - That a downloaded CSV file or a backup loads as the same tower. That takes in the file's headings, its
   quoting, and that every row is written and read.
 - Reading typed numbers and CSV files that people wrote, counting the prices that a file's open rows lose,
@@ -206,7 +210,8 @@ the change that's handed to Stet's storage, and not about the saving itself (see
 Prices are in dollars, areas in whole m², and the five outlooks and five layouts are fixed. A tower
 can have 1,000 apartments, on floors 1 to 120 with doors 1 to 40, 60 clauses and 50 releases. A change to the
 sample took about 0.1 s here, and 0.25 s at those limits, where publishing took 0.35 s and the saved work
-was 2 MB. The owner accepts these two limits as well:
+was 2 MB. With every price in every release lifted it was 2.6 MB, and a change took no longer. The owner
+accepts these two limits as well:
 
 - Ranking just one feature in a tower that large is slow. Noise alone flagged over 300,000 pairs, and
   each change then took from 4 to 7 s, as did opening the page.
@@ -216,14 +221,16 @@ was 2 MB. The owner accepts these two limits as well:
 ## The code
 
 - site/src/rules has the rules and their claims, with no page in them. Their lemmas are in its proofs/.
-- A release saves that day's rules, base rate and features, and its parts are worked out from those, since
-  a browser has no room for them all. So a change to how a price is worked out would change saved releases,
-  and has to keep today's way for them. A test in release.tests pins one release's parts.
+- A release saves that day's rules, base rate and features, and the last published prices if the switch was
+  on. Its parts are worked out from those, since a browser has no room for them all. So a change to how a
+  price is worked out would change saved releases, and has to keep today's way for them. Tests in
+  release.tests pin the parts of one release with a lift, and one without.
 - site/src/work.stet has the saved project and Undo, and focus.stet has what's being looked at. A new
   kind of change needs a claim there about what it leaves alone, and a place in the list in app.stet.
   It saves in the `:unsent` area, and still reads what earlier versions left in `:local`. Those versions
   can't see newer work, so download a backup before going back to one. No version from before releases
-  can read work that has a published price.
+  can read work that has a published price. One from before the switch drops the setting and the lifts, and
+  can't read work in which a lifted price is still published.
 - site/src/views has a file for each part of the page, with its styles and its page tests.
 
 It uses Stet's look, data table, sortable list, range slider, uploads, dialogs, tabs, menus, toasts,

@@ -211,6 +211,8 @@ test "switching is one step for Undo and Redo, and asks nothing" {
   expect_one_lifted(tab)
   tab.click("Redo")
   expect question(tab) == [] and outcome(tab) == cut and not tab.is_checked("No price cuts")
+  tab.press_in("No price cuts", "control+z")
+  expect_one_lifted(tab)
 }
 
 test "a lifted price isn't rounded" {
