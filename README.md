@@ -140,23 +140,30 @@ browser. Undo goes back up to 200 steps, and is forgotten at a reload, or when a
 
 ### Proved of the prices
 
-These are proved for every tower and every set of clauses, in site/src/rules.
+These are proved for every tower and every set of clauses, in site/src/rules. No proof, of the prices or of
+the page, prevents these two things:
+
+- **Open prices can move at any change,** since the base rate is solved again. Even publishing can move one on
+  another floor.
+- **Loading a file or resetting can forget a last published price,** if the apartment is now open, sold or fixed.
+  The question doesn't count those prices, and Undo and Redo don't ask about them. So loading a CSV file can cut
+  prices while the switch is on.
 
 | Rule | What's proved | Where |
 |-|-|-|
 | Published, sold and fixed prices never move | Whatever the clauses, the target, the rounding and the switch, such an apartment is listed at its own price. Selling, fixing or correcting one apartment changes no other's features or held price, and a sold one can't be sold again or fixed until its sale is canceled. | quote, tower |
-| No price is cut while the switch is on | Whatever the clauses, the target and the rounding, no apartment is listed below its last published price, unless it's sold or fixed. An open one costs that price or what the rules ask, whichever is more, and any lift is one part, after Rounding. With the switch off, or if it was never published, it costs what the rules ask. The lifts' count and total are those of the parts. | price_list, pricing, quote |
-| A release has what was showing | Publishing holds just the open apartments on those floors, each at its price in the list, and changes no other. The new release has just those apartments, with the same prices and parts, lifts included, and the earlier releases stay as they were. Floors are refused just when nothing on them is open, or there are 50 releases. A release's count and total are those of its prices. | publishing, release, packed |
+| The switch stops the rules from cutting a published price | With it on, an open apartment costs its last published price or what the rules ask, whichever is more. That holds whatever the clauses, the target and the rounding. With the switch off, or if it was never published, it costs what the rules ask. Any lift is one part, after Rounding, and the lifts' count and total are those of the parts. A sold or fixed price is never lifted. | price_list, pricing, quote |
+| A release has what was showing | Publishing holds just the open apartments on those floors, each at its price in the list, and moves no price that was already held. The new release has just those apartments, with the same prices and parts, lifts included, and the earlier releases stay as they were. Floors are refused just when nothing on them is open, or there are 50 releases. A release's count and total are those of its prices. | publishing, release, packed |
 | An apartment returns to its published price | Selling and fixing keep the published price and release, and canceling or freeing returns to them, or to open if none stands. Reopening opens just the published apartments that were chosen, and leaves sold and fixed ones as they were. | tower |
 | A comparison is true | It lists just the release's apartments whose prices differ, with both prices and today's status, by the size of the change and then by number. The rises, the falls and the net sum are those of that list. | comparison |
 | A clause does what it says | It counts for just the apartments that meet all its conditions, if it's on. It adds its sum, its sum for each m² or its percentage of the price so far, once or once for each floor. That's to the nearest dollar, and stops at $0 and $1 billion. | clause, pricing |
 | Each price equals its parts | The parts add up to the price exactly, sold out or not. While nothing is open, there's no base rate and each price is its one held part. Otherwise each clause that's on and covers the apartment has one part, in order, which is the change that it made. Rounding moves a price by at most half a step, except to raise it to one step. No price is below $1. | quote, pricing |
 | The gap is the true one | The total is the sum of the prices, lifts included, and the gap is that less the target. No base rate from $0 to $1,000,000 leaves a smaller gap. If the switch is on and every open apartment is at its last published price, no higher rate would leave them so. | price_list, solver |
-| The reason for a gap is true | A gap is put down to nothing being open just when every price is held. Otherwise the target is too low just when every base rate brings in more, too high just when every one brings in less, and else the gap is put down to rounding. A target that's too low is put down to the switch just when that's on and every open apartment is at its last published price. | price_list |
+| The reason for a gap is true | If every price is held, that's the reason given. If the switch is on, the total is over the target and every open apartment is at its last published price, it's the switch. Otherwise the target is too low if every base rate brings in more, and too high if every one brings in less. Any other gap is put down to rounding. | price_list |
 | Every pair is flagged | A pair is flagged, once, just when one apartment is at least as good on every ranked feature and is cheaper. That covers the whole tower, and includes equal apartments at different prices. Each feature is ranked from worst to best, with the outlooks in your order, and the widest pair comes first. | ranking, pairs, audit |
-| Every pair is explained | Each pair has at least one cause: a clause, a held price, a lift, or an area that isn't ranked. If both prices are held, no clause is named. Otherwise the causes are enough, in the sense above. A cause's count is how often it's named. | blame, audit |
+| Every pair is explained | Each pair has at least one cause: a clause, a held price, a lift, or an area that isn't ranked. If both prices are held, no clause is named. Otherwise, with the named clauses off, the rules would ask at least as much for the better apartment. That's at the same base rate, and at equal areas if area is named. A held or lifted price can still keep the pair out of order. A cause's count is how often it's named. | blame, audit |
 | No clause is named unfairly | A clause is only named if the rules ask less for the better apartment, and it gives the worse one a larger premium or a smaller discount. That may be judged at equal areas, but only if area is named, and switching off all such clauses wouldn't be enough. | blame, audit |
-| Held prices, lifts and area are named truly | A published, sold or fixed price is named just when both prices are held, or the pair would be nearer to being in order at what the rules ask. "No price cuts" is named just when the worse apartment is lifted. "Unranked area" is named just when one of the two is open, the rules ask less for the better one, and the worse one is larger. It's never named if area is ranked. | blame, audit |
+| Held prices, lifts and area are named truly | A held price is named just when both are held, or it's below what the rules ask for the better apartment, or above what they ask for the worse. "No price cuts" is named just when the worse apartment is lifted. "Unranked area" is named just when one of the two is open, the rules ask less for the better one, and the worse one is larger. It's never named if area is ranked. | blame, audit |
 | A new clause has a name of its own | No other clause has it. It's the name that was chosen if that's free, and otherwise that name with the lowest free number from 2 up. The other clauses stay as they were. | project |
 | The suggested range is exact | A price is in an apartment's range just when it would make no pair with any neighbor, at their present prices. | pairs |
 | A row of the CSV file reads back | The cells that are written for an apartment are read as that apartment, with its status and held price unchanged, but with no release or earlier published price. The amounts for its parts add up to its price. This stops at the cells, so the file as a whole is only tested. | spreadsheet, money, quote |
@@ -169,15 +176,16 @@ added later.
 | Rule | What's proved |
 |-|-|
 | The rules can't reach the tower | A change to the clauses, the target, the rounding, the switch, the ranking or the name leaves every release and apartment as it was, with its held price and its last published one. |
-| A change to an apartment does just that | Selling, fixing, freeing or correcting one changes nothing else in the project, and can't change a sale. Selling, fixing and freeing are only refused if it's sold or has gone. |
-| A sale is only canceled after a yes | The yes was to the question for that apartment, that price and what it returns to, and no other sale is canceled. Its words are only tested. |
-| Publishing and reopening only follow a yes | The yes was to the question for those floors or that apartment, and nothing is done unless the project is as it was then. The question is made from the true count, and for publishing the true total. Reopening changes no release. |
-| The project is only replaced after a yes | The yes was to the warning for the new project and the one that it replaces, as that then stands. The held prices that go are counted truly, and the count of releases is 0 just when all are kept. That the warning gives those counts is only tested. |
-| Undo and Redo only lose a sale, a release or a published price after a yes | Either the step keeps every sale at its price, every release, and every published price, if only to return to from a sale or a fixed price. Or else the yes was to a question made from the list of just those sales that go, and counts of the rest, in the project as this tab then has it. It's only tested that the tab has heard of another's changes, that this step is the one that's saved, what the question says, and that other steps don't ask. |
+| A change to an apartment does just that | Selling, fixing, freeing or correcting one changes nothing else that's saved, and can't change a sale. Selling, fixing and freeing are only refused if it's sold or has gone. |
+| A sale is only canceled after a yes | The yes was to the question for that apartment, that price and what it returns to, and no other sale is canceled. |
+| Publish and Reopen only act after a yes | The yes was to the question for those floors or that apartment, and nothing is done unless the project is as it was then. The count and total for Publish's question are true, but the count for Reopen's is only tested. Reopening changes no release. |
+| The project is only replaced after a yes | The yes was to the warning for the new project and the one that it replaces, as that then stands. The held prices that go are counted truly, and the count of releases is 0 just when all are kept. |
+| Undo and Redo only lose a sale, a release or a published price after a yes | A step that doesn't ask keeps every sale at its price, and every release. It also keeps the price of each apartment that's now Published, if only to return to from a sale or a fixed price. For any other step, the yes was to the question about that step, and the list of sales that go is true. |
 | There's no other way to save | Nothing else writes the saved project, apart from Undo and Redo. Those show a notice whenever they take back a sold or fixed price. |
 
 These proofs take it that Stet's pages, which are experimental, behave as its model says. They're about
-the change that's handed to Stet's storage, and not about the saving itself (see Limits).
+the change that's handed to Stet's storage, and not about the saving itself (see Limits). It's only tested
+that a question's words give the right figures.
 
 ### Checked as it runs
 
@@ -193,7 +201,9 @@ the change that's handed to Stet's storage, and not about the saving itself (see
 - All that the page draws and says, including the colors, the line between a pair, the words of its
   questions and warnings, and the number of pairs that would be left with a clause switched off.
 - The pairs, rises and falls in the question before publishing, the exact counts of releases and published
-  prices in Undo's, a release's date, and its CSV file.
+  prices in Undo's, and a release's date, clause names and CSV file.
+- That Undo and Redo have heard of another tab's changes, that the step they ask about is the one that's
+  saved, and that they don't ask about other steps.
 - That the page passes the open project to the rules, and that its controls make the changes that they
   name, at the prices that they show.
 - That the switch is off in the sample and in older work, that a CSV file leaves it alone, and that with it
