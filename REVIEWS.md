@@ -45,3 +45,50 @@ reopened, "No price cuts" on, and "Harbor view" at 16%.
 5. **Should publishing be able to move a price on another floor?** In the sample, publish floors 1 to 15. The base
    rate is solved again, and 2411 falls from $613,500 to $613,000. That leaves a smaller gap, but the question
    doesn't mention it.
+
+## 2027-01-09, at 6f38fcd
+
+**No bug found.** This review looked where the one above didn't. Its five questions still stand, and there are
+five more below.
+
+### What was tried
+
+All of it was on the released page, in Chromium.
+
+- The causes of 2,014 pairs in 120 random towers, with random clauses, rankings and held prices, against a separate
+  model of README.md's steps 1 to 5. Every pair, shortfall, cause and count agreed. So did 104 promises of how many
+  pairs would be left with a clause switched off.
+- 13 real crashes, by killing the browser up to 8 s after a sale, an Undo or a reset. Some had 1,000 apartments and
+  49 releases, and one had two tabs. Nothing was lost, and nothing that was undone came back.
+- Leaving the page and coming Back, with and without the browser's cache of it, a frozen tab, blocked storage, and
+  205 changes followed by Undo and Redo to each end.
+- 160 drags of a clause's floor slider by mouse and by touch, after which the floors shown were always those saved.
+  Also its keys, and reordering clauses by mouse and keyboard, with Escape or Ctrl+Z halfway.
+- The price list's search, sorting, Status filter and totals, and a comparison that shrinks while on its last page.
+- 22 more CSV files, a dropped folder, and eight odd names for a clause and the tower, through a download, a load and
+  a reload.
+- Dark mode, high contrast, three other languages, and towers of 40 doors and of 120 floors.
+
+Restoring a closed browser's tabs wasn't tried, since Chromium wouldn't do that here.
+
+### For the owner to decide
+
+These are worst first. Each was seen, and each starts from the sample.
+
+1. **Should scrolling on a phone be able to change a clause?** On a touch screen 390 px wide (emulated), edit
+   "Height", and swipe straight up from about two thirds along the floor slider. The page scrolls, and "Floor 2 and
+   up" is saved as "Floors 2–21". 2906 falls from $1,092,500 to $978,500, and 40 pairs become 2,016. The label shows
+   the new floors, but the tower and the base rate are off the screen, and there's no notice.
+2. **Should searching the price list for "3 bed" find only those?** Each word is looked for by itself, so it also
+   finds 103, a 2 bed. The line below says "Total for 141 apartments: $139,022,000", where the 58 with that layout
+   come to $74,046,000. "balcony" finds 288, since it matches "No balcony" in a column that's hidden.
+3. **Should Ctrl+Z undo a figure that was just entered?** Type `16%` for "Harbor view", and press Enter and then
+   Ctrl+Z. The field says 12% again, but the prices stay at 16% until the focus leaves it, and a reload before that
+   keeps 16%. If the figure was typed as `20`, or a target as `250m`, Ctrl+Z in that field does nothing.
+4. **Should loading a CSV file say which columns it ignores?** Download the price list, and change 1206 to 1212 in
+   Apartment alone. It loads as 1206, with no word of that. Or rename Status and Price to "Sale status" and "Sale
+   price", and all 300 load as open. The question does count the 21 held prices that the present tower loses, but it
+   says the same of any new tower, and nothing of the sales in the file.
+5. **Should the tower work in high contrast mode?** With forced colors (emulated), the cells lose their colors and
+   edges, and the marks for sold, published and out of order go from the key. A sold or published price then looks
+   like an open one. The price list still gives each status.
