@@ -221,12 +221,18 @@ Prices are in dollars, areas in whole m², and the five outlooks and five layout
 can have 1,000 apartments, on floors 1 to 120 with doors 1 to 40, 60 clauses and 50 releases. A change to the
 sample took about 0.1 s here, and 0.25 s at those limits, where publishing took 0.35 s and the saved work
 was 2 MB. With every price in every release lifted it was 2.6 MB, and a change took no longer. The owner
-accepts these two limits as well:
+accepts these limits as well:
 
 - Ranking just one feature in a tower that large is slow. Noise alone flagged over 300,000 pairs, and
   each change then took from 4 to 7 s, as did opening the page.
 - A browser has no lock on its storage, so if two tabs save within a few milliseconds, one change may be
   lost, even a sale. In Chromium one was lost at 5 ms apart, and none at 20 ms.
+- Selling or fixing below a published price gets no warning. Nor is that price then named as a pair's cause,
+  unless the steps above name it, which go by what the rules ask.
+- Publishing can move an open price on another floor, since the base rate is solved again.
+- The price list's search goes word by word, so "3 bed" also finds 103, a 2 bed. Its filters are exact.
+- The tower's colors and marks don't show in high contrast mode. The price list still gives each status.
+- Turning "No price cuts" on can lower the base rate and show small lifts, though no price moves.
 
 ## The code
 
