@@ -2,12 +2,13 @@
 import csv
 import json
 import test_tabs { BrowserTab, css, open_tab }
-import ../rules/apartment { Floors }
+import ../rules/apartment { Floor, Floors }
 import ../rules/clause { Clause, Scope }
 import ../rules/fixtures { flat, launch_day }
 import ../rules/pricing { Rules }
 import ../rules/project { Project }
 import ../rules/publishing
+import ../rules/sample
 import ../rules/tower { Tower }
 
 // At $10,000 a square meter, the prices are these.
@@ -76,6 +77,29 @@ pub fn both_open() -> Project {
 // The same again, with 901 published in release 1.
 pub fn half_published() -> Project {
   publishing.published(both_open(), Floors { lowest: 9, highest: 9 }, launch_day)
+}
+
+// The sample, with the floors up to this one published.
+pub fn published_sample(highest: Floor) -> Project {
+  publishing.published(sample.project(), Floors { highest }, launch_day)
+}
+
+// The same, with those floors reopened and "No price cuts" on.
+pub fn reopened_sample(highest: Floor) -> Project {
+  var project = published_sample(highest)
+  project.tower.reopen(:floors(Floors { highest }))
+  project.rules.forbids_cuts = true
+  project
+}
+
+// With "Harbor view" at 16%, 105 prices on floors 1 to 15 are lifted.
+pub fn lifted_sample() -> Project {
+  var project = reopened_sample(15)
+  for edit clause in project.rules.clauses {
+    if clause.name == "Harbor view" { clause.effect = :multiply(1600) }
+  }
+
+  project
 }
 
 pub fn open_small() -> BrowserTab { open_project(small_project()) }

@@ -1,5 +1,8 @@
 import test_tabs { BrowserTab, css, open_tab, role }
-import ./helpers { cell, cells, enter, half_published, open_project, open_small, question }
+import ./helpers {
+  cell, cells, choose_floors, enter, half_published, lifted_sample, open_project, open_small,
+  published_sample, question,
+}
 
 with test_tabs
 
@@ -292,4 +295,77 @@ test "Undo and Redo don't ask about a published price that's only sold or fixed"
   tab.click("Cancel the sale")
   tab.click("Undo")
   expect question(tab) == [] and tab.is_visible("901, $860,000, Sold")
+}
+
+// Downloads the price list and loads it, as far as the question.
+fn offer_own_price_list(tab: BrowserTab) {
+  tab.click("Download price list")
+  files = tab.downloads()
+  tab.click("Project")
+  offer(tab, files[files.size - 1].text())
+}
+
+fn offer(tab: BrowserTab, text: Str) {
+  tab.add_file("mine.csv", "text/plain", text)
+  tab.type(css("input[type=file]"), "mine.csv")
+}
+
+const lifted_sample_loses =
+  " 147 last published prices won't be kept, and 105 of those apartments would then cost less. "
+
+test "the question tells of the cuts that loading the lifted sample's own price list makes" {
+  set_time_limit(120s)
+  tab = open_project(lifted_sample())
+  offer_own_price_list(tab)
+  expect question(tab)[1].contains(lifted_sample_loses)
+  tab.click("Cancel")
+  expect tab.is_visible("1210, $879,500, Open")
+
+  tab.click("Reset to the sample")
+  expect question(tab)[1].contains(" 147 last published prices won't be kept. ")
+  tab.click("Cancel")
+  tab.click("Download backup")
+  offer(tab, tab.downloads()[1].text())
+  expect question(tab)[1].starts_with("The tower will have 300 apartments. Undo can")
+  tab.click("Cancel")
+
+  offer(tab, tab.downloads()[0].text())
+  tab.click("Replace")
+  expect tab.is_visible("1210, $864,000, Open")
+}
+
+test "the question counts a published price that waits behind a sale" {
+  set_time_limit(120s)
+  tab = open_project(published_sample(15))
+  tab.click(cell(1206))
+  tab.click("Sell at $998,500")
+  offer_own_price_list(tab)
+  expect question(tab)[1].contains(" 1 last published price won't be kept. ")
+  expect not question(tab)[1].contains("cost less")
+}
+
+test "Redo asks before it loses last published prices that are in no release" {
+  set_time_limit(120s)
+  tab = open_project(published_sample(15))
+  offer_own_price_list(tab)
+  tab.click("Replace")
+  choose_floors(tab, 1, 15)
+  for step in ["Reopen…", "Reopen", "No price cuts", "Clauses", "Edit Harbor view"] {
+    tab.click(step)
+  }
+
+  enter(tab, "Percent of the price so far", "16")
+  offer_own_price_list(tab)
+  expect question(tab)[1].contains(lifted_sample_loses)
+  tab.click("Replace")
+  expect tab.is_visible("No price is lifted")
+  tab.click("Undo")
+  expect question(tab) == [] and tab.has_text(css("#lifts"), "105 prices are lifted")
+  tab.click("Redo")
+  expect question(tab) == ["Redo this step?", "147 last published prices would go."]
+  tab.click("Cancel")
+  expect tab.has_text(css("#lifts"), "105 prices are lifted")
+  tab.click("Redo")
+  tab.click("Redo it")
+  expect tab.is_visible("No price is lifted")
 }
