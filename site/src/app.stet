@@ -79,6 +79,18 @@ claim before work.restore(_, seen, next) {
   }
 }
 
+// No apartment is left without its last published price, unless there was a yes to a question that
+// spoke of published prices. The other changes each claim to keep it, or to publish a new one.
+claim before work.replace_project(seen, next) {
+  seen.tower.are_last_prices_kept_in(next.tower)
+    or any dialog.confirm(_, detail) returned true { detail.contains("published price") }
+}
+
+claim before work.restore(_, seen, next) {
+  seen.tower.do_last_prices_remain_in(next.tower)
+    or any dialog.confirm(_, detail) returned true { detail.contains("published price") }
+}
+
 type Shortcut = undo | redo | back
 
 // This isn't a constant, since the claims above would then have to prove that its keys are valid.

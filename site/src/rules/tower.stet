@@ -79,6 +79,24 @@ pub spec fn Tower.do_published_prices_stand_in(self, other: Tower) -> Bool {
   }
 }
 
+// Whatever its status, each apartment that has a last published price here has the same one there.
+pub spec fn Tower.are_last_prices_kept_in(self, other: Tower) -> Bool {
+  every was in @apartments {
+    was.publication is :unpublished or any it in other.apartments {
+      it.number() == was.number() and it.publication.last_price() == was.publication.last_price()
+    }
+  }
+}
+
+// Each such apartment has one there, though it may be another, as it is after publishing again.
+pub spec fn Tower.do_last_prices_remain_in(self, other: Tower) -> Bool {
+  every was in @apartments {
+    was.publication is :unpublished or any it in other.apartments {
+      it.number() == was.number() and it.publication is not :unpublished
+    }
+  }
+}
+
 pub data Sale { number: Int, price: Price }
 
 // The sales that would go or change their price, if another tower took this one's place.
