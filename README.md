@@ -73,11 +73,14 @@ open, even if the target is so low that the base rate really is $0.
   that differ, with the largest change either way first and then the lowest number, and colors the tower.
 - **Loading a file or resetting** replaces the releases too, and a CSV file has none. The question counts
   the releases that the new project lacks, and the apartments that are Published now and won't be at that
-  price. One that's sold or fixed isn't counted there, even if it has a published price to return to. A
-  CSV file doesn't keep that price.
+  price. Apart from those, it counts the open, sold and fixed apartments whose last published price would go
+  or change, and says how many of them would then cost less than it, if any would. One that the new tower
+  lacks has no price, so it's only in the first of those counts. A CSV file only has a last published price
+  for a Published row.
 - **Undo and Redo** take a publishing or a reopening as one step. They ask first if the step removes a
   release, or takes a Published apartment off its price, unless that's left sold or fixed with the price
-  to return to.
+  to return to. They also ask if it leaves an open, sold or fixed apartment with no last published price,
+  and count those. They don't ask if it gives such an apartment another one, as Redo of a publishing does.
 
 If anything changes while you're being asked one of these questions, a yes does nothing, and the page says
 why.
@@ -98,7 +101,8 @@ why.
   has the column if the switch was on that day.
 - **Switching** is one step for Undo, and asks nothing. Saved work and backups keep the setting, which is off
   in the sample and in work from before there was a switch. Loading a CSV file leaves it alone. But that file
-  has no last published price for an open row, so those apartments are no longer lifted.
+  has no last published price for an open row, so those apartments are no longer lifted, and the question
+  counts the cuts.
 
 ## How a pair's causes are named
 
@@ -141,13 +145,7 @@ browser. Undo goes back up to 200 steps, and is forgotten at a reload, or when a
 ### Proved of the prices
 
 These are proved for every tower and every set of clauses, in site/src/rules. No proof, of the prices or of
-the page, prevents these two things:
-
-- **Open prices can move at any change,** since the base rate is solved again. Even publishing can move one on
-  another floor.
-- **Loading a file or resetting can forget a last published price,** if the apartment is now open, sold or fixed.
-  The question doesn't count those prices, and Undo and Redo don't ask about them. So loading a CSV file can cut
-  prices while the switch is on.
+the page, stops open prices from moving at any change, since the base rate is solved again.
 
 | Rule | What's proved | Where |
 |-|-|-|
@@ -181,6 +179,7 @@ added later.
 | Publish and Reopen only act after a yes | The yes was to the question for those floors or that apartment, and nothing is done unless the project is as it was then. The count and total for Publish's question are true, but the count for Reopen's is only tested. Reopening changes no release. |
 | The project is only replaced after a yes | The yes was to the warning for the new project and the one that it replaces, as that then stands. The held prices that go are counted truly, and the count of releases is 0 just when all are kept. |
 | Undo and Redo only lose a sale, a release or a published price after a yes | A step that doesn't ask keeps every sale at its price, and every release. It also keeps the price of each apartment that's now Published, if only to return to from a sale or a fixed price. For any other step, the yes was to the question about that step, and the list of sales that go is true. |
+| A last published price only goes after a yes | Loading or resetting keeps each apartment's, whatever its status, unless the yes was to a question that spoke of published prices. Without such a yes, Undo and Redo leave each of those apartments with a last published price, though it may be another one. The counts of open, sold and fixed apartments that lose theirs are true. How many would then cost less is only tested. |
 | There's no other way to save | Nothing else writes the saved project, apart from Undo and Redo. Those show a notice whenever they take back a sold or fixed price. |
 
 These proofs take it that Stet's pages, which are experimental, behave as its model says. They're about

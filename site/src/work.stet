@@ -196,8 +196,8 @@ pub table Way | label: Str {
   redo        | "Redo"
 }
 
-// Takes one step of Undo or Redo, and asks first if that would lose a sale, a release or a
-// published price.
+// Takes one step of Undo or Redo, and asks first if that would lose a sale, a release, a
+// published price or a last published one.
 pub action retrace(way: Way) {
   skip if running
 

@@ -2,6 +2,7 @@
 import json { Json }
 import ./apartment { Apartment }
 import ./clause { Clause }
+import ./price_list { PriceList }
 import ./pricing { Rules }
 import ./ranking { Ranking }
 import ./release { Release }
@@ -52,10 +53,22 @@ pub spec fn Project.are_releases_kept_in(self, other: Project) -> Bool {
   every at, release in @releases { at < other.releases.size and other.releases[at] == release }
 }
 
-// What Undo and Redo ask about before they take a step.
-pub data Losses { sales: List<Sale>, releases: Size, published: Size }
+// How many of these apartments would cost less in this project than their last published prices.
+pub fn Project.count_cuts(self, apartments: [Apartment]) -> Size {
+  quotes = PriceList(@rules, @tower).quotes
+  apartments.count(was => {
+    was.publication.last_price() is some(last)
+      and quotes.any(it => it.apartment.number() == was.number() and it.price < last)
+  })
+}
 
-pub fn Losses.is_empty(self) -> Bool { @sales.is_empty() and @releases == 0 and @published == 0 }
+// What Undo and Redo ask about before they take a step. `last_prices` counts the open, sold and
+// fixed apartments that would be left with no last published price.
+pub data Losses { sales: List<Sale>, releases: Size, published: Size, last_prices: Size }
+
+pub fn Losses.is_empty(self) -> Bool {
+  @sales.is_empty() and @releases == 0 and @published == 0 and @last_prices == 0
+}
 
 pub fn Project.losses_in(self, next: Project) -> Losses {
   claim result.sales == @tower.sales_lost_in(next.tower)
@@ -65,6 +78,7 @@ pub fn Project.losses_in(self, next: Project) -> Losses {
     sales: @tower.sales_lost_in(next.tower),
     releases: @count_releases_lost_in(next),
     published: @tower.count_unpublished_in(next.tower),
+    last_prices: @tower.count_last_prices_gone_in(next.tower),
   }
 }
 
@@ -72,6 +86,7 @@ pub spec fn Project.is_safe_step_to(self, next: Project) -> Bool {
   @tower.are_sales_kept_in(next.tower)
     and @are_releases_kept_in(next)
     and @tower.do_published_prices_stand_in(next.tower)
+    and @tower.do_last_prices_remain_in(next.tower)
 }
 
 // Puts the clause last, with a name and an id of its own. It returns the id, or none if there's no

@@ -79,6 +79,41 @@ pub spec fn Tower.do_published_prices_stand_in(self, other: Tower) -> Bool {
   }
 }
 
+// The open, sold and fixed apartments whose last published prices would go or change.
+pub fn Tower.last_prices_lost_in(self, other: Tower) -> List<Apartment> {
+  claim result == @apartments.filter(was => {
+    was.earlier_price() is some(last) and every it in other.apartments {
+      it.number() != was.number() or it.publication.last_price() != last
+    }
+  })
+
+  // No last published price is lost without being listed here, or counted as a published one.
+  claim if result.is_empty() and @count_published_lost_in(other) == 0 {
+    @are_last_prices_kept_in(other)
+  }
+
+  @apartments.filter(was => {
+    was.earlier_price() is some(last) and other.last_price_of(was.number()) != last
+  })
+}
+
+// How many of those would have no last published price at all.
+pub fn Tower.count_last_prices_gone_in(self, other: Tower) -> Size {
+  claim result == @apartments.count(was => {
+    was.earlier_price() is not none and every it in other.apartments {
+      it.number() != was.number() or it.publication is :unpublished
+    }
+  })
+
+  @apartments.count(
+    was => was.earlier_price() is not none and other.last_price_of(was.number()) is none
+  )
+}
+
+fn Tower.last_price_of(self, number: Int) -> Price? {
+  @apartments[try @position_of(number)].publication.last_price()
+}
+
 // Whatever its status, each apartment that has a last published price here has the same one there.
 pub spec fn Tower.are_last_prices_kept_in(self, other: Tower) -> Bool {
   every was in @apartments {

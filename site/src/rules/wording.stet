@@ -154,6 +154,8 @@ fn dropping(sales: [Sale]) -> Text {
 
 // What comes of losing these many releases and published prices, or none if there are none.
 fn unpublishing(releases: Size, published: Size) -> Text? {
+  claim if published > 0 { result is some(it) and it.contains("published price") }
+
   var losses = List<Text>()
   if releases > 0 { losses.push("removes {releases.with_noun("release")}") }
   if published > 0 {
@@ -165,15 +167,37 @@ fn unpublishing(releases: Size, published: Size) -> Text? {
 
 // What comes of a step of Undo or Redo.
 pub fn retracing(losses: Losses) -> Text {
+  claim if losses.published > 0 or losses.last_prices > 0 { result.contains("published price") }
+
   var sentences = List<Text>()
   if not losses.sales.is_empty() { sentences.push(dropping(losses.sales)) }
   if unpublishing(losses.releases, losses.published) is some(it) { sentences.push(it) }
+  if losses.last_prices > 0 {
+    sentences.push("{losses.last_prices.with_noun("last published price")} would go.")
+  }
+
   sentences.join(" ")
+}
+
+// What comes of losing the last published prices of open, sold and fixed apartments, or none if
+// they're all kept.
+fn forgetting(current: Project, next: Project) -> Text? {
+  claim (result is none) == current.tower.last_prices_lost_in(next.tower).is_empty()
+  claim if result is some(it) { it.contains("published price") }
+
+  lost = current.tower.last_prices_lost_in(next.tower)
+  if lost.is_empty() { return none }
+  not_kept = "{lost.size.with_noun("last published price")} won't be kept"
+  cuts = next.count_cuts(lost)
+  if cuts == 0 { return "{not_kept}." }
+  "{not_kept}, and {cuts.with_commas()} of those apartments would then cost less."
 }
 
 // What comes of putting one project in another's place. `ignored_prices` is how many open rows had
 // a price in the file that it came from.
 pub fn replacing(current: Project, next: Project, ignored_prices: Size) -> Text {
+  claim current.tower.are_last_prices_kept_in(next.tower) or result.contains("published price")
+
   lost = current.tower.count_holds_lost_in(next.tower)
   warning = if lost == 0 {
     Text()
@@ -184,6 +208,7 @@ pub fn replacing(current: Project, next: Project, ignored_prices: Size) -> Text 
   (releases, published) =
     (current.count_releases_lost_in(next), current.tower.count_published_lost_in(next.tower))
   unpublished = if unpublishing(releases, published) is some(it) { " {it}" } else { Text() }
+  forgotten = if forgetting(current, next) is some(it) { " {it}" } else { Text() }
 
   unpriced = if ignored_prices == 0 {
     Text()
@@ -194,7 +219,7 @@ pub fn replacing(current: Project, next: Project, ignored_prices: Size) -> Text 
 
   way_back =
     "Undo can bring back what you have now, but not after a reload or a change in another tab."
-  "The tower will have {next.tower.apartments.size.with_noun("apartment")}.{warning}{unpublished}{unpriced} {way_back} To keep it, download a backup first."
+  "The tower will have {next.tower.apartments.size.with_noun("apartment")}.{warning}{unpublished}{forgotten}{unpriced} {way_back} To keep it, download a backup first."
 }
 
 expect [Effect.add(-500), :add_per_m2(30), :multiply(60)].map(it => effect(it))
