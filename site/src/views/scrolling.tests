@@ -1,4 +1,6 @@
+import json
 import test_tabs { BrowserTab, css, open_blank_tab }
+import ./helpers { cell, small_project }
 
 with test_tabs
 
@@ -49,4 +51,52 @@ test "a swipe up from the slider for releases leaves the floors that were chosen
   expect floors(tab) == ["On floors 1 to 15", "1", "15"]
   swipe(tab, 0.49, 116.0, 0.0)
   expect floors(tab) == ["On floors 1 to 26", "1", "26"]
+}
+
+// Swipes up or down from each control in a pane, and from all along a slider. A handle that's there
+// to be dragged up and down is left out.
+fn expect_only_scrolling(tab: BrowserTab, pane: Str) {
+  (shown, saved) = (tab.screen(), tab.stored(:unsent, "project"))
+  frame = tab.bounding_box(css(pane))
+  var points = List<(F64, F64)>()
+  for it in tab.bounding_boxes(css("{pane} :is(input, select, button:not(.sortable-handle))")) {
+    points.push((it.x + it.width / 2.0, it.y + it.height / 2.0))
+  }
+
+  if tab.count(css("{pane} .range-slider")) > 0 {
+    it = tab.bounding_box(slider())
+    for step in 0..=11 {
+      points.push((it.x + 8.0 + (it.width - 16.0) * F64(step) / 11.0, it.y + 12.0))
+    }
+  }
+
+  for at, point in points {
+    (x, y) = (point.0 - frame.x, point.1 - frame.y)
+    right = [0.0, 25.0, -25.0][at % 3]
+
+    // The finger has to stay on the screen.
+    down = if y < 100.0 or (at % 2 == 0 and y < 400.0) { 90.0 } else { -90.0 }
+    tab.finger_down(css(pane), x, y)
+    tab.finger_move(css(pane), (x + right).clamp(1.0, 380.0), y + down)
+    tab.finger_up()
+    expect tab.screen() == shown and tab.stored(:unsent, "project") == saved
+  }
+}
+
+test "a swipe up or down changes nothing, whichever control it starts on" {
+  set_time_limit(6m)
+  tab = open_phone()
+  tab.store(:unsent, "project", json.encode(small_project()))
+  tab.reload()
+  for (opener, pane) in [
+    (Text("Clauses"), ".summary"),
+    (Text("Clauses"), "#rules"),
+    (Text("Edit Lucky two"), "#rules"),
+    (Text("Ranking"), "#rules"),
+    (Text("Releases"), "#rules"),
+    (cell(301), "#checks"),
+  ] {
+    tab.click(opener)
+    expect_only_scrolling(tab, pane)
+  }
 }
