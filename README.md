@@ -30,6 +30,9 @@ It opens with a sample of 300 apartments, in which 40 pairs are out of order.
 - **Choose an apartment** to see the parts of its price, fix it by hand or record its sale. The arrow
   keys move around the tower, Escape goes back, and Ctrl+Z undoes a change.
 - **Releases,** on the left, publishes or reopens a range of floors, and lists what has been published.
+- **On a touch screen,** a swipe up or down from a floor slider only scrolls, and a touch that stops the page
+  gliding changes nothing. A thumb is moved by a drag sideways, or a tap. A row's handle is for dragging it up
+  and down, so the page doesn't scroll from there.
 - **Project** loads your own tower from a CSV file, and saves or loads a backup. **Download price
   list** writes a CSV file with every part of every price, which also serves as a template. A row
   only keeps its price if its Status is Published, Sold or Fixed. The question before replacing counts
@@ -212,6 +215,7 @@ that a question's words give the right figures.
 - Reading typed numbers and CSV files that people wrote, counting the prices that a file's open rows lose,
   saving in the browser, which step Undo goes back to, and two tabs at once. The test of a crash only
   imitates one. A real one was tried by hand.
+- That scrolling changes nothing, on a touch screen that Chromium emulates.
 - That nothing panics. The proofs say nothing about a step that does.
 
 ## Limits

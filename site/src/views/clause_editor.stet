@@ -1,7 +1,7 @@
 // The form for one clause. Each change takes effect at once, and is a step for Undo.
 import icons { Icon }
 import unicode
-import widgets/range_slider { Range, Slider }
+import widgets/range_slider { Range }
 import widgets/toasts
 import ../focus
 import ../rules/apartment { Balcony, Floor, Layout, Noise, max_floor }
@@ -9,6 +9,7 @@ import ../rules/clause { Clause, Effect, Percent, Scope, Sum, SumPerM2 }
 import ../rules/money
 import ../rules/wording
 import ../work
+import ./floor_slider { FloorSlider }
 import ./number_field { NumberField }
 
 table Kind   | label: Str   | first_effect: Effect {
@@ -174,14 +175,7 @@ view FloorRange(scope: Scope, on.set: Scope) {
 
   <div class="floor-range" on.change={on.set(@dragged)}>
     <output>{wording.floors(@dragged)}</output>
-    <Slider
-      aria-label="Floors"
-      low_label="Lowest floor"
-      high_label="Highest floor"
-      min={1}
-      max={@end}
-      value={edit @range}
-    />
+    <FloorSlider range={edit @range} last={@end}/>
   </div>
 }
 

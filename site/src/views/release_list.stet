@@ -3,7 +3,7 @@ import browser
 import icons { Icon }
 import locale
 import widgets/dialog
-import widgets/range_slider { Range, Slider }
+import widgets/range_slider { Range }
 import widgets/toasts
 import ../focus
 import ../rules/apartment { Floor, Floors }
@@ -13,6 +13,7 @@ import ../rules/release { Release }
 import ../rules/spreadsheet
 import ../rules/wording
 import ../work
+import ./floor_slider { FloorSlider }
 import ./reopening { ask_to_reopen }
 
 fn ask_to_publish(floors: Floors) {
@@ -59,14 +60,7 @@ view FloorForm(top: Floor) {
 
   <div class="floor-range">
     <output>"On {wording.floor_range(@floors)}"</output>
-    <Slider
-      aria-label="Floors"
-      low_label="Lowest floor"
-      high_label="Highest floor"
-      min={1}
-      max={top}
-      value={edit @range}
-    />
+    <FloorSlider range={edit @range} last={top}/>
     <div class="row">
       <button class="primary" on.click={await ask_to_publish(@floors)}>"Publish…"</button>
       <button on.click={await ask_to_reopen(:floors(@floors))}>"Reopen…"</button>

@@ -53,6 +53,29 @@ test "a swipe up from the slider for releases leaves the floors that were chosen
   expect floors(tab) == ["On floors 1 to 26", "1", "26"]
 }
 
+// The browser doesn't scroll for these, so it never takes the finger over.
+test "a tap moves a thumb, but not a flick, two fingers, or a touch that stops the page" {
+  set_time_limit(120s)
+  tab = open_phone()
+  tab.click("Edit Height")
+  swipe(tab, 0.66, 0.0, -12.0)
+  for (finger, x) in [(1, 100.0), (2, 260.0)] { tab.finger_down(slider(), x, 12.0, finger: finger) }
+  for (finger, x) in [(1, 100.0), (2, 260.0)] {
+    tab.finger_move(slider(), x, -60.0, finger: finger)
+  }
+
+  for finger in [2, 1] { tab.finger_up(finger: finger) }
+
+  // A test's page never glides, so this says that it does.
+  tab.fire_event(css("#rules"), "scroll")
+  swipe(tab, 0.66, 0.0, 0.0)
+  expect floors(tab) == ["Floor 2 and up", "2", "32"] and tab.is_disabled("Undo")
+
+  tab.fire_event(css("#rules"), "scrollend")
+  swipe(tab, 0.66, 0.0, 0.0)
+  expect floors(tab) == ["Floors 2–21", "2", "21"] and tab.is_visible("2906, $978,500, Open")
+}
+
 // Swipes up or down from each control in a pane, and from all along a slider. A handle that's there
 // to be dragged up and down is left out.
 fn expect_only_scrolling(tab: BrowserTab, pane: Str) {
