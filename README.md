@@ -19,6 +19,9 @@ It opens with a sample of 300 apartments, in which 40 pairs are out of order.
 
 - **Set the target** at the top. Sums can be typed as `268,000,000`, `268m` or `850k`. A comma only sets
   off thousands, so `0,125` is refused.
+- **In the target, a clause's figure or an area,** Ctrl+Z and Ctrl+Shift+Z are Undo and Redo, unless you've typed
+  something since the focus came or since Enter. Then they only edit the text. Until you type, the field shows
+  the figure that the prices use.
 - **No price cuts,** beside the rounding, keeps reopened apartments from falling below their last published
   prices.
 - **Edit a clause** on the left, and the tower shows what it does to each price. Drag the clauses to
@@ -216,6 +219,7 @@ that a question's words give the right figures.
   saving in the browser, which step Undo goes back to, and two tabs at once. The test of a crash only
   imitates one. A real one was tried by hand.
 - That scrolling changes nothing, on a touch screen that Chromium emulates.
+- That a field shows the figure in use unless it's being typed in, and what Undo's keys do there.
 - That nothing panics. The proofs say nothing about a step that does.
 
 ## Limits

@@ -95,8 +95,8 @@ type Shortcut = undo | redo | back
 
 // This isn't a constant, since the claims above would then have to prove that its keys are valid.
 live commands: List<Command<Shortcut>> = [
-  Command { id: :undo, label: "Undo", keys: "mod+z" },
-  Command { id: :redo, label: "Redo", keys: "mod+shift+z" },
+  Command { id: :undo, label: "Undo", keys: work.Way.undo.keys },
+  Command { id: :redo, label: "Redo", keys: work.Way.redo.keys },
   Command { id: :back, label: "Go back", keys: "escape" },
 ]
 

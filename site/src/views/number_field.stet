@@ -1,5 +1,7 @@
 // A field for a number, which takes it as people write it and says why if it can't.
+import widgets/shortcuts
 import ../rules/money
+import ../work { Way }
 
 // A percentage is counted in hundredths.
 pub type Unit = dollars | percent | plain
@@ -36,6 +38,10 @@ pub fn Unit.refusal(self, text: Str, least: Int, most: Int) -> Text {
 pub view NumberField(label: Str, number: Int, unit: Unit, least: Int, most: Int, on.set: Int) {
   var problem: Text? = none
 
+  // The field's text, if anything has been typed since the focus came or since Enter. Otherwise it
+  // shows `number`.
+  var typed: Text? = none
+
   action complain(text: Str) {
     restart if running
 
@@ -44,7 +50,8 @@ pub view NumberField(label: Str, number: Int, unit: Unit, least: Int, most: Int,
     @problem = none
   }
 
-  fn enter(text: Str) {
+  fn enter() {
+    text = @typed.take() else return
     if unit.read(text) is some(entered) and least <= entered <= most {
       @problem = none
       on.set(entered)
@@ -53,9 +60,33 @@ pub view NumberField(label: Str, number: Int, unit: Unit, least: Int, most: Int,
     }
   }
 
+  // The page's own shortcuts leave these keys to any text field.
+  fn press(event: KeyEvent) {
+    if event.key == "Enter" { return enter() }
+    if @typed is not none { return }
+    way = Way.all.first_where(it => shortcuts.keys_of(event) == it.keys) else return
+    event.prevent_default()
+    work.retrace(way)
+  }
+
+  // The browser's own Undo would bring back old text, and leave the figure. It can reach this field
+  // from a menu, or from another field.
+  fn keep_figure(event: TextEvent) {
+    if @typed is none and event.input_type.starts_with("history") { event.prevent_default() }
+  }
+
   <div class="number-field">
     <label>
-      {label} <input value={unit.write(number)} autocomplete="off" on.change={enter(value)}/>
+      {label}
+      <input
+        value={@typed else unit.write(number)}
+        autocomplete="off"
+        on.keydown={press(event)}
+        on.beforeinput={keep_figure(event)}
+        on.input={@typed = value}
+        on.change={enter()}
+        on.blur={enter()}
+      />
     </label>
     if @problem is some(problem) { <small role="alert">{problem}</small> }
   </div>
