@@ -369,3 +369,24 @@ test "Redo asks before it loses last published prices that are in no release" {
   tab.click("Redo it")
   expect tab.is_visible("No price is lifted")
 }
+
+test "the question counts a CSV file's apartments by status, and names the columns it ignores" {
+  set_time_limit(120s)
+  tab = open_tab("/")
+  offer_own_price_list(tab)
+  expect question(tab)[1]
+    .starts_with("The tower will have 300 apartments: 279 open, 18 sold, 3 fixed. 279 open rows")
+  tab.click("Cancel")
+
+  text = tab.downloads()[0].text()
+  offer(tab, text.replace(",Status,Price,", ",Sale status,Sale price,"))
+  expect question(tab)[1].starts_with(
+    "The tower will have 300 apartments: 300 open, 0 sold, 0 fixed. 2 columns are ignored: “Sale status”, “Sale price”. That drops"
+  )
+  tab.click("Cancel")
+
+  offer(tab, text.replace("\n1206,", "\n1212,"))
+  expect question(tab)[1].contains(" 3 fixed. 1 column is ignored: “Apartment”. 279 open rows")
+  tab.click("Replace")
+  expect tab.is_visible("1206, $998,500, Open") and tab.count(css(".cell")) == 300
+}
