@@ -390,3 +390,66 @@ test "the question counts a CSV file's apartments by status, and names the colum
   tab.click("Replace")
   expect tab.is_visible("1206, $998,500, Open") and tab.count(css(".cell")) == 300
 }
+
+// A column that a file may have besides the needed ones. `cell` is in its second row, which is for
+// apartment 102, and `named` is what the question should call it.
+table Extra     | heading: Str       | cell: Str | named: Str? {
+  sale_status   | "Sale status"      | "Sold"    | "Sale status"
+  notes         | " NOTES "          | ""        | "NOTES"
+  nearly_status | "Status\u{a0}"     | "Sold"    | "Status\u{a0}"
+  like_a_part   | "Base price"       | "5"       | "Base price"
+  like_a_clause | "1.5 baths"        | "yes"     | "1.5 baths"
+  like_a_year   | "2026. Deposit"    | "5"       | "2026. Deposit"
+  blank         | " "                | "x"       | none
+  base          | "base"             | "5"       | none
+  clause        | "7. Since deleted" | "5"       | none
+  rounding      | "Rounding"         | "5"       | none
+  lift          | "No price cuts"    | "5"       | none
+  hold          | "Held price"       | "5"       | none
+  right_number  | "Apartment"        | " 0102"   | none
+  wrong_number  | "Apartment"        | "103"     | "Apartment"
+  no_number     | "Apartment"        | ""        | "Apartment"
+}
+
+type RowStatus = open | published | sold | fixed
+
+test "each column of a file is read, or is a download's own, or else is told of in the question" (
+  drawn: List<Extra>,
+  statuses: (RowStatus, RowStatus),
+) {
+  set_time_limit(4m)
+  var extras = List<Extra>()
+  for it in drawn {
+    if it is :blank or not extras.any(other => other.heading == it.heading) { extras.push(it) }
+  }
+
+  tab = open_small()
+  tab.click("Project")
+  offer(
+    tab,
+    [
+      "Floor,Door,Layout,Area,Outlook,Balcony,Noise,STATUS,Price{extras.map(it => ",{it.heading}").join("")}",
+      "1,1,Studio,50,Wall,Terrace,Quiet,{statuses.0.name},9{",101".repeat(extras.size)}",
+      ",,,,,,,,{",".repeat(extras.size)}",
+      "1,2,Studio,50,Wall,Terrace,Quiet,{statuses.1.name},9{extras.map(it => ",{it.cell}").join("")}",
+    ].join("\n"),
+  )
+
+  asked = question(tab)[1]
+  for status in RowStatus.all {
+    count = [statuses.0, statuses.1].count(it => it == status)
+    expect asked.cut('.').0.contains(" {count} {status.name}")
+      == (count > 0 or status is not :published)
+  }
+
+  named = extras.filter_map(it => it.named.map(name => "“{name}”"))
+  list = named[..min(named.size, 5)].join(", ")
+  match named.size {
+    0 => expect not asked.contains("ignored")
+    1 => expect asked.contains(". 1 column is ignored: {list}. ")
+    2..=5 => expect asked.contains(". {named.size} columns are ignored: {list}. ")
+    else => expect asked.contains(
+      ". {named.size} columns are ignored: {list} and {named.size - 5} more. "
+    )
+  }
+}
