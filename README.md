@@ -39,7 +39,11 @@ It opens with a sample of 300 apartments, in which 40 pairs are out of order.
 - **Project** loads your own tower from a CSV file, and saves or loads a backup. **Download price
   list** writes a CSV file with every part of every price, which also serves as a template. A row
   only keeps its price if its Status is Published, Sold or Fixed. The question before replacing counts
-  the open rows that have anything in Price, since the rules will set those.
+  the open rows that have anything in Price, since the rules will set those. For a CSV file it also counts
+  the apartments by status, and names the first five columns that are ignored, with a count of the rest. It
+  leaves out blank headings and the parts' columns: Base, Rounding, No price cuts, Held price, and any that
+  starts as a clause's does, with "1. " to "60. ". Apartment is named if some row's is blank, or isn't the
+  number that its Floor and Door make.
 
 ## How a price is made
 
@@ -215,8 +219,8 @@ that a question's words give the right figures.
   off a last published price has no bearing on the base rate.
 - That a downloaded CSV file or a backup loads as the same tower. That takes in the file's headings, its
   quoting, and that every row is written and read.
-- Reading typed numbers and CSV files that people wrote, counting the prices that a file's open rows lose,
-  saving in the browser, which step Undo goes back to, and two tabs at once. The test of a crash only
+- Reading typed numbers and CSV files that people wrote, finding the columns and open rows' prices that are
+  ignored, saving in the browser, which step Undo goes back to, and two tabs at once. The test of a crash only
   imitates one. A real one was tried by hand.
 - That scrolling changes nothing, on a touch screen that Chromium emulates.
 - That a field shows the figure in use unless it's being typed in, and what Undo's keys do there.

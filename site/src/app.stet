@@ -6,6 +6,7 @@ import widgets/toasts { ToastList }
 import widgets/tooltips { Tooltips }
 import ./focus { RulesTab }
 import ./rules/publishing
+import ./rules/spreadsheet { Ignored }
 import ./rules/wording
 import ./views/apartment_pane { ApartmentPane }
 import ./views/clause_editor { ClauseEditor }
@@ -67,7 +68,7 @@ claim before work.reopen(seen, selection) {
 // releases which will go.
 claim before work.replace_project(seen, next) {
   any dialog.confirm(_, detail) returned true {
-    any ignored_prices: Size { detail == wording.replacing(seen, next, ignored_prices) }
+    any ignored: Ignored? { detail == wording.replacing(seen, next, ignored) }
   }
 }
 

@@ -1,10 +1,12 @@
 // The price list as a CSV file, and a tower read from one. A file that's written can be read again.
 import csv
+import unicode
 import ./apartment {
   Apartment, Area, Balcony, Door, Features, Floor, Layout, Noise, Outlook, Publication, Status,
 }
 import ./money { Price }
 import ./pricing { Rules }
+import ./project { max_clauses }
 import ./quote { Quote, Source }
 import ./tower { Tower, Unbuildable, max_apartments }
 import ./wording
@@ -39,6 +41,15 @@ pub fn write(rules: Rules, quotes: [Quote]) -> Text {
 fn heading_for(source: Source, rules: Rules) -> Text {
   name = wording.source(source, rules)
   if source is :clause(at) { "{at + 1}. {name}" } else { name }
+}
+
+// Whether `write` could have given this column to a part. The clauses may have changed since, so
+// any name will do after a clause's number.
+fn is_part(name: Str) -> Bool {
+  no_clauses = Rules { clauses: [], target: 1, step: 1, forbids_cuts: true }
+  quote.all_sources(no_clauses).any(it => name == column_name(heading_for(it, no_clauses)))
+    or (name.cut(' ').0.strip_suffix(".")?.parse_digits(10) is some(number)
+      and 1 <= number <= max_clauses)
 }
 
 fn describe(quote: Quote) -> List<Text> {
@@ -85,8 +96,12 @@ pub proof fn row_reads_back(quote: Quote, row: csv.Reader) {
 // `reason` is a sentence for the person who chose the file.
 pub data Unreadable { reason: Text }
 
-// `ignored_prices` counts the open rows that have something in Price, which the rules will set.
-pub data Sheet { tower: Tower, ignored_prices: Size }
+// What a file has that its tower won't. `prices` counts the open rows that have something in Price,
+// which the rules will set. `columns` has the headings of those that aren't read, as the file has
+// them.
+pub data Ignored { prices: Size, columns: List<Text> }
+
+pub data Sheet { tower: Tower, ignored: Ignored }
 
 // Status and Price may be left out, and any other column is ignored. No heading may come twice.
 pub fn read_sheet(text: Str) -> Sheet fails Unreadable {
@@ -124,6 +139,7 @@ fn count_missing_columns(text: Str, separator: csv.Separator) -> Size {
 
 fn read_rows(text: Str) -> Sheet {
   var reader = csv.named_reader(text, separator_of(text))
+  headings = copy reader.names
   reader.rename_columns(name => column_name(name))
   for name in needed_columns {
     if not reader.names.has(name.lower_ascii()) {
@@ -131,15 +147,25 @@ fn read_rows(text: Str) -> Sheet {
     }
   }
 
-  var apartments = List<Apartment>(), ignored_prices: Size = 0
+  var apartments = List<Apartment>(), ignored_prices: Size = 0, is_misnumbered = false
   while apartments.size <= max_apartments and reader.next() {
     if reader.row.all(cell => cell.is_blank()) { continue }
     found = read_apartment(reader)
     if found.status is :open and cell_in(reader, "Price") != "" { ignored_prices += 1 }
+    if cell_in(reader, "Apartment").to_int() != found.number() { is_misnumbered = true }
     apartments.push(found)
   }
 
-  Sheet { tower: Tower(apartments), ignored_prices }
+  columns = headings.filter(it => is_worth_naming(it, is_misnumbered)).map(it => Text(it.trim()))
+  Sheet { tower: Tower(apartments), ignored: Ignored { prices: ignored_prices, columns } }
+}
+
+// Apartment is never read, but that only matters if a row's isn't what its Floor and Door make.
+fn is_worth_naming(heading: Str, is_misnumbered: Bool) -> Bool {
+  name = column_name(heading)
+  if name == column_name("Apartment") { return is_misnumbered }
+  is_read = first_columns.any(it => column_name(it) == name)
+  not (is_read or unicode.trim(name).is_empty() or is_part(name))
 }
 
 fn read_apartment(row: csv.Reader) -> Apartment {

@@ -140,3 +140,17 @@ test "there's a column for the lifts while cuts are forbidden" {
     "Open,510000,500000,0,10000,0",
   ]
 }
+
+test "no column of a download is named as ignored, whatever its clauses are called" (
+  rules: Rules,
+  tower: Tower,
+) {
+  allowed = Rules { ..rules, clauses: rules.clauses[..min(rules.clauses.size, max_clauses)] }
+  expect read_sheet(write(allowed, PriceList(allowed, tower).quotes)).ignored.columns == []
+}
+
+test "a part's column isn't named, even for the last clause or one with an odd name" {
+  var rules = without_cuts(rules_of(List.filled(max_clauses, clause_of(:add(1)))))
+  for at, name in ["", " ", "Jan", "5", "=1", "a,=b", "\n"] { rules.clauses[at].name = name }
+  expect read_sheet(write(rules, [Quote(rules, flat(1), 100)])).ignored.columns == []
+}

@@ -8,7 +8,8 @@ import ./project { Losses, Project, max_releases }
 import ./publishing { Preview, Refusal }
 import ./quote { Part, Quote, Source }
 import ./ranking { Feature }
-import ./tower { Sale }
+import ./spreadsheet { Ignored }
+import ./tower { Sale, Tower }
 
 // As in "+0.6%" or "+$30/m²".
 pub fn effect(effect: Effect) -> Text {
@@ -54,6 +55,16 @@ pub fn causes(causes: [Cause], rules: Rules) -> Text {
 
 pub fn features(apartment: Apartment) -> Text {
   Feature.all.map(it => it.describe(apartment)).join(" · ")
+}
+
+// As in "279 open, 18 sold, 3 fixed".
+pub fn statuses(tower: Tower) -> Text {
+  open = tower.apartments.count(it => it.status is :open)
+  published = tower.apartments.count(it => it.status is :published(_))
+  sold = tower.apartments.count(it => it.status is :sold(_))
+  fixed = tower.apartments.count(it => it.status is :fixed(_))
+  if published == 0 { return "{open} open, {sold} sold, {fixed} fixed" }
+  "{open} open, {published} published, {sold} sold, {fixed} fixed"
 }
 
 pub fn source(source: Source, rules: Rules) -> Text {
@@ -142,14 +153,18 @@ pub fn reopening(count: Size) -> Text {
   "{count.with_noun("published apartment")} will be open, and priced by the rules again. No release changes."
 }
 
-const max_sales_named = 5
+const max_named = 5
 
-// What comes of a step that loses these sales. It names the first few, and counts the rest.
+// Names the first few, and counts the rest.
+fn first_few(names: [Text]) -> Text {
+  if names.size <= max_named { return names.join(", ") }
+  "{names[..max_named].join(", ")} and {names.size - max_named} more"
+}
+
+// What comes of a step that loses these sales.
 fn dropping(sales: [Sale]) -> Text {
-  named =
-    sales[..min(sales.size, max_sales_named)].map(it => "{it.number} at {money.dollars(it.price)}")
-  rest = if sales.size > named.size { " and {sales.size - named.size} more" } else { Text() }
-  "That drops or changes {sales.size.with_noun("sale")}: {named.join(", ")}{rest}."
+  named = first_few(sales.map(it => "{it.number} at {money.dollars(it.price)}"))
+  "That drops or changes {sales.size.with_noun("sale")}: {named}."
 }
 
 // What comes of losing these many releases and published prices, or none if there are none.
@@ -193,9 +208,18 @@ fn forgetting(current: Project, next: Project) -> Text? {
   "{not_kept}, and {cuts.with_commas()} of those apartments would then cost less."
 }
 
-// What comes of putting one project in another's place. `ignored_prices` is how many open rows had
-// a price in the file that it came from.
-pub fn replacing(current: Project, next: Project, ignored_prices: Size) -> Text {
+// The tower that's to be loaded. `ignored` is none unless it's from a CSV file.
+fn loading(tower: Tower, ignored: Ignored?) -> Text {
+  size = "The tower will have {tower.apartments.size.with_noun("apartment")}"
+  columns = ignored?.columns else return "{size}."
+  counts = "{size}: {statuses(tower)}."
+  if columns.is_empty() { return counts }
+  named = first_few(columns.map(it => "“{it}”"))
+  "{counts} {columns.size.with_noun("column is", "columns are")} ignored: {named}."
+}
+
+// What comes of putting one project in another's place.
+pub fn replacing(current: Project, next: Project, ignored: Ignored?) -> Text {
   claim current.tower.are_last_prices_kept_in(next.tower) or result.contains("published price")
 
   lost = current.tower.count_holds_lost_in(next.tower)
@@ -210,6 +234,7 @@ pub fn replacing(current: Project, next: Project, ignored_prices: Size) -> Text 
   unpublished = if unpublishing(releases, published) is some(it) { " {it}" } else { Text() }
   forgotten = if forgetting(current, next) is some(it) { " {it}" } else { Text() }
 
+  ignored_prices = ignored?.prices else 0
   unpriced = if ignored_prices == 0 {
     Text()
   } else {
@@ -219,7 +244,7 @@ pub fn replacing(current: Project, next: Project, ignored_prices: Size) -> Text 
 
   way_back =
     "Undo can bring back what you have now, but not after a reload or a change in another tab."
-  "The tower will have {next.tower.apartments.size.with_noun("apartment")}.{warning}{unpublished}{forgotten}{unpriced} {way_back} To keep it, download a backup first."
+  "{loading(next.tower, ignored)}{warning}{unpublished}{forgotten}{unpriced} {way_back} To keep it, download a backup first."
 }
 
 expect [Effect.add(-500), :add_per_m2(30), :multiply(60)].map(it => effect(it))

@@ -70,7 +70,7 @@ test "the questions count each last published price that's lost, whatever the st
     if now.last is none { left_with_none += 1 }
   }
 
-  asked = replacing(seen, next, 0)
+  asked = replacing(seen, next, none)
   expect count_before(asked, " last published price") == not_kept
   expect count_before(asked, " of those apartments would then cost less") == cheaper
 

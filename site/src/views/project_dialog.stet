@@ -10,7 +10,7 @@ import ../focus
 import ../rules/apartment { Balcony, Layout, Noise, Outlook }
 import ../rules/project { Project }
 import ../rules/sample
-import ../rules/spreadsheet { Unreadable }
+import ../rules/spreadsheet { Ignored, Unreadable }
 import ../rules/wording
 import ../work
 
@@ -18,16 +18,16 @@ import ../work
 const max_file_bytes = 5_000_000
 
 // A backup replaces everything. A spreadsheet replaces the tower, has no releases, and keeps the
-// rules. This also returns how many of the file's prices are ignored.
-fn project_from(text: Str) -> (Project, Size) {
+// rules. This also returns what's ignored in a spreadsheet.
+fn project_from(text: Str) -> (Project, Ignored?) {
   if not text.trim().starts_with("\{") {
     sheet = spreadsheet.read_sheet(text)
-    return (Project { ..work.current, tower: sheet.tower, releases: [] }, sheet.ignored_prices)
+    return (Project { ..work.current, tower: sheet.tower, releases: [] }, sheet.ignored)
   }
 
   backup = json.try_decode<Project>(text)
     else fail Unreadable { reason: "It isn't a backup from this page, or it's damaged." }
-  (backup, 0)
+  (backup, none)
 }
 
 fn text_of(file: File) -> Text {
@@ -48,12 +48,12 @@ fn download_backup() {
 pub view ProjectDialog(on.close) {
   var problem: Text? = none
 
-  fn offer(question: Str, next: Project, ignored_prices: Size = 0) {
+  fn offer(question: Str, next: Project, ignored: Ignored? = none) {
     @problem = none
     seen = copy work.current
     if not await dialog.confirm(
       question,
-      detail: wording.replacing(seen, next, ignored_prices),
+      detail: wording.replacing(seen, next, ignored),
       accept: "Replace",
       is_destructive: true,
     ) {
@@ -81,12 +81,12 @@ pub view ProjectDialog(on.close) {
     // question is open, when that would count as a change.
     Window.focus("choose-file")
     await next_draw()
-    (next, ignored_prices) = project_from(await text_of(file)) catch e {
+    (next, ignored) = project_from(await text_of(file)) catch e {
       @problem = "{name} wasn't loaded. {e.reason}"
       return
     }
 
-    await offer("Replace your work with {name}?", next, ignored_prices: ignored_prices)
+    await offer("Replace your work with {name}?", next, ignored: ignored)
   }
 
   <Dialog aria-label="Project" on.close={on.close()}>

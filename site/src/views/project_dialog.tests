@@ -24,7 +24,7 @@ test "a CSV file replaces the tower and keeps the rules, after a warning about t
   load(tab, "mine.csv", two_flats)
   expect tab.has_text(
     css("dialog.confirm"),
-    "The tower will have 2 apartments. That drops or changes 1 sold or fixed price.",
+    "The tower will have 2 apartments: 2 open, 0 sold, 0 fixed. That drops or changes 1 sold or fixed price.",
   )
   tab.click("Cancel")
   expect tab.count(css(".cell")) == 6
@@ -61,7 +61,7 @@ test "the downloaded price list has the prices, and loads again with no sale los
   load(tab, file.name, file.body)
   expect tab.has_text(
     css("dialog.confirm"),
-    "The tower will have 6 apartments. 5 open rows have a price that the rules will set. To keep such a price, give its row the status Fixed. Undo can",
+    "The tower will have 6 apartments: 5 open, 1 sold, 0 fixed. 5 open rows have a price that the rules will set. To keep such a price, give its row the status Fixed. Undo can",
   )
 }
 
@@ -250,8 +250,9 @@ test "a price list loads with its published prices, in no release, and each need
     .contains("That removes 1 release, and drops or changes 1 published price.")
   tab.click("Cancel")
   load(tab, file.name, file.body)
-  expect question(tab)[1]
-    .starts_with("The tower will have 2 apartments. That removes 1 release. 1 open row")
+  expect question(tab)[1].starts_with(
+    "The tower will have 2 apartments: 1 open, 1 published, 0 sold, 0 fixed. That removes 1 release. 1 open row"
+  )
   tab.click("Replace")
   expect tab.is_visible("901, $848,000, Published") and tab.is_visible("801, $800,000, Open")
   tab.click("Releases")
@@ -392,14 +393,16 @@ test "the question counts a CSV file's apartments by status, and names the colum
 }
 
 // A column that a file may have besides the needed ones. `cell` is in its second row, which is for
-// apartment 102, and `named` is what the question should call it.
+// apartment 102, and `named` is what the question should call it, with any space read back as a
+// plain one.
 table Extra     | heading: Str       | cell: Str | named: Str? {
   sale_status   | "Sale status"      | "Sold"    | "Sale status"
   notes         | " NOTES "          | ""        | "NOTES"
-  nearly_status | "Status\u{a0}"     | "Sold"    | "Status\u{a0}"
+  nearly_status | "Status\u{a0}"     | "Sold"    | "Status "
   like_a_part   | "Base price"       | "5"       | "Base price"
   like_a_clause | "1.5 baths"        | "yes"     | "1.5 baths"
   like_a_year   | "2026. Deposit"    | "5"       | "2026. Deposit"
+  empty         | ""                 | "x"       | none
   blank         | " "                | "x"       | none
   base          | "base"             | "5"       | none
   clause        | "7. Since deleted" | "5"       | none
@@ -420,7 +423,8 @@ test "each column of a file is read, or is a download's own, or else is told of 
   set_time_limit(4m)
   var extras = List<Extra>()
   for it in drawn {
-    if it is :blank or not extras.any(other => other.heading == it.heading) { extras.push(it) }
+    // A file is refused if any heading but an empty one comes twice.
+    if it is :empty or not extras.any(other => other.heading == it.heading) { extras.push(it) }
   }
 
   tab = open_small()

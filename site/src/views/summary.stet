@@ -2,7 +2,7 @@
 import ../rules/money
 import ../rules/price_list { Fit, Lifts }
 import ../rules/pricing { Step, max_target }
-import ../rules/quote { Quote }
+import ../rules/wording
 import ../work
 import ./number_field { NumberField }
 
@@ -14,15 +14,6 @@ table explanation(fit: Fit, is_any_published: Bool) -> Str {
   :target_too_high | _     => "No base rate reaches the target"
   :nothing_open    | false => "Every price is sold or fixed"
   :nothing_open    | true  => "Every price is published, sold or fixed"
-}
-
-fn count_statuses(quotes: [Quote]) -> Text {
-  open = quotes.count(it => it.apartment.status is :open)
-  published = quotes.count(it => it.apartment.status is :published(_))
-  sold = quotes.count(it => it.apartment.status is :sold(_))
-  fixed = quotes.count(it => it.apartment.status is :fixed(_))
-  if published == 0 { return "{open} open, {sold} sold, {fixed} fixed" }
-  "{open} open, {published} published, {sold} sold, {fixed} fixed"
 }
 
 fn describe_gap(gap: Int) -> Text {
@@ -84,7 +75,7 @@ pub view Summary() {
       <div id="total">
         <dt>"Price list total"</dt>
         <dd>{money.dollars(@prices.total)}</dd>
-        <dd>{count_statuses(@prices.quotes)}</dd>
+        <dd>{wording.statuses(work.tower)}</dd>
       </div>
       <div id="gap" class.out-of-reach={@prices.fit is not :exact | :rounding}>
         <dt>"Gap from target"</dt>
