@@ -1,5 +1,7 @@
 import test_tabs { BrowserTab, css, role }
-import ./helpers { cell, cells, enter, nearly_sold_out, open_project, open_small }
+import ./helpers {
+  cell, cells, enter, lifted_sample, nearly_sold_out, open_project, open_small, reopened_sample,
+}
 
 with test_tabs
 
@@ -108,4 +110,30 @@ test "while nothing is open, the diagram still shows which apartments a clause c
   expect cells(tab) == " Sold"
   tab.click("Applied")
   expect cells(tab) == " "
+}
+
+fn caption(tab: BrowserTab) -> Text { tab.texts(css(".caption")).join(" ") }
+
+test "a discount keeps its figures, and both places say that its prices are lifted" {
+  set_time_limit(120s)
+  tab = open_project(reopened_sample(31))
+  for step in ["Add clause", "Noise discount"] { tab.click(step) }
+  enter(tab, "Percent of the price so far", "-10")
+  lifted = "52 of its 52 open prices are lifted, so “No price cuts” sets those."
+  expect reach(tab).ends_with("is worth −$3,260,303 across 52 open prices. {lifted}")
+  expect caption(tab) == "What “Noise discount” does to each price {lifted}"
+  expect tab.texts(cell(101)) == ["−35.3k"]
+}
+
+test "only a clause that covers lifted prices speaks of them" {
+  set_time_limit(120s)
+  tab = open_project(lifted_sample())
+  tab.click("Edit Park view")
+  for said in [reach(tab), caption(tab)] {
+    expect said.ends_with(" 46 of its 80 open prices are lifted, so “No price cuts” sets those.")
+  }
+
+  for step in ["All clauses", "Edit Harbor view"] { tab.click(step) }
+  expect reach(tab).ends_with(" open prices.")
+  expect caption(tab) == "What “Harbor view” does to each price"
 }

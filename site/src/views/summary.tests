@@ -3,8 +3,8 @@ import ../rules/fixtures { flat }
 import ../rules/project { Project }
 import ../rules/tower { Tower }
 import ./helpers {
-  both_open, cell, cells, choose_floors, enter, last_download, open_project, open_small, question,
-  small_project,
+  both_open, cell, cells, choose_floors, enter, last_download, lifted_sample, open_project,
+  open_small, question, small_project,
 }
 
 with test_tabs
@@ -294,4 +294,12 @@ test "a price can be fixed below its last published one, and is lifted again onc
   expect outcome(tab) == ["801, $790,000, Open", "901, $810,000, Fixed", "No price is lifted"]
   tab.click("Let the rules price it")
   expect_one_lifted(tab)
+}
+
+test "the warning about $0 doesn't count a lifted price" {
+  set_time_limit(120s)
+  tab = open_project(lifted_sample())
+  enter(tab, "Revenue target", "130m")
+  expect figure(tab, "rate")[0] == "$0.00" and tab.has_text(css("#lifts"), "147 prices are lifted")
+  expect tab.texts(role(:alert))[0].starts_with("132 open prices ran into $0")
 }
