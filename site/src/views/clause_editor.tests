@@ -1,4 +1,8 @@
 import test_tabs { BrowserTab, css, role }
+import ../rules/apartment { Apartment, Floor }
+import ../rules/fixtures { clause_of, flat, reopened_at, rules_of }
+import ../rules/project { Project }
+import ../rules/tower { Tower }
 import ./helpers {
   cell, cells, enter, lifted_sample, nearly_sold_out, open_project, open_small, reopened_sample,
 }
@@ -136,4 +140,54 @@ test "only a clause that covers lifted prices speaks of them" {
   for step in ["All clauses", "Edit Harbor view"] { tab.click(step) }
   expect reach(tab).ends_with(" open prices.")
   expect caption(tab) == "What “Harbor view” does to each price"
+}
+
+type Past = never_published | published_low | published_high | sold_since
+
+data Drawn { past: Past, is_covered: Bool }
+
+type Flats = List<Drawn> where it.size <= 6
+
+// With a target of $1 the base rate is $0, so every open price runs into $0. The rules then ask
+// $1,000 if the clause applies, and otherwise $1. A buyer who pays anything else has a lifted
+// price.
+test "whatever the page says that the rules do to a price, it owns up to each that's lifted" (
+  drawn: Flats,
+  is_on: Bool,
+  forbids_cuts: Bool,
+) {
+  set_time_limit(4m)
+
+  // If every open price had been published, the base rate could be above $0.
+  flats = drawn + [Drawn { past: :never_published, is_covered: false }]
+  apartments = List.filled_by(flats.size, at => {
+    it = flat(Floor(at + 1), noise: if flats[at].is_covered { :loud } else { :quiet })
+    match flats[at].past {
+      :never_published => it
+      :published_low => reopened_at(it, 1000)
+      :published_high => reopened_at(it, 5000)
+      :sold_since => Apartment { ..reopened_at(it, 5000), status: :sold(2000) }
+    }
+  })
+
+  var rules = rules_of([clause_of(:add(1000), scope: Scope { noises: [:loud] })], target: 1)
+  (rules.clauses[0].is_on, rules.forbids_cuts) = (is_on, forbids_cuts)
+  tab = open_project(Project { name: "", tower: Tower(apartments), rules })
+  var covered = 0, lifted = 0, stopped = 0
+  for at, it in flats {
+    if it.past is :sold_since { continue }
+    applies = is_on and it.is_covered
+    is_as_asked = tab.texts(cell(101 + 100 * at)) == [if applies { "1k" } else { "1" }]
+    if is_as_asked { stopped += 1 }
+    if applies { covered += 1 }
+    if applies and not is_as_asked { lifted += 1 }
+  }
+
+  expect tab.texts(role(:alert))[0].starts_with("{stopped} open price")
+  tab.click("Edit Clause 1")
+  for said in [reach(tab), caption(tab)] {
+    expect said.contains("lifted") == (lifted > 0)
+      and said.contains("No price cuts") == (lifted > 0)
+    expect lifted == 0 or said.contains(" {lifted} of its {covered} open price")
+  }
 }
