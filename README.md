@@ -104,6 +104,8 @@ why.
   published price. The lift applies once the apartment is open again.
 - **The lift is a part,** "No price cuts", after Rounding, and is only listed if there is one. The price
   list's CSV file has that column while the switch is on. The lifts are counted and added up by the switch.
+- **A clause's figures are those before any lift,** in its editor and on the tower. If it's on, and any open prices
+  that it covers are lifted, both say how many. The warning of prices that stopped at a limit leaves out lifted ones.
 - **The base rate is solved with the lifts counted.** If that leaves every open apartment at its last
   published price, it's the highest rate that does so. A total that's then over the target is put down to
   the switch, however small the gap.
@@ -223,6 +225,7 @@ that a question's words give the right figures.
   ignored, saving in the browser, which step Undo goes back to, and two tabs at once. The test of a crash only
   imitates one. A real one was tried by hand.
 - That scrolling changes nothing, on a touch screen that Chromium emulates.
+- The count of a clause's lifted prices, and of the prices that stopped at a limit.
 - That a field shows the figure in use unless it's being typed in, and what Undo's keys do there.
 - That nothing panics. The proofs say nothing about a step that does.
 

@@ -177,6 +177,12 @@ pub fn Quote.amount_from(self, source: Source) -> Amount? {
   @parts.first_where(part => part.source == source)?.amount
 }
 
+pub fn Quote.is_lifted(self) -> Bool {
+  claim result == any part in @parts { part.source is :lift }
+
+  @amount_from(:lift) is not none
+}
+
 // A table that has a cell for each source, as the CSV file does, adds up to the price too.
 pub proof fn sources_add_up(rules: Rules, quote: Quote, rate: Rate) {
   require every part in quote.parts {

@@ -97,6 +97,16 @@ pub fn amount(part: Part, quote: Quote) -> Text {
   if quote.parts.first() == part { money.dollars(part.amount) } else { money.signed(part.amount) }
 }
 
+// A clause's figures are those before any lift. This says how many of the open prices that it covers
+// are lifted, or is none if none are.
+pub fn lifts_under(clause: Clause, quotes: [Quote]) -> Text? {
+  open = quotes.filter(it => it.apartment.status is :open and clause.times(it.apartment) > 0)
+  lifted = open.count(it => it.is_lifted())
+  if lifted == 0 { return none }
+  (verb, those) = if lifted == 1 { ("is", "that one") } else { ("are", "those") }
+  "{lifted.with_commas()} of its {open.size.with_noun("open price")} {verb} lifted, so “No price cuts” sets {those}."
+}
+
 pub fn cancel_question(number: Int) -> Text { "Cancel the sale of {number}?" }
 
 // What comes of canceling a sale at this price.

@@ -221,6 +221,7 @@ view Reach(edited: Clause, at: Size) {
       "Switched off. It would cover {@covered.size.with_noun("apartment")}."
     } else {
       "Covers {@covered.size.with_noun("apartment")}, and is worth {money.signed(@worth)} across {@open.size.with_noun("open price")}."
+      if wording.lifts_under(edited, work.prices.quotes) is some(lifts) { " {lifts}" }
     }
   </p>
 }

@@ -116,7 +116,7 @@ test "while nothing is open, the diagram still shows which apartments a clause c
   expect cells(tab) == " "
 }
 
-fn caption(tab: BrowserTab) -> Text { tab.texts(css(".caption")).join(" ") }
+fn caption(tab: BrowserTab) -> Text { tab.texts(css(".caption")).join(" ").trim() }
 
 test "a discount keeps its figures, and both places say that its prices are lifted" {
   set_time_limit(120s)

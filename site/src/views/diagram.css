@@ -84,6 +84,17 @@
   white-space: nowrap;
 }
 
+/* It keeps its line while it's empty, so that entering a figure doesn't move the cell being clicked. */
+.caption.lifts {
+  position: static;
+  min-height: 1lh;
+  margin: 0 0 0.5rem 1rem;
+  font-weight: 400;
+  white-space: normal;
+}
+
+.sky:has(.lifts) { grid-template-rows: auto 1fr; }
+
 .hint { font-weight: 400; color: var(--muted-foreground); }
 
 .building {

@@ -58,7 +58,11 @@ pub view Diagram() {
     </div>
     <div class="sky">
       if focus.clause_at is some(at) {
-        <p class="caption">"What “{work.rules.clauses[at].name}” does to each price"</p>
+        shown = work.rules.clauses[at]
+        <p class="caption">"What “{shown.name}” does to each price"</p>
+        if work.rules.forbids_cuts {
+          <p class="caption lifts">{wording.lifts_under(shown, work.prices.quotes) else ""}</p>
+        }
       } else if focus.is_overview {
         <p class="caption hint">"Choose an apartment to see how its price is made"</p>
       }

@@ -31,8 +31,9 @@ fn describe_lifts(lifts: Lifts) -> Text {
 
 pub view Summary() {
   live prices = work.prices
-  live at_a_limit =
-    @prices.quotes.count(it => it.apartment.status is :open and it.has_hit_a_limit())
+  live at_a_limit = @prices.quotes.count(
+    it => it.apartment.status is :open and it.has_hit_a_limit() and not it.is_lifted()
+  )
 
   <section class="summary" aria-label="Revenue">
     <div class="inputs">
