@@ -48,6 +48,9 @@ main { display: flex; flex: 1; flex-direction: column; min-height: 0; }
   #prices { border-inline-start: 1px solid var(--border); }
 }
 
+/* A question may quote a file's headings. */
+dialog.confirm { overflow-wrap: anywhere; }
+
 /* What the panes have in common. */
 
 .detail {
