@@ -13,6 +13,11 @@ server, and your work is saved in the browser.
     stet test           # Runs the tests, some of them in Chromium.
     stet release        # Writes the site to site/dist.
 
+## A question for the owner
+
+Should Undo and Redo also ask when they swap one last published price for another, as when they step between two
+backups? They now only ask if an apartment would be left with none, so that Redo of a publishing asks nothing.
+
 ## Using it
 
 It opens with a sample of 300 apartments, in which 40 pairs are out of order.

@@ -92,3 +92,5 @@ These are worst first. Each was seen, and each starts from the sample.
 5. **Should the tower work in high contrast mode?** With forced colors (emulated), the cells lose their colors and
    edges, and the marks for sold, published and out of order go from the key. A sold or published price then looks
    like an open one. The price list still gives each status.
+
+The owner has since answered all ten questions. README.md has the answers, as rules and as limits.

@@ -192,8 +192,8 @@ pub fn replace_project(seen: Project, next: Project) -> Bool {
 }
 
 pub table Way | label: Str | keys: Str {
-  undo        | "Undo" | "mod+z"
-  redo        | "Redo" | "mod+shift+z"
+  undo        | "Undo"     | "mod+z"
+  redo        | "Redo"     | "mod+shift+z"
 }
 
 // Takes one step of Undo or Redo, and asks first if that would lose a sale, a release, a

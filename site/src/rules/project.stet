@@ -72,8 +72,11 @@ pub fn Losses.is_empty(self) -> Bool {
 
 pub fn Project.losses_in(self, next: Project) -> Losses {
   claim result.sales == @tower.sales_lost_in(next.tower)
+  claim result.last_prices == @tower.count_last_prices_gone_in(next.tower)
   claim result.is_empty() == @is_safe_step_to(next)
-  claim @tower.do_last_prices_remain_in(next.tower) or result.published > 0 or result.last_prices > 0
+  claim @tower.do_last_prices_remain_in(next.tower)
+    or result.published > 0
+    or result.last_prices > 0
 
   Losses {
     sales: @tower.sales_lost_in(next.tower),

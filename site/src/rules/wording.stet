@@ -97,8 +97,8 @@ pub fn amount(part: Part, quote: Quote) -> Text {
   if quote.parts.first() == part { money.dollars(part.amount) } else { money.signed(part.amount) }
 }
 
-// A clause's figures are those before any lift. This says how many of the open prices that it covers
-// are lifted, or is none if none are.
+// A clause's figures are those before any lift. This says how many of the open prices that it
+// covers are lifted, or is none if none are.
 pub fn lifts_under(clause: Clause, quotes: [Quote]) -> Text? {
   open = quotes.filter(it => it.apartment.status is :open and clause.times(it.apartment) > 0)
   lifted = open.count(it => it.is_lifted())
