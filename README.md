@@ -13,11 +13,6 @@ server, and your work is saved in the browser.
     stet test           # Runs the tests, some of them in Chromium.
     stet release        # Writes the site to site/dist.
 
-## A question for the owner
-
-Should Undo and Redo also ask when they swap one last published price for another, as when they step between two
-backups? They now only ask if an apartment would be left with none, so that Redo of a publishing asks nothing.
-
 ## Using it
 
 It opens with a sample of 300 apartments, in which 40 pairs are out of order.
@@ -248,6 +243,8 @@ accepts these limits as well:
   lost, even a sale. In Chromium one was lost at 5 ms apart, and none at 20 ms.
 - Selling or fixing below a published price gets no warning. Nor is that price then named as a pair's cause,
   unless the steps above name it, which go by what the rules ask.
+- Undo and Redo ask nothing when they swap one last published price for another, as they can between two
+  backups. A lifted price can then fall.
 - Publishing can move an open price on another floor, since the base rate is solved again.
 - The price list's search goes word by word, so "3 bed" also finds 103, a 2 bed. Its filters are exact.
 - The tower's colors and marks don't show in high contrast mode. The price list still gives each status.
