@@ -1,7 +1,8 @@
 import json
 import test_tabs { BrowserTab, css, open_tab, role }
 import ./views/helpers {
-  cell, changes, choose_floors, enter, flagged, last_download, open_small, question, small_project,
+  cell, changes, choose_floors, enter, flagged, downloaded_rows, load_file, newest_download,
+  offer_file, open_small, publish_and_reopen, question, small_project,
 }
 
 with test_tabs
@@ -101,8 +102,7 @@ test "Undo asks before it changes a sale's price, or makes it a fixed price agai
   expect tab.is_visible("301, $500,000, Fixed")
 
   tab.click("Project")
-  tab.add_file("b.json", "text/plain", json.encode(small_project()).replace("450000", "470000"))
-  tab.drop_files(css(".drop-zone"), ["b.json"])
+  offer_file(tab, "b.json", json.encode(small_project()).replace("450000", "470000"))
   tab.click("Replace")
   tab.click("Undo")
   expect question(tab)[1] == "That drops or changes 1 sale: 101 at $470,000."
@@ -241,15 +241,14 @@ test "damaged work from an earlier version is reported until there's new work, a
   expect tab.count(role(:alert)) == 0 and tab.stored(:local, "project") == "damaged"
 }
 
-// The base rate, the counts and the gap.
-fn figures(tab: BrowserTab) -> List<Text> {
+fn rate_counts_and_gap(tab: BrowserTab) -> List<Text> {
   tab.texts(css("#rate dt + dd, #total dd:last-child, #gap dt + dd"))
 }
 
 // Each apartment's number, status and price, from the price list's file.
 fn price_list(tab: BrowserTab) -> List<(Text, Text, Int)> {
   tab.click("Download price list")
-  last_download(tab)[1..].map(row => {
+  downloaded_rows(tab)[1..].map(row => {
     cells = row.split(',').list()
     (Text(cells[0]), Text(cells[8]), cells[9].to_int() else panic("it's a price"))
   })
@@ -269,7 +268,8 @@ fn publish_the_lower_floors(tab: BrowserTab) {
   expect question(tab)[1]
     == "That holds 147 apartments at the prices showing, $117,251,500 in all. 19 pairs out of order include one of them."
   tab.click("Publish")
-  expect figures(tab) == ["$9,776.54", "132 open, 147 published, 18 sold, 3 fixed", "$200 short"]
+  expect rate_counts_and_gap(tab)
+    == ["$9,776.54", "132 open, 147 published, 18 sold, 3 fixed", "$200 short"]
   expect moves(before, price_list(tab)) == [("2411", "Open", -500)]
   expect tab.is_visible("40 pairs out of order")
   expect tab.texts(css(".cause :is(span, b)")).join(" ")
@@ -286,14 +286,15 @@ fn sell_one_and_raise_the_target(tab: BrowserTab) {
   tab.click("Sell at $766,000")
   moved = moves(before, price_list(tab))
   expect moved.size == 79 and moved.count(it => it.1 == "Open" and it.2 > 0) == 78
-  expect figures(tab)[0] == "$9,779.70"
+  expect rate_counts_and_gap(tab)[0] == "$9,779.70"
   tab.click("Compare release 1 with today")
   expect changes(tab) == ["106 $806,500 $766,000 −$40,500 Sold"]
   tab.click("All releases")
 
   enter(tab, "Revenue target", "275m")
   tab.click(cell(107))
-  expect figures(tab)[0] == "$10,299.01" and tab.is_visible("The rules now ask $848,500.")
+  expect rate_counts_and_gap(tab)[0] == "$10,299.01"
+    and tab.is_visible("The rules now ask $848,500.")
   expect tab.texts(css(".receipt dt"))[1..3] == ["Faces a wall −4%", "Balcony +$18,000"]
   expect tab.texts(css(".receipt dd")) == ["$821,230", "−$32,849", "+$18,000", "+$119", "$806,500"]
 }
@@ -303,7 +304,7 @@ fn reopen_the_lower_floors(tab: BrowserTab) {
   tab.click("Reopen…")
   expect question(tab)[1].starts_with("146 published apartments")
   tab.click("Reopen")
-  expect figures(tab)[0] == "$10,055.50"
+  expect rate_counts_and_gap(tab)[0] == "$10,055.50"
   expect tab.is_visible("107, $829,000, Open") and tab.is_visible("106, $766,000, Sold")
   tab.click("Compare release 1 with today")
   expect tab.is_visible("146 rises, 1 fall and a net +$3,239,000.")
@@ -319,7 +320,8 @@ fn publish_all_floors(tab: BrowserTab) {
     "That holds 278 apartments at the prices showing, $257,088,000 in all. 87 pairs out of order include one of them. Of the 146 published before, 146 rise and none fall from the last published price.",
   ]
   tab.click("Publish")
-  expect figures(tab) == ["None", "0 open, 278 published, 19 sold, 3 fixed", "$200 short"]
+  expect rate_counts_and_gap(tab)
+    == ["None", "0 open, 278 published, 19 sold, 3 fixed", "$200 short"]
   expect tab.has_text(css("#release"), "release 2,")
   expect tab.texts(css(".receipt dd")) == ["$844,662", "−$33,786", "+$18,000", "+$124", "$829,000"]
   tab.click("Undo")
@@ -337,16 +339,17 @@ test "the sample is published in stages, which a reload and a backup keep" {
   tab = open_tab("/")
   publish_the_lower_floors(tab)
   tab.click("Download release 1")
-  first_release = last_download(tab)
+  first_release = downloaded_rows(tab)
   expect first_release.size == 148
   sell_one_and_raise_the_target(tab)
   reopen_the_lower_floors(tab)
   tab.click("Download release 1")
-  expect last_download(tab) == first_release
+  expect downloaded_rows(tab) == first_release
   publish_all_floors(tab)
 
   cancel_sale(tab, 106)
-  expect tab.is_visible("106, $806,500, Published") and figures(tab)[2] == "$40,300 over"
+  expect tab.is_visible("106, $806,500, Published")
+    and rate_counts_and_gap(tab)[2] == "$40,300 over"
   expect tab.has_text(css("#release"), "release 1,")
   cancel_sale(tab, 105)
   expect tab.texts(css("#status")) == ["Open"]
@@ -361,36 +364,27 @@ test "the sample is published in stages, which a reload and a backup keep" {
   tab.click("Releases")
   expect tab.is_visible("There are no releases.")
 
-  files = tab.downloads()
-  tab.click("Project")
-  tab.add_file("backup.json", "text/plain", files[files.size - 1].body)
-  tab.type(css("input[type=file]"), "backup.json")
-  tab.click("Replace")
+  load_file(tab, "backup.json", newest_download(tab).body)
   expect price_list(tab) == prices and tab.stored(:unsent, "project") == saved
   tab.click("Download release 1")
-  expect last_download(tab) == first_release
-}
-
-fn publish_and_reopen(tab: BrowserTab, highest: Int) {
-  choose_floors(tab, 1, highest)
-  for step in ["Publish…", "Publish", "Reopen…", "Reopen"] { tab.click(step) }
+  expect downloaded_rows(tab) == first_release
 }
 
 test "turning the switch on moves no price in a sample that was all published and reopened" {
   set_time_limit(120s)
   tab = open_tab("/")
   before = price_list(tab)
-  publish_and_reopen(tab, 31)
+  publish_and_reopen(tab, 1, 31)
   tab.click("No price cuts")
   expect price_list(tab) == before and tab.is_visible("No price is lifted")
-  expect figures(tab) == ["$9,776.59", "279 open, 18 sold, 3 fixed", "$300 over"]
+  expect rate_counts_and_gap(tab) == ["$9,776.59", "279 open, 18 sold, 3 fixed", "$300 over"]
 }
 
 test "the switch stops the cuts that a higher premium makes on the sample's reopened floors" {
   set_time_limit(120s)
   tab = open_tab("/")
   before = price_list(tab)
-  publish_and_reopen(tab, 15)
+  publish_and_reopen(tab, 1, 15)
   for step in ["Clauses", "Edit Harbor view"] { tab.click(step) }
   enter(tab, "Percent of the price so far", "16")
   lower = before.count(it => it.0.size == 3 or it.0 < "1600")
@@ -400,7 +394,7 @@ test "the switch stops the cuts that a higher premium makes on the sample's reop
   expect moves(before[..lower], price_list(tab)[..lower]).all(it => it.2 > 0)
 
   // The file has a row for each lift, and the note by the switch adds those up.
-  rows = last_download(tab)[1..].map(row => row.split(',').list().map(it => it.to_int() else 0))
+  rows = downloaded_rows(tab)[1..].map(row => row.split(',').list().map(it => it.to_int() else 0))
   lifts = rows.map(row => row[row.size - 2]).filter(it => it > 0)
   expect lifts.size >= 105
   expect tab.is_visible("{lifts.size} prices are lifted, by ${lifts.sum().with_commas()} in all")

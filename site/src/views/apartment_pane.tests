@@ -5,8 +5,8 @@ import ../rules/money
 import ../rules/project { Project }
 import ../rules/tower { Tower }
 import ./helpers {
-  cell, cells, enter, flagged, half_published, nearly_sold_out, open_project, open_small, question,
-  small_project,
+  cell, cells, enter, flagged, half_published, nearly_sold_out, newest_download, open_project,
+  open_small, question, small_project,
 }
 
 with test_tabs
@@ -225,7 +225,7 @@ test "while nothing is open a price is one part, and the usual parts return afte
   expect tab.texts(css(".receipt dt")) == ["Held price", "Price $9,875/m²"]
   expect amounts(tab) == ["$790,000", "$790,000"]
   tab.click("Download price list")
-  expect tab.downloads()[0].text().lines().map(it => it.trim()) == [
+  expect newest_download(tab).text().lines().map(it => it.trim()) == [
     "Apartment,Floor,Door,Layout,Area,Outlook,Balcony,Noise,Status,Price,Base,1. Park view,Rounding,Held price",
     "801,8,1,2 bed,80,Street,No balcony,Quiet,Sold,790000,0,0,0,790000",
     "901,9,1,2 bed,80,Park,No balcony,Quiet,Sold,848000,0,0,0,848000",

@@ -1,7 +1,7 @@
-// A tower that's small enough to price by hand, for the page tests.
+// What the page tests share: projects to start from, steps to take, and ways to read the page.
 import csv
 import json
-import test_tabs { BrowserTab, css, open_tab }
+import test_tabs { BrowserTab, TestFile, css, open_tab }
 import ../rules/apartment { Floor, Floors }
 import ../rules/clause { Clause, Scope }
 import ../rules/fixtures { flat, launch_day }
@@ -11,7 +11,7 @@ import ../rules/publishing
 import ../rules/sample
 import ../rules/tower { Tower }
 
-// At $10,000 a square meter, the prices are these.
+// A tower that's small enough to price by hand. At $10,000 a square meter, the prices are these.
 //
 //     301  $500,000                     302  $800,000 + 10% = $880,000
 //     201  $500,000 + $20,000           202  $800,000 + 10% + $20,000 = $900,000
@@ -125,10 +125,46 @@ pub fn choose_floors(tab: BrowserTab, lowest: Int, highest: Int) {
   tab.type("Lowest floor", "{lowest}")
 }
 
-// The rows of the newest CSV file, without their quotes.
-pub fn last_download(tab: BrowserTab) -> List<Text> {
-  files = tab.downloads()
-  csv.rows(files[files.size - 1].text(), ',').map(row => row.join(","))
+pub fn reopen_floors(tab: BrowserTab, lowest: Int, highest: Int) {
+  choose_floors(tab, lowest, highest)
+  for step in ["Reopen…", "Reopen"] { tab.click(step) }
+}
+
+pub fn publish_floors(tab: BrowserTab, lowest: Int, highest: Int) {
+  choose_floors(tab, lowest, highest)
+  for step in ["Publish…", "Publish"] { tab.click(step) }
+}
+
+pub fn publish_and_reopen(tab: BrowserTab, lowest: Int, highest: Int) {
+  publish_floors(tab, lowest, highest)
+  reopen_floors(tab, lowest, highest)
+}
+
+pub fn newest_download(tab: BrowserTab) -> TestFile {
+  tab.downloads().last() else panic("something was downloaded")
+}
+
+// The rows of the newest download, without their quotes.
+pub fn downloaded_rows(tab: BrowserTab) -> List<Text> {
+  csv.rows(newest_download(tab).text(), ',').map(row => row.join(","))
+}
+
+pub type Handover = dropping | choosing
+
+// Gives a file to the Project dialog, which has to be open. The page then asks, or refuses it.
+pub fn offer_file(tab: BrowserTab, name: Str, bytes: [u8], by: Handover = :dropping) {
+  tab.add_file(name, "text/plain", bytes)
+  match by {
+    :dropping => tab.drop_files(css(".drop-zone"), [name])
+    :choosing => tab.type(css("input[type=file]"), name)
+  }
+}
+
+// Opens the Project dialog, chooses the file, and says yes.
+pub fn load_file(tab: BrowserTab, name: Str, bytes: [u8]) {
+  tab.click("Project")
+  offer_file(tab, name, bytes, by: :choosing)
+  tab.click("Replace")
 }
 
 // The rows of the comparison that's on show.

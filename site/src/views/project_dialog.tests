@@ -1,7 +1,7 @@
 import test_tabs { BrowserTab, css, open_tab, role }
 import ./helpers {
-  cell, cells, choose_floors, enter, half_published, lifted_sample, open_project, open_small,
-  published_sample, question,
+  cell, cells, enter, half_published, lifted_sample, newest_download, offer_file, reopen_floors,
+  open_project, open_small, published_sample, question,
 }
 
 with test_tabs
@@ -12,23 +12,18 @@ const two_flats = """
   2,1,Studio,200,Wall,No balcony,Quiet
   """
 
-fn load(tab: BrowserTab, name: Str, bytes: [u8]) {
-  tab.add_file(name, "text/plain", bytes)
-  tab.drop_files(css(".drop-zone"), [name])
-}
-
 test "a CSV file replaces the tower and keeps the rules, after a warning about the sales" {
   tab = open_small()
   tab.click(cell(302))
   tab.click("Project")
-  load(tab, "mine.csv", two_flats)
+  offer_file(tab, "mine.csv", two_flats)
   expect tab.has_text(
     css("dialog.confirm"),
     "The tower will have 2 apartments: 2 open, 0 sold, 0 fixed. That drops or changes 1 sold or fixed price.",
   )
   tab.click("Cancel")
   expect tab.count(css(".cell")) == 6
-  load(tab, "mine.csv", two_flats)
+  offer_file(tab, "mine.csv", two_flats)
   tab.click("Replace")
 
   // That leaves $4,110,000 for 300 m², after the $20,000 for floor 2.
@@ -41,11 +36,11 @@ test "a CSV file replaces the tower and keeps the rules, after a warning about t
 test "a file that can't be read changes nothing, and says why" {
   tab = open_small()
   tab.click("Project")
-  load(tab, "a.csv", two_flats.replace("200", "big"))
+  offer_file(tab, "a.csv", two_flats.replace("200", "big"))
   expect tab.has_text(role(:alert), "a.csv wasn't loaded. On line 3, Area is “big”.")
-  load(tab, "b.json", `{"name": "Half a backup"}`)
+  offer_file(tab, "b.json", `{"name": "Half a backup"}`)
   expect tab.has_text(role(:alert), "b.json wasn't loaded. It isn't a backup")
-  load(tab, "c.xlsx", [0x50, 0x4b, 0xff, 0xfe])
+  offer_file(tab, "c.xlsx", [0x50, 0x4b, 0xff, 0xfe])
   expect tab.has_text(role(:alert), "c.xlsx wasn't loaded. It isn't text.")
   tab.click("Done")
   expect tab.is_disabled("Undo")
@@ -54,11 +49,11 @@ test "a file that can't be read changes nothing, and says why" {
 test "the downloaded price list has the prices, and loads again with no sale lost" {
   tab = open_small()
   tab.click("Download price list")
-  file = tab.downloads()[0]
+  file = newest_download(tab)
   expect file.name == "Small price list.csv"
   expect file.body.contains("202,2,2,2 bed,80,Park,Balcony,Quiet,Open,900000,")
   tab.click("Project")
-  load(tab, file.name, file.body)
+  offer_file(tab, file.name, file.body)
   expect tab.has_text(
     css("dialog.confirm"),
     "The tower will have 6 apartments: 5 open, 1 sold, 0 fixed. 5 open rows have a price that the rules will set. To keep such a price, give its row the status Fixed. Undo can",
@@ -73,9 +68,9 @@ test "a backup brings back the name, the rules and the sales" {
   tab.click("Reset to the sample")
   tab.click("Replace")
   expect tab.count(css(".cell")) == 300
-  file = tab.downloads()[0]
+  file = newest_download(tab)
   tab.click("Project")
-  load(tab, file.name, file.body)
+  offer_file(tab, file.name, file.body)
   tab.click("Replace")
   expect tab.is_visible("Dock 9") and cells(tab) == "450k 880k 520k 900k 500k 880k"
 }
@@ -134,7 +129,7 @@ test "a CSV file doesn't bring back the rules from before the question was asked
   tab = open_small()
   other = open_tab("/")
   tab.click("Project")
-  load(tab, "mine.csv", two_flats)
+  offer_file(tab, "mine.csv", two_flats)
   enter(other, "Revenue target", "6m")
   tab.click("Replace")
   expect other.value("Revenue target") == "$6,000,000"
@@ -145,7 +140,7 @@ test "work that couldn't be saved or read can still be replaced" {
   tab.set_storage_full(true)
   enter(tab, "Revenue target", "5m")
   tab.click("Project")
-  load(tab, "mine.csv", two_flats)
+  offer_file(tab, "mine.csv", two_flats)
   tab.click("Replace")
   expect tab.count(css(".cell")) == 2
 
@@ -153,7 +148,7 @@ test "work that couldn't be saved or read can still be replaced" {
   tab.store(:unsent, "project", "damaged")
   tab.reload()
   tab.click("Project")
-  load(tab, "mine.csv", two_flats)
+  offer_file(tab, "mine.csv", two_flats)
   tab.click("Replace")
   expect tab.count(css(".cell")) == 2
 }
@@ -162,7 +157,7 @@ test "a file that's dropped straight after typing a name is loaded under that na
   tab = open_small()
   tab.click("Project")
   tab.type("Tower's name", "Dock 9")
-  load(tab, "mine.csv", two_flats)
+  offer_file(tab, "mine.csv", two_flats)
   tab.click("Replace")
   expect tab.texts(role(:alert)) == []
   expect tab.count(css(".cell")) == 2 and tab.is_visible("Dock 9")
@@ -189,7 +184,7 @@ const four_flats = """
 test "the question says how many open rows have a price, and they still load as open" {
   tab = open_small()
   tab.click("Project")
-  load(tab, "mine.csv", four_flats)
+  offer_file(tab, "mine.csv", four_flats)
   expect tab.has_text(
     css("dialog.confirm"),
     "2 open rows have a price that the rules will set. To keep such a price, give its row the status Fixed.",
@@ -223,8 +218,7 @@ test "whatever is in a file's Price column is kept, or else counted in the quest
 
   tab = open_small()
   tab.click("Project")
-  tab.add_file("mine.csv", "text/csv", text)
-  tab.type(css("input[type=file]"), "mine.csv")
+  offer_file(tab, "mine.csv", text, by: :choosing)
 
   asked = question(tab)[1]
   match endings.count(it => it.is_dropped) {
@@ -241,15 +235,15 @@ test "whatever is in a file's Price column is kept, or else counted in the quest
 test "a price list loads with its published prices, in no release, and each needs a price" {
   tab = open_project(half_published())
   tab.click("Download price list")
-  file = tab.downloads()[0]
+  file = newest_download(tab)
   tab.click("Project")
-  load(tab, "empty.csv", file.text().replace("Published,848000", "Published,"))
+  offer_file(tab, "empty.csv", file.text().replace("Published,848000", "Published,"))
   expect tab.has_text(role(:alert), "empty.csv wasn't loaded. On line 3, Price is “”.")
-  load(tab, "dearer.csv", file.text().replace("Published,848000", "Published,850000"))
+  offer_file(tab, "dearer.csv", file.text().replace("Published,848000", "Published,850000"))
   expect question(tab)[1]
     .contains("That removes 1 release, and drops or changes 1 published price.")
   tab.click("Cancel")
-  load(tab, file.name, file.body)
+  offer_file(tab, file.name, file.body)
   expect question(tab)[1].starts_with(
     "The tower will have 2 apartments: 1 open, 1 published, 0 sold, 0 fixed. That removes 1 release. 1 open row"
   )
@@ -268,11 +262,11 @@ test "a backup with the same releases loses none, and one with another release 1
   tab = open_project(half_published())
   tab.click("Project")
   tab.click("Download backup")
-  backup = tab.downloads()[0].text()
-  load(tab, "same.json", backup)
+  backup = newest_download(tab).text()
+  offer_file(tab, "same.json", backup)
   expect question(tab)[1].starts_with("The tower will have 2 apartments. Undo can")
   tab.click("Cancel")
-  load(tab, "other.json", backup.replace("2027-03-01", "2027-03-02"))
+  offer_file(tab, "other.json", backup.replace("2027-03-01", "2027-03-02"))
   expect question(tab)[1]
     .starts_with("The tower will have 2 apartments. That removes 1 release. Undo can")
 }
@@ -301,14 +295,8 @@ test "Undo and Redo don't ask about a published price that's only sold or fixed"
 // Downloads the price list and loads it, as far as the question.
 fn offer_own_price_list(tab: BrowserTab) {
   tab.click("Download price list")
-  files = tab.downloads()
   tab.click("Project")
-  offer(tab, files[files.size - 1].text())
-}
-
-fn offer(tab: BrowserTab, text: Str) {
-  tab.add_file("mine.csv", "text/plain", text)
-  tab.type(css("input[type=file]"), "mine.csv")
+  offer_file(tab, "mine.csv", newest_download(tab).text(), by: :choosing)
 }
 
 const lifted_sample_loses =
@@ -318,6 +306,7 @@ test "the question tells of the cuts that loading the lifted sample's own price 
   set_time_limit(120s)
   tab = open_project(lifted_sample())
   offer_own_price_list(tab)
+  price_list = newest_download(tab).text()
   expect question(tab)[1].contains(lifted_sample_loses)
   tab.click("Cancel")
   expect tab.is_visible("1210, $879,500, Open")
@@ -326,11 +315,11 @@ test "the question tells of the cuts that loading the lifted sample's own price 
   expect question(tab)[1].contains(" 147 last published prices won't be kept. ")
   tab.click("Cancel")
   tab.click("Download backup")
-  offer(tab, tab.downloads()[1].text())
+  offer_file(tab, "mine.csv", newest_download(tab).text(), by: :choosing)
   expect question(tab)[1].starts_with("The tower will have 300 apartments. Undo can")
   tab.click("Cancel")
 
-  offer(tab, tab.downloads()[0].text())
+  offer_file(tab, "mine.csv", price_list, by: :choosing)
   tab.click("Replace")
   expect tab.is_visible("1210, $864,000, Open")
 }
@@ -350,11 +339,8 @@ test "Redo asks before it loses last published prices that are in no release" {
   tab = open_project(published_sample(15))
   offer_own_price_list(tab)
   tab.click("Replace")
-  choose_floors(tab, 1, 15)
-  for step in ["Reopen…", "Reopen", "No price cuts", "Clauses", "Edit Harbor view"] {
-    tab.click(step)
-  }
-
+  reopen_floors(tab, 1, 15)
+  for step in ["No price cuts", "Clauses", "Edit Harbor view"] { tab.click(step) }
   enter(tab, "Percent of the price so far", "16")
   offer_own_price_list(tab)
   expect question(tab)[1].contains(lifted_sample_loses)
@@ -379,14 +365,19 @@ test "the question counts a CSV file's apartments by status, and names the colum
     .starts_with("The tower will have 300 apartments: 279 open, 18 sold, 3 fixed. 279 open rows")
   tab.click("Cancel")
 
-  text = tab.downloads()[0].text()
-  offer(tab, text.replace(",Status,Price,", ",Sale status,Sale price,"))
+  text = newest_download(tab).text()
+  offer_file(
+    tab,
+    "mine.csv",
+    text.replace(",Status,Price,", ",Sale status,Sale price,"),
+    by: :choosing,
+  )
   expect question(tab)[1].starts_with(
     "The tower will have 300 apartments: 300 open, 0 sold, 0 fixed. 2 columns are ignored: “Sale status”, “Sale price”. That drops"
   )
   tab.click("Cancel")
 
-  offer(tab, text.replace("\n1206,", "\n1212,"))
+  offer_file(tab, "mine.csv", text.replace("\n1206,", "\n1212,"), by: :choosing)
   expect question(tab)[1].contains(" 3 fixed. 1 column is ignored: “Apartment”. 279 open rows")
   tab.click("Replace")
   expect tab.is_visible("1206, $998,500, Open") and tab.count(css(".cell")) == 300
@@ -429,14 +420,16 @@ test "each column of a file is read, or is a download's own, or else is told of 
 
   tab = open_small()
   tab.click("Project")
-  offer(
+  offer_file(
     tab,
+    "mine.csv",
     [
       "Floor,Door,Layout,Area,Outlook,Balcony,Noise,STATUS,Price{extras.map(it => ",{it.heading}").join("")}",
       "1,1,Studio,50,Wall,Terrace,Quiet,{statuses.0.name},9{",101".repeat(extras.size)}",
       ",,,,,,,,{",".repeat(extras.size)}",
       "1,2,Studio,50,Wall,Terrace,Quiet,{statuses.1.name},9{extras.map(it => ",{it.cell}").join("")}",
     ].join("\n"),
+    by: :choosing,
   )
 
   asked = question(tab)[1]

@@ -5,8 +5,8 @@ import ../rules/fixtures { flat, launch_day }
 import ../rules/project { Project }
 import ../rules/tower { Tower }
 import ./helpers {
-  cell, choose_floors, enter, half_published, last_download, open_project, open_small, question,
-  small_project,
+  cell, choose_floors, enter, half_published, downloaded_rows, newest_download, publish_floors,
+  open_project, open_small, question, small_project,
 }
 
 with test_tabs
@@ -41,9 +41,7 @@ test "a release is dated where it was published, and keeps that date elsewhere" 
     tab = open_blank_tab()
     tab.set_time_zone(zone)
     tab.visit("/")
-    choose_floors(tab, floor, floor)
-    tab.click("Publish…")
-    tab.click("Publish")
+    publish_floors(tab, floor, floor)
     today = time.date(Clock.now() + 1h * hours_ahead)
     expect tab.has_text(css(".releases li:last-child"), " {today.day}, {today.year}")
   }
@@ -59,7 +57,7 @@ test "a release's file stays as it stood, while the price list's follows the rul
   expect tab.is_visible("801, $900,000, Open")
     and tab.texts(css(".flag small")) == ["Published prices"]
   tab.click("Download price list")
-  expect last_download(tab)[2]
+  expect downloaded_rows(tab)[2]
     == "901,9,1,2 bed,80,Park,No balcony,Quiet,Published,848000,900000,54000,0,-106000"
 
   tab.click("Edit Park view")
@@ -71,8 +69,8 @@ test "a release's file stays as it stood, while the price list's follows the rul
   tab.click("Releases")
   expect listed(tab) == ["Release 1", "Mar 1, 2027", "1 apartment · $848,000"]
   tab.click("Download release 1")
-  expect tab.downloads()[1].name == "Two release 1.csv"
-  expect last_download(tab) == [
+  expect newest_download(tab).name == "Two release 1.csv"
+  expect downloaded_rows(tab) == [
     "Apartment,Floor,Door,Layout,Area,Outlook,Balcony,Noise,Status,Price,Base,1. Park view,Rounding,Held price",
     "901,9,1,2 bed,80,Park,No balcony,Quiet,Published,848000,800000,48000,0,0",
   ]

@@ -3,8 +3,8 @@ import ../rules/fixtures { flat }
 import ../rules/project { Project }
 import ../rules/tower { Tower }
 import ./helpers {
-  both_open, cell, cells, choose_floors, enter, last_download, lifted_sample, open_project,
-  open_small, question, small_project,
+  both_open, cell, cells, enter, load_file, newest_download, publish_and_reopen, reopen_floors,
+  downloaded_rows, lifted_sample, open_project, open_small, question, small_project,
 }
 
 with test_tabs
@@ -117,11 +117,6 @@ test "a published price is held, and has its own count, mark and cause" {
   expect figure(other, "rate")[0] == "None"
 }
 
-fn publish_and_reopen(tab: BrowserTab, lowest: Int, highest: Int) {
-  choose_floors(tab, lowest, highest)
-  for step in ["Publish…", "Publish", "Reopen…", "Reopen"] { tab.click(step) }
-}
-
 // 901 was published at $848,000 and reopened. Then the switch went on, and the target came down.
 fn open_lifted() -> BrowserTab {
   tab = open_project(both_open())
@@ -143,7 +138,7 @@ fn receipt(tab: BrowserTab, number: Int) -> List<Text> {
 
 // The columns of the newest CSV file, from Status on.
 fn priced_columns(tab: BrowserTab) -> List<Text> {
-  last_download(tab).map(row => row.split(',').list()[8..].join(","))
+  downloaded_rows(tab).map(row => row.split(',').list()[8..].join(","))
 }
 
 const lifted_parts: List<Text> = [
@@ -169,13 +164,6 @@ fn expect_one_lifted(tab: BrowserTab) {
   ]
 }
 
-fn load(tab: BrowserTab, name: Str, bytes: [u8]) {
-  tab.click("Project")
-  tab.add_file(name, "text/plain", bytes)
-  tab.type(css("input[type=file]"), name)
-  tab.click("Replace")
-}
-
 test "a price is lifted and another gives way, which a reload and a backup keep" {
   set_time_limit(120s)
   tab = open_lifted()
@@ -185,8 +173,7 @@ test "a price is lifted and another gives way, which a reload and a backup keep"
 
   for step in ["Project", "Download backup", "Reset to the sample", "Replace"] { tab.click(step) }
   expect not tab.is_checked("No price cuts") and tab.is_visible("No price is lifted")
-  files = tab.downloads()
-  load(tab, "backup.json", files[files.size - 1].body)
+  load_file(tab, "backup.json", newest_download(tab).body)
   expect_one_lifted(tab)
 }
 
@@ -269,7 +256,7 @@ test "a lifted price is published as it shows, and its release keeps the lift" {
 
 test "a CSV file leaves the switch alone, and the prices that it publishes count" {
   tab = open_lifted()
-  load(
+  load_file(
     tab,
     "mine.csv",
     """
@@ -280,8 +267,7 @@ test "a CSV file leaves the switch alone, and the prices that it publishes count
       """,
   )
   enter(tab, "Revenue target", "2,400,003")
-  choose_floors(tab, 8, 9)
-  for step in ["Reopen…", "Reopen"] { tab.click(step) }
+  reopen_floors(tab, 8, 9)
   expect tab.is_checked("No price cuts") and tab.is_visible("1001, $720,000, Open")
   expect outcome(tab)
     == ["801, $810,001, Open", "901, $870,002, Open", "2 prices are lifted, by $196,803 in all"]
