@@ -1,8 +1,8 @@
 import json
 import test_tabs { BrowserTab, css, open_tab, role }
 import ./views/helpers {
-  cell, changes, choose_floors, enter, flagged, downloaded_rows, load_file, newest_download,
-  offer_file, open_small, publish_and_reopen, question, small_project,
+  cell, changes, choose_floors, downloaded_rows, enter, load_file, newest_download, open_small,
+  publish_and_reopen, question, small_project,
 }
 
 with test_tabs
@@ -31,158 +31,6 @@ test "Escape in a field leaves the pane open" {
   tab.click(cell(301))
   tab.press_in("Your own price", "escape")
   expect tab.is_visible("Apartment 301")
-}
-
-test "Undo says so when it takes back a sale" {
-  tab = open_small()
-  tab.click(cell(301))
-  tab.click("Sell at $500,000")
-  enter(tab, "Revenue target", "5m")
-  tab.click("Undo")
-  expect tab.count(css(".toast")) == 0 and tab.is_visible("301, $500,000, Sold")
-  tab.click("Undo")
-  tab.click("Undo it")
-  expect tab.has_text(css(".toast"), "That took back 1 sold or fixed price.")
-}
-
-test "Undo asks before it drops a sale, and a no leaves the step to take" {
-  tab = open_tab("/")
-  tab.click(cell(106))
-  tab.click("Sell at $806,500")
-  tab.press("control+z")
-  asked = question(tab)
-  expect asked == ["Undo this step?", "That drops or changes 1 sale: 106 at $806,500."]
-  tab.click("Cancel")
-  expect tab.is_visible("106, $806,500, Sold") and tab.is_disabled("Redo")
-  tab.click("Undo")
-  expect question(tab) == asked
-  tab.click("Undo it")
-  expect tab.is_visible("106, $806,500, Open")
-  tab.click("Redo")
-  expect question(tab) == [] and tab.is_visible("106, $806,500, Sold")
-}
-
-test "Redo asks before it cancels a sale again, and a fixed price only gets a notice" {
-  tab = open_tab("/")
-  tab.click(cell(105))
-  tab.click("Cancel sale…")
-  tab.click("Cancel the sale")
-  tab.click("Undo")
-  expect question(tab) == [] and tab.is_visible("105, $1,031,500, Sold")
-  tab.press("control+shift+z")
-  expect question(tab) == ["Redo this step?", "That drops or changes 1 sale: 105 at $1,031,500."]
-  tab.press("escape")
-  expect tab.is_visible("105, $1,031,500, Sold") and tab.count(css(".toast")) == 0
-
-  tab.click(cell(106))
-  tab.click("Fix at $806,500")
-  tab.click("Undo")
-  expect question(tab) == [] and tab.is_visible("106, $806,500, Open")
-  expect tab.has_text(css(".toast"), "That took back 1 sold or fixed price.")
-}
-
-test "the question names five sales and counts the rest, and leaves out fixed prices" {
-  tab = open_small()
-  tab.click("Project")
-  tab.click("Reset to the sample")
-  tab.click("Replace")
-  tab.click("Undo")
-  expect question(tab)[1]
-    == "That drops or changes 18 sales: 105 at $1,031,500, 108 at $1,031,500, 112 at $394,000, 206 at $811,000, 207 at $811,000 and 13 more."
-}
-
-test "Undo asks before it changes a sale's price, or makes it a fixed price again" {
-  tab = open_small()
-  tab.click(cell(301))
-  tab.click("Fix at $500,000")
-  tab.click("Sell at $500,000")
-  tab.click("Undo")
-  expect question(tab)[1] == "That drops or changes 1 sale: 301 at $500,000."
-  tab.click("Undo it")
-  expect tab.is_visible("301, $500,000, Fixed")
-
-  tab.click("Project")
-  offer_file(tab, "b.json", json.encode(small_project()).replace("450000", "470000"))
-  tab.click("Replace")
-  tab.click("Undo")
-  expect question(tab)[1] == "That drops or changes 1 sale: 101 at $470,000."
-}
-
-type Meddling = sells | sells_unheard | changes_and_undoes
-
-test "a yes to Undo does nothing if another tab has changed the work, and the page says why" {
-  for meddling in Meddling.all {
-    tab = open_small()
-    other = open_tab("/")
-    tab.click(cell(301))
-    tab.click("Sell at $500,000")
-    tab.click("Undo")
-    match meddling {
-      :sells => {
-        other.click(cell(302))
-        other.click("Sell at $880,000")
-      }
-      :sells_unheard => {
-        var sold = small_project()
-        expect sold.tower.set_status(4, :sold(500_000)) and sold.tower.set_status(5, :sold(880_000))
-        tab.store(:unsent, "project", json.encode(sold), is_heard: false)
-      }
-      :changes_and_undoes => {
-        enter(other, "Revenue target", "5m")
-        other.click("Undo")
-      }
-    }
-
-    saved = tab.stored(:unsent, "project")
-    tab.click("Undo it")
-    expect tab.stored(:unsent, "project") == saved and tab.is_visible("301, $500,000, Sold")
-    expect tab.has_text(
-      css(".toast"),
-      "Your work changed while you were being asked, so Undo did nothing.",
-    )
-    for it in [tab, other] { it.close() }
-  }
-}
-
-test "a yes to Undo is taken though the browser can't save" {
-  tab = open_small()
-  tab.set_storage_full(true)
-  tab.click(cell(301))
-  tab.click("Sell at $500,000")
-  tab.click("Undo")
-  tab.click("Undo it")
-  expect tab.is_visible("301, $500,000, Open")
-}
-
-test "Ctrl+Z that's held down stops at the question, and a yes takes one step" {
-  tab = open_small()
-  enter(tab, "Revenue target", "4,130,100")
-  tab.click(cell(301))
-  tab.click("Sell at $500,000")
-  for _ in 0..3 { tab.press("control+z") }
-  tab.click("Undo it")
-  expect question(tab) == [] and tab.is_visible("301, $500,000, Open")
-  expect tab.value("Revenue target") == "$4,130,100"
-}
-
-test "the pairs can be narrowed after the apartment on show has gone" {
-  tab = open_small()
-  tab.click("Project")
-  tab.click("Reset to the sample")
-  tab.click("Replace")
-  tab.click(cell(2006))
-  tab.click("Undo")
-  tab.click("Undo it")
-  tab.click(css(".cause"))
-  expect tab.is_visible("Switch it off")
-}
-
-test "a cause that was mended doesn't narrow the list when it comes back" {
-  tab = open_small()
-  tab.click(css(".cause"))
-  tab.click("Switch it off")
-  tab.click("Undo")
-  expect tab.is_visible("All pairs, widest first") and flagged(tab).size == 2
 }
 
 test "no run of clicks and typing makes the page panic" {

@@ -1,5 +1,5 @@
 import test_tabs { BrowserTab, css, open_tab }
-import ./helpers { enter, flagged, open_small }
+import ./helpers { cell, enter, flagged, open_small }
 
 with test_tabs
 
@@ -54,4 +54,24 @@ test "a long list of pairs is shown a part at a time" {
   expect tab.is_visible("40 pairs out of order") and flagged(tab).size == 25
   tab.click("Show 15 more")
   expect flagged(tab).size == 40 and not tab.is_visible("Show 15 more")
+}
+
+test "the pairs can be narrowed after the apartment on show has gone" {
+  tab = open_small()
+  tab.click("Project")
+  tab.click("Reset to the sample")
+  tab.click("Replace")
+  tab.click(cell(2006))
+  tab.click("Undo")
+  tab.click("Undo it")
+  tab.click(css(".cause"))
+  expect tab.is_visible("Switch it off")
+}
+
+test "a cause that was mended doesn't narrow the list when it comes back" {
+  tab = open_small()
+  tab.click(css(".cause"))
+  tab.click("Switch it off")
+  tab.click("Undo")
+  expect tab.is_visible("All pairs, widest first") and flagged(tab).size == 2
 }

@@ -102,6 +102,10 @@ pub fn lifted_sample() -> Project {
   project
 }
 
+// What's said before the lifted sample is replaced by its own price list.
+pub const lifted_sample_loses =
+  " 147 last published prices won't be kept, and 105 of those apartments would then cost less. "
+
 pub fn open_small() -> BrowserTab { open_project(small_project()) }
 
 // What the diagram's cells say, in order of their numbers.
@@ -165,6 +169,13 @@ pub fn load_file(tab: BrowserTab, name: Str, bytes: [u8]) {
   tab.click("Project")
   offer_file(tab, name, bytes, by: :choosing)
   tab.click("Replace")
+}
+
+// Downloads the price list and loads it, as far as the question.
+pub fn offer_own_price_list(tab: BrowserTab) {
+  tab.click("Download price list")
+  tab.click("Project")
+  offer_file(tab, "mine.csv", newest_download(tab).text(), by: :choosing)
 }
 
 // The rows of the comparison that's on show.

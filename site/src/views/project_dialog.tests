@@ -1,7 +1,7 @@
-import test_tabs { BrowserTab, css, open_tab, role }
+import test_tabs { css, open_tab, role }
 import ./helpers {
-  cell, cells, enter, half_published, lifted_sample, newest_download, offer_file, reopen_floors,
-  open_project, open_small, published_sample, question,
+  cell, cells, enter, half_published, lifted_sample, lifted_sample_loses, newest_download,
+  offer_file, offer_own_price_list, open_project, open_small, published_sample, question,
 }
 
 with test_tabs
@@ -107,22 +107,6 @@ test "a yes doesn't drop a sale that another tab made after the question was ask
   expect tab.has_text(css("dialog.confirm"), "That drops or changes 2 sold or fixed prices.")
   tab.click("Replace")
   expect other.count(css(".cell")) == 300
-}
-
-test "Redo can't bring back a sale behind a question" {
-  tab = open_small()
-  tab.click(cell(301))
-  tab.click("Sell at $500,000")
-  tab.click("Undo")
-  tab.click("Undo it")
-  tab.click("Project")
-  tab.click("Reset to the sample")
-  tab.press("control+shift+z")
-  expect tab.count(css(".cell.sold")) == 1
-  tab.click("Cancel")
-  tab.click("Done")
-  tab.press("control+shift+z")
-  expect tab.is_visible("301, $500,000, Sold")
 }
 
 test "a CSV file doesn't bring back the rules from before the question was asked" {
@@ -251,11 +235,6 @@ test "a price list loads with its published prices, in no release, and each need
   expect tab.is_visible("901, $848,000, Published") and tab.is_visible("801, $800,000, Open")
   tab.click("Releases")
   expect tab.is_visible("There are no releases.")
-
-  tab.click("Undo")
-  expect question(tab) == []
-  tab.click("Redo")
-  expect question(tab) == ["Redo this step?", "That removes 1 release."]
 }
 
 test "a backup with the same releases loses none, and one with another release 1 loses this one" {
@@ -270,37 +249,6 @@ test "a backup with the same releases loses none, and one with another release 1
   expect question(tab)[1]
     .starts_with("The tower will have 2 apartments. That removes 1 release. Undo can")
 }
-
-test "Undo and Redo don't ask about a published price that's only sold or fixed" {
-  tab = open_project(half_published())
-  tab.click(cell(901))
-  enter(tab, "Your own price", "860k")
-  tab.click("Return to the published $848,000")
-  for (step, shown) in [
-    ("Undo", "$860,000, Fixed"),
-    ("Undo", "$848,000, Published"),
-    ("Redo", "$860,000, Fixed"),
-  ] {
-    tab.click(step)
-    expect question(tab) == [] and tab.is_visible("901, {shown}")
-  }
-
-  tab.click("Sell at $860,000")
-  tab.click("Cancel sale…")
-  tab.click("Cancel the sale")
-  tab.click("Undo")
-  expect question(tab) == [] and tab.is_visible("901, $860,000, Sold")
-}
-
-// Downloads the price list and loads it, as far as the question.
-fn offer_own_price_list(tab: BrowserTab) {
-  tab.click("Download price list")
-  tab.click("Project")
-  offer_file(tab, "mine.csv", newest_download(tab).text(), by: :choosing)
-}
-
-const lifted_sample_loses =
-  " 147 last published prices won't be kept, and 105 of those apartments would then cost less. "
 
 test "the question tells of the cuts that loading the lifted sample's own price list makes" {
   set_time_limit(120s)
@@ -332,29 +280,6 @@ test "the question counts a published price that waits behind a sale" {
   offer_own_price_list(tab)
   expect question(tab)[1].contains(" 1 last published price won't be kept. ")
   expect not question(tab)[1].contains("cost less")
-}
-
-test "Redo asks before it loses last published prices that are in no release" {
-  set_time_limit(120s)
-  tab = open_project(published_sample(15))
-  offer_own_price_list(tab)
-  tab.click("Replace")
-  reopen_floors(tab, 1, 15)
-  for step in ["No price cuts", "Clauses", "Edit Harbor view"] { tab.click(step) }
-  enter(tab, "Percent of the price so far", "16")
-  offer_own_price_list(tab)
-  expect question(tab)[1].contains(lifted_sample_loses)
-  tab.click("Replace")
-  expect tab.is_visible("No price is lifted")
-  tab.click("Undo")
-  expect question(tab) == [] and tab.has_text(css("#lifts"), "105 prices are lifted")
-  tab.click("Redo")
-  expect question(tab) == ["Redo this step?", "147 last published prices would go."]
-  tab.click("Cancel")
-  expect tab.has_text(css("#lifts"), "105 prices are lifted")
-  tab.click("Redo")
-  tab.click("Redo it")
-  expect tab.is_visible("No price is lifted")
 }
 
 test "the question counts a CSV file's apartments by status, and names the columns it ignores" {

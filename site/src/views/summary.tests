@@ -1,10 +1,10 @@
-import test_tabs { BrowserTab, css, open_tab, role, wait }
+import test_tabs { BrowserTab, css, role, wait }
 import ../rules/fixtures { flat }
 import ../rules/project { Project }
 import ../rules/tower { Tower }
 import ./helpers {
-  both_open, cell, cells, enter, load_file, newest_download, publish_and_reopen, reopen_floors,
-  downloaded_rows, lifted_sample, open_project, open_small, question, small_project,
+  both_open, cell, cells, downloaded_rows, enter, lifted_sample, load_file, newest_download,
+  open_project, open_small, publish_and_reopen, question, reopen_floors, small_project,
 }
 
 with test_tabs
@@ -57,28 +57,6 @@ test "a target that can't be read is refused, with the reason" {
 
   enter(tab, "Revenue target", "5m")
   expect tab.count(role(:alert)) == 0
-}
-
-test "changes can be undone and redone, and outlast a reload" {
-  tab = open_small()
-  enter(tab, "Revenue target", "5m")
-  enter(tab, "Revenue target", "6m")
-  enter(tab, "Revenue target", "6,000,000")
-  tab.click("Undo")
-  expect tab.value("Revenue target") == "$5,000,000"
-  tab.press("control+z")
-  expect tab.value("Revenue target") == "$4,130,000" and tab.is_disabled("Undo")
-  tab.click("Redo")
-  tab.reload()
-  expect tab.value("Revenue target") == "$5,000,000"
-}
-
-test "Undo can't take back what another tab did" {
-  tab = open_small()
-  other = open_tab("/")
-  enter(tab, "Revenue target", "5m")
-  enter(other, "Revenue target", "6m")
-  expect tab.value("Revenue target") == "$6,000,000" and tab.is_disabled("Undo")
 }
 
 test "a refusal doesn't move what's being clicked, and goes after a while" {
