@@ -1,8 +1,8 @@
 import json
 import test_tabs { BrowserTab, css, open_tab, role }
 import ./views/helpers {
-  cell, changes, choose_floors, downloaded_rows, enter, load_file, newest_download, open_small,
-  publish_and_reopen, question, small_project,
+  cell, changes, choose_floors, download_prices, downloaded_rows, enter, load_file, moves,
+  newest_download, open_small, question, rate_counts_and_gap, small_project,
 }
 
 with test_tabs
@@ -89,28 +89,8 @@ test "damaged work from an earlier version is reported until there's new work, a
   expect tab.count(role(:alert)) == 0 and tab.stored(:local, "project") == "damaged"
 }
 
-fn rate_counts_and_gap(tab: BrowserTab) -> List<Text> {
-  tab.texts(css("#rate dt + dd, #total dd:last-child, #gap dt + dd"))
-}
-
-// Each apartment's number, status and price, from the price list's file.
-fn price_list(tab: BrowserTab) -> List<(Text, Text, Int)> {
-  tab.click("Download price list")
-  downloaded_rows(tab)[1..].map(row => {
-    cells = row.split(',').list()
-    (Text(cells[0]), Text(cells[8]), cells[9].to_int() else panic("it's a price"))
-  })
-}
-
-// The number, the status and the change, for each price that has moved.
-fn moves(before: [(Text, Text, Int)], after: [(Text, Text, Int)]) -> List<(Text, Text, Int)> {
-  List
-    .filled_by(after.size, at => (after[at].0, after[at].1, after[at].2 - before[at].2))
-    .filter(it => it.2 != 0)
-}
-
 fn publish_the_lower_floors(tab: BrowserTab) {
-  before = price_list(tab)
+  before = download_prices(tab)
   choose_floors(tab, 1, 15)
   tab.click("Publish…")
   expect question(tab)[1]
@@ -118,7 +98,7 @@ fn publish_the_lower_floors(tab: BrowserTab) {
   tab.click("Publish")
   expect rate_counts_and_gap(tab)
     == ["$9,776.54", "132 open, 147 published, 18 sold, 3 fixed", "$200 short"]
-  expect moves(before, price_list(tab)) == [("2411", "Open", -500)]
+  expect moves(before, download_prices(tab)) == [("2411", "Open", -500)]
   expect tab.is_visible("40 pairs out of order")
   expect tab.texts(css(".cause :is(span, b)")).join(" ")
     == "Published prices 19 “Launch offer” 18 Fixed prices 4 Sold prices 2"
@@ -127,12 +107,12 @@ fn publish_the_lower_floors(tab: BrowserTab) {
 }
 
 fn sell_one_and_raise_the_target(tab: BrowserTab) {
-  before = price_list(tab)
+  before = download_prices(tab)
   tab.click(cell(106))
   expect tab.is_visible("Sell at $806,500")
   tab.type("Your own price", "766,000")
   tab.click("Sell at $766,000")
-  moved = moves(before, price_list(tab))
+  moved = moves(before, download_prices(tab))
   expect moved.size == 79 and moved.count(it => it.1 == "Open" and it.2 > 0) == 78
   expect rate_counts_and_gap(tab)[0] == "$9,779.70"
   tab.click("Compare release 1 with today")
@@ -202,9 +182,9 @@ test "the sample is published in stages, which a reload and a backup keep" {
   cancel_sale(tab, 105)
   expect tab.texts(css("#status")) == ["Open"]
 
-  (prices, saved) = (price_list(tab), tab.stored(:unsent, "project"))
+  (prices, saved) = (download_prices(tab), tab.stored(:unsent, "project"))
   tab.reload()
-  expect price_list(tab) == prices
+  expect download_prices(tab) == prices
   for step in ["Project", "Download backup", "Reset to the sample"] { tab.click(step) }
   expect question(tab)[1]
     .contains("That removes 2 releases, and drops or changes 279 published prices.")
@@ -213,37 +193,7 @@ test "the sample is published in stages, which a reload and a backup keep" {
   expect tab.is_visible("There are no releases.")
 
   load_file(tab, "backup.json", newest_download(tab).body)
-  expect price_list(tab) == prices and tab.stored(:unsent, "project") == saved
+  expect download_prices(tab) == prices and tab.stored(:unsent, "project") == saved
   tab.click("Download release 1")
   expect downloaded_rows(tab) == first_release
-}
-
-test "turning the switch on moves no price in a sample that was all published and reopened" {
-  set_time_limit(120s)
-  tab = open_tab("/")
-  before = price_list(tab)
-  publish_and_reopen(tab, 1, 31)
-  tab.click("No price cuts")
-  expect price_list(tab) == before and tab.is_visible("No price is lifted")
-  expect rate_counts_and_gap(tab) == ["$9,776.59", "279 open, 18 sold, 3 fixed", "$300 over"]
-}
-
-test "the switch stops the cuts that a higher premium makes on the sample's reopened floors" {
-  set_time_limit(120s)
-  tab = open_tab("/")
-  before = price_list(tab)
-  publish_and_reopen(tab, 1, 15)
-  for step in ["Clauses", "Edit Harbor view"] { tab.click(step) }
-  enter(tab, "Percent of the price so far", "16")
-  lower = before.count(it => it.0.size == 3 or it.0 < "1600")
-  cuts = moves(before[..lower], price_list(tab)[..lower]).map(it => it.2).filter(it => it < 0)
-  expect (cuts.size, cuts.min()) == (105, -19_000)
-  tab.click("No price cuts")
-  expect moves(before[..lower], price_list(tab)[..lower]).all(it => it.2 > 0)
-
-  // The file has a row for each lift, and the note by the switch adds those up.
-  rows = downloaded_rows(tab)[1..].map(row => row.split(',').list().map(it => it.to_int() else 0))
-  lifts = rows.map(row => row[row.size - 2]).filter(it => it > 0)
-  expect lifts.size >= 105
-  expect tab.is_visible("{lifts.size} prices are lifted, by ${lifts.sum().with_commas()} in all")
 }

@@ -183,3 +183,26 @@ pub fn changes(tab: BrowserTab) -> List<Text> {
   texts = tab.texts(css(".comparison tbody :is(th, td)"))
   List.filled_by(texts.size / 5, at => texts[5 * at..5 * at + 5].join(" "))
 }
+
+// A figure in the summary, such as "rate", and the note below it.
+pub fn figure(tab: BrowserTab, id: Str) -> List<Text> { tab.texts(css("#{id} dd")) }
+
+pub fn rate_counts_and_gap(tab: BrowserTab) -> List<Text> {
+  tab.texts(css("#rate dt + dd, #total dd:last-child, #gap dt + dd"))
+}
+
+// Each apartment's number, status and price, from the price list's file.
+pub fn download_prices(tab: BrowserTab) -> List<(Text, Text, Int)> {
+  tab.click("Download price list")
+  downloaded_rows(tab)[1..].map(row => {
+    cells = row.split(',').list()
+    (Text(cells[0]), Text(cells[8]), cells[9].to_int() else panic("it's a price"))
+  })
+}
+
+// The number, the status and the change, for each price that has moved.
+pub fn moves(before: [(Text, Text, Int)], after: [(Text, Text, Int)]) -> List<(Text, Text, Int)> {
+  List
+    .filled_by(after.size, at => (after[at].0, after[at].1, after[at].2 - before[at].2))
+    .filter(it => it.2 != 0)
+}
