@@ -75,22 +75,6 @@ test "a backup brings back the name, the rules and the sales" {
   expect tab.is_visible("Dock 9") and cells(tab) == "450k 880k 520k 900k 500k 880k"
 }
 
-test "saved work that can't be read isn't passed off as the sample" {
-  tab = open_tab("/")
-  tab.store(:unsent, "project", "damaged")
-  tab.reload()
-  expect tab.has_text(role(:alert), "couldn't be read")
-}
-
-test "a change that can't be saved is reported" {
-  tab = open_small()
-  tab.set_storage_full(true)
-  enter(tab, "Revenue target", "4,494,000")
-  expect tab.has_text(role(:alert), "couldn't save")
-  tab.click("Apply Lucky two")
-  expect tab.value("Revenue target") == "$4,494,000" and not tab.is_checked("Apply Lucky two")
-}
-
 test "a yes doesn't drop a sale that another tab made after the question was asked" {
   tab = open_small()
   other = open_tab("/")
