@@ -1,6 +1,6 @@
 import ./apartment { Apartment, Balcony, Area, Status }
 import ./clause { Clause, Scope }
-import ./fixtures { clause_of, flat, rules_of }
+import ./fixtures { clause_of, flat, park_floors, park_offer, rules_of, small_lucky_eight }
 import ./pricing { Target }
 import ./sample
 import ./tower { Tower }
@@ -36,8 +36,6 @@ test "the sample's pairs are counted by cause" {
   ]
 }
 
-const park_floors = Scope { lowest: 9, highest: 11, outlooks: [:park] }
-
 test "an offer on the sample's park side is named for the pairs that it puts out of order" {
   current = sample.project()
   var rules = copy current.rules
@@ -58,9 +56,6 @@ test "an offer on the sample's park side is named for the pairs that it puts out
     expect named.has(pair)
   }
 }
-
-const lucky_eight = clause_of(:add(5000), scope: Scope { lowest: 8, highest: 8 })
-const park_offer = clause_of(:add(-40_000), scope: park_floors)
 
 fn on_street(area: Area = 80, balcony: Balcony = :no_balcony, status: Status = :open) -> Apartment {
   flat(8, area: area, layout: :two_bed, balcony: balcony, status: status)
@@ -85,7 +80,7 @@ fn audited(
 }
 
 test "an offer is named beside a smaller premium" {
-  expect audited([lucky_eight, park_offer], 1_565_000, [on_street(), on_park()])
+  expect audited([small_lucky_eight, park_offer], 1_565_000, [on_street(), on_park()])
     == ([805_000, 760_000], [:clause(1), :clause(2)])
 }
 
@@ -93,7 +88,7 @@ test "an offer is named, and the premiums for a balcony and a terrace aren't" {
   balcony = clause_of(:add(18_000), scope: Scope { balconies: [:balcony] })
   terrace = clause_of(:add(20_000), scope: Scope { balconies: [:terrace] })
   apartments = [on_street(balcony: :balcony), on_park(balcony: :terrace)]
-  expect audited([lucky_eight, park_offer, balcony, terrace], 1_603_000, apartments)
+  expect audited([small_lucky_eight, park_offer, balcony, terrace], 1_603_000, apartments)
     == ([823_000, 780_000], [:clause(1), :clause(2)])
 }
 
@@ -104,7 +99,7 @@ test "an offer is named beside an area that isn't ranked" {
 }
 
 test "an offer is named when the worse apartment was sold for what the rules ask" {
-  expect audited([lucky_eight, park_offer], 1_565_000, [
+  expect audited([small_lucky_eight, park_offer], 1_565_000, [
     on_street(status: :sold(805_000)),
     on_park(),
   ]) == ([805_000, 760_000], [:clause(1), :clause(2)])

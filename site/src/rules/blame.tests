@@ -1,13 +1,15 @@
 import ./apartment { Balcony }
 import ./clause { Effect, Scope }
 import ./quote { Quote }
-import ./fixtures { clause_of, flat, reopened_at, rules_of, without_cuts }
+import ./fixtures {
+  clause_of, flat, large_lucky_eight, park_offer, reopened_at, rules_of, small_lucky_eight,
+  without_cuts,
+}
 
 // At $10,000 a square meter, the 50 of `flat` cost $500,000.
 const rate = 1_000_000
 
 const height = clause_of(:multiply(50), is_per_floor: true)
-const lucky_eight = clause_of(:add(30_000), scope: Scope { lowest: 8, highest: 8 })
 
 fn causes_for(rules: Rules, better: Apartment, worse: Apartment) -> List<Cause> {
   causes(rules, rate, Quote(rules, better, rate), Quote(rules, worse, rate))
@@ -20,25 +22,25 @@ fn blamed(clauses: List<Clause>, better: Apartment, worse: Apartment) -> List<Ca
 }
 
 test "a premium that only the worse apartment gets is named" {
-  expect blamed([height, lucky_eight], flat(9), flat(8)) == [:clause(2)]
+  expect blamed([height, large_lucky_eight], flat(9), flat(8)) == [:clause(2)]
 }
 
 test "a discount that only the better apartment gets is named, along with such a premium" {
   offer = clause_of(:multiply(-300), scope: Scope { lowest: 9 })
   expect blamed([height, offer], flat(9), flat(8)) == [:clause(2)]
-  expect blamed([lucky_eight, height, offer], flat(9), flat(8)) == [:clause(1), :clause(3)]
+  expect blamed([large_lucky_eight, height, offer], flat(9), flat(8)) == [:clause(1), :clause(3)]
 }
 
 test "a percentage that both get isn't named, though it adds more to the dearer one" {
-  expect blamed([lucky_eight, clause_of(:multiply(1000))], flat(9), flat(8)) == [:clause(1)]
+  expect blamed([large_lucky_eight, clause_of(:multiply(1000))], flat(9), flat(8)) == [:clause(1)]
 }
 
 test "a balcony's premium is only named if a terrace gets less" {
   balcony = clause_of(:add(10_000), scope: Scope { balconies: [:balcony] })
   terrace = clause_of(:add(15_000), scope: Scope { balconies: [:terrace] })
   (better, worse) = (flat(9, balcony: :terrace), flat(8, balcony: :balcony))
-  expect blamed([balcony, terrace, lucky_eight], better, worse) == [:clause(3)]
-  expect blamed([balcony, lucky_eight], better, worse) == [:clause(1), :clause(2)]
+  expect blamed([balcony, terrace, large_lucky_eight], better, worse) == [:clause(3)]
+  expect blamed([balcony, large_lucky_eight], better, worse) == [:clause(1), :clause(2)]
 }
 
 test "a discount that takes two features together is named" {
@@ -49,42 +51,37 @@ test "a discount that takes two features together is named" {
 test "a held price is named if it strays toward the fault" {
   expect blamed([height], flat(9, status: :sold(400_000)), flat(8)) == [:sold_price]
   expect blamed([height], flat(9), flat(8, status: :fixed(600_000))) == [:fixed_price]
-  expect blamed([lucky_eight], flat(9, status: :sold(510_000)), flat(8)) == [:clause(1)]
-  expect blamed([lucky_eight], flat(9), flat(8, status: :sold(510_000))) == [:clause(1)]
-  expect blamed([lucky_eight], flat(9, status: :sold(490_000)), flat(8))
+  expect blamed([large_lucky_eight], flat(9, status: :sold(510_000)), flat(8)) == [:clause(1)]
+  expect blamed([large_lucky_eight], flat(9), flat(8, status: :sold(510_000))) == [:clause(1)]
+  expect blamed([large_lucky_eight], flat(9, status: :sold(490_000)), flat(8))
     == [:clause(1), :sold_price]
 }
 
 test "no clause is named when both prices are held" {
   (better, worse) = (flat(9, status: :sold(500_000)), flat(8, status: :fixed(530_000)))
-  expect blamed([lucky_eight], better, worse) == [:sold_price, :fixed_price]
-  expect blamed([lucky_eight], better, flat(8, status: :sold(530_000))) == [:sold_price]
+  expect blamed([large_lucky_eight], better, worse) == [:sold_price, :fixed_price]
+  expect blamed([large_lucky_eight], better, flat(8, status: :sold(530_000))) == [:sold_price]
 }
 
 test "a lift is named if it's the worse apartment's, and clauses go by what the rules ask" {
-  (fair, unfair) = (without_cuts(rules_of([height])), without_cuts(rules_of([lucky_eight])))
+  (fair, unfair) = (without_cuts(rules_of([height])), without_cuts(rules_of([large_lucky_eight])))
   (better, worse) = (reopened_at(flat(9), 525_000), reopened_at(flat(8), 600_000))
   expect causes_for(fair, flat(9), worse) == [:lift] and causes_for(fair, better, worse) == [:lift]
   expect causes_for(fair, flat(9, status: :sold(400_000)), worse) == [:sold_price, :lift]
   expect causes_for(unfair, better, worse) == [:clause(1), :lift]
   expect causes_for(unfair, better, reopened_at(flat(8), 530_000)) == [:clause(1)]
   expect causes_for(fair, better, Apartment { ..worse, status: :fixed(550_000) }) == [:fixed_price]
-  expect causes_for(rules_of([lucky_eight]), better, worse) == [:clause(1)]
+  expect causes_for(rules_of([large_lucky_eight]), better, worse) == [:clause(1)]
 }
 
 test "a larger area is named when it isn't ranked" {
   expect blamed([height], flat(9), flat(8, area: 60)) == [:area]
 }
 
-const lucky = clause_of(:add(5000), scope: Scope { lowest: 8, highest: 8 })
-
-const park_offer =
-  clause_of(:add(-40_000), scope: Scope { lowest: 9, highest: 11, outlooks: [:park] })
-
 test "a discount that takes two features together is named beside a premium that isn't enough" {
   better = flat(9, outlook: :park)
-  expect blamed([lucky, park_offer], better, flat(8)) == [:clause(1), :clause(2)]
-  expect blamed([park_offer, lucky], better, flat(8)) == [:clause(1), :clause(2)]
+  expect blamed([small_lucky_eight, park_offer], better, flat(8)) == [:clause(1), :clause(2)]
+  expect blamed([park_offer, small_lucky_eight], better, flat(8)) == [:clause(1), :clause(2)]
 }
 
 test "a premium that another makes up for isn't named in place of such a discount" {
@@ -93,7 +90,7 @@ test "a premium that another makes up for isn't named in place of such a discoun
 
   // Switching off `skyline` would put the two in order as well.
   expect blamed(
-    [park_offer, skyline, park, lucky],
+    [park_offer, skyline, park, small_lucky_eight],
     flat(9, outlook: :park),
     flat(8, outlook: :skyline),
   ) == [:clause(1), :clause(4)]
@@ -121,7 +118,8 @@ test "a balcony's premium isn't named for going by the m², or by the floor" {
   expect blamed([by_m2, terrace_premium], better, worse) == [:area]
 
   low = Clause { ..balcony_premium, scope: Scope { highest: 8, balconies: [:balcony] } }
-  expect blamed([low, terrace_premium, lucky], better, flat(8, balcony: :balcony)) == [:clause(3)]
+  expect blamed([low, terrace_premium, small_lucky_eight], better, flat(8, balcony: :balcony))
+    == [:clause(3)]
 }
 
 test "a balcony's premium is named if a terrace gets no more, or the rest aren't enough" {

@@ -45,3 +45,11 @@ pub fn rules_of(take clauses: List<Clause>, target: Target = 1_000_000, step: St
 pub fn clause_of(effect: Effect, scope: Scope = Scope {}, is_per_floor: Bool = false) -> Clause {
   Clause { id: 0, name: "", effect, scope, is_per_floor }
 }
+
+const eighth_floor = Scope { lowest: 8, highest: 8 }
+
+pub const small_lucky_eight = clause_of(:add(5000), scope: eighth_floor)
+pub const large_lucky_eight = clause_of(:add(30_000), scope: eighth_floor)
+
+pub const park_floors = Scope { lowest: 9, highest: 11, outlooks: [:park] }
+pub const park_offer = clause_of(:add(-40_000), scope: park_floors)
