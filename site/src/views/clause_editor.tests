@@ -1,10 +1,11 @@
-import test_tabs { BrowserTab, css, role }
+import test_tabs { BrowserTab, css, open_tab, role }
 import ../rules/apartment { Apartment, Floor }
 import ../rules/fixtures { clause_of, flat, reopened_at, rules_of }
 import ../rules/project { Project }
 import ../rules/tower { Tower }
 import ./helpers {
-  cell, cells, enter, lifted_sample, nearly_sold_out, open_project, open_small, reopened_sample,
+  cell, cells, enter, lifted_sample, nearly_sold_out, open_project, open_small, publish_floors,
+  reopened_sample,
 }
 
 with test_tabs
@@ -140,6 +141,25 @@ test "only a clause that covers lifted prices speaks of them" {
   for step in ["All clauses", "Edit Harbor view"] { tab.click(step) }
   expect reach(tab).ends_with(" open prices.")
   expect caption(tab) == "What “Harbor view” does to each price"
+}
+
+test "one lifted price is spoken of while its clause is on, and not once it's off" {
+  set_time_limit(120s)
+  tab = open_tab("/")
+  publish_floors(tab, 12, 12)
+  for step in [cell(1210), "Reopen 1210…", "Reopen", "No price cuts", "Clauses", "Edit Park view"] {
+    tab.click(step)
+  }
+
+  enter(tab, "Percent of the price so far", "5")
+  expect tab.is_visible("1210, $879,500, Open") and tab.is_visible("1 price is lifted, by $6,000")
+  for said in [reach(tab), caption(tab)] {
+    expect said.ends_with(" 1 of its 78 open prices is lifted, so “No price cuts” sets that one.")
+  }
+
+  tab.click("Applied")
+  expect tab.is_visible("1 price is lifted, by $38,500")
+  for said in [reach(tab), caption(tab)] { expect not said.contains("lifted") }
 }
 
 type Past = never_published | published_low | published_high | sold_since

@@ -1,5 +1,5 @@
 import test_tabs { BrowserTab, css, open_tab }
-import ./helpers { cell, enter, flagged, open_small }
+import ./helpers { cell, enter, flagged, open_small, publish_floors, rate_counts_and_gap }
 
 with test_tabs
 
@@ -47,6 +47,54 @@ test "what's promised for switching off a clause is what happens" {
   tab.click("Switch it off")
   expect promise
     == "With it switched off, the tower would have {tab.texts(css(".count"))[0]} pairs out of order."
+}
+
+// README.md gives this as its example.
+test "switching off the sample's launch offer leaves 22 of its 40 pairs" {
+  tab = open_tab("/")
+  expect rate_counts_and_gap(tab) == ["$9,776.55", "279 open, 18 sold, 3 fixed", "$300 over"]
+  expect tab.value("Revenue target") == "$268,000,000" and tab.is_visible("40 pairs out of order")
+  expect causes(tab)[..2] == ["“Launch offer”", "18"]
+  tab.click(css(".cause", showing: "Launch offer"))
+  expect tab.is_visible("With it switched off, the tower would have 22 pairs out of order.")
+  tab.click("Switch it off")
+  expect rate_counts_and_gap(tab) == ["$9,769.52", "279 open, 18 sold, 3 fixed", "$800 over"]
+  expect tab.is_visible("22 pairs out of order")
+  tab.click("Undo")
+  expect tab.is_visible("40 pairs out of order")
+}
+
+test "area and each kind of held price have a count and advice of their own" {
+  set_time_limit(120s)
+  tab = open_tab("/")
+  publish_floors(tab, 1, 15)
+  for step in ["Ranking", "Rank by area"] { tab.click(step) }
+  expect tab.is_visible("536 pairs out of order")
+  for (cause, count, advice) in [
+    (
+      "Unranked area",
+      "278",
+      "Area isn't ranked, so a small apartment can count as better than a large one.",
+    ),
+    (
+      "Published prices",
+      "235",
+      "A published price stays put. Reopen the apartment, or its floors under Releases, to let the rules price it.",
+    ),
+    (
+      "Sold prices",
+      "46",
+      "A sold price can't move. Change the rules or the target, or fix its neighbors' prices by hand.",
+    ),
+    (
+      "Fixed prices",
+      "9",
+      "Open the fixed apartment to change its price, or to let the rules price it.",
+    ),
+  ] {
+    tab.click(css(".cause", showing: cause))
+    expect tab.texts(css(".chosen :is(.cause b, .remedy p)")) == [count, advice]
+  }
 }
 
 test "a long list of pairs is shown a part at a time" {

@@ -153,6 +153,12 @@ pub fn downloaded_rows(tab: BrowserTab) -> List<Text> {
   csv.rows(newest_download(tab).text(), ',').map(row => row.join(","))
 }
 
+// A CSV file of these rows, whose first has the headings.
+pub fn with_empty_columns(rows: [Text], headings: [Text]) -> Text {
+  widened = rows[1..].map(row => "{row}{",".repeat(headings.size)}")
+  "{rows[0]},{headings.join(",")}\n{widened.join("\n")}"
+}
+
 pub type Handover = dropping | choosing
 
 // Gives a file to the Project dialog, which has to be open. The page then asks, or refuses it.

@@ -1,7 +1,8 @@
 import test_tabs { css, open_tab, role }
 import ./helpers {
-  cell, cells, enter, half_published, lifted_sample, lifted_sample_loses, newest_download,
-  offer_file, offer_own_price_list, open_project, open_small, published_sample, question,
+  cell, cells, downloaded_rows, enter, half_published, lifted_sample, lifted_sample_loses,
+  newest_download, offer_file, offer_own_price_list, open_project, open_small, published_sample,
+  question, with_empty_columns,
 }
 
 with test_tabs
@@ -44,6 +45,18 @@ test "a file that can't be read changes nothing, and says why" {
   expect tab.has_text(role(:alert), "c.xlsx wasn't loaded. It isn't text.")
   tab.click("Done")
   expect tab.is_disabled("Undo")
+}
+
+test "a file can have 5,000,000 bytes, and no more" {
+  set_time_limit(120s)
+  tab = open_tab("/")
+  for step in ["Download price list", "Project"] { tab.click(step) }
+  price_list = newest_download(tab).body
+  largest = concat([price_list, "\n".repeat(5_000_000 - price_list.size)])
+  offer_file(tab, "big.csv", concat([largest, "\n"]))
+  expect tab.texts(role(:alert)) == ["big.csv wasn't loaded. It's too large."]
+  offer_file(tab, "big.csv", largest)
+  expect question(tab)[1].starts_with("The tower will have 300 apartments: 279 open")
 }
 
 test "the downloaded price list has the prices, and loads again with no sale lost" {
@@ -290,6 +303,16 @@ test "the question counts a CSV file's apartments by status, and names the colum
   expect question(tab)[1].contains(" 3 fixed. 1 column is ignored: “Apartment”. 279 open rows")
   tab.click("Replace")
   expect tab.is_visible("1206, $998,500, Open") and tab.count(css(".cell")) == 300
+}
+
+test "the question names five ignored columns, but none that's numbered as a clause could be" {
+  set_time_limit(120s)
+  tab = open_tab("/")
+  for step in ["Download price list", "Project"] { tab.click(step) }
+  headings: List<Text> = ["1. Deposit", "61. Deposit", "A", "B", "C", "D", "E", "F"]
+  offer_file(tab, "mine.csv", with_empty_columns(downloaded_rows(tab), headings))
+  expect question(tab)[1]
+    .contains(" 7 columns are ignored: “61. Deposit”, “A”, “B”, “C”, “D” and 2 more. ")
 }
 
 // A column that a file may have besides the needed ones. `cell` is in its second row, which is for

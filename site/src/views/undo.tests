@@ -1,9 +1,10 @@
 // Undo and Redo, and the questions that they ask.
 import json
-import test_tabs { css, open_tab }
+import test_tabs { BrowserTab, css, open_tab }
 import ./helpers {
-  cell, enter, half_published, lifted_sample_loses, offer_file, offer_own_price_list, open_project,
-  open_small, published_sample, question, reopen_floors, small_project,
+  cell, downloaded_rows, enter, half_published, lifted_sample_loses, newest_download, offer_file,
+  offer_own_price_list, open_project, open_small, publish_floors, published_sample, question,
+  reopen_floors, small_project, with_empty_columns,
 }
 
 with test_tabs
@@ -157,6 +158,77 @@ test "Redo asks before it loses last published prices that are in no release" {
   tab.click("Redo")
   tab.click("Redo it")
   expect tab.is_visible("No price is lifted")
+}
+
+test "a load, its Undo and its Redo each tell of what they lose" {
+  set_time_limit(120s)
+  tab = open_tab("/")
+  publish_floors(tab, 1, 15)
+  reopen_floors(tab, 1, 5)
+  for step in ["No price cuts", "Clauses", "Edit Harbor view"] { tab.click(step) }
+  enter(tab, "Percent of the price so far", "16")
+  for step in ["Download price list", "Project"] { tab.click(step) }
+  edited = downloaded_rows(tab).map(row => match row.cut(',').0 {
+    "105" => row.replace("Sold,1031500", "Open,")
+    "1206" => row.replace("Published,998500", "Published,999000")
+    else => row
+  })
+
+  offer_file(tab, "mine.csv", with_empty_columns(edited, ["Notes"]))
+  expect question(tab)[1]
+    == [
+      "The tower will have 300 apartments: 184 open, 96 published, 17 sold, 3 fixed.",
+      "1 column is ignored: “Notes”.",
+      "That drops or changes 1 sold or fixed price.",
+      "That removes 1 release, and drops or changes 1 published price.",
+      "51 last published prices won't be kept, and 49 of those apartments would then cost less.",
+      "183 open rows have a price that the rules will set.",
+      "To keep such a price, give its row the status Fixed.",
+      "Undo can bring back what you have now, but not after a reload or a change in another tab.",
+      "To keep it, download a backup first.",
+    ].join(" ")
+
+  for step in ["Replace", "Undo"] { tab.click(step) }
+  expect question(tab)[1] == "That drops or changes 1 published price."
+  for step in ["Undo it", "Redo"] { tab.click(step) }
+  expect question(tab)[1]
+    == [
+      "That drops or changes 1 sale: 105 at $1,031,500.",
+      "That removes 1 release, and drops or changes 1 published price.",
+      "51 last published prices would go.",
+    ].join(" ")
+
+  tab.click("Redo it")
+  expect tab.is_visible("That took back 1 sold or fixed price.")
+}
+
+// Leaves floors 1 to 15 open, with last published prices that are in no release.
+fn publish_by_file_and_reopen(tab: BrowserTab) {
+  publish_floors(tab, 1, 15)
+  offer_own_price_list(tab)
+  tab.click("Replace")
+  reopen_floors(tab, 1, 15)
+}
+
+test "a load tells of swapping one last published price for another, but Undo and Redo don't" {
+  set_time_limit(120s)
+  tab = open_tab("/")
+  publish_by_file_and_reopen(tab)
+  for step in ["No price cuts", "Project", "Download backup", "Done"] { tab.click(step) }
+  backup = newest_download(tab)
+  enter(tab, "Revenue target", "275,000,000")
+  publish_by_file_and_reopen(tab)
+  expect tab.is_visible("1210, $904,000, Open")
+
+  tab.click("Project")
+  offer_file(tab, backup.name, backup.body)
+  expect question(tab)[1].contains(
+    " 147 last published prices won't be kept, and 147 of those apartments would then cost less. "
+  )
+  for (step, price) in [("Replace", "$879,500"), ("Undo", "$904,000"), ("Redo", "$879,500")] {
+    tab.click(step)
+    expect question(tab) == [] and tab.is_visible("1210, {price}, Open")
+  }
 }
 
 type Meddling = sells | sells_unheard | changes_and_undoes
