@@ -6,8 +6,8 @@ import widgets/toasts { ToastList }
 import widgets/tooltips { Tooltips }
 import ./focus { RulesTab }
 import ./rules/publishing
+import ./rules/questions
 import ./rules/spreadsheet { Ignored }
-import ./rules/wording
 import ./views/apartment_pane { ApartmentPane }
 import ./views/clause_editor { ClauseEditor }
 import ./views/clause_list { ClauseList }
@@ -44,23 +44,24 @@ claim never uses work.change except [
 // returns to.
 claim before work.cancel_sale(number, price, publication) {
   any dialog.confirm(title, detail) returned true {
-    title == wording.cancel_question(number) and detail == wording.canceling(price, publication)
+    title == questions.cancel_title(number)
+      and detail == questions.cancel_detail(price, publication)
   }
 }
 
 // Floors are only published after a yes to the question about them, in the project as it was seen.
 claim before work.publish(seen, floors, _) {
   any dialog.confirm(title, detail) returned true {
-    title == wording.publish_question(floors)
-      and detail == wording.preview(publishing.preview(seen, floors))
+    title == questions.publish_title(floors)
+      and detail == questions.publish_detail(publishing.preview(seen, floors))
   }
 }
 
 // Apartments are only reopened after a yes to a question that counts them.
 claim before work.reopen(seen, selection) {
   any dialog.confirm(title, detail) returned true {
-    title == wording.reopen_question(selection)
-      and detail == wording.reopening(seen.tower.count_published_in(selection))
+    title == questions.reopen_title(selection)
+      and detail == questions.reopen_detail(seen.tower.count_published_in(selection))
   }
 }
 
@@ -68,7 +69,7 @@ claim before work.reopen(seen, selection) {
 // releases which will go.
 claim before work.replace_project(seen, next) {
   any dialog.confirm(_, detail) returned true {
-    any ignored: Ignored? { detail == wording.replacing(seen, next, ignored) }
+    any ignored: Ignored? { detail == questions.load_detail(seen, next, ignored) }
   }
 }
 
@@ -76,7 +77,7 @@ claim before work.replace_project(seen, next) {
 // about those which will go.
 claim before work.restore(_, seen, next) {
   seen.is_safe_step_to(next) or any dialog.confirm(_, detail) returned true {
-    detail == wording.retracing(seen.losses_in(next))
+    detail == questions.step_detail(seen.losses_in(next))
   }
 }
 

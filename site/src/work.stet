@@ -12,10 +12,10 @@ import ./rules/price_list { PriceList }
 import ./rules/pricing { Rules }
 import ./rules/project { Project }
 import ./rules/publishing
+import ./rules/questions
 import ./rules/ranking { Ranking }
 import ./rules/sample
 import ./rules/tower { reopened, with_status }
-import ./rules/wording
 
 var history = undo.History<Project>.new(max_steps: 200)
 
@@ -208,7 +208,7 @@ pub action retrace(way: Way) {
   if not lost.is_empty() {
     is_sure = await dialog.confirm(
       "{way.label} this step?",
-      detail: wording.retracing(lost),
+      detail: questions.step_detail(lost),
       accept: "{way.label} it",
       is_destructive: true,
     )

@@ -1,15 +1,12 @@
-// Clauses, causes, the parts of a price and the questions that the page asks, put into words.
-import ./apartment { Apartment, Floors, Publication, Selection, max_floor }
+// Labels for clauses, floors, causes, apartments and the parts of a price.
+import ./apartment { Apartment, Floors, Selection, max_floor }
 import ./blame { Cause }
 import ./clause { Clause, Effect, Scope }
-import ./money { Price, Rate }
+import ./money { Rate }
 import ./pricing { Rules }
-import ./project { Losses, Project, max_releases }
-import ./publishing { Preview, Refusal }
 import ./quote { Part, Quote, Source }
 import ./ranking { Feature }
-import ./spreadsheet { Ignored }
-import ./tower { Sale, Tower }
+import ./tower { Tower }
 
 // As in "+0.6%" or "+$30/m²".
 pub fn effect(effect: Effect) -> Text {
@@ -24,6 +21,19 @@ pub fn floors(scope: Scope) -> Text {
   if scope.lowest == scope.highest { return "Floor {scope.lowest}" }
   if scope.highest < max_floor { return "Floors {scope.lowest}–{scope.highest}" }
   if scope.lowest > 1 { "Floor {scope.lowest} and up" } else { "Every floor" }
+}
+
+// As in "floors 1 to 15".
+pub fn floor_range(range: Floors) -> Text {
+  if range.lowest == range.highest { return "floor {range.lowest}" }
+  "floors {range.lowest} to {range.highest}"
+}
+
+pub fn selection(selection: Selection) -> Text {
+  match selection {
+    :one(number) => "apartment {number}"
+    :floors(range) => floor_range(range)
+  }
 }
 
 // As in "Floors 20–22 · Park or Harbor · 2 bed".
@@ -107,167 +117,8 @@ pub fn lifts_under(clause: Clause, quotes: [Quote]) -> Text? {
   "{lifted.with_commas()} of its {open.size.with_noun("open price")} {verb} lifted, so “No price cuts” sets {those}."
 }
 
-pub fn cancel_question(number: Int) -> Text { "Cancel the sale of {number}?" }
-
-// What comes of canceling a sale at this price.
-pub fn canceling(price: Price, publication: Publication) -> Text {
-  outcome: Text = match publication {
-    :standing(published, _) => "It will be published at {money.dollars(published)} again."
-    else => "The rules will price it again."
-  }
-
-  "It sold for {money.dollars(price)}. {outcome}"
-}
-
-// As in "floors 1 to 15".
-pub fn floor_range(range: Floors) -> Text {
-  if range.lowest == range.highest { return "floor {range.lowest}" }
-  "floors {range.lowest} to {range.highest}"
-}
-
-pub fn refusal(refusal: Refusal, range: Floors) -> Text {
-  match refusal {
-    :nothing_open => "Nothing is open on {floor_range(range)}, so there's nothing to publish."
-    :too_many_releases => "Nothing was published. A project can have {max_releases} releases, and this one has that many."
-  }
-}
-
-pub fn publish_question(range: Floors) -> Text { "Publish {floor_range(range)}?" }
-
-// What comes of publishing.
-pub fn preview(it: Preview) -> Text {
-  count = it.count.with_noun("apartment at the price", "apartments at the prices")
-  pairs = it.pairs.with_noun("pair out of order includes", "pairs out of order include")
-  them = if it.count == 1 { "it" } else { "one of them" }
-  facts = "That holds {count} showing, {money.dollars(it.total)} in all. {pairs} {them}."
-  if it.republished == 0 { return facts }
-  "{facts} Of the {it.republished.with_commas()} published before, {how_many(it.rises, "rise")} and {how_many(it.falls, "fall")} from the last published price."
-}
-
-// As in "none fall", "1 falls" or "2 fall".
-fn how_many(count: Size, verb: Str) -> Text {
-  if count == 0 { "none {verb}" } else { count.with_noun("{verb}s", verb) }
-}
-
-pub fn selection(selection: Selection) -> Text {
-  match selection {
-    :one(number) => "apartment {number}"
-    :floors(range) => floor_range(range)
-  }
-}
-
-pub fn reopen_question(chosen: Selection) -> Text { "Reopen {selection(chosen)}?" }
-
-// What comes of reopening this many apartments.
-pub fn reopening(count: Size) -> Text {
-  "{count.with_noun("published apartment")} will be open, and priced by the rules again. No release changes."
-}
-
-const max_named = 5
-
-// Names the first few, and counts the rest.
-fn first_few(names: [Text]) -> Text {
-  if names.size <= max_named { return names.join(", ") }
-  "{names[..max_named].join(", ")} and {names.size - max_named} more"
-}
-
-// What comes of a step that loses these sales.
-fn dropping(sales: [Sale]) -> Text {
-  named = first_few(sales.map(it => "{it.number} at {money.dollars(it.price)}"))
-  "That drops or changes {sales.size.with_noun("sale")}: {named}."
-}
-
-// What comes of losing these many releases and published prices, or none if there are none.
-fn unpublishing(releases: Size, published: Size) -> Text? {
-  claim if published > 0 { result is some(it) and it.contains("published price") }
-
-  var losses = List<Text>()
-  if releases > 0 { losses.push("removes {releases.with_noun("release")}") }
-  if published > 0 {
-    losses.push("drops or changes {published.with_noun("published price")}")
-  }
-
-  if losses.is_empty() { none } else { "That {losses.join(", and ")}." }
-}
-
-// What comes of a step of Undo or Redo.
-pub fn retracing(losses: Losses) -> Text {
-  claim if losses.published > 0 or losses.last_prices > 0 { result.contains("published price") }
-
-  var sentences = List<Text>()
-  if not losses.sales.is_empty() { sentences.push(dropping(losses.sales)) }
-  if unpublishing(losses.releases, losses.published) is some(it) { sentences.push(it) }
-  if losses.last_prices > 0 {
-    sentences.push("{losses.last_prices.with_noun("last published price")} would go.")
-  }
-
-  sentences.join(" ")
-}
-
-// What comes of losing the last published prices of open, sold and fixed apartments, or none if
-// they're all kept.
-fn forgetting(current: Project, next: Project) -> Text? {
-  claim (result is none) == current.tower.last_prices_lost_in(next.tower).is_empty()
-  claim if result is some(it) { it.contains("published price") }
-
-  lost = current.tower.last_prices_lost_in(next.tower)
-  if lost.is_empty() { return none }
-  not_kept = "{lost.size.with_noun("last published price")} won't be kept"
-  cuts = next.count_cuts(lost)
-  if cuts == 0 { return "{not_kept}." }
-  "{not_kept}, and {cuts.with_commas()} of those apartments would then cost less."
-}
-
-// The tower that's to be loaded. `ignored` is none unless it's from a CSV file.
-fn loading(tower: Tower, ignored: Ignored?) -> Text {
-  size = "The tower will have {tower.apartments.size.with_noun("apartment")}"
-  columns = ignored?.columns else return "{size}."
-  counts = "{size}: {statuses(tower)}."
-  if columns.is_empty() { return counts }
-  named = first_few(columns.map(it => "“{it}”"))
-  "{counts} {columns.size.with_noun("column is", "columns are")} ignored: {named}."
-}
-
-// What comes of putting one project in another's place.
-pub fn replacing(current: Project, next: Project, ignored: Ignored?) -> Text {
-  claim current.tower.are_last_prices_kept_in(next.tower) or result.contains("published price")
-
-  lost = current.tower.count_holds_lost_in(next.tower)
-  warning = if lost == 0 {
-    Text()
-  } else {
-    " That drops or changes {lost.with_noun("sold or fixed price")}."
-  }
-
-  (releases, published) =
-    (current.count_releases_lost_in(next), current.tower.count_published_lost_in(next.tower))
-  unpublished = if unpublishing(releases, published) is some(it) { " {it}" } else { Text() }
-  forgotten = if forgetting(current, next) is some(it) { " {it}" } else { Text() }
-
-  ignored_prices = ignored?.prices else 0
-  unpriced = if ignored_prices == 0 {
-    Text()
-  } else {
-    rows = ignored_prices.with_noun("open row has", "open rows have")
-    " {rows} a price that the rules will set. To keep such a price, give its row the status Fixed."
-  }
-
-  way_back =
-    "Undo can bring back what you have now, but not after a reload or a change in another tab."
-  "{loading(next.tower, ignored)}{warning}{unpublished}{forgotten}{unpriced} {way_back} To keep it, download a backup first."
-}
-
 expect [Effect.add(-500), :add_per_m2(30), :multiply(60)].map(it => effect(it))
   == ["−$500", "+$30/m²", "+0.6%"]
-
-expect dropping(List.filled_by(5, at => Sale { number: 101 + at, price: Price(at + 1) }))
-  == "That drops or changes 5 sales: 101 at $1, 102 at $2, 103 at $3, 104 at $4, 105 at $5."
-
-expect dropping(List.filled_by(6, at => Sale { number: 101 + at, price: Price(at + 1) }))
-  == "That drops or changes 6 sales: 101 at $1, 102 at $2, 103 at $3, 104 at $4, 105 at $5 and 1 more."
-
-expect preview(Preview { count: 1, total: 5, pairs: 1, republished: 1, rises: 0, falls: 1 })
-  == "That holds 1 apartment at the price showing, $5 in all. 1 pair out of order includes it. Of the 1 published before, none rise and 1 falls from the last published price."
 
 expect scope(Scope {}) == "Every apartment"
 expect scope(Scope { lowest: 8, highest: 8, noises: [:loud] }) == "Floor 8 · Loud"

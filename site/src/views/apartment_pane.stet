@@ -8,6 +8,7 @@ import ../rules/apartment { Area, Balcony, Features, Layout, Noise, Publication,
 import ../rules/money { Price, Rate, max_price }
 import ../rules/pairs { Bounds }
 import ../rules/pricing { Rules }
+import ../rules/questions
 import ../rules/quote { Quote }
 import ../rules/wording
 import ../work
@@ -175,8 +176,8 @@ fn describe_bounds(bounds: Bounds) -> Text {
 
 fn ask_to_cancel(number: Int, price: Price, publication: Publication) {
   is_sure = await dialog.confirm(
-    wording.cancel_question(number),
-    detail: wording.canceling(price, publication),
+    questions.cancel_title(number),
+    detail: questions.cancel_detail(price, publication),
     accept: "Cancel the sale",
     decline: "Keep it",
     is_destructive: true,

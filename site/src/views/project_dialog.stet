@@ -9,9 +9,9 @@ import widgets/toasts
 import ../focus
 import ../rules/apartment { Balcony, Layout, Noise, Outlook }
 import ../rules/project { Project }
+import ../rules/questions
 import ../rules/sample
 import ../rules/spreadsheet { Ignored, Unreadable }
-import ../rules/wording
 import ../work
 
 // Far more than the largest project takes.
@@ -53,7 +53,7 @@ pub view ProjectDialog(on.close) {
     seen = copy work.current
     if not await dialog.confirm(
       question,
-      detail: wording.replacing(seen, next, ignored),
+      detail: questions.load_detail(seen, next, ignored),
       accept: "Replace",
       is_destructive: true,
     ) {

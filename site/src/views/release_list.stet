@@ -9,6 +9,7 @@ import ../focus
 import ../rules/apartment { Floor, Floors }
 import ../rules/money
 import ../rules/publishing
+import ../rules/questions
 import ../rules/release { Release }
 import ../rules/spreadsheet
 import ../rules/wording
@@ -19,12 +20,12 @@ import ./reopening { ask_to_reopen }
 fn ask_to_publish(floors: Floors) {
   seen = copy work.current
   if publishing.refusal(seen, floors) is some(refusal) {
-    return toasts.show(wording.refusal(refusal, floors), kind: :warning)
+    return toasts.show(questions.publish_refusal(refusal, floors), kind: :warning)
   }
 
   is_sure = await dialog.confirm(
-    wording.publish_question(floors),
-    detail: wording.preview(publishing.preview(seen, floors)),
+    questions.publish_title(floors),
+    detail: questions.publish_detail(publishing.preview(seen, floors)),
     accept: "Publish",
   )
   if not is_sure { return }

@@ -2,6 +2,7 @@
 import widgets/dialog
 import widgets/toasts
 import ../rules/apartment { Selection }
+import ../rules/questions
 import ../rules/wording
 import ../work
 
@@ -16,8 +17,8 @@ pub fn ask_to_reopen(selection: Selection) {
   }
 
   is_sure = await dialog.confirm(
-    wording.reopen_question(selection),
-    detail: wording.reopening(count),
+    questions.reopen_title(selection),
+    detail: questions.reopen_detail(count),
     accept: "Reopen",
     is_destructive: true,
   )

@@ -1,4 +1,4 @@
-import ./apartment { Floor, Status }
+import ./apartment { Apartment, Floor, Status }
 import ./fixtures { flat, rules_of }
 import ./tower { Tower }
 
@@ -70,11 +70,11 @@ test "the questions count each last published price that's lost, whatever the st
     if now.last is none { left_with_none += 1 }
   }
 
-  asked = replacing(seen, next, none)
+  asked = load_detail(seen, next, none)
   expect count_before(asked, " last published price") == not_kept
   expect count_before(asked, " of those apartments would then cost less") == cheaper
 
   losses = seen.losses_in(next)
-  expect count_before(retracing(losses), " last published price") == left_with_none
-  expect losses.is_empty() == (retracing(losses) == "")
+  expect count_before(step_detail(losses), " last published price") == left_with_none
+  expect losses.is_empty() == (step_detail(losses) == "")
 }
