@@ -5,9 +5,9 @@ import widgets/tabs { Panel, Tabs }
 import widgets/toasts { ToastList }
 import widgets/tooltips { Tooltips }
 import ./focus { RulesTab }
+import ./rules/losses
 import ./rules/publishing
-import ./rules/questions
-import ./rules/spreadsheet { Ignored }
+import ./rules/questions { Origin }
 import ./views/apartment_pane { ApartmentPane }
 import ./views/clause_editor { ClauseEditor }
 import ./views/clause_list { ClauseList }
@@ -69,27 +69,29 @@ claim before work.reopen(seen, selection) {
 // releases which will go.
 claim before work.replace_project(seen, next) {
   any dialog.confirm(_, detail) returned true {
-    any ignored: Ignored? { detail == questions.load_detail(seen, next, ignored) }
+    any origin: Origin {
+      detail == questions.load_detail(losses.of_load(seen, next), next.tower, origin)
+    }
   }
 }
 
 // Undo and Redo keep every sale, release and published price, unless there was a yes to a question
 // about those which will go.
 claim before work.restore(_, seen, next) {
-  seen.is_safe_step_to(next) or any dialog.confirm(_, detail) returned true {
-    detail == questions.step_detail(seen.losses_in(next))
+  losses.is_safe_step(seen, next) or any dialog.confirm(_, detail) returned true {
+    detail == questions.step_detail(losses.of_step(seen, next))
   }
 }
 
 // No apartment is left without its last published price, unless there was a yes to a question that
 // spoke of published prices. The other changes each claim to keep it, or to publish a new one.
 claim before work.replace_project(seen, next) {
-  seen.tower.are_last_prices_kept_in(next.tower)
+  losses.are_last_prices_kept(seen.tower, next.tower)
     or any dialog.confirm(_, detail) returned true { detail.contains("published price") }
 }
 
 claim before work.restore(_, seen, next) {
-  seen.tower.do_last_prices_remain_in(next.tower)
+  losses.is_no_last_price_erased(seen.tower, next.tower)
     or any dialog.confirm(_, detail) returned true { detail.contains("published price") }
 }
 

@@ -7,6 +7,7 @@ import widgets/toasts
 import ./rules/apartment { Apartment, Features, Floors, Publication, Selection, Status }
 import ./rules/audit
 import ./rules/clause { Clause }
+import ./rules/losses
 import ./rules/money { Price }
 import ./rules/price_list { PriceList }
 import ./rules/pricing { Rules }
@@ -204,7 +205,7 @@ pub action retrace(way: Way) {
   @store.read_again()
   seen = copy @current
   next = look_ahead(way) else return
-  lost = seen.losses_in(next)
+  lost = losses.of_step(seen, next)
   if not lost.is_empty() {
     is_sure = await dialog.confirm(
       "{way.label} this step?",
@@ -246,9 +247,9 @@ fn move_history(way: Way, edit moved: Project) -> Bool {
 // One press of Undo too many could take back a fixed price unnoticed.
 fn restore(way: Way, seen: Project, restored: Project) {
   proved require seen == @current
-  claim if (old @tower).count_holds_lost_in(restored.tower) > 0 { toasts.show called }
+  claim if losses.count_sold_or_fixed_changed(old @tower, restored.tower) > 0 { toasts.show called }
 
-  lost = @tower.count_holds_lost_in(restored.tower)
+  lost = losses.count_sold_or_fixed_changed(@tower, restored.tower)
   if lost > 0 {
     toasts.show("That took back {lost.with_noun("sold or fixed price")}.", kind: :warning)
   }

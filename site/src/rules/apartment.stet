@@ -113,19 +113,6 @@ pub fn Apartment.published_at(self, price: Price, release: Int?) -> Apartment {
   Apartment { ..self, status: :published(price), publication: :standing(price, release) }
 }
 
-// The last published price of an apartment that's now open, sold or fixed.
-pub fn Apartment.earlier_price(self) -> Price? {
-  claim every price: Price {
-    (result == price)
-      == (@status is :open | :sold(_) | :fixed(_) and match @publication {
-        :unpublished => false
-        :standing(last, _) | :reopened(last) => last == price
-      })
-  }
-
-  if @status is :published(_) { none } else { @publication.last_price() }
-}
-
 pub fn Status.held_price(self) -> Price? {
   claim (result is none) == (self is :open)
   claim if result is some(price) {

@@ -2,11 +2,10 @@
 import json { Json }
 import ./apartment { Apartment }
 import ./clause { Clause }
-import ./price_list { PriceList }
 import ./pricing { Rules }
 import ./ranking { Ranking }
 import ./release { Release }
-import ./tower { Sale, Tower }
+import ./tower { Tower }
 
 pub const max_clauses = 60
 pub const max_releases = 50
@@ -34,63 +33,6 @@ fn has_distinct_ids(clauses: [Clause]) -> Bool {
 fn agrees_with_release(apartment: Apartment, releases: [Frozen<Release>]) -> Bool {
   :standing(price, some(number)) = apartment.publication else return true
   1 <= number <= releases.size and releases[number - 1].price_of(apartment.number()) == price
-}
-
-// How many releases would go, if another project took this one's place.
-pub fn Project.count_releases_lost_in(self, other: Project) -> Size {
-  claim (result == 0) == @are_releases_kept_in(other)
-
-  var lost: Size = 0
-  for at, release in @releases {
-    if at >= other.releases.size or other.releases[at] != release { lost += 1 }
-  }
-
-  lost
-}
-
-// Every release here is there too, unchanged and under the same number.
-pub spec fn Project.are_releases_kept_in(self, other: Project) -> Bool {
-  every at, release in @releases { at < other.releases.size and other.releases[at] == release }
-}
-
-// How many of these apartments would cost less in this project than their last published prices.
-pub fn Project.count_cuts(self, apartments: [Apartment]) -> Size {
-  quotes = PriceList(@rules, @tower).quotes
-  apartments.count(was => {
-    was.publication.last_price() is some(last)
-      and quotes.any(it => it.apartment.number() == was.number() and it.price < last)
-  })
-}
-
-// What Undo and Redo ask about before they take a step. `last_prices` counts the open, sold and
-// fixed apartments that would be left with no last published price.
-pub data Losses { sales: List<Sale>, releases: Size, published: Size, last_prices: Size }
-
-pub fn Losses.is_empty(self) -> Bool {
-  @sales.is_empty() and @releases == 0 and @published == 0 and @last_prices == 0
-}
-
-pub fn Project.losses_in(self, next: Project) -> Losses {
-  claim result.sales == @tower.sales_lost_in(next.tower)
-  claim result.last_prices == @tower.count_last_prices_gone_in(next.tower)
-  claim result.is_empty() == @is_safe_step_to(next)
-  claim @tower.do_last_prices_remain_in(next.tower)
-    or result.published > 0
-    or result.last_prices > 0
-
-  Losses {
-    sales: @tower.sales_lost_in(next.tower),
-    releases: @count_releases_lost_in(next),
-    published: @tower.count_unpublished_in(next.tower),
-    last_prices: @tower.count_last_prices_gone_in(next.tower),
-  }
-}
-
-pub spec fn Project.is_safe_step_to(self, next: Project) -> Bool {
-  @tower.are_sales_kept_in(next.tower)
-    and @are_releases_kept_in(next)
-    and @tower.do_published_prices_stand_in(next.tower)
-    and @tower.do_last_prices_remain_in(next.tower)
 }
 
 // Puts the clause last, with a name and an id of its own. It returns the id, or none if there's no

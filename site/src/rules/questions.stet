@@ -1,10 +1,11 @@
 // The words of each question that the page asks before a change. app.stet claims that it asks them.
 import ./apartment { Floors, Publication, Selection }
+import ./losses { LoadLosses, Sale, StepLosses }
 import ./money { Price }
-import ./project { Losses, Project, max_releases }
+import ./project { max_releases }
 import ./publishing { Preview, Refusal }
 import ./spreadsheet { Ignored }
-import ./tower { Sale, Tower }
+import ./tower { Tower }
 import ./wording { floor_range }
 
 pub fn cancel_title(number: Int) -> Text { "Cancel the sale of {number}?" }
@@ -68,80 +69,90 @@ fn dropping(sales: [Sale]) -> Text {
 fn unpublishing(releases: Size, published: Size) -> Text? {
   claim if published > 0 { result is some(it) and it.contains("published price") }
 
-  var losses = List<Text>()
-  if releases > 0 { losses.push("removes {releases.with_noun("release")}") }
+  var harms = List<Text>()
+  if releases > 0 { harms.push("removes {releases.with_noun("release")}") }
   if published > 0 {
-    losses.push("drops or changes {published.with_noun("published price")}")
+    harms.push("drops or changes {published.with_noun("published price")}")
   }
 
-  if losses.is_empty() { none } else { "That {losses.join(", and ")}." }
+  if harms.is_empty() { none } else { "That {harms.join(", and ")}." }
 }
 
 // What comes of a step of Undo or Redo.
-pub fn step_detail(losses: Losses) -> Text {
-  claim if losses.published > 0 or losses.last_prices > 0 { result.contains("published price") }
+pub fn step_detail(lost: StepLosses) -> Text {
+  claim if lost.published_withdrawn > 0 or lost.last_prices_erased > 0 {
+    result.contains("published price")
+  }
 
   var sentences = List<Text>()
-  if not losses.sales.is_empty() { sentences.push(dropping(losses.sales)) }
-  if unpublishing(losses.releases, losses.published) is some(it) { sentences.push(it) }
-  if losses.last_prices > 0 {
-    sentences.push("{losses.last_prices.with_noun("last published price")} would go.")
+  if not lost.sales_changed.is_empty() { sentences.push(dropping(lost.sales_changed)) }
+  if unpublishing(lost.releases_removed, lost.published_withdrawn) is some(it) {
+    sentences.push(it)
+  }
+
+  if lost.last_prices_erased > 0 {
+    sentences.push("{lost.last_prices_erased.with_noun("last published price")} would go.")
   }
 
   sentences.join(" ")
 }
 
-// What comes of losing the last published prices of open, sold and fixed apartments, or none if
-// they're all kept.
-fn forgetting(current: Project, next: Project) -> Text? {
-  claim (result is none) == current.tower.last_prices_lost_in(next.tower).is_empty()
-  claim if result is some(it) { it.contains("published price") }
+// Where the work that's to be loaded comes from.
+pub type Origin = sample | backup | csv_file(Ignored)
 
-  lost = current.tower.last_prices_lost_in(next.tower)
-  if lost.is_empty() { return none }
-  not_kept = "{lost.size.with_noun("last published price")} won't be kept"
-  cuts = next.count_cuts(lost)
+// What comes of loading work that has this tower.
+pub fn load_detail(lost: LoadLosses, tower: Tower, origin: Origin) -> Text {
+  claim if lost.published_changed > 0 or lost.last_prices_changed > 0 {
+    result.contains("published price")
+  }
+
+  var sentences: List<Text> = [new_tower(tower, origin)]
+  if origin is :csv_file(ignored) and not ignored.columns.is_empty() {
+    sentences.push(ignoring_columns(ignored.columns))
+  }
+
+  if lost.sold_or_fixed_changed > 0 {
+    sentences.push(
+      "That drops or changes {lost.sold_or_fixed_changed.with_noun("sold or fixed price")}."
+    )
+  }
+
+  if unpublishing(lost.releases_removed, lost.published_changed) is some(it) { sentences.push(it) }
+  if lost.last_prices_changed > 0 {
+    sentences.push(not_keeping(lost.last_prices_changed, lost.cuts))
+  }
+
+  if origin is :csv_file(ignored) and ignored.prices > 0 {
+    sentences.push(ignoring_prices(ignored.prices))
+  }
+
+  sentences.push(way_back)
+  sentences.join(" ")
+}
+
+const way_back = "Undo can bring back what you have now, but not after a reload or a change in another tab. To keep it, download a backup first."
+
+fn new_tower(tower: Tower, origin: Origin) -> Text {
+  size = "The tower will have {tower.apartments.size.with_noun("apartment")}"
+  if origin is :csv_file(_) { "{size}: {wording.statuses(tower)}." } else { "{size}." }
+}
+
+fn ignoring_columns(headings: [Text]) -> Text {
+  named = first_few(headings.map(it => "“{it}”"))
+  "{headings.size.with_noun("column is", "columns are")} ignored: {named}."
+}
+
+fn ignoring_prices(count: Size) -> Text {
+  rows = count.with_noun("open row has", "open rows have")
+  "{rows} a price that the rules will set. To keep such a price, give its row the status Fixed."
+}
+
+fn not_keeping(last_prices: Size, cuts: Size) -> Text {
+  claim result.contains("published price")
+
+  not_kept = "{last_prices.with_noun("last published price")} won't be kept"
   if cuts == 0 { return "{not_kept}." }
   "{not_kept}, and {cuts.with_commas()} of those apartments would then cost less."
-}
-
-// The tower that's to be loaded. `ignored` is none unless it's from a CSV file.
-fn loading(tower: Tower, ignored: Ignored?) -> Text {
-  size = "The tower will have {tower.apartments.size.with_noun("apartment")}"
-  columns = ignored?.columns else return "{size}."
-  counts = "{size}: {wording.statuses(tower)}."
-  if columns.is_empty() { return counts }
-  named = first_few(columns.map(it => "“{it}”"))
-  "{counts} {columns.size.with_noun("column is", "columns are")} ignored: {named}."
-}
-
-// What comes of putting one project in another's place.
-pub fn load_detail(current: Project, next: Project, ignored: Ignored?) -> Text {
-  claim current.tower.are_last_prices_kept_in(next.tower) or result.contains("published price")
-
-  lost = current.tower.count_holds_lost_in(next.tower)
-  warning = if lost == 0 {
-    Text()
-  } else {
-    " That drops or changes {lost.with_noun("sold or fixed price")}."
-  }
-
-  (releases, published) =
-    (current.count_releases_lost_in(next), current.tower.count_published_lost_in(next.tower))
-  unpublished = if unpublishing(releases, published) is some(it) { " {it}" } else { Text() }
-  forgotten = if forgetting(current, next) is some(it) { " {it}" } else { Text() }
-
-  ignored_prices = ignored?.prices else 0
-  unpriced = if ignored_prices == 0 {
-    Text()
-  } else {
-    rows = ignored_prices.with_noun("open row has", "open rows have")
-    " {rows} a price that the rules will set. To keep such a price, give its row the status Fixed."
-  }
-
-  way_back =
-    "Undo can bring back what you have now, but not after a reload or a change in another tab."
-  "{loading(next.tower, ignored)}{warning}{unpublished}{forgotten}{unpriced} {way_back} To keep it, download a backup first."
 }
 
 expect dropping(List.filled_by(5, at => Sale { number: 101 + at, price: Price(at + 1) }))

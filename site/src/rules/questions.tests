@@ -1,6 +1,7 @@
 import ./apartment { Apartment, Floor, Status }
 import ./fixtures { flat, rules_of }
-import ./tower { Tower }
+import ./losses
+import ./project { Project }
 
 // What an apartment may be in a project. With no clauses and a target of $1, an open one costs $1.
 table State          | last: Int? | price: Int? {
@@ -70,11 +71,11 @@ test "the questions count each last published price that's lost, whatever the st
     if now.last is none { left_with_none += 1 }
   }
 
-  asked = load_detail(seen, next, none)
+  asked = load_detail(losses.of_load(seen, next), next.tower, :backup)
   expect count_before(asked, " last published price") == not_kept
   expect count_before(asked, " of those apartments would then cost less") == cheaper
 
-  losses = seen.losses_in(next)
-  expect count_before(step_detail(losses), " last published price") == left_with_none
-  expect losses.is_empty() == (step_detail(losses) == "")
+  lost = losses.of_step(seen, next)
+  expect count_before(step_detail(lost), " last published price") == left_with_none
+  expect lost.is_empty() == (step_detail(lost) == "")
 }

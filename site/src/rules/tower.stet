@@ -39,131 +39,6 @@ pub fn Tower.position_of(self, number: Int) -> Size? {
   @apartments.find_where(it => it.number() == number)
 }
 
-// How many sold or fixed prices would go or change, if another tower took this one's place.
-pub fn Tower.count_holds_lost_in(self, other: Tower) -> Size {
-  spec held_prices = @apartments.filter(it => it.status is :sold(_) | :fixed(_))
-  claim result == held_prices.size - held_prices.count(it => other.has_status_of(it))
-
-  @apartments.count(held => held.status is :sold(_) | :fixed(_) and not other.keeps(held))
-}
-
-// How many published prices would go or change, if another tower took this one's place.
-pub fn Tower.count_published_lost_in(self, other: Tower) -> Size {
-  spec published = @apartments.filter(it => it.status is :published(_))
-  claim result == published.size - published.count(it => other.has_status_of(it))
-
-  @apartments.count(it => it.status is :published(_) and not other.keeps(it))
-}
-
-// The same, apart from those that would be sold or fixed, with their published prices to return to.
-pub fn Tower.count_unpublished_in(self, other: Tower) -> Size {
-  claim (result == 0) == @do_published_prices_stand_in(other)
-
-  @apartments.count(was => {
-    :published(price) = was.status else return false
-    not other.apartments.any(
-      it => it.number() == was.number() and it.publication.status() == :published(price)
-    )
-  })
-}
-
-// Each price that's published here is published there too, or else waits behind a sale or a fixed
-// price.
-pub spec fn Tower.do_published_prices_stand_in(self, other: Tower) -> Bool {
-  every was in @apartments {
-    was.status is not :published(_) or any it in other.apartments {
-      it.number() == was.number()
-        and (it.status == was.status
-          or (it.status is :sold(_) | :fixed(_) and it.publication.status() == was.status))
-    }
-  }
-}
-
-// The open, sold and fixed apartments whose last published prices would go or change.
-pub fn Tower.last_prices_lost_in(self, other: Tower) -> List<Apartment> {
-  claim result == @apartments.filter(was => {
-    was.earlier_price() is some(last) and every it in other.apartments {
-      it.number() != was.number() or it.publication.last_price() != last
-    }
-  })
-
-  // No last published price is lost without being listed here, or counted as a published one.
-  claim if result.is_empty() and @count_published_lost_in(other) == 0 {
-    @are_last_prices_kept_in(other)
-  }
-
-  @apartments.filter(was => {
-    was.earlier_price() is some(last) and other.last_price_of(was.number()) != last
-  })
-}
-
-// How many of those would have no last published price at all.
-pub fn Tower.count_last_prices_gone_in(self, other: Tower) -> Size {
-  claim result == @apartments.count(was => {
-    was.earlier_price() is not none and every it in other.apartments {
-      it.number() != was.number() or it.publication is :unpublished
-    }
-  })
-
-  @apartments.count(
-    was => was.earlier_price() is not none and other.last_price_of(was.number()) is none
-  )
-}
-
-fn Tower.last_price_of(self, number: Int) -> Price? {
-  @apartments[try @position_of(number)].publication.last_price()
-}
-
-// Whatever its status, each apartment that has a last published price here has the same one there.
-pub spec fn Tower.are_last_prices_kept_in(self, other: Tower) -> Bool {
-  every was in @apartments {
-    was.publication is :unpublished or any it in other.apartments {
-      it.number() == was.number() and it.publication.last_price() == was.publication.last_price()
-    }
-  }
-}
-
-// Each such apartment has one there, though it may be another, as it is after publishing again.
-pub spec fn Tower.do_last_prices_remain_in(self, other: Tower) -> Bool {
-  every was in @apartments {
-    was.publication is :unpublished or any it in other.apartments {
-      it.number() == was.number() and it.publication is not :unpublished
-    }
-  }
-}
-
-pub data Sale { number: Int, price: Price }
-
-// The sales that would go or change their price, if another tower took this one's place.
-pub fn Tower.sales_lost_in(self, other: Tower) -> List<Sale> {
-  spec lost = @apartments.filter(it => it.status is :sold(_) and not other.has_status_of(it))
-  claim result.map(it => (it.number, Status.sold(it.price)))
-    == lost.map(it => (it.number(), it.status))
-  claim result.is_empty() == @are_sales_kept_in(other)
-
-  @apartments.filter_map(it => {
-    :sold(price) = it.status else return none
-    if other.keeps(it) { none } else { Sale { number: it.number(), price } }
-  })
-}
-
-// Every apartment that's sold here is sold there too, at the same price.
-pub spec fn Tower.are_sales_kept_in(self, other: Tower) -> Bool {
-  every it in @apartments { it.status is not :sold(_) or other.has_status_of(it) }
-}
-
-fn Tower.keeps(self, held: Apartment) -> Bool {
-  claim result == @has_status_of(held)
-
-  @apartments.any(it => it.number() == held.number() and it.status == held.status)
-}
-
-spec fn Tower.has_status_of(self, apartment: Apartment) -> Bool {
-  any it in @apartments {
-    it.floor == apartment.floor and it.door == apartment.door and it.status == apartment.status
-  }
-}
-
 // Fixes a price or records a sale. `:open` frees the price, which then returns to any published one
 // that stands. It returns false if the apartment is already sold.
 pub fn Tower.set_status(edit self, at: Size, status: Status) -> Bool {

@@ -23,26 +23,6 @@ test "a sold price can't be changed until the sale is canceled" {
   expect tower.apartments[0].status == :open
 }
 
-test "a hold is lost if its apartment goes, or its price or its status changes" {
-  tower = Tower([
-    flat(1, status: :sold(5)),
-    flat(2, status: :sold(5)),
-    flat(3, status: :fixed(5)),
-    flat(4, status: :sold(5)),
-    flat(5),
-  ])
-  other = Tower([
-    flat(1, area: 9, status: :sold(5)),
-    flat(2, status: :sold(6)),
-    flat(3, status: :sold(5)),
-  ])
-  expect tower.count_holds_lost_in(other) == 3
-  expect tower.sales_lost_in(other)
-    == [Sale { number: 201, price: 5 }, Sale { number: 401, price: 5 }]
-  expect other.sales_lost_in(tower)
-    == [Sale { number: 201, price: 6 }, Sale { number: 301, price: 5 }]
-}
-
 test "a published price comes back when its fixed price is freed, or its sale canceled" {
   published = Tower([flat(1, status: :published(5))])
   var tower = copy published
@@ -50,5 +30,5 @@ test "a published price comes back when its fixed price is freed, or its sale ca
   expect tower.set_status(0, :open) and tower == published
   expect tower.set_status(0, :fixed(6)) and tower.set_status(0, :sold(7))
   tower.cancel_sale(0)
-  expect tower == published and published.count_holds_lost_in(Tower([flat(1)])) == 0
+  expect tower == published
 }

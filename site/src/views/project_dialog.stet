@@ -8,26 +8,27 @@ import widgets/dialog { Dialog }
 import widgets/toasts
 import ../focus
 import ../rules/apartment { Balcony, Layout, Noise, Outlook }
+import ../rules/losses
 import ../rules/project { Project }
-import ../rules/questions
+import ../rules/questions { Origin }
 import ../rules/sample
-import ../rules/spreadsheet { Ignored, Unreadable }
+import ../rules/spreadsheet { Unreadable }
 import ../work
 
 // Far more than the largest project takes.
 const max_file_bytes = 5_000_000
 
 // A backup replaces everything. A spreadsheet replaces the tower, has no releases, and keeps the
-// rules. This also returns what's ignored in a spreadsheet.
-fn project_from(text: Str) -> (Project, Ignored?) {
+// rules.
+fn project_from(text: Str) -> (Project, Origin) {
   if not text.trim().starts_with("\{") {
     sheet = spreadsheet.read_sheet(text)
-    return (Project { ..work.current, tower: sheet.tower, releases: [] }, sheet.ignored)
+    return (Project { ..work.current, tower: sheet.tower, releases: [] }, :csv_file(sheet.ignored))
   }
 
   backup = json.try_decode<Project>(text)
     else fail Unreadable { reason: "It isn't a backup from this page, or it's damaged." }
-  (backup, none)
+  (backup, :backup)
 }
 
 fn text_of(file: File) -> Text {
@@ -48,12 +49,12 @@ fn download_backup() {
 pub view ProjectDialog(on.close) {
   var problem: Text? = none
 
-  fn offer(question: Str, next: Project, ignored: Ignored? = none) {
+  fn offer(question: Str, next: Project, origin: Origin) {
     @problem = none
     seen = copy work.current
     if not await dialog.confirm(
       question,
-      detail: questions.load_detail(seen, next, ignored),
+      detail: questions.load_detail(losses.of_load(seen, next), next.tower, origin),
       accept: "Replace",
       is_destructive: true,
     ) {
@@ -81,12 +82,12 @@ pub view ProjectDialog(on.close) {
     // question is open, when that would count as a change.
     Window.focus("choose-file")
     await next_draw()
-    (next, ignored) = project_from(await text_of(file)) catch e {
+    (next, origin) = project_from(await text_of(file)) catch e {
       @problem = "{name} wasn't loaded. {e.reason}"
       return
     }
 
-    await offer("Replace your work with {name}?", next, ignored: ignored)
+    await offer("Replace your work with {name}?", next, origin)
   }
 
   <Dialog aria-label="Project" on.close={on.close()}>
@@ -115,7 +116,7 @@ pub view ProjectDialog(on.close) {
     <footer>
       <button
         class="ghost"
-        on.click={await offer("Replace your work with the sample?", sample.project())}
+        on.click={await offer("Replace your work with the sample?", sample.project(), :sample)}
       >
         "Reset to the sample"
       </button>
