@@ -134,7 +134,8 @@ const way_back = "Undo can bring back what you have now, but not after a reload 
 
 fn new_tower(tower: Tower, origin: Origin) -> Text {
   size = "The tower will have {tower.apartments.size.with_noun("apartment")}"
-  if origin is :csv_file(_) { "{size}: {wording.statuses(tower)}." } else { "{size}." }
+  if origin is not :csv_file(_) { return "{size}." }
+  "{size}: {wording.statuses(tower.count_statuses())}."
 }
 
 fn ignoring_columns(headings: [Text]) -> Text {

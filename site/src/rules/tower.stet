@@ -39,6 +39,17 @@ pub fn Tower.position_of(self, number: Int) -> Size? {
   @apartments.find_where(it => it.number() == number)
 }
 
+pub data StatusCounts { open: Size, published: Size, sold: Size, fixed: Size }
+
+pub fn Tower.count_statuses(self) -> StatusCounts {
+  StatusCounts {
+    open: @apartments.count(it => it.status is :open),
+    published: @apartments.count(it => it.status is :published(_)),
+    sold: @apartments.count(it => it.status is :sold(_)),
+    fixed: @apartments.count(it => it.status is :fixed(_)),
+  }
+}
+
 // Fixes a price or records a sale. `:open` frees the price, which then returns to any published one
 // that stands. It returns false if the apartment is already sold.
 pub fn Tower.set_status(edit self, at: Size, status: Status) -> Bool {

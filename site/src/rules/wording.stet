@@ -1,12 +1,13 @@
 // Labels for clauses, floors, causes, apartments and the parts of a price.
 import ./apartment { Apartment, Floors, Selection, max_floor }
 import ./blame { Cause }
-import ./clause { Clause, Effect, Scope }
+import ./clause { Effect, Scope }
 import ./money { Rate }
 import ./pricing { Rules }
 import ./quote { Part, Quote, Source }
 import ./ranking { Feature }
-import ./tower { Tower }
+import ./reach { Reach }
+import ./tower { StatusCounts }
 
 // As in "+0.6%" or "+$30/m²".
 pub fn effect(effect: Effect) -> Text {
@@ -68,11 +69,8 @@ pub fn features(apartment: Apartment) -> Text {
 }
 
 // As in "279 open, 18 sold, 3 fixed".
-pub fn statuses(tower: Tower) -> Text {
-  open = tower.apartments.count(it => it.status is :open)
-  published = tower.apartments.count(it => it.status is :published(_))
-  sold = tower.apartments.count(it => it.status is :sold(_))
-  fixed = tower.apartments.count(it => it.status is :fixed(_))
+pub fn statuses(counts: StatusCounts) -> Text {
+  StatusCounts { open, published, sold, fixed } = counts
   if published == 0 { return "{open} open, {sold} sold, {fixed} fixed" }
   "{open} open, {published} published, {sold} sold, {fixed} fixed"
 }
@@ -109,12 +107,10 @@ pub fn amount(part: Part, quote: Quote) -> Text {
 
 // A clause's figures are those before any lift. This says how many of the open prices that it
 // covers are lifted, or is none if none are.
-pub fn lifts_under(clause: Clause, quotes: [Quote]) -> Text? {
-  open = quotes.filter(it => it.apartment.status is :open and clause.times(it.apartment) > 0)
-  lifted = open.count(it => it.is_lifted())
-  if lifted == 0 { return none }
-  (verb, those) = if lifted == 1 { ("is", "that one") } else { ("are", "those") }
-  "{lifted.with_commas()} of its {open.size.with_noun("open price")} {verb} lifted, so “No price cuts” sets {those}."
+pub fn lifts_under(reach: Reach) -> Text? {
+  if reach.lifted == 0 { return none }
+  (verb, those) = if reach.lifted == 1 { ("is", "that one") } else { ("are", "those") }
+  "{reach.lifted.with_commas()} of its {reach.open.with_noun("open price")} {verb} lifted, so “No price cuts” sets {those}."
 }
 
 expect [Effect.add(-500), :add_per_m2(30), :multiply(60)].map(it => effect(it))

@@ -7,6 +7,7 @@ import ../focus
 import ../rules/apartment { Balcony, Floor, Layout, Noise, max_floor }
 import ../rules/clause { Clause, Effect, Percent, Scope, Sum, SumPerM2 }
 import ../rules/money
+import ../rules/reach { Reach }
 import ../rules/wording
 import ../work
 import ./floor_slider { FloorSlider }
@@ -76,7 +77,7 @@ pub view ClauseEditor(edited: Clause, at: Size) {
       </small>
     }
     <ScopeFields scope={edited.scope} on.set={change(it => it.scope = value)}/>
-    <Reach edited={edited} at={at}/>
+    <ReachNote edited={edited} at={at}/>
     <button class="ghost small danger" on.click={delete()}>
       <Icon name={icons.trash}/>"Delete clause"
     </button>
@@ -209,19 +210,17 @@ view Choices<T: Key + Copy + Owned>(
   </div>
 }
 
-view Reach(edited: Clause, at: Size) {
-  live covered = work.prices.quotes.filter(it => edited.scope.covers(it.apartment))
-  live open = @covered.filter(it => it.apartment.status is :open)
-  live worth = @open.sum(it => Int(it.amount_from(:clause(at)) else 0))
+view ReachNote(edited: Clause, at: Size) {
+  live reach = Reach(edited, at, work.prices.quotes)
 
   <p class="reach" role="status">
-    if @covered.is_empty() {
+    if @reach.covered == 0 {
       "No apartment matches all of that."
     } else if not edited.is_on {
-      "Switched off. It would cover {@covered.size.with_noun("apartment")}."
+      "Switched off. It would cover {@reach.covered.with_noun("apartment")}."
     } else {
-      "Covers {@covered.size.with_noun("apartment")}, and is worth {money.signed(@worth)} across {@open.size.with_noun("open price")}."
-      if wording.lifts_under(edited, work.prices.quotes) is some(lifts) { " {lifts}" }
+      "Covers {@reach.covered.with_noun("apartment")}, and is worth {money.signed(@reach.worth)} across {@reach.open.with_noun("open price")}."
+      if wording.lifts_under(@reach) is some(lifts) { " {lifts}" }
     }
   </p>
 }

@@ -3,6 +3,7 @@ import ../focus
 import ../rules/elevation { Curve, Direction, Elevation, Frame, curve_between }
 import ../rules/money
 import ../rules/quote { Quote }
+import ../rules/reach { Reach }
 import ../rules/shading { Shading, Swatch }
 import ../rules/wording
 import ../work
@@ -61,7 +62,8 @@ pub view Diagram() {
         shown = work.rules.clauses[at]
         <p class="caption">"What “{shown.name}” does to each price"</p>
         if work.rules.forbids_cuts {
-          <p class="caption lifts">{wording.lifts_under(shown, work.prices.quotes) else ""}</p>
+          reach = Reach(shown, at, work.prices.quotes)
+          <p class="caption lifts">{wording.lifts_under(reach) else ""}</p>
         }
       } else if focus.is_overview {
         <p class="caption hint">"Choose an apartment to see how its price is made"</p>

@@ -1,7 +1,7 @@
 // The revenue target, the base rate that meets it, any lifts, and the gap that's left.
 import ../rules/money
 import ../rules/price_list { Fit, Lifts }
-import ../rules/pricing { Step, max_target }
+import ../rules/pricing { max_target }
 import ../rules/wording
 import ../work
 import ./number_field { NumberField }
@@ -76,7 +76,7 @@ pub view Summary() {
       <div id="total">
         <dt>"Price list total"</dt>
         <dd>{money.dollars(@prices.total)}</dd>
-        <dd>{wording.statuses(work.tower)}</dd>
+        <dd>{wording.statuses(work.tower.count_statuses())}</dd>
       </div>
       <div id="gap" class.out-of-reach={@prices.fit is not :exact | :rounding}>
         <dt>"Gap from target"</dt>
