@@ -1,4 +1,5 @@
 // The price list as a CSV file, and a tower read from one. A file that's written can be read again.
+// Reading also tells what in the file was ignored.
 import csv
 import unicode
 import ./apartment {
@@ -9,7 +10,7 @@ import ./pricing { Rules }
 import ./project { max_clauses }
 import ./quote { Quote, Source }
 import ./tower { Tower, Unbuildable, max_apartments }
-import ./wording
+import ./wording { StandardPart }
 
 part proofs/spreadsheet
 
@@ -21,6 +22,9 @@ const needed_columns: List<Text> = [
 const first_columns: List<Text> = ["Apartment"] + needed_columns + ["Status", "Price"]
 
 const separators: List<csv.Separator> = [',', ';', '\t']
+
+// Headings are always matched by this.
+fn column_name(heading: Str) -> Text { heading.trim().lower_ascii() }
 
 // After its price, a row has a column for each part, and those add up to it.
 pub fn write(rules: Rules, quotes: [Quote]) -> Text {
@@ -41,15 +45,6 @@ pub fn write(rules: Rules, quotes: [Quote]) -> Text {
 fn heading_for(source: Source, rules: Rules) -> Text {
   name = wording.source(source, rules)
   if source is :clause(at) { "{at + 1}. {name}" } else { name }
-}
-
-// Whether `write` could have given this column to a part. The clauses may have changed since, so
-// any name will do after a clause's number.
-fn is_part(name: Str) -> Bool {
-  no_clauses = Rules { clauses: [], target: 1, step: 1, forbids_cuts: true }
-  quote.all_sources(no_clauses).any(it => name == column_name(heading_for(it, no_clauses)))
-    or (name.cut(' ').0.strip_suffix(".")?.parse_digits(10) is some(number)
-      and 1 <= number <= max_clauses)
 }
 
 fn describe(quote: Quote) -> List<Text> {
@@ -103,9 +98,10 @@ pub data Ignored { prices: Size, columns: List<Text> }
 
 pub data Sheet { tower: Tower, ignored: Ignored }
 
-// Status and Price may be left out, and any other column is ignored. No heading may come twice.
+// Status and Price may be left out, and any other column is ignored. Only an empty heading may come
+// twice.
 pub fn read_sheet(text: Str) -> Sheet fails Unreadable {
-  read_rows(text) catch e {
+  sheet_from(text) catch e {
     match e {
       Unreadable(problem) => fail problem
       csv.ParseError(problem) => fail Unreadable { reason: "It isn't valid CSV: {problem}." }
@@ -122,7 +118,14 @@ fn explain(problem: Unbuildable) -> Text {
   }
 }
 
-fn column_name(heading: Str) -> Text { heading.trim().lower_ascii() }
+fn sheet_from(text: Str) -> Sheet {
+  var reader = csv.named_reader(text, separator_of(text))
+  headings = copy reader.names
+  reader.rename_columns(heading => column_name(heading))
+  check_columns(reader.names)
+  rows = read_rows(edit reader)
+  Sheet { tower: Tower(rows.map(it => it.apartment)), ignored: ignored_in(headings, rows) }
+}
 
 // Excel's separator depends on the country. A guess from how often each one comes could be misled
 // by the clauses' names, so this takes the first that finds the most of the needed columns.
@@ -133,39 +136,35 @@ fn separator_of(text: Str) -> csv.Separator {
 fn count_missing_columns(text: Str, separator: csv.Separator) -> Size {
   var reader = csv.reader(text, separator)
   _ = reader.next() catch _ { return needed_columns.size }
-  names = reader.row.map(heading => column_name(heading))
-  needed_columns.count(heading => not names.has(column_name(heading)))
+  missing_columns(reader.row.map(heading => column_name(heading))).size
 }
 
-fn read_rows(text: Str) -> Sheet {
-  var reader = csv.named_reader(text, separator_of(text))
-  headings = copy reader.names
-  reader.rename_columns(name => column_name(name))
-  for name in needed_columns {
-    if not reader.names.has(name.lower_ascii()) {
-      fail Unreadable { reason: "It has no {name} column." }
-    }
-  }
+fn missing_columns(names: [Text]) -> List<Text> {
+  needed_columns.filter(it => not names.has(column_name(it)))
+}
 
-  var apartments = List<Apartment>(), ignored_prices: Size = 0, is_misnumbered = false
-  while apartments.size <= max_apartments and reader.next() {
+fn check_columns(names: [Text]) {
+  if missing_columns(names).first() is some(missing) {
+    fail Unreadable { reason: "It has no {missing} column." }
+  }
+}
+
+// `number` is the one in the Apartment column, which has no bearing on `apartment`.
+data Row { apartment: Apartment, number: Int?, has_price: Bool }
+
+// It stops at one row more than a tower can have, which is enough to refuse the file.
+fn read_rows(edit reader: csv.Reader) -> List<Row> {
+  var rows = List<Row>()
+  while rows.size <= max_apartments and reader.next() {
     if reader.row.all(cell => cell.is_blank()) { continue }
-    found = read_apartment(reader)
-    if found.status is :open and cell_in(reader, "Price") != "" { ignored_prices += 1 }
-    if cell_in(reader, "Apartment").to_int() != found.number() { is_misnumbered = true }
-    apartments.push(found)
+    rows.push(Row {
+      apartment: read_apartment(reader),
+      number: cell_in(reader, "Apartment").to_int(),
+      has_price: cell_in(reader, "Price") != "",
+    })
   }
 
-  columns = headings.filter(it => is_worth_naming(it, is_misnumbered)).map(it => Text(it.trim()))
-  Sheet { tower: Tower(apartments), ignored: Ignored { prices: ignored_prices, columns } }
-}
-
-// Apartment is never read, but that only matters if a row's isn't what its Floor and Door make.
-fn is_worth_naming(heading: Str, is_misnumbered: Bool) -> Bool {
-  name = column_name(heading)
-  if name == column_name("Apartment") { return is_misnumbered }
-  is_read = first_columns.any(it => column_name(it) == name)
-  not (is_read or unicode.trim(name).is_empty() or is_part(name))
+  rows
 }
 
 fn read_apartment(row: csv.Reader) -> Apartment {
@@ -213,9 +212,33 @@ fn read_choice(row: csv.Reader, column: Str, labels: [Str]) -> Size {
     else fail wrong_cell(row, column, "one of {labels.join(", ")}")
 }
 
-fn cell_in(row: csv.Reader, column: Str) -> Text { (row.get(column.lower_ascii()) else "").trim() }
+fn cell_in(row: csv.Reader, column: Str) -> Text { (row.get(column_name(column)) else "").trim() }
 
 fn wrong_cell(row: csv.Reader, column: Str, wanted: Str) -> Unreadable {
   found = cell_in(row, column).first_bytes(40)
   Unreadable { reason: "On line {row.line}, {column} is “{found}”. It has to be {wanted}." }
+}
+
+fn ignored_in(headings: [Text], rows: [Row]) -> Ignored {
+  is_misnumbered = rows.any(it => it.number != it.apartment.number())
+  Ignored {
+    prices: rows.count(it => it.apartment.status is :open and it.has_price),
+    columns: headings.filter(it => is_worth_naming(it, is_misnumbered)).map(it => Text(it.trim())),
+  }
+}
+
+// Apartment is never read, but that only matters if a row's isn't what its Floor and Door make.
+fn is_worth_naming(heading: Str, is_misnumbered: Bool) -> Bool {
+  name = column_name(heading)
+  if name == column_name("Apartment") { return is_misnumbered }
+  is_read = first_columns.any(it => column_name(it) == name)
+  not (is_read or unicode.trim(name).is_empty() or is_part(name))
+}
+
+// Whether `write` could have given this column to a part. The rules may have changed since, so the
+// lifts' column always counts, and so does any name after a clause's number.
+fn is_part(name: Str) -> Bool {
+  StandardPart.all.any(it => column_name(it.label) == name)
+    or (name.cut(' ').0.strip_suffix(".")?.parse_digits(10) is some(number)
+      and 1 <= number <= max_clauses)
 }

@@ -100,6 +100,13 @@ test "a file with semicolons isn't said to lack a Floor column that it has" {
     == "It isn't valid CSV: two columns have the same name, on line 1."
 }
 
+test "only an empty heading may come twice" {
+  repeated = "It isn't valid CSV: two columns have the same name, on line 1."
+  for (two, outcome) in [(",", "It was read."), ("Notes, NOTES", repeated), (" , ", repeated)] {
+    expect refusal("{two},{header},,1,1,Studio,50,Park,Terrace,Loud,,") == outcome
+  }
+}
+
 table Column | heading: Str | cell: Str {
   floor      | "Floor"      | "1"
   door       | "Door"       | "2"

@@ -75,13 +75,21 @@ pub fn statuses(counts: StatusCounts) -> Text {
   "{open} open, {published} published, {sold} sold, {fixed} fixed"
 }
 
+// The parts of a price that aren't named for a clause.
+pub table StandardPart | label: Str {
+  base                 | "Base"
+  rounding             | "Rounding"
+  lift                 | "No price cuts"
+  hold                 | "Held price"
+}
+
 pub fn source(source: Source, rules: Rules) -> Text {
   match source {
-    :base => "Base"
+    :base => StandardPart.base.label
     :clause(at) => rules.clauses[at].name
-    :rounding => "Rounding"
-    :lift => "No price cuts"
-    :hold => "Held price"
+    :rounding => StandardPart.rounding.label
+    :lift => StandardPart.lift.label
+    :hold => StandardPart.hold.label
   }
 }
 
