@@ -67,13 +67,13 @@ spec fn is_blamed_truly(rules: Rules, list: PriceList, flag: Flag) -> Bool {
 }
 
 fn flag_for(rules: Rules, list: PriceList, pair: Pair) -> Flag {
-  (better, worse) = (list.quotes[pair.better], list.quotes[pair.worse])
+  (better_quote, worse_quote) = (list.quotes[pair.better], list.quotes[pair.worse])
   causes = match list.rate {
-    some(rate) => blame.causes(rules, rate, better, worse)
-    none => blame.holds_on(better.apartment, worse.apartment)
+    some(rate) => blame.causes(rules, rate, better_quote, worse_quote)
+    none => blame.both_holds(better_quote.apartment, worse_quote.apartment)
   }
 
-  Flag { pair, shortfall: worse.price - better.price, causes }
+  Flag { pair, shortfall: worse_quote.price - better_quote.price, causes }
 }
 
 // How many pairs each cause has a part in, with the most first.

@@ -1,4 +1,6 @@
-// Names what makes a better apartment cheaper than a worse one.
+// Names what makes a better apartment cheaper than a worse one. The spec functions come first, and
+// say what has to be true of the causes. Then `causes` finds them, by the six steps in README.md's
+// "How a pair's causes are named". `better` and `worse` are always the pair's two apartments.
 import ./apartment { Apartment, Features }
 import ./clause { Clause }
 import ./money { Rate }
@@ -23,8 +25,8 @@ pub fn favors(clause: Clause, one: Apartment, other: Apartment) -> Bool {
     clause.is_on and (clause.scope.covers(one) or clause.scope.covers(other))
   }
 
-  (ours, theirs) = (clause.adjustment(one), clause.adjustment(other))
-  ours.factor > theirs.factor or ours.dollars > theirs.dollars
+  (for_one, for_other) = (clause.adjustment(one), clause.adjustment(other))
+  for_one.factor > for_other.factor or for_one.dollars > for_other.dollars
 }
 
 // With every named clause switched off, the rules ask at least as much for the better apartment as
@@ -116,10 +118,19 @@ pub spec fn are_rules_named_truly(
     and have_rules_a_part == any cause in named { cause is :clause(_) | :area }
 }
 
-// `ours` is the better apartment's quote at this rate, and `theirs` is the worse one's.
-pub fn causes(rules: Rules, rate: Rate, ours: Quote, theirs: Quote) -> List<Cause> {
-  spec better = ours.apartment
-  spec worse = theirs.apartment
+// They're clauses, along with area if the worse apartment is the larger.
+spec fn are_clauses_and_area(named: [Cause], better: Apartment, worse: Apartment) -> Bool {
+  not named.has(:sold_price)
+    and not named.has(:fixed_price)
+    and not named.has(:published_price)
+    and not named.has(:lift)
+    and named.has(:area) == (worse.features.area > better.features.area)
+}
+
+// The quotes are those at this rate.
+pub fn causes(rules: Rules, rate: Rate, better_quote: Quote, worse_quote: Quote) -> List<Cause> {
+  spec better = better_quote.apartment
+  spec worse = worse_quote.apartment
 
   // No pair goes unexplained.
   claim if rules.price(better, rate) < rules.price(worse, rate) { not result.is_empty() }
@@ -139,77 +150,79 @@ pub fn causes(rules: Rules, rate: Rate, ours: Quote, theirs: Quote) -> List<Caus
   claim are_rules_named_truly(result, rules, rate, better, worse)
 
   (better_held, worse_held) =
-    (ours.apartment.status.held_price(), theirs.apartment.status.held_price())
+    (better_quote.apartment.status.held_price(), worse_quote.apartment.status.held_price())
   if better_held is not none and worse_held is not none {
-    return holds_on(ours.apartment, theirs.apartment)
+    return both_holds(better_quote.apartment, worse_quote.apartment)
   }
 
-  (better_asking, worse_asking) =
-    (rules.asking_price(ours.apartment, rate), rules.asking_price(theirs.apartment, rate))
-  var found = List<Cause>()
-  if better_asking < worse_asking { found = causes_in_rules(rules, rate, ours, theirs) }
-  if better_held is some(price) and price < better_asking { found.push(hold_on(ours.apartment)) }
-  if worse_held is some(price) and price > worse_asking { found.push(hold_on(theirs.apartment)) }
-  if rules.lifted_price(theirs.apartment, worse_asking) is not none { found.push(:lift) }
-  found
-}
+  better_asking = rules.asking_price(better_quote.apartment, rate)
+  worse_asking = rules.asking_price(worse_quote.apartment, rate)
+  var named = List<Cause>()
 
-// The causes of a pair whose prices are both held. No clause can put those in order, or out of it.
-pub fn holds_on(better: Apartment, worse: Apartment) -> List<Cause> {
-  (first, second) = (hold_on(better), hold_on(worse))
-  if first == second { [first] } else { [first, second] }
-}
-
-fn hold_on(apartment: Apartment) -> Cause {
-  match apartment.status {
-    :sold(_) => :sold_price
-    :published(_) => :published_price
-    else => :fixed_price
+  // Steps 1 to 4.
+  if better_asking < worse_asking {
+    named = clauses_and_area(rules, rate, better_quote, worse_quote)
   }
+
+  // Step 5.
+  if better_held is some(price) and price < better_asking {
+    named.push(hold_of(better_quote.apartment))
+  }
+
+  if worse_held is some(price) and price > worse_asking {
+    named.push(hold_of(worse_quote.apartment))
+  }
+
+  // Step 6.
+  if rules.lifted_price(worse_quote.apartment, worse_asking) is not none { named.push(:lift) }
+  named
 }
 
-// They're clauses, along with area if the worse apartment is the larger.
-spec fn are_clauses_and_area(named: [Cause], better: Apartment, worse: Apartment) -> Bool {
-  not named.has(:sold_price)
-    and not named.has(:fixed_price)
-    and not named.has(:published_price)
-    and not named.has(:lift)
-    and named.has(:area) == (worse.features.area > better.features.area)
+// Steps 1 to 4, for a pair in which the rules ask less for the better apartment.
+fn clauses_and_area(
+  rules: Rules,
+  rate: Rate,
+  better_quote: Quote,
+  worse_quote: Quote,
+) -> List<Cause> {
+  claim are_enough(result, rules, rate, better_quote.apartment, worse_quote.apartment)
+  claim are_fair(result, rules, rate, better_quote.apartment, worse_quote.apartment)
+  claim are_clauses_and_area(result, better_quote.apartment, worse_quote.apartment)
+
+  named = enough_suspects(rules, rate, better_quote.apartment, worse_quote.apartment)
+  without_outbid_premiums(named, rules, rate, better_quote, worse_quote)
 }
 
-fn causes_in_rules(rules: Rules, rate: Rate, ours: Quote, theirs: Quote) -> List<Cause> {
-  claim are_enough(result, rules, rate, ours.apartment, theirs.apartment)
-  claim are_fair(result, rules, rate, ours.apartment, theirs.apartment)
-  claim are_clauses_and_area(result, ours.apartment, theirs.apartment)
-
-  (better, worse) = (ours.apartment, theirs.apartment)
-  found = enough_causes(rules, rate, better, worse)
-  let_off(outbid_premiums(rules, ours, theirs), found, rules, rate, better, worse)
-}
-
-// Names the likely causes if they're enough. Otherwise it names all that could be causes, and then
-// lets off the clauses that another makes up for.
-fn enough_causes(rules: Rules, rate: Rate, better: Apartment, worse: Apartment) -> List<Cause> {
+// Steps 1 to 3.
+fn enough_suspects(rules: Rules, rate: Rate, better: Apartment, worse: Apartment) -> List<Cause> {
   claim are_enough(result, rules, rate, better, worse)
   claim are_fair(result, rules, rate, better, worse)
   claim are_clauses_and_area(result, better, worse)
 
-  likely = likely_causes(rules, rate, better, worse)
-  if suffice(likely, rules, rate, better, worse) { return likely }
-
-  // If a clause takes part in a swap and isn't a likely cause, that swap lost nothing.
-  swaps = swaps_of(worse, better)
-  made_up_for = rules.clauses
-    .filter(it => swaps.any(swapped => favors(it, worse, swapped)))
-    .map(it => Cause.clause(it.id))
-    .filter(cause => not likely.has(cause))
-  let_off(made_up_for, possible_causes(rules, rate, better, worse), rules, rate, better, worse)
+  named = suspects_in_losing_swaps(rules, rate, better, worse)
+  if suffice(named, rules, rate, better, worse) { return named }
+  with_other_suspects(named, rules, rate, better, worse)
 }
 
-// A park's premium favors it over a harbor, but it's not to blame if harbors get more from a clause
-// of their own. So of the clauses that favor the worse apartment, this picks those that take part
-// in a losing swap. If it takes several features together to lose, it names them all.
-fn likely_causes(rules: Rules, rate: Rate, better: Apartment, worse: Apartment) -> List<Cause> {
+// Step 1. The suspects are the clauses that favor the worse apartment.
+fn suspects_of(rules: Rules, better: Apartment, worse: Apartment) -> List<Clause> {
+  rules.clauses.filter(it => favors(it, worse, better))
+}
+
+// Step 1. Area is named if the worse apartment is larger, whichever suspects are.
+fn area_if_larger(better: Apartment, worse: Apartment) -> List<Cause> {
+  if worse.features.area > better.features.area { [:area] } else { [] }
+}
+
+// Step 2. A park's premium favors it over a harbor, but it's not to blame if harbors get more from
+// a clause of their own. So this picks the suspects that take part in a swap that lowers the worse
+// apartment's price. If it takes several features together to do that, it names them all.
+fn suspects_in_losing_swaps(
+  rules: Rules,
+  rate: Rate,
+  better: Apartment,
+  worse: Apartment,
+) -> List<Cause> {
   claim every cause in result {
     if cause is :clause(id) {
       any it in rules.clauses { it.id == id and favors(it, worse, better) }
@@ -220,47 +233,77 @@ fn likely_causes(rules: Rules, rate: Rate, better: Apartment, worse: Apartment) 
 
   asking = rules.asking_price(worse, rate)
   losing = swaps_of(worse, better).filter(swapped => rules.asking_price(swapped, rate) < asking)
-  suspects = rules.clauses.filter(it => favors(it, worse, better))
+  suspects = suspects_of(rules, better, worse)
   culprits = suspects.filter(it => losing.any(swapped => favors(it, worse, swapped)))
-  var found = culprits.map(it => Cause.clause(it.id))
-  if better.features.area < worse.features.area { found.push(:area) }
-  if found.is_empty() { suspects.map(it => Cause.clause(it.id)) } else { found }
+  named = as_causes(culprits) + area_if_larger(better, worse)
+  if named.is_empty() { as_causes(suspects) } else { named }
 }
 
-// Every clause that favors the worse apartment, and its area if it's the larger.
-fn possible_causes(rules: Rules, rate: Rate, better: Apartment, worse: Apartment) -> List<Cause> {
+// Step 3. What step 2 `named` wasn't enough, so this names every suspect, apart from those that
+// another clause makes up for.
+fn with_other_suspects(
+  named: [Cause],
+  rules: Rules,
+  rate: Rate,
+  better: Apartment,
+  worse: Apartment,
+) -> List<Cause> {
   claim are_enough(result, rules, rate, better, worse)
   claim are_fair(result, rules, rate, better, worse)
   claim are_clauses_and_area(result, better, worse)
 
-  is_larger = better.features.area < worse.features.area
-  area: List<Cause> = if is_larger { [:area] } else { [] }
-  suspects = rules.clauses.filter(it => favors(it, worse, better))
-  found = suspects.map(it => Cause.clause(it.id)) + area
-  if suffice(found, rules, rate, better, worse) { return found }
-
-  // What's left is a discount that's only smaller by the m².
-  rival = if is_larger { with_feature(worse, :area, better) } else { worse }
-  suspects_by_m2 =
-    rules.clauses.filter(it => favors(it, worse, better) or favors(it, rival, better))
-  found_by_m2 = suspects_by_m2.map(it => Cause.clause(it.id)) + area
-  spec rest = switched_off(rules.clauses, found_by_m2)
-  proof unfavored_is_no_dearer(rest, rest.size, rate, better, rival)
-  found_by_m2
+  // If a clause takes part in a swap and step 2 didn't name it, that swap lost nothing.
+  swaps = swaps_of(worse, better)
+  in_swaps = rules.clauses.filter(it => swaps.any(swapped => favors(it, worse, swapped)))
+  made_up_for = as_causes(in_swaps).filter(cause => not named.has(cause))
+  leave_out(made_up_for, all_suspects(rules, rate, better, worse), rules, rate, better, worse)
 }
 
-// The premiums that the better apartment misses because of some feature, where a clause that the
-// worse one misses because of that same feature adds more. They're in the order of the list.
-fn outbid_premiums(rules: Rules, better: Quote, worse: Quote) -> List<Cause> {
+// For step 3. These are always enough.
+fn all_suspects(rules: Rules, rate: Rate, better: Apartment, worse: Apartment) -> List<Cause> {
+  claim are_enough(result, rules, rate, better, worse)
+  claim are_fair(result, rules, rate, better, worse)
+  claim are_clauses_and_area(result, better, worse)
+
+  area = area_if_larger(better, worse)
+  named = as_causes(suspects_of(rules, better, worse)) + area
+  if suffice(named, rules, rate, better, worse) { return named }
+
+  // What's left is a discount that's only smaller by the m², so it's judged at equal areas.
+  rival = if area.is_empty() { worse } else { with_feature(worse, :area, better) }
+  suspects_by_m2 =
+    rules.clauses.filter(it => favors(it, worse, better) or favors(it, rival, better))
+  named_by_m2 = as_causes(suspects_by_m2) + area
+  spec rest = switched_off(rules.clauses, named_by_m2)
+  proof unfavored_is_no_dearer(rest, rest.size, rate, better, rival)
+  named_by_m2
+}
+
+// Step 4.
+fn without_outbid_premiums(
+  take named: List<Cause>,
+  rules: Rules,
+  rate: Rate,
+  better_quote: Quote,
+  worse_quote: Quote,
+) -> List<Cause> {
+  outbid = outbid_premiums(rules, better_quote, worse_quote)
+  leave_out(outbid, named, rules, rate, better_quote.apartment, worse_quote.apartment)
+}
+
+// For step 4. The premiums that the better apartment misses because of some feature, where a clause
+// that the worse one misses because of that same feature adds more. They're in the order of the
+// list.
+fn outbid_premiums(rules: Rules, better_quote: Quote, worse_quote: Quote) -> List<Cause> {
   best_bids = [Feature.layout, :outlook, :balcony, :noise].filter_map(feature => {
-    bids = better.parts.filter(it => is_denied(it, feature, worse.apartment, rules))
+    bids = better_quote.parts.filter(it => is_denied(it, feature, worse_quote.apartment, rules))
     (feature, try bids.map(it => it.amount).max())
   })
 
-  worse.parts.filter_map(part => {
+  worse_quote.parts.filter_map(part => {
     :clause(at) = part.source else return none
     is_outbid = best_bids.any(((feature, bid)) => {
-      bid > part.amount and is_denied(part, feature, better.apartment, rules)
+      bid > part.amount and is_denied(part, feature, better_quote.apartment, rules)
     })
 
     if is_outbid { Cause.clause(rules.clauses[at].id) } else { none }
@@ -280,8 +323,31 @@ fn is_denied(part: Part, feature: Feature, apartment: Apartment, rules: Rules) -
   }
 }
 
-// Takes each of the excused clauses out of `named`, unless the rest wouldn't be enough.
-fn let_off(
+// Step 5, if both prices are held. No clause can put those in order, or out of it.
+pub fn both_holds(better: Apartment, worse: Apartment) -> List<Cause> {
+  proved require better.status is not :open and worse.status is not :open
+
+  (first, second) = (hold_of(better), hold_of(worse))
+  if first == second { [first] } else { [first, second] }
+}
+
+// For step 5.
+fn hold_of(apartment: Apartment) -> Cause {
+  proved require apartment.status is not :open
+
+  match apartment.status {
+    :sold(_) => :sold_price
+    :fixed(_) => :fixed_price
+    :published(_) => :published_price
+    :open => panic("an open price isn't held")
+  }
+}
+
+// The rest are helpers that several steps share.
+
+// Takes each of the `excused` clauses out of `named` in turn, unless the rest wouldn't be enough.
+// Steps 3 and 4 each have their own reason to excuse one.
+fn leave_out(
   excused: [Cause],
   take named: List<Cause>,
   rules: Rules,
@@ -302,20 +368,28 @@ fn suffice(named: [Cause], rules: Rules, rate: Rate, better: Apartment, worse: A
   claim result == are_enough(named, rules, rate, better, worse)
 
   rival = if named.has(:area) { with_feature(worse, :area, better) } else { worse }
-  var ours = base_price(better, rate), theirs = base_price(rival, rate)
+  var better_subtotal = base_price(better, rate), rival_subtotal = base_price(rival, rate)
   for at, clause in rules.clauses {
-    invariant ours == subtotal_after(switched_off(rules.clauses, named), at, better, rate)
-    invariant theirs == subtotal_after(switched_off(rules.clauses, named), at, rival, rate)
+    invariant better_subtotal
+      == subtotal_after(switched_off(rules.clauses, named), at, better, rate)
+    invariant rival_subtotal == subtotal_after(switched_off(rules.clauses, named), at, rival, rate)
 
     // Asking whether it counts only saves time, since a clause that doesn't would change nothing.
-    (is_ours, is_theirs) = (clause.times(better) > 0, clause.times(rival) > 0)
-    if not (is_ours or is_theirs) or named.has(:clause(clause.id)) { continue }
-    if is_ours { ours = clause.adjustment(better).apply(ours) }
-    if is_theirs { theirs = clause.adjustment(rival).apply(theirs) }
+    (covers_better, covers_rival) = (clause.times(better) > 0, clause.times(rival) > 0)
+    if not (covers_better or covers_rival) or named.has(:clause(clause.id)) { continue }
+    if covers_better {
+      better_subtotal = clause.adjustment(better).apply(better_subtotal)
+    }
+
+    if covers_rival {
+      rival_subtotal = clause.adjustment(rival).apply(rival_subtotal)
+    }
   }
 
-  rounded(ours, rules.step) >= rounded(theirs, rules.step)
+  rounded(better_subtotal, rules.step) >= rounded(rival_subtotal, rules.step)
 }
+
+fn as_causes(clauses: [Clause]) -> List<Cause> { clauses.map(it => Cause.clause(it.id)) }
 
 // Gives the worse apartment each of the better one's features in turn, where the two differ.
 fn swaps_of(worse: Apartment, better: Apartment) -> List<Apartment> {

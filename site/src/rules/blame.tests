@@ -237,14 +237,14 @@ fn Conditional.clause(self) -> Clause {
 fn expect_outbid_let_off(listed: [Conditional], worse: Apartment) {
   rules = rules_of(listed.map(it => it.clause()) + [park_offer])
   if rules.asking_price(finer, rate) >= rules.asking_price(worse, rate) { return }
-  (ours, theirs) = (Quote(rules, finer, rate), Quote(rules, worse, rate))
+  (better_quote, worse_quote) = (Quote(rules, finer, rate), Quote(rules, worse, rate))
 
-  var expected = enough_causes(rules, rate, finer, worse)
+  var expected = enough_suspects(rules, rate, finer, worse)
   for at, premium in listed {
-    added = theirs.amount_from(:clause(at)) else continue
+    added = worse_quote.amount_from(:clause(at)) else continue
     var is_outbid = false
     for other_at, other in listed {
-      bid = ours.amount_from(:clause(other_at)) else continue
+      bid = better_quote.amount_from(:clause(other_at)) else continue
       is_rival =
         premium.conditions().any(it => other.conditions().has(Condition { ..it, side: :of_better }))
       if is_rival and bid > added { is_outbid = true }
@@ -254,7 +254,7 @@ fn expect_outbid_let_off(listed: [Conditional], worse: Apartment) {
     if is_outbid and is_mended_by(rest, rules, finer, worse) { expected = rest }
   }
 
-  expect causes(rules, rate, ours, theirs) == expected
+  expect causes(rules, rate, better_quote, worse_quote) == expected
   expect is_mended_by(expected, rules, finer, worse)
 }
 
