@@ -125,7 +125,7 @@ view HoldForm(quote: Quote, bounds: Bounds) {
       <input value={edit @typed} placeholder={money.dollars(quote.price)} autocomplete="off"/>
     </label>
     if @price is none {
-      <small class="danger" role="alert">{Unit.dollars.refusal("", 1, max_price)}</small>
+      <small class="danger" role="alert">{Unit.dollars.advice(1, max_price)}</small>
     } else {
       <small id="bounds" class="muted">{describe_bounds(bounds)}</small>
     }

@@ -22,15 +22,20 @@ fn Unit.read(self, text: Str) -> Int? {
   }
 }
 
-// Says why some text wasn't taken.
-pub fn Unit.refusal(self, text: Str, least: Int, most: Int) -> Text {
+// Says what to enter.
+pub fn Unit.advice(self, least: Int, most: Int) -> Text {
   wanted = match self {
     :dollars => "whole dollars"
     :percent => "a percentage, to two decimals,"
     :plain => "a whole number"
   }
 
-  advice = "Enter {wanted} from {@write(least)} to {@write(most)}."
+  "Enter {wanted} from {@write(least)} to {@write(most)}."
+}
+
+// Says why some text wasn't taken.
+fn Unit.refusal(self, text: Str, least: Int, most: Int) -> Text {
+  advice = @advice(least, most)
   if text.is_blank() { advice } else { "“{text.trim()}” wasn't used. {advice}" }
 }
 
