@@ -32,7 +32,7 @@ claim never uses work.change except [
   work.add_clause,
   work.set_ranking,
   work.rename,
-  work.set_status,
+  work.change_price,
   work.set_features,
   work.cancel_sale,
   work.publish,

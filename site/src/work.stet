@@ -4,7 +4,7 @@ import time { Date }
 import extra/undo
 import widgets/dialog
 import widgets/toasts
-import ./rules/apartment { Apartment, Features, Floors, Publication, Selection, Status }
+import ./rules/apartment { Apartment, Features, Floors, Publication, Selection }
 import ./rules/audit
 import ./rules/clause { Clause }
 import ./rules/losses
@@ -16,7 +16,7 @@ import ./rules/publishing
 import ./rules/questions
 import ./rules/ranking { Ranking }
 import ./rules/sample
-import ./rules/tower { reopened, with_status }
+import ./rules/tower { PriceChange, reopened, with_price_change }
 
 var history = undo.History<Project>.new(max_steps: 200)
 
@@ -92,15 +92,15 @@ pub fn set_ranking(chosen: Ranking) {
 }
 
 // Returns false if the apartment is sold, or has gone.
-pub fn set_status(number: Int, status: Status) -> Bool {
+pub fn change_price(number: Int, chosen: PriceChange) -> Bool {
   change(it => {
     claim identical(it, Project { ..old it, tower: it.tower })
     claim result == (old it).tower.apartments.any(was => is_unsold(was, number))
     claim it.tower.apartments == (old it).tower.apartments.map(was => {
-      if is_unsold(was, number) { with_status(was, status) } else { was }
+      if is_unsold(was, number) { with_price_change(was, chosen) } else { was }
     })
 
-    it.tower.position_of(number) is some(at) and it.tower.set_status(at, status)
+    it.tower.position_of(number) is some(at) and it.tower.change_price(at, chosen)
   })
 }
 
@@ -115,7 +115,7 @@ pub fn cancel_sale(number: Int, price: Price, publication: Publication) -> Bool 
     claim identical(it, Project { ..old it, tower: it.tower })
     claim result == (old it).tower.apartments.any(was => is_sale(was, number, price, publication))
     claim it.tower.apartments == (old it).tower.apartments.map(was => {
-      if is_sale(was, number, price, publication) { with_status(was, :open) } else { was }
+      if is_sale(was, number, price, publication) { with_price_change(was, :free) } else { was }
     })
 
     at = it.tower.position_of(number) else return false

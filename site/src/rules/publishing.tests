@@ -103,13 +103,13 @@ test "any steps leave the prices and releases that a plain model has" (steps: St
         project.tower.reopen(:one(100 * at + 101))
         reopen_model(edit models[at])
       }
-      :fix(at, price) => if project.tower.set_status(at, :fixed(price)) {
+      :fix(at, price) => if project.tower.change_price(at, :fix(price)) {
         models[at].status = :fixed(price)
       }
-      :sell(at, price) => if project.tower.set_status(at, :sold(price)) {
+      :sell(at, price) => if project.tower.change_price(at, :sell(price)) {
         models[at].status = :sold(price)
       }
-      :free(at) => if project.tower.set_status(at, :open) {
+      :free(at) => if project.tower.change_price(at, :free) {
         models[at].status = models[at].way_back
       }
       :cancel(at) => {

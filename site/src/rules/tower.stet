@@ -1,7 +1,7 @@
 // The tower's apartments. Only the functions here can change one, and none of them can change the
 // price of one that's sold.
 import json { Json }
-import ./apartment { Apartment, Features, Floor, Floors, Selection, Status }
+import ./apartment { Apartment, Features, Floor, Floors, Selection }
 import ./money { Price }
 
 pub const max_apartments = 1000
@@ -50,33 +50,38 @@ pub fn Tower.count_statuses(self) -> StatusCounts {
   }
 }
 
-// Fixes a price or records a sale. `:open` frees the price, which then returns to any published one
-// that stands. It returns false if the apartment is already sold.
-pub fn Tower.set_status(edit self, at: Size, status: Status) -> Bool {
+// What a person can do to one apartment's price. A price that's freed returns to any published one
+// that stands, and otherwise to the rules.
+pub type PriceChange = fix(Price) | sell(Price) | free
+
+// Returns false if the apartment is already sold.
+pub fn Tower.change_price(edit self, at: Size, change: PriceChange) -> Bool {
   require at < @apartments.size
-  require status is not :published(_)
   claim result == (old @apartments[at].status is not :sold(_))
-  claim if result { @apartments[at] == with_status(old @apartments[at], status) }
+  claim if result {
+    @apartments[at] == with_price_change(old @apartments[at], change)
+  }
 
   claim if not result { identical(self, old self) }
   claim @differs_only_at(old self, at)
 
   if @apartments[at].status is :sold(_) { return false }
-  @apartments[at].status = if status is :open {
-    @apartments[at].publication.status()
-  } else {
-    status
+  @apartments[at].status = match change {
+    :fix(price) => :fixed(price)
+    :sell(price) => :sold(price)
+    :free => @apartments[at].publication.status()
   }
 
   true
 }
 
 // Selling, fixing and freeing all leave the published price and release that it would return to.
-pub spec fn with_status(apartment: Apartment, status: Status) -> Apartment {
-  match (status, apartment.publication) {
-    (:sold(_) | :fixed(_), _) => Apartment { ..apartment, status }
-    (_, :standing(price, _)) => Apartment { ..apartment, status: :published(price) }
-    else => Apartment { ..apartment, status: :open }
+pub spec fn with_price_change(apartment: Apartment, change: PriceChange) -> Apartment {
+  match (change, apartment.publication) {
+    (:fix(price), _) => Apartment { ..apartment, status: :fixed(price) }
+    (:sell(price), _) => Apartment { ..apartment, status: :sold(price) }
+    (:free, :standing(price, _)) => Apartment { ..apartment, status: :published(price) }
+    (:free, _) => Apartment { ..apartment, status: :open }
   }
 }
 
@@ -84,7 +89,7 @@ pub spec fn with_status(apartment: Apartment, status: Status) -> Apartment {
 pub fn Tower.cancel_sale(edit self, at: Size) {
   require at < @apartments.size
   claim if old @apartments[at].status is :sold(_) {
-    @apartments[at] == with_status(old @apartments[at], :open)
+    @apartments[at] == with_price_change(old @apartments[at], :free)
   } else {
     identical(self, old self)
   }

@@ -15,8 +15,8 @@ test "a tower needs some apartments, each with its own number" {
 
 test "a sold price can't be changed until the sale is canceled" {
   var tower = Tower([flat(1)])
-  expect tower.set_status(0, :sold(500_000))
-  for status in [Status.open, :fixed(1), :sold(2)] { expect not tower.set_status(0, status) }
+  expect tower.change_price(0, :sell(500_000))
+  for change in [PriceChange.free, :fix(1), :sell(2)] { expect not tower.change_price(0, change) }
   tower.set_features(0, flat(1, area: 90).features)
   expect tower.apartments == [flat(1, area: 90, status: :sold(500_000))]
   tower.cancel_sale(0)
@@ -26,9 +26,9 @@ test "a sold price can't be changed until the sale is canceled" {
 test "a published price comes back when its fixed price is freed, or its sale canceled" {
   published = Tower([flat(1, status: :published(5))])
   var tower = copy published
-  expect tower.set_status(0, :fixed(6)) and tower.set_status(0, :open) and tower == published
-  expect tower.set_status(0, :open) and tower == published
-  expect tower.set_status(0, :fixed(6)) and tower.set_status(0, :sold(7))
+  expect tower.change_price(0, :fix(6)) and tower.change_price(0, :free) and tower == published
+  expect tower.change_price(0, :free) and tower == published
+  expect tower.change_price(0, :fix(6)) and tower.change_price(0, :sell(7))
   tower.cancel_sale(0)
   expect tower == published
 }

@@ -4,12 +4,13 @@ import locale
 import widgets/dialog
 import widgets/toasts
 import ../focus
-import ../rules/apartment { Area, Balcony, Features, Layout, Noise, Publication, Status, max_area }
+import ../rules/apartment { Area, Balcony, Features, Layout, Noise, Publication, max_area }
 import ../rules/money { Price, Rate, max_price }
 import ../rules/pairs { Bounds }
 import ../rules/pricing { Rules }
 import ../rules/questions
 import ../rules/quote { Quote }
+import ../rules/tower { PriceChange }
 import ../rules/wording
 import ../work
 import ./flag_list { FlagList }
@@ -104,8 +105,8 @@ view HoldForm(quote: Quote, bounds: Bounds) {
   live price: Price? = if @typed.is_blank() { quote.price } else { money.read_price(@typed) }
   live at_price = if @price is some(price) { " at {money.dollars(price)}" } else { Text() }
 
-  fn hold(status: Status) {
-    if not work.set_status(quote.apartment.number(), status) {
+  fn change_price(chosen: PriceChange) {
+    if not work.change_price(quote.apartment.number(), chosen) {
       toasts.show("That apartment has just been sold or removed in another tab.", kind: :warning)
     }
 
@@ -119,7 +120,7 @@ view HoldForm(quote: Quote, bounds: Bounds) {
     if click.click_count > 0 and pressed is some(price) { price } else { @price }
   }
 
-  <form class="hold" on.submit={if @price is some(price) { hold(:fixed(price)) }}>
+  <form class="hold" on.submit={if @price is some(price) { change_price(:fix(price)) }}>
     <label>
       "Your own price"
       <input value={edit @typed} placeholder={money.dollars(quote.price)} autocomplete="off"/>
@@ -134,7 +135,7 @@ view HoldForm(quote: Quote, bounds: Bounds) {
         type="button"
         class="small"
         disabled={@price is none}
-        on.click={if price_chosen_by(event) is some(price) { hold(:fixed(price)) }}
+        on.click={if price_chosen_by(event) is some(price) { change_price(:fix(price)) }}
       >
         <Icon name={icons.pin}/>"Fix{@at_price}"
       </button>
@@ -142,13 +143,13 @@ view HoldForm(quote: Quote, bounds: Bounds) {
         type="button"
         class="small"
         disabled={@price is none}
-        on.click={if price_chosen_by(event) is some(price) { hold(:sold(price)) }}
+        on.click={if price_chosen_by(event) is some(price) { change_price(:sell(price)) }}
       >
         <Icon name={icons.handshake}/>"Sell{@at_price}"
       </button>
     </div>
     if quote.apartment.status is :fixed(_) {
-      <button type="button" class="small ghost" on.click={hold(:open)}>
+      <button type="button" class="small ghost" on.click={change_price(:free)}>
         <Icon name={icons.pin_off}/>
         if quote.apartment.publication is :standing(published, _) {
           "Return to the published {money.dollars(published)}"

@@ -317,7 +317,7 @@ test "a yes doesn't cancel a sale that no longer returns to the price that it wa
   tab.click("Cancel sale…")
   var resold = half_published()
   resold.tower.reopen(:one(901))
-  expect resold.tower.set_status(1, :sold(848_000))
+  expect resold.tower.change_price(1, :sell(848_000))
   tab.store(:unsent, "project", json.encode(resold))
   tab.click("Cancel the sale")
   expect tab.is_visible("901, $848,000, Sold")

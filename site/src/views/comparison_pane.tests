@@ -10,8 +10,9 @@ fn in_tone(tab: BrowserTab, tone: Int) -> List<Text> { tab.texts(css(".cell.tone
 
 test "changes are listed by size and then by number, and color the tower" {
   var project = publishing.published(small_project(), Floors {}, launch_day)
-  expect project.tower.set_status(1, :fixed(880_001))
-  expect project.tower.set_status(2, :sold(550_000)) and project.tower.set_status(5, :sold(850_000))
+  expect project.tower.change_price(1, :fix(880_001))
+  expect project.tower.change_price(2, :sell(550_000))
+    and project.tower.change_price(5, :sell(850_000))
   tab = open_project(project)
   tab.click("Releases")
   tab.click("Compare release 1 with today")

@@ -12,7 +12,7 @@ test "a tab that hasn't heard of a sale can't take it back, or sell the apartmen
     tab.click(cell(301))
 
     var sold = small_project()
-    expect sold.tower.set_status(4, :sold(777_000))
+    expect sold.tower.change_price(4, :sell(777_000))
     tab.store(:unsent, "project", json.encode(sold), is_heard: false)
     expect tab.is_visible("301, $500,000, Open")
     tab.click(step)

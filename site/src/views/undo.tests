@@ -247,7 +247,8 @@ test "a yes to Undo does nothing if another tab has changed the work, and the pa
       }
       :sells_unheard => {
         var sold = small_project()
-        expect sold.tower.set_status(4, :sold(500_000)) and sold.tower.set_status(5, :sold(880_000))
+        expect sold.tower.change_price(4, :sell(500_000))
+          and sold.tower.change_price(5, :sell(880_000))
         tab.store(:unsent, "project", json.encode(sold), is_heard: false)
       }
       :changes_and_undoes => {
