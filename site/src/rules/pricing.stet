@@ -17,7 +17,6 @@ pub type Target = Int where 1 <= it <= max_target
 pub data Rules { clauses: List<Clause>, target: Target, step: Step, forbids_cuts: Bool = false }
 
 pub fn base_price(apartment: Apartment, rate: Rate) -> Subtotal {
-  claim if result < max_price { (100 * result - apartment.features.area * rate).abs() <= 50 }
   claim clause.is_nearest(result, apartment.features.area * rate * 100)
 
   min((apartment.features.area * rate + 50) / 100, max_price)

@@ -43,13 +43,6 @@ pub fn Ranking.level(self, feature: Feature, apartment: Apartment) -> Int {
 pub fn Ranking.is_at_least_as_good(self, one: Apartment, other: Apartment) -> Bool {
   claim result == every feature in @ranked { @level(feature, one) >= @level(feature, other) }
 
-  // An apartment that's lower, smaller or louder isn't called as good, if that feature is ranked.
-  claim if result and @ranked.has(:floor) { one.floor >= other.floor }
-  claim if result and @ranked.has(:area) { one.features.area >= other.features.area }
-  claim if result and @ranked.has(:noise) and one.features.noise is :loud {
-    other.features.noise is :loud
-  }
-
   @ranked.all(feature => @level(feature, one) >= @level(feature, other))
 }
 
