@@ -118,10 +118,7 @@ pub fn load_detail(lost: LoadLosses, tower: Tower, origin: Origin) -> Text {
   }
 
   if unpublishing(lost.releases_removed, lost.published_changed) is some(it) { sentences.push(it) }
-  if lost.last_prices_changed > 0 {
-    sentences.push(not_keeping(lost.last_prices_changed, lost.cuts))
-  }
-
+  if not_keeping(lost.last_prices_changed, lost.cuts) is some(it) { sentences.push(it) }
   if origin is :csv_file(ignored) and ignored.prices > 0 {
     sentences.push(ignoring_prices(ignored.prices))
   }
@@ -148,9 +145,11 @@ fn ignoring_prices(count: Size) -> Text {
   "{rows} a price that the rules will set. To keep such a price, give its row the status Fixed."
 }
 
-fn not_keeping(last_prices: Size, cuts: Size) -> Text {
-  claim result.contains("published price")
+fn not_keeping(last_prices: Size, cuts: Size) -> Text? {
+  claim (result is none) == (last_prices == 0)
+  claim if result is some(it) { it.contains("published price") }
 
+  if last_prices == 0 { return none }
   not_kept = "{last_prices.with_noun("last published price")} won't be kept"
   if cuts == 0 { return "{not_kept}." }
   "{not_kept}, and {cuts.with_commas()} of those apartments would then cost less."
