@@ -208,7 +208,8 @@ fn read_number(row: csv.Reader, column: Str, most: Int) -> Int {
 
 // Returns the position of the label that the cell has.
 fn read_choice(row: csv.Reader, column: Str, labels: [Str]) -> Size {
-  labels.find_where(label => label.equals_no_case_ascii(cell_in(row, column)))
+  cell = cell_in(row, column)
+  labels.find_where(label => label.equals_no_case_ascii(cell))
     else fail wrong_cell(row, column, "one of {labels.join(", ")}")
 }
 
