@@ -230,7 +230,7 @@ this table, and a no leaves the step there to take.
 | What would be lost | A load or a reset | Undo or Redo |
 |-|-|-|
 | A sale is dropped or changed. | It counts those together with fixed prices. | It names up to five, lowest number first, and counts the rest. |
-| A fixed price is dropped or changed. | It counts those together with sales. | It doesn't ask, and only shows its notice. |
+| A fixed price is dropped or changed. | It counts those together with sales. | It doesn't ask. It shows a notice afterward, as it does for a sale. |
 | A release is missing or different. | It counts those. | It counts those. |
 | A Published apartment won't be Published at that price. | It counts those. | It counts those, except any that are left sold or fixed with the price to return to. |
 | An open, sold or fixed apartment's last published price goes or changes. | It counts those, and says how many would then cost less than it, if any would. One that the new tower lacks is only in the first count. | It only counts those that would be left with none, so Redo of a publishing asks nothing. |
